@@ -1,0 +1,57 @@
+// The description of a register's receipts, which a box sends before the text.
+import json
+import ./pattern { BadPattern, Field, Match, Pattern }
+
+const max_patterns_per_role = 32
+const max_pattern_size = 120
+
+// What a line can be. Each role is a member of the layout's JSON, and holds a list of patterns.
+// These must have the fields that it needs, and may have those that it allows.
+pub table Role | is_required: Bool | needs: [Field] | allows: [Field] {
+  begin        | true              | []             | []
+  end          | true              | []             | []
+  header       | false             | []             | [:number, :time]
+}
+
+// The patterns are in the order of the roles.
+pub type Layout { patterns: List<List<Pattern>> }
+
+pub fn Layout.read(source: [u8]) -> Layout fails json.Error {
+  document = json.parse(source)
+  root = document.root()
+  root.deny_unknown_names(Role.all.map(role => role.name))
+  Layout { patterns: Role.all.map(role => read_patterns(root.at(role.name), role)) }
+}
+
+fn read_patterns(list: json.Node, role: Role) -> List<Pattern> {
+  if role.is_required {
+    return list.list(1, max_patterns_per_role, node => read_pattern(node, role))
+  }
+
+  list.opt_list(0, max_patterns_per_role, node => read_pattern(node, role)) else []
+}
+
+fn read_pattern(node: json.Node, role: Role) -> Pattern {
+  source = node.text(1, max_pattern_size)
+  pattern = Pattern.read(source) catch BadPattern(e) { fail node.error(e.reason) }
+  for field in Field.all {
+    if role.needs.has(field) {
+      if not pattern.has(field) { fail node.error("needs \{{field}}") }
+    } else if pattern.has(field) and field is not :anything and not role.allows.has(field) {
+      fail node.error("can't have \{{field}}")
+    }
+  }
+
+  pattern
+}
+
+// Tries the role's patterns in order.
+pub fn Layout.find(self, role: Role, line: Str) -> Match? {
+  for pattern in @patterns[Int(role)] {
+    if pattern.match_line(line) is some(found) { return found }
+  }
+
+  none
+}
+
+pub fn Layout.matches(self, role: Role, line: Str) -> Bool { @find(role, line) is not none }

@@ -1,0 +1,118 @@
+// A pattern describes one kind of printed line, as in `Receipt #{number} {*}`. It has to match the
+// whole line.
+import error
+
+// A placeholder in a pattern. A field of text takes as little of the line as it can.
+pub table Field | label: Str | is_text: Bool {
+  anything      | "*"        | true
+  number        | "number"   | true
+  time          | "time"     | true
+}
+
+// A gap is a whole run of spaces, and holds how many it needs.
+type Part = literal(Text) | gap(Int) | field(Field)
+
+pub type Pattern { indent: Int, parts: List<Part> }
+
+pub data BadPattern { reason: error.Sentence }
+
+pub fn Pattern.read(source: Str) -> Pattern fails BadPattern {
+  var parts = List<Part>(), rest = source.trim()
+  while not rest.is_empty() {
+    if rest.strip_prefix("\{") is some(opened) {
+      (label, after) = opened.cut('}')
+      rest = after else fail BadPattern { reason: "has a brace that isn't closed" }
+      field = Field.all.first_where(each => each.label == label)
+        else fail BadPattern { reason: "has an unknown field" }
+      if field is not :anything and parts.has(:field(field)) {
+        fail BadPattern { reason: "has the same field twice" }
+      }
+
+      if field.is_text and parts.last() is some(:field(before)) and before.is_text {
+        fail BadPattern { reason: "has nothing between two fields of text" }
+      }
+
+      parts.push(:field(field))
+    } else if rest.starts_with(" ") {
+      spaces = rest.skip(0, " ")
+      parts.push(:gap(spaces))
+      rest = rest[spaces..]
+    } else {
+      size = rest.find_in(literal_ends) else rest.size
+      parts.push(:literal(rest[..size]))
+      rest = rest[size..]
+    }
+  }
+
+  if parts.is_empty() { fail BadPattern { reason: "is blank" } }
+  Pattern { indent: source.skip(0, " "), parts }
+}
+
+const literal_ends = ascii_set(" \{")
+
+pub fn Pattern.has(self, field: Field) -> Bool { @parts.has(:field(field)) }
+
+// What a pattern's fields found in a line.
+pub data Match { number: Text? = none, time: Text? = none }
+
+pub fn Pattern.match_line(self, printed: Str) -> Match? {
+  line = printed.trim_end()
+  edges = try @find_edges(line)
+  var found = Match {}
+  for index, part in @parts {
+    :field(field) = part else continue
+    text = line[edges[index]..edges[index + 1]]
+    match field {
+      :anything => {}
+      :number => found.number = tidy(text)
+      :time => found.time = tidy(text)
+    }
+  }
+
+  found
+}
+
+// Removes the spaces that only line up columns.
+fn tidy(text: Str) -> Text { text.words().list().join(" ") }
+
+// Returns where each part begins, and then where the last one ends. After a mismatch, only the
+// latest field of text grows, so no pattern can make the search exponential.
+fn Pattern.find_edges(self, line: Str) -> List<Int>? {
+  start = line.skip(0, " ")
+  if start < @indent { return none }
+
+  var edges: List<Int> = [start]
+  loop {
+    done = edges.size - 1
+    if done == @parts.size and edges[done] == line.size { return edges }
+    if @parts.get(done) is some(part) and part.shortest_end(line, edges[done]) is some(end) {
+      edges.push(end)
+      continue
+    }
+
+    growing = try @parts[..done].find_last_where(part => part is :field(field) and field.is_text)
+    edges.truncate(growing + 2)
+    edges[growing + 1] = try after_char(line, edges[growing + 1])
+  }
+}
+
+fn Part.shortest_end(self, line: Str, at: Int) -> Int? {
+  match self {
+    :literal(text) => {
+      here = try line.bytes.slice(at, at + text.size)
+      if here.equals_no_case_ascii(text) { at + text.size } else { none }
+    }
+    :gap(spaces) => {
+      if line.get(at - 1) == ' ' { return none }
+      end = line.skip(at, " ")
+      if end - at >= spaces { end } else { none }
+    }
+    :field(:anything) => at
+    :field(_) => after_char(line, line.skip(at, " "))
+  }
+}
+
+fn after_char(line: Str, at: Int) -> Int? {
+  (_, size) = try line.bytes.decode_char(at)
+  at + size
+}

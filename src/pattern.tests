@@ -1,0 +1,35 @@
+fn find(pattern: Str, line: Str) -> Match? { Pattern.read(pattern).match_line(line) }
+fn matches(pattern: Str, line: Str) -> Bool { find(pattern, line) is not none }
+
+test "a pattern matches the whole line, whatever its case and centering" {
+  expect matches("Corner Cafe", "    CORNER   CAFE  ")
+  expect not matches("Corner Cafe", "Thanks from Corner Cafe")
+  expect not matches("Corner Cafe", "Corner Cafes")
+  expect not matches("Corner Cafe", "CornerCafe")
+}
+
+test "spaces in a pattern are the least that the line needs" {
+  expect matches("  a  b", "   a   b")
+  expect not matches("  a  b", " a  b")
+  expect not matches("  a  b", "  a b")
+}
+
+test "a star matches any text, or none" {
+  expect matches(`{*}REPRINT{*}`, each("REPRINT", "** reprint **", "é REPREPRINT é"))
+  expect not matches(`{*}REPRINT{*}`, "REPRIN")
+}
+
+test "a field takes as little as it can, but never nothing" {
+  expect find(`#{number} {time}`, "# 12  6 Jan   09:30")
+    == Match { number: "12", time: "6 Jan 09:30" }
+  expect find(`#{number}`, "#  ") is none
+}
+
+test "a malformed pattern is refused" {
+  source = each("  ", `{number`, `{nubmer}`, `{time} {time}`, `{*}{time}`)
+  expect Pattern.read(source) fails BadPattern { .. }
+}
+
+test "many stars don't make the search slow" {
+  expect not matches(`{*}a`.repeat(40) + "b", "a".repeat(500))
+}
