@@ -1,9 +1,11 @@
 // The description of a register's receipts, which a box sends before the text.
 import json
+import ./numbers { DecimalMark, NumberStyle }
 import ./pattern { BadPattern, Field, Match, Pattern }
 
 const max_patterns_per_role = 32
 const max_pattern_size = 120
+const max_currency_size = 8
 
 // What a line can be. Each role is a member of the layout's JSON, and holds a list of patterns.
 // These must have the fields that it needs, and may have those that it allows.
@@ -14,13 +16,21 @@ pub table Role | is_required: Bool | needs: [Field] | allows: [Field] {
 }
 
 // The patterns are in the order of the roles.
-pub type Layout { patterns: List<List<Pattern>> }
+pub type Layout { patterns: List<List<Pattern>>, style: NumberStyle }
+
+const setting_names: List<Str> = ["decimal", "currency"]
 
 pub fn Layout.read(source: [u8]) -> Layout fails json.Error {
   document = json.parse(source)
   root = document.root()
-  root.deny_unknown_names(Role.all.map(role => role.name))
-  Layout { patterns: Role.all.map(role => read_patterns(root.at(role.name), role)) }
+  root.deny_unknown_names(Role.all.map(role => role.name) + setting_names)
+  Layout {
+    patterns: Role.all.map(role => read_patterns(root.at(role.name), role)),
+    style: NumberStyle {
+      decimal: root.get("decimal")?.decode<DecimalMark>() else :point,
+      currency: root.at("currency").opt_text(0, max_currency_size) else "",
+    },
+  }
 }
 
 fn read_patterns(list: json.Node, role: Role) -> List<Pattern> {
@@ -48,7 +58,7 @@ fn read_pattern(node: json.Node, role: Role) -> Pattern {
 // Tries the role's patterns in order.
 pub fn Layout.find(self, role: Role, line: Str) -> Match? {
   for pattern in @patterns[Int(role)] {
-    if pattern.match_line(line) is some(found) { return found }
+    if pattern.match_line(line, @style) is some(found) { return found }
   }
 
   none

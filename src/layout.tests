@@ -21,3 +21,9 @@ test "any of a role's patterns can match" {
   expect layout.matches(:begin, each("a", "b"))
   expect not layout.matches(:begin, "c")
 }
+
+test "a layout says how its numbers are printed" {
+  layout = Layout.read(`{"begin":["a"],"end":["b"],"decimal":"comma","currency":"€"}`)
+  expect layout.style == NumberStyle { decimal: :comma, currency: "€" }
+  expect refusal(`"decimal":"dash"`).starts_with(`"decimal"`)
+}

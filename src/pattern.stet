@@ -1,12 +1,16 @@
 // A pattern describes one kind of printed line, as in `Receipt #{number} {*}`. It has to match the
 // whole line.
 import error
+import ./numbers { Cents, NumberStyle, Quantity }
 
 // A placeholder in a pattern. A field of text takes as little of the line as it can.
 pub table Field | label: Str | is_text: Bool {
   anything      | "*"        | true
   number        | "number"   | true
   time          | "time"     | true
+  name          | "name"     | true
+  quantity      | "quantity" | false
+  amount        | "amount"   | false
 }
 
 // A gap is a whole run of spaces, and holds how many it needs.
@@ -53,11 +57,17 @@ const literal_ends = ascii_set(" \{")
 pub fn Pattern.has(self, field: Field) -> Bool { @parts.has(:field(field)) }
 
 // What a pattern's fields found in a line.
-pub data Match { number: Text? = none, time: Text? = none }
+pub data Match {
+  number: Text? = none,
+  time: Text? = none,
+  name: Text? = none,
+  quantity: Quantity? = none,
+  cents: Cents? = none,
+}
 
-pub fn Pattern.match_line(self, printed: Str) -> Match? {
+pub fn Pattern.match_line(self, printed: Str, style: NumberStyle) -> Match? {
   line = printed.trim_end()
-  edges = try @find_edges(line)
+  edges = try @find_edges(line, style)
   var found = Match {}
   for index, part in @parts {
     :field(field) = part else continue
@@ -66,6 +76,9 @@ pub fn Pattern.match_line(self, printed: Str) -> Match? {
       :anything => {}
       :number => found.number = tidy(text)
       :time => found.time = tidy(text)
+      :name => found.name = tidy(text)
+      :quantity => found.quantity = style.scan_quantity(text)?.value
+      :amount => found.cents = style.scan_amount(text)?.value
     }
   }
 
@@ -77,7 +90,7 @@ fn tidy(text: Str) -> Text { text.words().list().join(" ") }
 
 // Returns where each part begins, and then where the last one ends. After a mismatch, only the
 // latest field of text grows, so no pattern can make the search exponential.
-fn Pattern.find_edges(self, line: Str) -> List<Int>? {
+fn Pattern.find_edges(self, line: Str, style: NumberStyle) -> List<Int>? {
   start = line.skip(0, " ")
   if start < @indent { return none }
 
@@ -85,7 +98,7 @@ fn Pattern.find_edges(self, line: Str) -> List<Int>? {
   loop {
     done = edges.size - 1
     if done == @parts.size and edges[done] == line.size { return edges }
-    if @parts.get(done) is some(part) and part.shortest_end(line, edges[done]) is some(end) {
+    if @parts.get(done) is some(part) and part.shortest_end(line, edges[done], style) is some(end) {
       edges.push(end)
       continue
     }
@@ -96,7 +109,7 @@ fn Pattern.find_edges(self, line: Str) -> List<Int>? {
   }
 }
 
-fn Part.shortest_end(self, line: Str, at: Int) -> Int? {
+fn Part.shortest_end(self, line: Str, at: Int, style: NumberStyle) -> Int? {
   match self {
     :literal(text) => {
       here = try line.bytes.slice(at, at + text.size)
@@ -108,6 +121,9 @@ fn Part.shortest_end(self, line: Str, at: Int) -> Int? {
       if end - at >= spaces { end } else { none }
     }
     :field(:anything) => at
+    :field(:quantity | :amount) if numbers.ends_inside_number(line[..at]) => none
+    :field(:quantity) => at + (try style.scan_quantity(line[at..])).size
+    :field(:amount) => at + (try style.scan_amount(line[at..])).size
     :field(_) => after_char(line, line.skip(at, " "))
   }
 }

@@ -1,4 +1,7 @@
-fn find(pattern: Str, line: Str) -> Match? { Pattern.read(pattern).match_line(line) }
+fn find(pattern: Str, line: Str) -> Match? {
+  Pattern.read(pattern).match_line(line, NumberStyle {})
+}
+
 fn matches(pattern: Str, line: Str) -> Bool { find(pattern, line) is not none }
 
 test "a pattern matches the whole line, whatever its case and centering" {
@@ -32,4 +35,14 @@ test "a malformed pattern is refused" {
 
 test "many stars don't make the search slow" {
   expect not matches(`{*}a`.repeat(40) + "b", "a".repeat(500))
+}
+
+test "an item's name can have numbers in it" {
+  expect find(`{quantity} x {name} {amount}`, "2 x Water 1.50 L    3.00")
+    == Match { quantity: 2, name: "Water 1.50 L", cents: 300 }
+}
+
+test "an amount never starts in the middle of a number" {
+  expect find(`{name}{amount}`, "Tea12.50") == Match { name: "Tea", cents: 1250 }
+  expect not matches(`{name}{amount}`, each("Tea 12,34.50", "Tea 1234567890.50", "Tea 1.2.50"))
 }

@@ -1,0 +1,88 @@
+// Reads amounts and quantities as registers print them.
+import json { Json }
+
+// Under a billion units of any currency, so that a receipt's sums are exact even in JavaScript.
+pub const max_cents = 99_999_999_999
+
+pub type Cents = Int where -max_cents <= it <= max_cents
+pub type Quantity = Decimal(3)
+
+// Each mark is the other's separator of thousands.
+pub table DecimalMark | mark: Str | separator: Str {
+  point               | "."       | ","
+  comma               | ","       | "."
+}
+
+pub DecimalMark is Json
+
+pub data NumberStyle { decimal: DecimalMark = :point, currency: Text = "" }
+
+// A value from the start of a text, and how many bytes it took.
+pub data Scanned<T> { value: T, size: Int }
+
+const digits = ascii_set("0123456789")
+
+// An amount has exactly two places. It's negative with a minus on either side, or in parentheses.
+pub fn NumberStyle.scan_amount(self, text: Str) -> Scanned<Cents>? {
+  var rest = text
+  has_parenthesis = skip_prefix(edit rest, "(")
+  var has_minus = skip_prefix(edit rest, "-")
+  _ = skip_prefix(edit rest, @currency)
+  has_minus = has_minus or skip_prefix(edit rest, "-")
+
+  whole = try @take_whole_part(edit rest)
+  if not skip_prefix(edit rest, @decimal.mark) { return none }
+  places = take_digits(edit rest)
+  if places.size != 2 { return none }
+
+  has_minus = has_minus or skip_prefix(edit rest, "-")
+  if has_parenthesis and not skip_prefix(edit rest, ")") { return none }
+  cents = try Cents.of(try (whole + places).to_int())
+  Scanned {
+    value: if has_minus or has_parenthesis { -cents } else { cents },
+    size: text.size - rest.size,
+  }
+}
+
+// A quantity has no sign and no separators, and up to three places.
+pub fn NumberStyle.scan_quantity(self, text: Str) -> Scanned<Quantity>? {
+  var rest = text
+  whole = take_digits(edit rest)
+  if whole.is_empty() { return none }
+  var number: Text = whole
+  if rest.get(1)?.is_digit() == true and skip_prefix(edit rest, @decimal.mark) {
+    number.add(".{take_digits(edit rest)}")
+  }
+
+  Scanned { value: try Quantity.read(number), size: text.size - rest.size }
+}
+
+// Whether the text before a place ends partway through a number, so that another can't start there.
+pub fn ends_inside_number(before: Str) -> Bool {
+  before.trim_suffix(".").trim_suffix(",").bytes.last()?.is_digit() == true
+}
+
+// Returns the digits without their separators.
+fn NumberStyle.take_whole_part(self, edit rest: Str) -> Text? {
+  var whole = take_digits(edit rest)
+  can_have_groups = 1 <= whole.size <= 3
+  while can_have_groups and skip_prefix(edit rest, @decimal.separator) {
+    group = take_digits(edit rest)
+    if group.size != 3 { return none }
+    whole.add(group)
+  }
+
+  whole
+}
+
+fn take_digits(edit rest: Str) -> Text {
+  size = rest.skip(0, digits)
+  taken: Text = rest[..size]
+  rest = rest[size..]
+  taken
+}
+
+fn skip_prefix(edit rest: Str, prefix: Str) -> Bool {
+  rest = rest.strip_prefix(prefix) else return false
+  true
+}

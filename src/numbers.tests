@@ -1,0 +1,41 @@
+const dollars = NumberStyle { currency: "$" }
+const euros = NumberStyle { decimal: :comma, currency: "€" }
+
+// Returns the amount, if that's all there is in the text.
+fn amount(style: NumberStyle, text: Str) -> Int? {
+  scanned = try style.scan_amount(text)
+  if scanned.size == text.size { scanned.value } else { none }
+}
+
+test "amounts are read to the cent" {
+  expect amount(dollars, each("1234.05", "1,234.05", "$1,234.05", "001234.05")) == 123_405
+  expect amount(euros, each("1234,05", "€1.234,05")) == 123_405
+  expect amount(dollars, ".99") == 99
+  expect amount(dollars, "999,999,999.99") == max_cents
+}
+
+test "each way to print a negative amount is read" {
+  expect amount(dollars, each("-1.50", "1.50-", "-$1.50", "$-1.50", "(1.50)", "($1.50)")) == -150
+}
+
+test "what isn't plainly an amount isn't read as one" {
+  text =
+    each("", "12", "1.5", "1.505", "1,50", "1,23.00", "1234,567.00", "(1.50", "-1.50-", "€1.50")
+  expect amount(dollars, text) is none
+}
+
+test "an amount that's too large isn't read" {
+  expect amount(dollars, each("1000000000.00", "99999999999999999999999.00")) is none
+}
+
+test "any amount reads back" (cents: Cents) {
+  sign = if cents < 0 { "-" } else { "" }
+  text = "{sign}{(cents.abs() / 100).with_commas()}.{(cents.abs() % 100).zero_pad(2)}"
+  expect amount(dollars, text) == cents
+}
+
+test "a quantity is a count or a weight" {
+  expect dollars.scan_quantity("2. Tea") == Scanned { value: 2, size: 1 }
+  expect euros.scan_quantity("0,452kg") == Scanned { value: 0.452, size: 5 }
+  expect dollars.scan_quantity(each("x", "-1", "0.4521", "9".repeat(30))) is none
+}
