@@ -1,0 +1,84 @@
+// The answer for one receipt. Only this module can make one, so only it decides what's good.
+import json { Json }
+import ./basket { Basket, Item }
+import ./numbers { Cents }
+
+pub type Status = good | review
+pub Status is Json
+
+pub type ProblemKind =
+  | no_begin   // The receipt's first line is missing.
+  | cut_short  // Its end is missing.
+  | no_total
+  | total_mismatch
+  | conflict     // It has two different totals or numbers.
+  | unread_line  // A line among the items fits no pattern.
+
+pub data Problem { kind: ProblemKind, line: Text? = none }
+pub Problem is Json
+
+pub data Tax { name: Text, cents: Cents }
+pub Tax is Json
+
+// All that was read from a receipt, before it's judged.
+pub data Draft {
+  number: Text? = none,
+  time: Text? = none,
+  basket: Basket = Basket.new(),
+  taxes: List<Tax> = [],
+  total_cents: Cents? = none,
+  problems: List<Problem> = [],
+  lines: List<Text> = [],
+}
+
+pub type Receipt {
+  pub readonly status: Status,
+  pub readonly number: Text?,
+  pub readonly time: Text?,
+  pub readonly items: List<Item>,
+  pub readonly taxes: List<Tax>,
+  pub readonly total_cents: Cents?,
+  pub readonly computed_cents: Int,
+  pub readonly problems: List<Problem>,
+  pub readonly lines: List<Text>?,  // The printed text, if someone has to review it.
+}
+
+pub Receipt is Json
+
+spec fn amount_due(items: [Item], taxes: [Tax]) -> Int {
+  items.sum(item => item.cents) + taxes.sum(tax => tax.cents)
+}
+
+spec fn adds_up(receipt: Receipt) -> Bool {
+  receipt.total_cents is some(total) and total == amount_due(receipt.items, receipt.taxes)
+}
+
+pub fn judge(draft: Draft) -> Receipt {
+  // A sale is good exactly when it adds up to the cent, and nothing else was wrong with it.
+  claim (result.status is :good) == (adds_up(result) and draft.problems.is_empty())
+
+  // The answer holds what was read. Nothing is adjusted to make it add up.
+  claim result.items == draft.basket.items and result.taxes == draft.taxes
+  claim result.total_cents == draft.total_cents
+
+  computed_cents =
+    draft.basket.items.sum(item => Int(item.cents)) + draft.taxes.sum(tax => Int(tax.cents))
+  var problems = draft.problems
+  match draft.total_cents {
+    none => problems.push(Problem { kind: :no_total })
+    some(total) => if total != computed_cents { problems.push(Problem { kind: :total_mismatch }) }
+  }
+
+  status: Status = if problems.is_empty() { :good } else { :review }
+  Receipt {
+    status,
+    number: draft.number,
+    time: draft.time,
+    items: draft.basket.items,
+    taxes: draft.taxes,
+    total_cents: draft.total_cents,
+    computed_cents,
+    problems,
+    lines: if status is :review { draft.lines } else { none },
+  }
+}
