@@ -9,10 +9,16 @@ const max_currency_size = 8
 
 // What a line can be. Each role is a member of the layout's JSON, and holds a list of patterns.
 // These must have the fields that it needs, and may have those that it allows.
-pub table Role | is_required: Bool | needs: [Field] | allows: [Field] {
-  begin        | true              | []             | []
-  end          | true              | []             | []
-  header       | false             | []             | [:number, :time]
+pub table Role | is_required: Bool | needs: [Field]   | allows: [Field] {
+  begin        | true              | []               | []
+  end          | true              | []               | []
+  header       | false             | []               | [:number, :time]
+  header_end   | false             | []               | []
+  ignore       | false             | []               | []
+  item         | true              | [:name, :amount] | [:quantity]
+  subtotal     | false             | []               | [:amount]
+  tax          | false             | [:amount]        | [:name]
+  total        | true              | [:amount]        | []
 }
 
 // The patterns are in the order of the roles.
@@ -65,3 +71,5 @@ pub fn Layout.find(self, role: Role, line: Str) -> Match? {
 }
 
 pub fn Layout.matches(self, role: Role, line: Str) -> Bool { @find(role, line) is not none }
+
+pub fn Layout.has(self, role: Role) -> Bool { not @patterns[Int(role)].is_empty() }

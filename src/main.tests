@@ -1,5 +1,6 @@
 // These tests run the real main on a simulated network and clock.
 import server/scenarios { wait, write_bytes }
+import ./cafe
 
 fn with_server(scenario: fn()) {
   scenarios.run(main, settings: ["--listen", "127.0.0.1:8090"], scenario)
@@ -15,9 +16,7 @@ const ready = `{"type":"ready"}` + "\n"
 fn error_line(message: Str) -> Text { `{"type":"error","message":"` + message + "\"}\n" }
 
 test "a layout is accepted" with scenarios {
-  with_server(() => {
-    expect send("box", `{"begin":["a"],"end":["b"]}` + "\n") == ready
-  })
+  with_server(() => { expect send("box", "{cafe.layout_json()}\n") == ready })
 }
 
 test "a bad layout is refused, and the connection is closed" with scenarios {

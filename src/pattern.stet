@@ -63,6 +63,7 @@ pub data Match {
   name: Text? = none,
   quantity: Quantity? = none,
   cents: Cents? = none,
+  label: Text = "",  // All of the line but its amount.
 }
 
 pub fn Pattern.match_line(self, printed: Str, style: NumberStyle) -> Match? {
@@ -78,7 +79,10 @@ pub fn Pattern.match_line(self, printed: Str, style: NumberStyle) -> Match? {
       :time => found.time = tidy(text)
       :name => found.name = tidy(text)
       :quantity => found.quantity = style.scan_quantity(text)?.value
-      :amount => found.cents = style.scan_amount(text)?.value
+      :amount => {
+        found.cents = style.scan_amount(text)?.value
+        found.label = tidy(line[..edges[index]] + line[edges[index + 1]..])
+      }
     }
   }
 

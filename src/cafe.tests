@@ -1,0 +1,48 @@
+// A cafe's layout and receipts, which the other tests share.
+import json
+import ./layout { Layout }
+import ./receipt { ProblemKind, Receipt }
+import ./splitter { Splitter }
+
+const cafe_members = `
+  "begin": ["CORNER CAFE"],
+  "end": ["Thank you"],
+  "header": ["Receipt {number} {time}"],
+  "ignore": ["---{*}"],
+  "item": ["{quantity} x {name} {amount}", "{name} {amount}"],
+  "subtotal": ["Subtotal {amount}"],
+  "tax": ["Tax{*} {amount}"],
+  "total": ["TOTAL {amount}"]
+  `
+
+// The cafe's layout as one line, with the members in `changes` added or replaced.
+pub fn layout_json(changes: Str = "") -> Text {
+  var tree = json.parse("\{{cafe_members}}").tree()
+  changed = json.parse("\{{changes}}")
+  for member in changed.root().entries() {
+    if not tree.put(member.name, member.value.tree()) { panic("a layout is an object") }
+  }
+
+  json.encode(tree)
+}
+
+// Reads text to its end. A bar separates its lines.
+pub fn read_all(text: Str, changes: Str = "") -> List<Receipt> {
+  var splitter = Splitter.new(Layout.read(layout_json(changes))), receipts = List<Receipt>()
+  for line in text.split('|') {
+    if splitter.read_line(line) is some(receipt) { receipts.push(receipt) }
+  }
+
+  if splitter.stop() is some(receipt) { receipts.push(receipt) }
+  receipts
+}
+
+// Reads one receipt with these lines between its first and its last.
+pub fn read_one(body: Str, changes: Str = "") -> Receipt {
+  [receipt] = read_all("CORNER CAFE|{body}|Thank you", changes) else panic("expected one receipt")
+  receipt
+}
+
+pub fn problems_of(receipt: Receipt) -> List<ProblemKind> {
+  receipt.problems.map(problem => problem.kind)
+}

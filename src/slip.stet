@@ -1,0 +1,93 @@
+// Reads the lines of one receipt, from its header to its footer.
+import ./basket { Item }
+import ./layout { Layout, Role }
+import ./numbers { Cents }
+import ./pattern { Match }
+import ./receipt { Draft, Problem, ProblemKind, Receipt, Tax }
+
+type Section = header | items | footer
+
+// The text since the last receipt ended. It may turn out to be a receipt, or just noise.
+pub type Slip {
+  pub readonly has_begun: Bool = false,
+  section: Section = :header,
+  draft: Draft = Draft {},
+}
+
+pub fn Slip.new() -> Slip { Slip {} }
+
+// Starts a slip with a line that the layout calls the beginning of a receipt.
+pub fn Slip.begin(layout: Layout, line: Str) -> Slip {
+  var slip = Slip { has_begun: true }
+  slip.draft.lines.push(line)
+  _ = slip.read_heading(layout, line)
+  slip
+}
+
+pub fn Slip.read(edit self, layout: Layout, line: Str) {
+  @draft.lines.push(line)
+  if @read_heading(layout, line) or layout.matches(:ignore, line) { return }
+  if layout.matches(:subtotal, line) { return }
+  if layout.find(:total, line) is some(found) { return @read_total(amount_of(found), line) }
+
+  // Payments and tax summaries come after the total, and look like items and taxes.
+  if @section is :footer or (@section is :header and layout.has(:header_end)) { return }
+  if layout.find(:tax, line) is some(found) {
+    @draft.taxes.push(Tax { name: found.name else found.label, cents: amount_of(found) })
+  } else if layout.find(:item, line) is some(found) {
+    @section = :items
+    @draft.basket.add_item(Item {
+      name: found.name else found.label,
+      quantity: found.quantity else 1,
+      cents: amount_of(found),
+    })
+  } else if @section is not :header {
+    @report(:unread_line, line)
+  }
+}
+
+fn amount_of(found: Match) -> Cents {
+  found.cents else panic("this role's patterns need an amount")
+}
+
+// Reads a line that's about the receipt as a whole, and returns whether it was one.
+fn Slip.read_heading(edit self, layout: Layout, line: Str) -> Bool {
+  ends_header = @section is :header and layout.matches(:header_end, line)
+  if ends_header { @section = :items }
+
+  found = layout.find(:header, line) else return ends_header
+  if @draft.number is some(first) and found.number is some(number) and number != first {
+    @report(:conflict, line)
+  }
+
+  if @draft.number is none { @draft.number = found.number }
+  if @draft.time is none { @draft.time = found.time }
+  true
+}
+
+// A card slip often repeats the total, but a different one may be from another receipt.
+fn Slip.read_total(edit self, cents: Cents, line: Str) {
+  @section = :footer
+  first = @draft.total_cents else cents
+  @draft.total_cents = first
+  if cents != first { @report(:conflict, line) }
+}
+
+fn Slip.report(edit self, kind: ProblemKind, line: Str) {
+  @draft.problems.push(Problem { kind, line })
+}
+
+// Text with a total is answered even if its beginning is missing, so that no sale goes unnoticed.
+pub fn Slip.is_receipt(self) -> Bool { @has_begun or @draft.total_cents is not none }
+
+pub type Ending = whole | cut_short
+
+pub fn Slip.finish(take self, ending: Ending) -> Receipt {
+  // Half a receipt is never good.
+  claim if result.status is :good { (old self).has_begun and ending is :whole }
+
+  var draft = take @draft
+  if not @has_begun { draft.problems.push(Problem { kind: :no_begin }) }
+  if ending is :cut_short { draft.problems.push(Problem { kind: :cut_short }) }
+  receipt.judge(draft)
+}
