@@ -1,6 +1,7 @@
 // A cafe's layout and receipts, which the other tests share.
 import json
 import ./layout { Layout }
+import ./printer { Printer }
 import ./receipt { ProblemKind, Receipt }
 import ./splitter { Splitter }
 
@@ -29,8 +30,9 @@ pub fn layout_json(changes: Str = "") -> Text {
 // Reads text to its end. A bar separates its lines.
 pub fn read_all(text: Str, changes: Str = "") -> List<Receipt> {
   var splitter = Splitter.new(Layout.read(layout_json(changes))), receipts = List<Receipt>()
-  for line in text.split('|') {
-    if splitter.read_line(line) is some(receipt) { receipts.push(receipt) }
+  var printer = Printer.new()
+  for output in printer.print(text.replace("|", "\n")) + printer.stop() {
+    if splitter.read(output) is some(receipt) { receipts.push(receipt) }
   }
 
   if splitter.stop() is some(receipt) { receipts.push(receipt) }

@@ -1,5 +1,6 @@
 // These tests run the real main on a simulated network and clock.
-import server/scenarios { wait, write_bytes }
+import tasks
+import server/scenarios { checkpoint, send_sigterm, wait, write_bytes }
 import ./cafe
 
 fn with_server(scenario: fn()) {
@@ -33,5 +34,61 @@ test "a box that sends no layout loses its place" with scenarios {
     expect send("box", "") == ""
     wait(30s)
     expect send("box", "") == error_line("the connection was quiet for too long")
+  })
+}
+
+fn connect(connection: Str, changes: Str = "") {
+  expect send(connection, "{cafe.layout_json(changes)}\n") == ready
+}
+
+test "a sale comes back as soon as its last line has arrived" with scenarios {
+  with_server(() => {
+    connect("box")
+    expect send("box", "CORNER CAFE\r\nReceipt 7 09:30\r\nTea 2.") == ""
+    wait(12h)
+    expect send("box", "00\r\nTOTAL 2.00\r\nThank you\r\n")
+      == `{"type":"receipt","status":"good","number":"7","time":"09:30","items":[`
+        + `{"name":"Tea","quantity":1.000,"cents":200}`
+        + `],"taxes":[],"total_cents":200,"computed_cents":200,"problems":[]}`
+        + "\n"
+  })
+}
+
+test "boxes that print at once each get their own sale" with scenarios {
+  with_server(() => {
+    for i in 0..3 { connect("box-{i}", "\"begin\":[\"SHOP {i}\"]") }
+    replies = simulate(only: [], () => tasks.map_index(3, i => {
+      send("box-{i}", "SHOP {i}\nTea {i}.00\n") + send("box-{i}", "TOTAL {i}.00\nThank you\n")
+    }))
+
+    for i, reply in replies {
+      expect reply.lines().size == 1 and reply.contains(`"status":"good"`)
+      expect reply.contains("\"total_cents\":{i * 100},")
+    }
+  })
+}
+
+test "a shutdown answers the open receipt, and doesn't wait for the rest of it" with scenarios {
+  with_server(() => {
+    connect("box")
+    expect send("box", "CORNER CAFE\nTea 2.00\nTOTAL 2.00\n") == ""
+    since = checkpoint()
+    send_sigterm()
+    expect since.exit_codes() == [0]
+    expect checkpoint().at - since.at < 1000
+    reply = send("box", "")
+    expect reply.contains(`"problems":[{"kind":"cut_short"}]`)
+    expect reply.ends_with(error_line("the server is shutting down"))
+  })
+}
+
+test "a box that goes quiet for a day is told about its open receipt" with scenarios {
+  with_server(() => {
+    connect("box")
+    expect send("box", "CORNER CAFE\nTea 2.00\nTOTAL 2.00\n") == ""
+    wait(25h)
+    reply = send("box", "")
+    expect reply.contains(`"problems":[{"kind":"cut_short"}]`)
+    expect reply.ends_with(error_line("the connection was quiet for too long"))
   })
 }

@@ -13,6 +13,7 @@ pub type ProblemKind =
   | total_mismatch
   | conflict     // It has two different totals or numbers.
   | unread_line  // A line among the items fits no pattern.
+  | too_long     // It has too much text, or one of its lines does.
 
 pub data Problem { kind: ProblemKind, line: Text? = none }
 pub Problem is Json

@@ -5,6 +5,9 @@ import ./numbers { Cents }
 import ./pattern { Match }
 import ./receipt { Draft, Problem, ProblemKind, Receipt, Tax }
 
+const max_lines = 2_000
+const max_text_size = 128 << 10
+
 type Section = header | items | footer
 
 // The text since the last receipt ended. It may turn out to be a receipt, or just noise.
@@ -12,6 +15,9 @@ pub type Slip {
   pub readonly has_begun: Bool = false,
   section: Section = :header,
   draft: Draft = Draft {},
+  text_size: Int = 0,
+  is_full: Bool = false,
+  has_long_line: Bool = false,
 }
 
 pub fn Slip.new() -> Slip { Slip {} }
@@ -19,13 +25,14 @@ pub fn Slip.new() -> Slip { Slip {} }
 // Starts a slip with a line that the layout calls the beginning of a receipt.
 pub fn Slip.begin(layout: Layout, line: Str) -> Slip {
   var slip = Slip { has_begun: true }
-  slip.draft.lines.push(line)
+  slip.keep(line)
   _ = slip.read_heading(layout, line)
   slip
 }
 
 pub fn Slip.read(edit self, layout: Layout, line: Str) {
-  @draft.lines.push(line)
+  @keep(line)
+  if @is_full { return }
   if @read_heading(layout, line) or layout.matches(:ignore, line) { return }
   if layout.matches(:subtotal, line) { return }
   if layout.find(:total, line) is some(found) { return @read_total(amount_of(found), line) }
@@ -45,6 +52,16 @@ pub fn Slip.read(edit self, layout: Layout, line: Str) {
     @report(:unread_line, line)
   }
 }
+
+// Keeps a line for review. Once one doesn't fit, the slip is full and the rest aren't read.
+fn Slip.keep(edit self, line: Str) {
+  if @draft.lines.size == max_lines or line.size > max_text_size - @text_size { @is_full = true }
+  if @is_full { return }
+  @draft.lines.push(line)
+  @text_size += line.size
+}
+
+pub fn Slip.note_long_line(edit self) { @has_long_line = true }
 
 fn amount_of(found: Match) -> Cents {
   found.cents else panic("this role's patterns need an amount")
@@ -78,7 +95,8 @@ fn Slip.report(edit self, kind: ProblemKind, line: Str) {
 }
 
 // Text with a total is answered even if its beginning is missing, so that no sale goes unnoticed.
-pub fn Slip.is_receipt(self) -> Bool { @has_begun or @draft.total_cents is not none }
+// So is text that filled the slip, since its total wouldn't have been read.
+pub fn Slip.is_receipt(self) -> Bool { @has_begun or @draft.total_cents is not none or @is_full }
 
 pub type Ending = whole | cut_short
 
@@ -89,5 +107,6 @@ pub fn Slip.finish(take self, ending: Ending) -> Receipt {
   var draft = take @draft
   if not @has_begun { draft.problems.push(Problem { kind: :no_begin }) }
   if ending is :cut_short { draft.problems.push(Problem { kind: :cut_short }) }
+  if @is_full or @has_long_line { draft.problems.push(Problem { kind: :too_long }) }
   receipt.judge(draft)
 }

@@ -1,5 +1,6 @@
 // Finds where receipts begin and end in one printer's lines.
 import ./layout { Layout }
+import ./printer { Output }
 import ./receipt { Receipt }
 import ./slip { Ending, Slip }
 
@@ -7,8 +8,18 @@ pub type Splitter { layout: Layout, slip: Slip = Slip.new() }
 
 pub fn Splitter.new(take layout: Layout) -> Splitter { Splitter { layout } }
 
-// Returns the receipt that this line ends or interrupts, if there is one.
-pub fn Splitter.read_line(edit self, line: Str) -> Receipt? {
+// Returns the receipt that this ends or interrupts, if there is one.
+pub fn Splitter.read(edit self, output: Output) -> Receipt? {
+  match output {
+    :line(line) => @read_line(line)
+    :overflow => {
+      @slip.note_long_line()
+      none
+    }
+  }
+}
+
+fn Splitter.read_line(edit self, line: Str) -> Receipt? {
   if line.is_blank() { return none }
 
   // Some registers print the same rule above and below a receipt.

@@ -27,3 +27,13 @@ test "the first line can have the number, and the total can be the last line" {
   [sale] = read_all("Receipt 7 09:30|Tea 2.00|TOTAL 2.00", changes) else panic("expected one")
   expect sale.status == :good and sale.number == "7"
 }
+
+test "a receipt that's too long is reported, and the next one is read" {
+  filler = each("---|".repeat(1_997), ("-".repeat(500) + "|").repeat(300), "-".repeat(513))
+  receipts = read_all("CORNER CAFE|Tea 2.00|TOTAL 2.00|{filler}|Thank you|{tea}")
+  expect receipts.map(problems_of) == [[:too_long], []]
+}
+
+test "a receipt can have 2,000 lines" {
+  expect cafe.read_one("Tea 1.00|".repeat(1_997) + "TOTAL 1997.00").status == :good
+}

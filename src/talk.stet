@@ -1,12 +1,18 @@
-// Handles one box's connection, which begins with a line that describes the layout. Each reply is
-// a line of JSON.
+// Handles one box's connection, which has a line that describes the layout, and then the printer's
+// text. Each reply is a line of JSON.
 import json { Json }
 import net
 import tasks
 import server/listener
 import ./layout { Layout }
+import ./printer { Printer }
+import ./receipt { Receipt }
+import ./splitter { Splitter }
 
 const max_layout_size = 16 << 10
+
+// Other connections get a turn between chunks.
+const chunk_size = 1 << 10
 
 // A shop can be quiet all night, so a box keeps its place unless the server needs it for another.
 pub const options: listener.Options = listener.Options {
@@ -21,7 +27,7 @@ pub const options: listener.Options = listener.Options {
 const layout_timeout = 30s
 
 data Refusal { message: Text }
-type Reply = ready | error(Refusal)
+type Reply = ready | receipt(Receipt) | error(Refusal)
 Reply is Json { tag = :member("type") }
 
 fn Reply.line(self) -> Text { "{json.encode(self)}\n" }
@@ -29,11 +35,34 @@ fn Reply.line(self) -> Text { "{json.encode(self)}\n" }
 pub fn handle_connection(edit connection: listener.Connection) {
   connection.idle_timeout = layout_timeout
   connection.mark_idle()
-  _ = Layout.read(connection.read_line(max_layout_size)) catch json.Error(e) {
+  described = Layout.read(connection.read_line(max_layout_size)) catch json.Error(e) {
     return connection.send(Reply.error(Refusal { message: e.public_message() }).line())
   }
 
   connection.send(Reply.ready.line())
+  connection.idle_timeout = options.idle_timeout
+  read_receipts(edit connection, described)
+}
+
+fn read_receipts(edit connection: listener.Connection, take described: Layout) {
+  var printer = Printer.new(), splitter = Splitter.new(described)
+  loop {
+    connection.mark_idle()
+    bytes = connection.read_some(chunk_size) catch reason {
+      // However the text stops, the box hears about the receipt that was open, if it still can.
+      for output in printer.stop() { send_receipt(edit connection, splitter.read(output)) }
+      send_receipt(edit connection, splitter.stop())
+      connection.flush()
+      connection.mark_idle()
+      fail reason
+    }
+
+    for output in printer.print(bytes) { send_receipt(edit connection, splitter.read(output)) }
+  }
+}
+
+fn send_receipt(edit connection: listener.Connection, finished: Receipt?) {
+  if finished is some(receipt) { connection.send(Reply.receipt(receipt).line()) }
 }
 
 // The listener calls this whenever a connection ends, unless handle_connection returned normally.
