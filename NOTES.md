@@ -6,6 +6,9 @@
   answered twice.
 - **Can a void take back part of a line,** such as one of three coffees? The spec says that it cancels
   an item, so here it cancels a whole line or nothing, and a partial void sends the sale to review.
+- **Whose is a mark that follows a paper jam?** If a receipt is interrupted by the next, a mark below
+  its first item (or anywhere, if it has none) may be the next one's banner. Both are set apart,
+  since the spec forbids counting a reprint, though this can hide a real sale.
 
 ## Rules that must always hold
 1. A sale is marked good only when its items, discounts and tax equal the printed total to the cent.

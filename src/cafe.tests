@@ -9,6 +9,9 @@ const cafe_members = `
   "begin": ["CORNER CAFE"],
   "end": ["Thank you"],
   "header": ["Receipt {number} {time}"],
+  "reprint": ["{*}REPRINT{*}"],
+  "practice": ["Training mode"],
+  "other": ["Z report"],
   "ignore": ["---{*}"],
   "item": ["{quantity} x {name} {amount}", "{name} {amount}"],
   "subtotal": ["Subtotal {amount}"],

@@ -13,6 +13,9 @@ pub table Role | is_required: Bool | needs: [Field]   | allows: [Field] {
   begin        | true              | []               | []
   end          | true              | []               | []
   header       | false             | []               | [:number, :time]
+  reprint      | false             | []               | []
+  practice     | false             | []               | []
+  other        | false             | []               | []
   header_end   | false             | []               | []
   ignore       | false             | []               | []
   item         | true              | [:name, :amount] | [:quantity]

@@ -1,9 +1,11 @@
 // The answer for one receipt. Only this module can make one, so only it decides what's good.
 import json { Json }
 import ./basket { Basket, Item }
+import ./marks { Marks }
 import ./numbers { Cents }
 
-pub type Status = good | review
+// Only the first two are new sales.
+pub type Status = good | review | reprint | practice | other
 pub Status is Json
 
 pub type ProblemKind =
@@ -23,6 +25,7 @@ pub Tax is Json
 
 // All that was read from a receipt, before it's judged.
 pub data Draft {
+  marks: Marks = Marks {},
   number: Text? = none,
   time: Text? = none,
   basket: Basket = Basket.new(),
@@ -41,7 +44,7 @@ pub type Receipt {
   pub readonly total_cents: Cents?,
   pub readonly computed_cents: Int,
   pub readonly problems: List<Problem>,
-  pub readonly lines: List<Text>?,  // The printed text, if someone has to review it.
+  pub readonly lines: List<Text>?,  // The printed text, if there are problems.
 }
 
 pub Receipt is Json
@@ -56,7 +59,12 @@ spec fn adds_up(receipt: Receipt) -> Bool {
 
 pub fn judge(draft: Draft) -> Receipt {
   // A sale is good exactly when it adds up to the cent, and nothing else was wrong with it.
-  claim (result.status is :good) == (adds_up(result) and draft.problems.is_empty())
+  claim (result.status is :good)
+    == (adds_up(result) and draft.problems.is_empty() and not draft.marks.has_any())
+
+  // A marked receipt is never a new sale, and an unmarked one always is.
+  claim (result.status is :good | :review) == not draft.marks.has_any()
+  claim (result.status is :reprint) == draft.marks.is_reprint
 
   // The answer holds what was read. Nothing is adjusted to make it add up.
   claim result.items == draft.basket.items and result.taxes == draft.taxes
@@ -70,7 +78,7 @@ pub fn judge(draft: Draft) -> Receipt {
     some(total) => if total != computed_cents { problems.push(Problem { kind: :total_mismatch }) }
   }
 
-  status: Status = if problems.is_empty() { :good } else { :review }
+  status = status_of(draft.marks, problems)
   Receipt {
     status,
     number: draft.number,
@@ -80,6 +88,13 @@ pub fn judge(draft: Draft) -> Receipt {
     total_cents: draft.total_cents,
     computed_cents,
     problems,
-    lines: if status is :review { draft.lines } else { none },
+    lines: if problems.is_empty() { none } else { draft.lines },
   }
+}
+
+fn status_of(marks: Marks, problems: [Problem]) -> Status {
+  if marks.is_reprint { return :reprint }
+  if marks.is_practice { return :practice }
+  if marks.is_other { return :other }
+  if problems.is_empty() { :good } else { :review }
 }

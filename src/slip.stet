@@ -1,6 +1,7 @@
 // Reads the lines of one receipt, from its header to its footer.
 import ./basket { Item }
 import ./layout { Layout, Role }
+import ./marks { Marks, includes }
 import ./numbers { Cents }
 import ./pattern { Match }
 import ./receipt { Draft, Problem, ProblemKind, Receipt, Tax }
@@ -15,25 +16,43 @@ pub type Slip {
   pub readonly has_begun: Bool = false,
   section: Section = :header,
   draft: Draft = Draft {},
+  // The marks that may be a banner above the next receipt, if that one interrupts this slip.
+  pub readonly loose_marks: Marks = Marks {},
   text_size: Int = 0,
   is_full: Bool = false,
   has_long_line: Bool = false,
 }
+  claim @has_begun or includes(@loose_marks, @draft.marks)
 
 pub fn Slip.new() -> Slip { Slip {} }
 
 // Starts a slip with a line that the layout calls the beginning of a receipt.
-pub fn Slip.begin(layout: Layout, line: Str) -> Slip {
-  var slip = Slip { has_begun: true }
+pub fn Slip.begin(layout: Layout, line: Str, banner: Marks) -> Slip {
+  var marks = banner
+  marks.add(Marks.in_line(layout, line))
+  var slip = Slip { has_begun: true, draft: Draft { marks }, loose_marks: marks }
   slip.keep(line)
   _ = slip.read_heading(layout, line)
   slip
 }
 
 pub fn Slip.read(edit self, layout: Layout, line: Str) {
+  // A mark always counts, whatever else its line is and however full the slip is.
+  claim includes(@marks(), Marks.in_line(layout, line)) and includes(@marks(), (old self).marks())
+
+  marks = Marks.in_line(layout, line)
+  @draft.marks.add(marks)
+  @loose_marks.add(marks)
   @keep(line)
-  if @is_full { return }
-  if @read_heading(layout, line) or layout.matches(:ignore, line) { return }
+  if not @is_full and not @read_heading(layout, line) and not marks.has_any() {
+    @read_body(layout, line)
+  }
+}
+
+pub fn Slip.marks(self) -> Marks { @draft.marks }
+
+fn Slip.read_body(edit self, layout: Layout, line: Str) {
+  if layout.matches(:ignore, line) { return }
   if layout.matches(:subtotal, line) { return }
   if layout.find(:total, line) is some(found) { return @read_total(amount_of(found), line) }
 
@@ -43,6 +62,9 @@ pub fn Slip.read(edit self, layout: Layout, line: Str) {
     @draft.taxes.push(Tax { name: found.name else found.label, cents: amount_of(found) })
   } else if layout.find(:item, line) is some(found) {
     @section = :items
+
+    // Once a receipt has an item, the marks above that can only be its own.
+    if @has_begun and @draft.basket.items.is_empty() { @loose_marks = Marks {} }
     @draft.basket.add_item(Item {
       name: found.name else found.label,
       quantity: found.quantity else 1,
@@ -103,6 +125,7 @@ pub type Ending = whole | cut_short
 pub fn Slip.finish(take self, ending: Ending) -> Receipt {
   // Half a receipt is never good.
   claim if result.status is :good { (old self).has_begun and ending is :whole }
+  claim (result.status is :good | :review) == not (old self).marks().has_any()
 
   var draft = take @draft
   if not @has_begun { draft.problems.push(Problem { kind: :no_begin }) }

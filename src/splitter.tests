@@ -20,6 +20,10 @@ test "the same line can begin and end a receipt" {
   framed = "===|Tea 2.00|TOTAL 2.00|==="
   receipts = read_all("{framed}|{framed}", `"begin": ["==="], "end": ["==="]`)
   expect receipts.map(problems_of) == [[], []]
+
+  // A box that connects partway through a receipt falls back into step.
+  late = read_all("TOTAL 2.00|===|{framed}", `"begin": ["==="], "end": ["==="]`)
+  expect late.last()?.status == :good
 }
 
 test "the first line can have the number, and the total can be the last line" {

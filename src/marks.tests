@@ -1,0 +1,54 @@
+import ./cafe { read_all, read_one }
+import ./receipt { Status }
+
+const tea = "CORNER CAFE|Tea 2.00|TOTAL 2.00|Thank you"
+
+fn statuses(text: Str, changes: Str = "") -> List<Status> {
+  read_all(text, changes).map(receipt => receipt.status)
+}
+
+test "a mark anywhere above a receipt's end sets it apart, and no other" {
+  (mark, status) = each(
+    ("** REPRINT **", Status.reprint),
+    ("Training mode", Status.practice),
+    ("Z report", Status.other),
+  )
+  var lines = tea.split('|').map(line => "{line}")
+  lines.insert(each(0..4), mark)
+  expect statuses("{tea}|{lines.join("|")}|{tea}") == [:good, status, :good]
+}
+
+test "a reprint is still itemized, and is a reprint whatever else it is" {
+  reprint = read_one("Training mode|REPRINT|Tea 2.00|TOTAL 9.00")
+  expect reprint.status == :reprint and reprint.items.size == 1
+}
+
+test "a mark counts on a line that's something else too" {
+  expect read_one("Receipt 7 REPRINT|Tea 2.00|TOTAL 2.00").status == :reprint
+  expect read_one("--- REPRINT ---|Tea 2.00|TOTAL 2.00").status == :reprint
+  marked = each(tea.replace("CAFE", "CAFE REPRINT"), tea + " REPRINT")
+  expect statuses(marked, `"begin": ["CORNER{*}"], "end": ["Thank{*}"]`) == [:reprint]
+}
+
+test "a banner reaches its receipt past lines that look like a sale's" {
+  between = each("Printed at 12.30", "Thank you", "TOTAL 2.00", "---|".repeat(3_000))
+  expect statuses("REPRINT|{between}|{tea}").last() == :reprint
+}
+
+test "a banner that follows a paper jam marks the next receipt" {
+  jammed = each("CORNER CAFE", "CORNER CAFE|Tea 2.00", "CORNER CAFE|Tea 2.00|TOTAL 2.00")
+  expect statuses("{jammed}|REPRINT|{tea}|{tea}")[1..] == [:reprint, :good]
+}
+
+test "a reprint that jams doesn't mark the next receipt" {
+  jammed = each("REPRINT|CORNER CAFE|Tea 2.00", "CORNER CAFE|REPRINT|Tea 2.00")
+  expect statuses("{jammed}|{tea}") == [:reprint, :good]
+}
+
+test "a mark isn't lost when the first line is printed twice" {
+  expect statuses("REPRINT|CORNER CAFE|{tea}") == [:reprint, :reprint]
+}
+
+test "a mark counts in a receipt that's too long to read" {
+  expect read_one("---|".repeat(3_000) + "REPRINT").status == :reprint
+}
