@@ -1,5 +1,6 @@
 // A cafe's layout and receipts, which the other tests share.
 import json
+import ./basket { Charge, Item }
 import ./layout { Layout }
 import ./printer { Printer }
 import ./receipt { ProblemKind, Receipt }
@@ -14,6 +15,9 @@ const cafe_members = `
   "other": ["Z report"],
   "ignore": ["---{*}"],
   "item": ["{quantity} x {name} {amount}", "{name} {amount}"],
+  "extra": ["+ {name} {amount}", "+ {name}"],
+  "discount": ["Promo{*} {amount}", "Coupon {item} {amount}"],
+  "sale_discount": ["Loyalty {amount}"],
   "subtotal": ["Subtotal {amount}"],
   "tax": ["Tax{*} {amount}"],
   "total": ["TOTAL {amount}"]
@@ -51,3 +55,15 @@ pub fn read_one(body: Str, changes: Str = "") -> Receipt {
 pub fn problems_of(receipt: Receipt) -> List<ProblemKind> {
   receipt.problems.map(problem => problem.kind)
 }
+
+// A receipt's items and then its own discounts, as in "Tea 200 (Milk 20, Promo -50); Loyalty -10".
+pub fn outline(receipt: Receipt) -> Text {
+  (receipt.items.map(outline_item) + receipt.discounts.map(outline_charge)).join("; ")
+}
+
+fn outline_item(item: Item) -> Text {
+  charges = (item.extras + item.discounts).map(outline_charge)
+  "{item.name} {item.cents}" + if charges.is_empty() { "" } else { " ({charges.join(", ")})" }
+}
+
+fn outline_charge(charge: Charge) -> Text { "{charge.name} {charge.cents}" }

@@ -9,6 +9,7 @@ pub table Field | label: Str | is_text: Bool {
   number        | "number"   | true
   time          | "time"     | true
   name          | "name"     | true
+  item          | "item"     | true
   quantity      | "quantity" | false
   amount        | "amount"   | false
 }
@@ -61,10 +62,16 @@ pub data Match {
   number: Text? = none,
   time: Text? = none,
   name: Text? = none,
+  item: Text? = none,
   quantity: Quantity? = none,
   cents: Cents? = none,
   label: Text = "",  // All of the line but its amount.
 }
+
+pub fn Match.name_or_label(self) -> Text { @name else @label }
+
+// This is only for a role whose patterns need an amount.
+pub fn Match.amount(self) -> Cents { @cents else panic("the pattern has no amount") }
 
 pub fn Pattern.match_line(self, printed: Str, style: NumberStyle) -> Match? {
   line = printed.trim_end()
@@ -78,6 +85,7 @@ pub fn Pattern.match_line(self, printed: Str, style: NumberStyle) -> Match? {
       :number => found.number = tidy(text)
       :time => found.time = tidy(text)
       :name => found.name = tidy(text)
+      :item => found.item = tidy(text)
       :quantity => found.quantity = style.scan_quantity(text)?.value
       :amount => {
         found.cents = style.scan_amount(text)?.value

@@ -1,6 +1,6 @@
 // The answer for one receipt. Only this module can make one, so only it decides what's good.
 import json { Json }
-import ./basket { Basket, Item }
+import ./basket { Basket, Charge, Item }
 import ./marks { Marks }
 import ./numbers { Cents }
 
@@ -15,7 +15,9 @@ pub type ProblemKind =
   | total_mismatch
   | conflict     // It has two different totals or numbers.
   | unread_line  // A line among the items fits no pattern.
-  | too_long     // It has too much text, or one of its lines does.
+  | unmatched_extra
+  | unmatched_discount
+  | too_long  // It has too much text, or one of its lines does.
 
 pub data Problem { kind: ProblemKind, line: Text? = none }
 pub Problem is Json
@@ -40,6 +42,7 @@ pub type Receipt {
   pub readonly number: Text?,
   pub readonly time: Text?,
   pub readonly items: List<Item>,
+  pub readonly discounts: List<Charge>,
   pub readonly taxes: List<Tax>,
   pub readonly total_cents: Cents?,
   pub readonly computed_cents: Int,
@@ -49,12 +52,21 @@ pub type Receipt {
 
 pub Receipt is Json
 
-spec fn amount_due(items: [Item], taxes: [Tax]) -> Int {
-  items.sum(item => item.cents) + taxes.sum(tax => tax.cents)
+// The sum is written out here again, so that a slip in the basket's own sums can't change both.
+spec fn amount_due(receipt: Receipt) -> Int {
+  receipt.items.sum(item => item_due(item))
+    + charges_due(receipt.discounts)
+    + receipt.taxes.sum(tax => tax.cents)
 }
 
+spec fn item_due(item: Item) -> Int {
+  item.cents + charges_due(item.extras) + charges_due(item.discounts)
+}
+
+spec fn charges_due(charges: [Charge]) -> Int { charges.sum(charge => charge.cents) }
+
 spec fn adds_up(receipt: Receipt) -> Bool {
-  receipt.total_cents is some(total) and total == amount_due(receipt.items, receipt.taxes)
+  receipt.total_cents is some(total) and total == amount_due(receipt)
 }
 
 pub fn judge(draft: Draft) -> Receipt {
@@ -67,11 +79,10 @@ pub fn judge(draft: Draft) -> Receipt {
   claim (result.status is :reprint) == draft.marks.is_reprint
 
   // The answer holds what was read. Nothing is adjusted to make it add up.
-  claim result.items == draft.basket.items and result.taxes == draft.taxes
-  claim result.total_cents == draft.total_cents
+  claim result.items == draft.basket.items and result.discounts == draft.basket.discounts
+  claim result.taxes == draft.taxes and result.total_cents == draft.total_cents
 
-  computed_cents =
-    draft.basket.items.sum(item => Int(item.cents)) + draft.taxes.sum(tax => Int(tax.cents))
+  computed_cents = draft.basket.net_cents() + draft.taxes.sum(tax => Int(tax.cents))
   var problems = draft.problems
   match draft.total_cents {
     none => problems.push(Problem { kind: :no_total })
@@ -84,6 +95,7 @@ pub fn judge(draft: Draft) -> Receipt {
     number: draft.number,
     time: draft.time,
     items: draft.basket.items,
+    discounts: draft.basket.discounts,
     taxes: draft.taxes,
     total_cents: draft.total_cents,
     computed_cents,

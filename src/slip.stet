@@ -1,9 +1,8 @@
 // Reads the lines of one receipt, from its header to its footer.
-import ./basket { Item }
-import ./layout { Layout, Role }
+import ./entries { Entry }
+import ./layout { Layout }
 import ./marks { Marks, includes }
 import ./numbers { Cents }
-import ./pattern { Match }
 import ./receipt { Draft, Problem, ProblemKind, Receipt, Tax }
 
 const max_lines = 2_000
@@ -16,6 +15,7 @@ pub type Slip {
   pub readonly has_begun: Bool = false,
   section: Section = :header,
   draft: Draft = Draft {},
+  entries: List<Entry> = [],
   // The marks that may be a banner above the next receipt, if that one interrupts this slip.
   pub readonly loose_marks: Marks = Marks {},
   text_size: Int = 0,
@@ -53,26 +53,24 @@ pub fn Slip.marks(self) -> Marks { @draft.marks }
 
 fn Slip.read_body(edit self, layout: Layout, line: Str) {
   if layout.matches(:ignore, line) { return }
-  if layout.matches(:subtotal, line) { return }
-  if layout.find(:total, line) is some(found) { return @read_total(amount_of(found), line) }
+  if layout.find(:total, line) is some(found) { return @read_total(found.amount(), line) }
 
   // Payments and tax summaries come after the total, and look like items and taxes.
   if @section is :footer or (@section is :header and layout.has(:header_end)) { return }
   if layout.find(:tax, line) is some(found) {
-    @draft.taxes.push(Tax { name: found.name else found.label, cents: amount_of(found) })
-  } else if layout.find(:item, line) is some(found) {
-    @section = :items
-
-    // Once a receipt has an item, the marks above that can only be its own.
-    if @has_begun and @draft.basket.items.is_empty() { @loose_marks = Marks {} }
-    @draft.basket.add_item(Item {
-      name: found.name else found.label,
-      quantity: found.quantity else 1,
-      cents: amount_of(found),
-    })
+    @draft.taxes.push(Tax { name: found.name_or_label(), cents: found.amount() })
+  } else if Entry.read(layout, line) is some(entry) {
+    @add_entry(entry)
   } else if @section is not :header {
     @report(:unread_line, line)
   }
+}
+
+fn Slip.add_entry(edit self, take entry: Entry) {
+  // Once a receipt has an item, the marks above that can only be its own.
+  if @has_begun and @entries.is_empty() { @loose_marks = Marks {} }
+  @section = :items
+  @entries.push(entry)
 }
 
 // Keeps a line for review. Once one doesn't fit, the slip is full and the rest aren't read.
@@ -84,10 +82,6 @@ fn Slip.keep(edit self, line: Str) {
 }
 
 pub fn Slip.note_long_line(edit self) { @has_long_line = true }
-
-fn amount_of(found: Match) -> Cents {
-  found.cents else panic("this role's patterns need an amount")
-}
 
 // Reads a line that's about the receipt as a whole, and returns whether it was one.
 fn Slip.read_heading(edit self, layout: Layout, line: Str) -> Bool {
@@ -128,6 +122,7 @@ pub fn Slip.finish(take self, ending: Ending) -> Receipt {
   claim (result.status is :good | :review) == not (old self).marks().has_any()
 
   var draft = take @draft
+  entries.itemize(edit draft, @entries)
   if not @has_begun { draft.problems.push(Problem { kind: :no_begin }) }
   if ending is :cut_short { draft.problems.push(Problem { kind: :cut_short }) }
   if @is_full or @has_long_line { draft.problems.push(Problem { kind: :too_long }) }

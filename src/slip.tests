@@ -1,3 +1,4 @@
+import ./basket { Item }
 import ./cafe { problems_of, read_one }
 
 test "a sale is itemized" {

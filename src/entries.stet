@@ -1,0 +1,59 @@
+// The lines of a receipt that fill its basket.
+import ./basket { Basket, Charge, Item }
+import ./layout { Layout, Role }
+import ./pattern { Match }
+import ./receipt { Draft, Problem, ProblemKind }
+
+// An item's pattern fits most lines that have an amount, so it's tried last.
+pub table Kind  | role: Role {
+  subtotal      | :subtotal
+  sale_discount | :sale_discount
+  discount      | :discount
+  extra         | :extra
+  item          | :item
+}
+
+pub data Entry { kind: Kind, found: Match, line: Text }
+
+pub fn Entry.read(layout: Layout, line: Str) -> Entry? {
+  for kind in Kind.all {
+    if layout.find(kind.role, line) is some(found) { return Entry { kind, found, line } }
+  }
+
+  none
+}
+
+// Adds the entries to the draft's basket in order, and reports each one that has no item to go to.
+pub fn itemize(edit draft: Draft, entries: [Entry]) {
+  var follows_subtotal = false
+  for entry in entries {
+    if entry.kind is :subtotal | :item { follows_subtotal = entry.kind is :subtotal }
+    if entry.add_to(edit draft.basket, follows_subtotal) is some(kind) {
+      draft.problems.push(Problem { kind, line: entry.line })
+    }
+  }
+}
+
+fn Entry.add_to(self, edit basket: Basket, follows_subtotal: Bool) -> ProblemKind? {
+  found = @found
+  name = found.name_or_label()
+  match @kind {
+    :subtotal => {}
+    :item => basket.add_item(Item { name, quantity: found.quantity else 1, cents: found.amount() })
+    :extra => {
+      extra = Charge { name, cents: found.cents else 0 }
+      if follows_subtotal or not basket.add_extra(extra) { return :unmatched_extra }
+    }
+    :discount | :sale_discount => {
+      // Registers print a discount with a minus or without one.
+      discount = Charge { name, cents: -found.amount().abs() }
+      if @kind is :sale_discount or (follows_subtotal and found.item is none) {
+        basket.add_sale_discount(discount)
+      } else if not basket.add_discount(discount, found.item) {
+        return :unmatched_discount
+      }
+    }
+  }
+
+  none
+}
