@@ -18,6 +18,7 @@ const cafe_members = `
   "extra": ["+ {name} {amount}", "+ {name}"],
   "discount": ["Promo{*} {amount}", "Coupon {item} {amount}"],
   "sale_discount": ["Loyalty {amount}"],
+  "void": ["VOID LAST", "VOID {amount}", "VOID {quantity} x {name} {amount}", "VOID {name} {amount}"],
   "subtotal": ["Subtotal {amount}"],
   "tax": ["Tax{*} {amount}"],
   "total": ["TOTAL {amount}"]
@@ -57,13 +58,21 @@ pub fn problems_of(receipt: Receipt) -> List<ProblemKind> {
 }
 
 // A receipt's items and then its own discounts, as in "Tea 200 (Milk 20, Promo -50); Loyalty -10".
+// A tilde marks what was voided.
 pub fn outline(receipt: Receipt) -> Text {
   (receipt.items.map(outline_item) + receipt.discounts.map(outline_charge)).join("; ")
 }
 
 fn outline_item(item: Item) -> Text {
   charges = (item.extras + item.discounts).map(outline_charge)
-  "{item.name} {item.cents}" + if charges.is_empty() { "" } else { " ({charges.join(", ")})" }
+  "{strike(item.is_voided)}{item.name} {item.cents}"
+    + if charges.is_empty() { "" } else { " ({charges.join(", ")})" }
 }
 
-fn outline_charge(charge: Charge) -> Text { "{charge.name} {charge.cents}" }
+fn outline_charge(charge: Charge) -> Text {
+  "{strike(charge.is_voided)}{charge.name} {charge.cents}"
+}
+
+fn strike(is_voided: Bool) -> Str {
+  if is_voided { "~" } else { "" }
+}

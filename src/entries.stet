@@ -1,5 +1,5 @@
 // The lines of a receipt that fill its basket.
-import ./basket { Basket, Charge, Item }
+import ./basket { Basket, Charge, Item, Void }
 import ./layout { Layout, Role }
 import ./pattern { Match }
 import ./receipt { Draft, Problem, ProblemKind }
@@ -7,6 +7,7 @@ import ./receipt { Draft, Problem, ProblemKind }
 // An item's pattern fits most lines that have an amount, so it's tried last.
 pub table Kind  | role: Role {
   subtotal      | :subtotal
+  void          | :void
   sale_discount | :sale_discount
   discount      | :discount
   extra         | :extra
@@ -40,6 +41,10 @@ fn Entry.add_to(self, edit basket: Basket, follows_subtotal: Bool) -> ProblemKin
   match @kind {
     :subtotal => {}
     :item => basket.add_item(Item { name, quantity: found.quantity else 1, cents: found.amount() })
+    :void => {
+      void = Void { name: found.name, quantity: found.quantity, cents: found.cents }
+      if basket.void(void) is :nothing { return :unmatched_void }
+    }
     :extra => {
       extra = Charge { name, cents: found.cents else 0 }
       if follows_subtotal or not basket.add_extra(extra) { return :unmatched_extra }

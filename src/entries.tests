@@ -42,3 +42,63 @@ test "a discount is reported if no item can take it" {
 test "an item can be free after its discount" {
   expect read_one("Tea 2.00|+ Milk 0.20|Promo -2.20|TOTAL 0.00").status == :good
 }
+
+// The outline of a sale that has to be good.
+fn good(body: Str) -> Text {
+  sale = read_one(body)
+  if sale.status is :good { outline(sale) } else { "not good: {problems_of(sale)}" }
+}
+
+test "a void cancels only the latest of the items that match it" {
+  void = each("VOID Tea -2.00", "VOID TEA 2.00", "VOID 1 x Tea -2.00", "VOID -2.00")
+  expect good("Tea 2.00|Tea 2.00|Bun 1.00|{void}|Tea 2.00|TOTAL 5.00")
+    == "Tea 200; ~Tea 200; Bun 100; Tea 200"
+}
+
+test "each void cancels another item" {
+  void = each("VOID Tea -2.00", "VOID LAST")
+  expect good("Tea 2.00|Tea 2.00|{void}|{void}|TOTAL 0.00") == "~Tea 200; ~Tea 200"
+}
+
+test "a void that matches nothing above it cancels nothing, and is reported" {
+  body = each(
+    "VOID Tea -2.00|Tea 2.00",
+    "Tea 2.00|VOID Bun -2.00",
+    "Tea 2.00|VOID Tea -2.01",
+    "2 x Tea 2.00|VOID 1 x Tea -2.00",
+    "2 x Tea 2.00|VOID 1 x Tea -1.00",
+    "Bun 1.00|Tea 2.00|VOID Bun -1.00|VOID Bun -1.00",
+  )
+  expect problems_of(read_one("{body}|TOTAL 2.00")) == [:unmatched_void]
+}
+
+test "a voided item takes its extras and discounts with it" {
+  expect good(
+    "Burger 5.00|+ Cheese 0.50|Promo -1.00|Tea 2.00|VOID Burger {each("-5.00", "-4.50")}|TOTAL 2.00"
+  ) == "~Burger 500 (Cheese 50, Promo -100); Tea 200"
+}
+
+test "a void's amount tells two of the same item apart" {
+  burgers = "Burger 5.00|Burger 5.00|+ Cheese 0.50|Burger 5.00|+ Egg 0.70"
+  expect good("{burgers}|VOID Burger -5.00|VOID Burger -5.50|TOTAL 5.70")
+    == "~Burger 500; ~Burger 500 (Cheese 50); Burger 500 (Egg 70)"
+}
+
+test "the lines under a void are about the voided item, and not another" {
+  under = each("+ Cheese -0.50|Promo 1.00", "VOID Cheese -0.50|VOID Promo 1.00")
+  expect good(
+    "Burger 5.00|+ Cheese 0.50|Promo -1.00|Toast 2.00|+ Cheese 0.50|VOID Burger -5.00|{under}|TOTAL 2.50"
+  ) == "~Burger 500 (~Cheese 50, ~Promo -100); Toast 200 (Cheese 50)"
+  expect problems_of(read_one("Tea 2.00|Bun 1.00|VOID LAST|+ Jam|TOTAL 2.00")) == [:unmatched_extra]
+}
+
+test "an extra or a discount can be voided by itself" {
+  expect good(
+    "Tea 2.00|+ Milk 0.20|Loyalty -0.10|Bun 1.00|VOID Milk -0.20|VOID Loyalty 0.10|TOTAL 3.00"
+  ) == "Tea 200 (~Milk 20); Bun 100; ~Loyalty -10"
+}
+
+test "a coupon passes over a voided item" {
+  expect good("Tea 2.00|Tea 2.00|VOID LAST|Coupon Tea -0.50|TOTAL 1.50")
+    == "Tea 200 (Coupon Tea -50); ~Tea 200"
+}

@@ -22,6 +22,7 @@ pub table Role  | is_required: Bool | needs: [Field]   | allows: [Field] {
   extra         | false             | [:name]          | [:amount]
   discount      | false             | [:amount]        | [:name, :item]
   sale_discount | false             | [:amount]        | [:name]
+  void          | false             | []               | [:name, :quantity, :amount]
   subtotal      | false             | []               | [:amount]
   tax           | false             | [:amount]        | [:name]
   total         | true              | [:amount]        | []

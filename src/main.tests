@@ -48,7 +48,7 @@ test "a sale comes back as soon as its last line has arrived" with scenarios {
     wait(12h)
     expect send("box", "00\r\nTOTAL 2.00\r\nThank you\r\n")
       == `{"type":"receipt","status":"good","number":"7","time":"09:30","items":[`
-        + `{"name":"Tea","quantity":1.000,"cents":200,"extras":[],"discounts":[]}`
+        + `{"name":"Tea","quantity":1.000,"cents":200,"voided":false,"extras":[],"discounts":[]}`
         + `],"discounts":[],"taxes":[],"total_cents":200,"computed_cents":200,"problems":[]}`
         + "\n"
   })

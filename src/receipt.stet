@@ -17,6 +17,7 @@ pub type ProblemKind =
   | unread_line  // A line among the items fits no pattern.
   | unmatched_extra
   | unmatched_discount
+  | unmatched_void
   | too_long  // It has too much text, or one of its lines does.
 
 pub data Problem { kind: ProblemKind, line: Text? = none }
@@ -54,7 +55,7 @@ pub Receipt is Json
 
 // The sum is written out here again, so that a slip in the basket's own sums can't change both.
 spec fn amount_due(receipt: Receipt) -> Int {
-  receipt.items.sum(item => item_due(item))
+  receipt.items.sum(item => if item.is_voided { 0 } else { item_due(item) })
     + charges_due(receipt.discounts)
     + receipt.taxes.sum(tax => tax.cents)
 }
@@ -63,7 +64,9 @@ spec fn item_due(item: Item) -> Int {
   item.cents + charges_due(item.extras) + charges_due(item.discounts)
 }
 
-spec fn charges_due(charges: [Charge]) -> Int { charges.sum(charge => charge.cents) }
+spec fn charges_due(charges: [Charge]) -> Int {
+  charges.sum(charge => if charge.is_voided { 0 } else { charge.cents })
+}
 
 spec fn adds_up(receipt: Receipt) -> Bool {
   receipt.total_cents is some(total) and total == amount_due(receipt)
