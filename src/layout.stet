@@ -2,6 +2,7 @@
 import json
 import ./numbers { DecimalMark, NumberStyle }
 import ./pattern { BadPattern, Field, Match, Pattern }
+import ./printer
 
 const max_patterns_per_role = 32
 const max_pattern_size = 120
@@ -23,27 +24,37 @@ pub table Role  | is_required: Bool | needs: [Field]   | allows: [Field] {
   discount      | false             | [:amount]        | [:name, :item]
   sale_discount | false             | [:amount]        | [:name]
   void          | false             | []               | [:name, :quantity, :amount]
+  wrap_before   | false             | []               | []
+  wrap_after    | false             | [:name]          | []
   subtotal      | false             | []               | [:amount]
   tax           | false             | [:amount]        | [:name]
   total         | true              | [:amount]        | []
 }
 
 // The patterns are in the order of the roles.
-pub type Layout { patterns: List<List<Pattern>>, style: NumberStyle }
+pub type Layout { patterns: List<List<Pattern>>, style: NumberStyle, wrap_column: Int? }
 
-const setting_names: List<Str> = ["decimal", "currency"]
+const setting_names: List<Str> = ["decimal", "currency", "wrap_column"]
 
 pub fn Layout.read(source: [u8]) -> Layout fails json.Error {
   document = json.parse(source)
   root = document.root()
   root.deny_unknown_names(Role.all.map(role => role.name) + setting_names)
-  Layout {
+  layout = Layout {
     patterns: Role.all.map(role => read_patterns(root.at(role.name), role)),
     style: NumberStyle {
       decimal: root.get("decimal")?.decode<DecimalMark>() else :point,
       currency: root.at("currency").opt_text(0, max_currency_size) else "",
     },
+    wrap_column: root.at("wrap_column").opt_int(1, printer.max_line_size),
   }
+
+  // Otherwise the header's last lines would become the start of the first item's name.
+  if layout.has(:wrap_before) and not layout.has(:header_end) {
+    fail root.at("header_end").error("is needed with wrap_before")
+  }
+
+  layout
 }
 
 fn read_patterns(list: json.Node, role: Role) -> List<Pattern> {
@@ -80,3 +91,6 @@ pub fn Layout.find(self, role: Role, line: Str) -> Match? {
 pub fn Layout.matches(self, role: Role, line: Str) -> Bool { @find(role, line) is not none }
 
 pub fn Layout.has(self, role: Role) -> Bool { not @patterns[Int(role)].is_empty() }
+
+// Whether the register breaks a name after this column even in the middle of a word.
+pub fn Layout.cuts_words_at(self, column: Int) -> Bool { @wrap_column == column }

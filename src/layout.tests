@@ -14,6 +14,7 @@ test "a mistake in a layout is reported with its place" {
   expect refusal(`"heder":[]`).contains("heder")
   expect refusal(`"begin":["{time}"]`) == `"begin[0]": can't have {time}`
   expect refusal(`"total":["TOTAL"]`) == `"total[0]": needs {amount}`
+  expect refusal(`"wrap_before":["{*}"]`) == `"header_end": is needed with wrap_before`
   expect refusal(`"begin":[]`).starts_with(`"begin"`)
 }
 

@@ -66,6 +66,8 @@ pub data Match {
   quantity: Quantity? = none,
   cents: Cents? = none,
   label: Text = "",  // All of the line but its amount.
+  name_end: Int = 0,  // The column of the last character of the item, or else of the name.
+  has_extra_indent: Bool = false,  // Whether the line is indented further than the pattern.
 }
 
 pub fn Match.name_or_label(self) -> Text { @name else @label }
@@ -76,10 +78,14 @@ pub fn Match.amount(self) -> Cents { @cents else panic("the pattern has no amoun
 pub fn Pattern.match_line(self, printed: Str, style: NumberStyle) -> Match? {
   line = printed.trim_end()
   edges = try @find_edges(line, style)
-  var found = Match {}
+  var found = Match { has_extra_indent: edges[0] > @indent }
   for index, part in @parts {
     :field(field) = part else continue
     text = line[edges[index]..edges[index + 1]]
+    if field is :item or (field is :name and found.item is none) {
+      found.name_end = line[..edges[index + 1]].char_count()
+    }
+
     match field {
       :anything => {}
       :number => found.number = tidy(text)

@@ -38,11 +38,17 @@ test "many stars don't make the search slow" {
 }
 
 test "an item's name can have numbers in it" {
-  expect find(`{quantity} x {name} {amount}`, "2 x Water 1.50 L    3.00")
-    == Match { quantity: 2, name: "Water 1.50 L", cents: 300, label: "2 x Water 1.50 L" }
+  expect find(`{quantity} x {name} {amount}`, "2 x Water 1.50 L    3.00") == Match {
+    quantity: 2,
+    name: "Water 1.50 L",
+    cents: 300,
+    label: "2 x Water 1.50 L",
+    name_end: 16,
+  }
 }
 
 test "an amount never starts in the middle of a number" {
-  expect find(`{name}{amount}`, "Tea12.50") == Match { name: "Tea", cents: 1250, label: "Tea" }
+  expect find(`{name}{amount}`, "Tea12.50")
+    == Match { name: "Tea", cents: 1250, label: "Tea", name_end: 3 }
   expect not matches(`{name}{amount}`, each("Tea 12,34.50", "Tea 1234567890.50", "Tea 1.2.50"))
 }

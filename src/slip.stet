@@ -1,5 +1,6 @@
 // Reads the lines of one receipt, from its header to its footer.
-import ./entries { Entry }
+import ./entries
+import ./joiner { Joiner }
 import ./layout { Layout }
 import ./marks { Marks, includes }
 import ./numbers { Cents }
@@ -15,7 +16,7 @@ pub type Slip {
   pub readonly has_begun: Bool = false,
   section: Section = :header,
   draft: Draft = Draft {},
-  entries: List<Entry> = [],
+  joiner: Joiner = Joiner.new(),
   // The marks that may be a banner above the next receipt, if that one interrupts this slip.
   pub readonly loose_marks: Marks = Marks {},
   text_size: Int = 0,
@@ -58,19 +59,20 @@ fn Slip.read_body(edit self, layout: Layout, line: Str) {
   // Payments and tax summaries come after the total, and look like items and taxes.
   if @section is :footer or (@section is :header and layout.has(:header_end)) { return }
   if layout.find(:tax, line) is some(found) {
+    @joiner.interrupt()
     @draft.taxes.push(Tax { name: found.name_or_label(), cents: found.amount() })
-  } else if Entry.read(layout, line) is some(entry) {
-    @add_entry(entry)
-  } else if @section is not :header {
+    return
+  }
+
+  is_first = @joiner.entries.is_empty()
+  if @joiner.read(layout, line) {
+    @section = :items
+
+    // Once a receipt has an item, the marks above that can only be its own.
+    if @has_begun and is_first and not @joiner.entries.is_empty() { @loose_marks = Marks {} }
+  } else if @section is :items {
     @report(:unread_line, line)
   }
-}
-
-fn Slip.add_entry(edit self, take entry: Entry) {
-  // Once a receipt has an item, the marks above that can only be its own.
-  if @has_begun and @entries.is_empty() { @loose_marks = Marks {} }
-  @section = :items
-  @entries.push(entry)
 }
 
 // Keeps a line for review. Once one doesn't fit, the slip is full and the rest aren't read.
@@ -121,8 +123,11 @@ pub fn Slip.finish(take self, ending: Ending) -> Receipt {
   claim if result.status is :good { (old self).has_begun and ending is :whole }
   claim (result.status is :good | :review) == not (old self).marks().has_any()
 
+  @joiner.interrupt()
+  for line in copy @joiner.leftovers { @report(:unread_line, line) }
+
   var draft = take @draft
-  entries.itemize(edit draft, @entries)
+  entries.itemize(edit draft, @joiner.entries)
   if not @has_begun { draft.problems.push(Problem { kind: :no_begin }) }
   if ending is :cut_short { draft.problems.push(Problem { kind: :cut_short }) }
   if @is_full or @has_long_line { draft.problems.push(Problem { kind: :too_long }) }

@@ -1,0 +1,68 @@
+// Collects a receipt's entries, and joins each one that wraps over several lines.
+import ./entries { Entry }
+import ./layout { Layout }
+import ./printer { max_line_size }
+
+pub type Joiner {
+  pub readonly entries: List<Entry> = [],
+  pub readonly leftovers: List<Text> = [],  // Starts of entries that were never finished.
+  start: Text = "",  // The start of the next entry, with the space that its next line needs.
+  is_name_open: Bool = false,  // Whether the next line can continue the last entry's name.
+}
+
+pub fn Joiner.new() -> Joiner { Joiner {} }
+
+// Returns false if the line is no part of an entry.
+pub fn Joiner.read(edit self, layout: Layout, line: Str) -> Bool {
+  alone = Entry.read(layout, line)
+  if (@join_to_start(layout, line, alone) else alone) is some(entry) {
+    @interrupt()
+    @is_name_open = entry.found.name is not none or entry.found.item is not none
+    @entries.push(entry)
+    return true
+  }
+
+  if @continue_name(layout, line) { return true }
+  if not layout.matches(:wrap_before, line) {
+    @interrupt()
+    return false
+  }
+
+  if @start.size > max_line_size { @interrupt() }
+  @is_name_open = false
+  piece = line.trim_end()
+  @start.add(piece)
+  if not layout.cuts_words_at(piece.char_count()) { @start.push(' ') }
+  true
+}
+
+// Says that the next line doesn't continue the ones above it.
+pub fn Joiner.interrupt(edit self) {
+  @is_name_open = false
+  if not @start.is_empty() { @leftovers.push(@start.trim_end()) }
+  @start.clear()
+}
+
+fn Joiner.join_to_start(edit self, layout: Layout, line: Str, alone: Entry?) -> Entry? {
+  if @start.is_empty() { return none }
+  joined = try Entry.read(layout, @start + line)
+
+  // The end of any entry can look like an item, but stray text mustn't turn a void into one.
+  if alone is some(entry) and entry.kind is not :item and entry.kind != joined.kind { return none }
+  @start.clear()
+  joined
+}
+
+fn Joiner.continue_name(edit self, layout: Layout, line: Str) -> Bool {
+  if not @is_name_open { return false }
+  piece = layout.find(:wrap_after, line) else return false
+  edit found = (@entries.last() else panic("an open name has an entry")).found
+
+  // A cut that falls just before a space leaves that space at the start of the next line.
+  space = if layout.cuts_words_at(found.name_end) and not piece.has_extra_indent { "" } else { " " }
+  edit name =
+    (if found.item is not none { found.item } else { found.name }) else panic("it has a name")
+  name.add(space + piece.name_or_label())
+  found.name_end = piece.name_end
+  true
+}

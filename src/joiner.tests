@@ -1,0 +1,54 @@
+import ./cafe { outline, problems_of, read_one }
+import ./receipt { Problem }
+
+const after = `"wrap_after": ["  {name}"]`
+const before = `"header_end": ["==="], "wrap_before": ["{*}"]`
+
+// The outline of a sale that has to be good.
+fn good(body: Str, changes: Str) -> Text {
+  sale = read_one("1 High St|===|{body}", changes)
+  if sale.status is :good { outline(sale) } else { "not good: {problems_of(sale)}" }
+}
+
+test "a name can carry on below its price" {
+  expect good("Large oat 4.00|  milk|  latte|+ Extra 0.50|  shot|Bun 1.00|TOTAL 5.50", after)
+    == "Large oat milk latte 400 (Extra shot 50); Bun 100"
+}
+
+test "a name can start above its price" {
+  expect good("2 x Large oat|milk|latte 4.00|Iced bun|      1.00|TOTAL 5.00", before)
+    == "Large oat milk latte 400; Iced bun 100"
+}
+
+test "a void or a coupon finds its item, wherever each of them wraps" {
+  voided = "~Oat milk latte 400; Oat milk tea 400 (Coupon Oat -100)"
+  expect good(
+    "Oat milk 4.00|  latte|Oat milk 4.00|  tea|VOID Oat -4.00|  milk latte|Coupon Oat -1.00|  milk tea|TOTAL 3.00",
+    after,
+  ) == voided
+  expect good("Oat milk|latte 4.00|Tea 4.00|VOID Oat|milk latte -4.00|TOTAL 4.00", before)
+    == "~Oat milk latte 400; Tea 400"
+}
+
+test "a void can be announced on a line of its own" {
+  expect good("Tea 2.00|VOID|Tea -2.00|TOTAL 0.00", before) == "~Tea 200"
+}
+
+test "a word that's cut at the register's column is put back together" {
+  column = `, "wrap_column": 8`
+  expect good("Crème br 4.00|  ûlée|Iced bun 1.00|   roll|TOTAL 5.00", after + column)
+    == "Crème brûlée 400; Iced bun roll 100"
+  expect good("Crème br|ûlée 4.00|Iced bun| roll 1.00|TOTAL 5.00", before + column)
+    == "Crème brûlée 400; Iced bun roll 100"
+}
+
+test "the start of a name that's never finished is reported" {
+  next = each("", "Subtotal 2.00|", "Tax 0.00|Bun 0.00|", "Promo 0.00|")
+  sale = read_one("===|Tea 2.00|Large oat|{next}TOTAL 2.00", before)
+  expect sale.problems == [Problem { kind: :unread_line, line: "Large oat" }]
+}
+
+test "a name doesn't carry on past a subtotal or a tax" {
+  sale = read_one("Tea 2.00|{each("Subtotal 2.00", "Tax 0.00")}|  latte|TOTAL 2.00", after)
+  expect problems_of(sale) == [:unread_line] and outline(sale) == "Tea 200"
+}
