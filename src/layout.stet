@@ -2,7 +2,7 @@
 import json
 import ./numbers { DecimalMark, NumberStyle }
 import ./pattern { BadPattern, Field, Match, Pattern }
-import ./printer
+import ./printer { CodePage }
 
 const max_patterns_per_role = 32
 const max_pattern_size = 120
@@ -32,9 +32,14 @@ pub table Role  | is_required: Bool | needs: [Field]   | allows: [Field] {
 }
 
 // The patterns are in the order of the roles.
-pub type Layout { patterns: List<List<Pattern>>, style: NumberStyle, wrap_column: Int? }
+pub type Layout {
+  patterns: List<List<Pattern>>,
+  style: NumberStyle,
+  wrap_column: Int?,
+  pub readonly code_page: CodePage?,
+}
 
-const setting_names: List<Str> = ["decimal", "currency", "wrap_column"]
+const setting_names: List<Str> = ["decimal", "currency", "wrap_column", "code_page"]
 
 pub fn Layout.read(source: [u8]) -> Layout fails json.Error {
   document = json.parse(source)
@@ -47,6 +52,7 @@ pub fn Layout.read(source: [u8]) -> Layout fails json.Error {
       currency: root.at("currency").opt_text(0, max_currency_size) else "",
     },
     wrap_column: root.at("wrap_column").opt_int(1, printer.max_line_size),
+    code_page: root.at("code_page").opt_text(128, 128).map(text => text.char_list()),
   }
 
   // Otherwise the header's last lines would become the start of the first item's name.

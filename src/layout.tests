@@ -15,6 +15,7 @@ test "a mistake in a layout is reported with its place" {
   expect refusal(`"begin":["{time}"]`) == `"begin[0]": can't have {time}`
   expect refusal(`"total":["TOTAL"]`) == `"total[0]": needs {amount}`
   expect refusal(`"wrap_before":["{*}"]`) == `"header_end": is needed with wrap_before`
+  expect refusal(`"code_page":"Çüé"`).starts_with(`"code_page"`)
   expect refusal(`"begin":[]`).starts_with(`"begin"`)
 }
 

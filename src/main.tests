@@ -92,3 +92,12 @@ test "a box that goes quiet for a day is told about its open receipt" with scena
     expect reply.ends_with(error_line("the connection was quiet for too long"))
   })
 }
+
+test "a printer's commands and code page are understood" with scenarios {
+  with_server(() => {
+    connect("box", "\"code_page\":\"Çüé{"?".repeat(125)}\"")
+    text = concat([[0x1b, '!', '0'], "CORNER CAFE\nCaf", [0x82], "\t2.00\nTOTAL 2.00\nThank you\n"])
+    reply = write_bytes("box", text, 1s).bytes()
+    expect reply.contains(`"status":"good"`) and reply.contains(`"name":"Café"`)
+  })
+}

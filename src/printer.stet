@@ -1,14 +1,26 @@
 // Plays the printer: it takes bytes as they arrive, and gives the lines that would be on the paper.
+import ./escpos
 
 pub const max_line_size = 512
 
 pub type Output =
   | line(Text)
+  | cut
   | overflow  // The current line is too long. It's broken here, as a printer would break it.
 
-pub type Printer { line: List<u8> = [] }
+// The characters for the bytes from 0x80 up.
+pub type CodePage = List<Char> where it.size == 128
 
-pub fn Printer.new() -> Printer { Printer {} }
+pub type Printer {
+  code_page: CodePage?,
+  line: List<u8> = [],
+  command: List<u8> = [],  // The start of a command that hasn't all arrived.
+  bytes_to_skip: Int = 0,
+}
+
+pub fn Printer.new(take code_page: CodePage? = none) -> Printer { Printer { code_page } }
+
+const form_feed = 0x0c
 
 pub fn Printer.print(edit self, bytes: [u8]) -> List<Output> {
   var outputs = List<Output>()
@@ -24,11 +36,37 @@ pub fn Printer.stop(edit self) -> List<Output> {
 }
 
 fn Printer.print_byte(edit self, byte: u8, edit outputs: List<Output>) {
+  if @bytes_to_skip > 0 {
+    @bytes_to_skip -= 1
+    return
+  }
+
+  if not @command.is_empty() or escpos.starts_command(byte) {
+    @command.push(byte)
+    command = escpos.read(@command) else return
+    @command.clear()
+    @bytes_to_skip = command.data_size
+    return @apply(command.effect, edit outputs)
+  }
+
   match byte {
-    '\n' | '\r' => @end_line(edit outputs)
-    '\t' => @add_text("  ", edit outputs)
+    '\n' | '\r' => @apply(:new_line, edit outputs)
+    '\t' => @apply(:gap, edit outputs)
+    printer.form_feed => @apply(:cut, edit outputs)
     0..=0x1f | 0x7f => {}
     else => @add_text([byte], edit outputs)
+  }
+}
+
+fn Printer.apply(edit self, effect: escpos.Effect, edit outputs: List<Output>) {
+  match effect {
+    :nothing => {}
+    :gap => @add_text("  ", edit outputs)
+    :new_line => @end_line(edit outputs)
+    :cut => {
+      @end_line(edit outputs)
+      outputs.push(:cut)
+    }
   }
 }
 
@@ -46,4 +84,12 @@ fn Printer.end_line(edit self, edit outputs: List<Output>) {
   @line.clear()
 }
 
-fn Printer.decode_line(self) -> Text { @line.utf8() else Text.from_latin1(@line) }
+fn Printer.decode_line(self) -> Text {
+  code_page = @code_page else return @line.utf8() else Text.from_latin1(@line)
+  var text = ""
+  for byte in @line {
+    text.push_char(if byte < 0x80 { Char(byte) } else { code_page[byte - 0x80] })
+  }
+
+  text
+}

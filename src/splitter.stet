@@ -13,6 +13,7 @@ pub fn Splitter.new(take layout: Layout) -> Splitter { Splitter { layout } }
 pub fn Splitter.read(edit self, output: Output) -> Receipt? {
   match output {
     :line(line) => @read_line(line)
+    :cut => @close_slip(:cut_short)
     :overflow => {
       @slip.note_long_line()
       none

@@ -45,7 +45,7 @@ pub fn handle_connection(edit connection: listener.Connection) {
 }
 
 fn read_receipts(edit connection: listener.Connection, take described: Layout) {
-  var printer = Printer.new(), splitter = Splitter.new(described)
+  var printer = Printer.new(described.code_page), splitter = Splitter.new(described)
   loop {
     connection.mark_idle()
     bytes = connection.read_some(chunk_size) catch reason {
