@@ -12,7 +12,7 @@ const max_currency_size = 8
 // These must have the fields that it needs, and may have those that it allows.
 pub table Role  | is_required: Bool | needs: [Field]   | allows: [Field] {
   begin         | true              | []               | []
-  end           | true              | []               | []
+  end           | false             | []               | []
   header        | false             | []               | [:number, :time]
   reprint       | false             | []               | []
   practice      | false             | []               | []
@@ -37,9 +37,11 @@ pub type Layout {
   style: NumberStyle,
   wrap_column: Int?,
   pub readonly code_page: CodePage?,
+  // Whether a receipt runs on until the next begins, so that the marks between them are its own.
+  pub readonly ends_at_next: Bool,
 }
 
-const setting_names: List<Str> = ["decimal", "currency", "wrap_column", "code_page"]
+const setting_names: List<Str> = ["decimal", "currency", "wrap_column", "code_page", "ends_at_next"]
 
 pub fn Layout.read(source: [u8]) -> Layout fails json.Error {
   document = json.parse(source)
@@ -53,11 +55,16 @@ pub fn Layout.read(source: [u8]) -> Layout fails json.Error {
     },
     wrap_column: root.at("wrap_column").opt_int(1, printer.max_line_size),
     code_page: root.at("code_page").opt_text(128, 128).map(text => text.char_list()),
+    ends_at_next: root.at("ends_at_next").opt_bool() else false,
   }
 
   // Otherwise the header's last lines would become the start of the first item's name.
   if layout.has(:wrap_before) and not layout.has(:header_end) {
     fail root.at("header_end").error("is needed with wrap_before")
+  }
+
+  if layout.ends_at_next and layout.has(:end) {
+    fail root.at("ends_at_next").error("can't be used with end")
   }
 
   layout

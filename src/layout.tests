@@ -16,6 +16,7 @@ test "a mistake in a layout is reported with its place" {
   expect refusal(`"total":["TOTAL"]`) == `"total[0]": needs {amount}`
   expect refusal(`"wrap_before":["{*}"]`) == `"header_end": is needed with wrap_before`
   expect refusal(`"code_page":"Çüé"`).starts_with(`"code_page"`)
+  expect refusal(`"ends_at_next":true`) == `"ends_at_next": can't be used with end`
   expect refusal(`"begin":[]`).starts_with(`"begin"`)
 }
 

@@ -52,3 +52,21 @@ test "a mark isn't lost when the first line is printed twice" {
 test "a mark counts in a receipt that's too long to read" {
   expect read_one("---|".repeat(3_000) + "REPRINT").status == :reprint
 }
+
+const cut = "\u{c}"
+
+test "between cuts, a mark can be above a receipt or below it" {
+  reprint = each("REPRINT|{tea}", "{tea}|REPRINT", "REPRINT|{tea}|REPRINT")
+  expect statuses("{tea}{cut}{reprint}{cut}{tea}{cut}", `"end": []`) == [:good, :reprint, :good]
+}
+
+test "a mark below a receipt is its own if receipts run on until the next" {
+  changes = `"end": [], "ends_at_next": true`
+  expect statuses("{tea}|REPRINT|{tea}{cut}", changes) == [:reprint, :good]
+}
+
+test "a mark with no receipt on its paper is answered by itself" {
+  receipts = read_all("REPRINT{cut}{tea}")
+  expect receipts.map(receipt => receipt.status) == [:reprint, :good]
+  expect receipts[0].lines == ["REPRINT"]
+}

@@ -4,9 +4,10 @@ import ./basket { Basket, Charge, Item }
 import ./marks { Marks }
 import ./numbers { Cents }
 
-// Only the first two are new sales.
 pub type Status = good | review | reprint | practice | other
 pub Status is Json
+
+pub spec fn Status.is_sale(self) -> Bool { self is :good | :review }
 
 pub type ProblemKind =
   | no_begin   // The receipt's first line is missing.
@@ -78,7 +79,7 @@ pub fn judge(draft: Draft) -> Receipt {
     == (adds_up(result) and draft.problems.is_empty() and not draft.marks.has_any())
 
   // A marked receipt is never a new sale, and an unmarked one always is.
-  claim (result.status is :good | :review) == not draft.marks.has_any()
+  claim result.status.is_sale() == not draft.marks.has_any()
   claim (result.status is :reprint) == draft.marks.is_reprint
 
   // The answer holds what was read. Nothing is adjusted to make it add up.

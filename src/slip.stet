@@ -114,14 +114,16 @@ fn Slip.report(edit self, kind: ProblemKind, line: Str) {
 
 // Text with a total is answered even if its beginning is missing, so that no sale goes unnoticed.
 // So is text that filled the slip, since its total wouldn't have been read.
-pub fn Slip.is_receipt(self) -> Bool { @has_begun or @draft.total_cents is not none or @is_full }
+pub fn Slip.is_receipt(self) -> Bool { @has_begun or @has_total() or @is_full }
+
+pub fn Slip.has_total(self) -> Bool { @draft.total_cents is not none }
 
 pub type Ending = whole | cut_short
 
 pub fn Slip.finish(take self, ending: Ending) -> Receipt {
   // Half a receipt is never good.
   claim if result.status is :good { (old self).has_begun and ending is :whole }
-  claim (result.status is :good | :review) == not (old self).marks().has_any()
+  claim result.status.is_sale() == not (old self).marks().has_any()
 
   @joiner.interrupt()
   for line in copy @joiner.leftovers { @report(:unread_line, line) }

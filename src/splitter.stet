@@ -13,7 +13,7 @@ pub fn Splitter.new(take layout: Layout) -> Splitter { Splitter { layout } }
 pub fn Splitter.read(edit self, output: Output) -> Receipt? {
   match output {
     :line(line) => @read_line(line)
-    :cut => @close_slip(:cut_short)
+    :cut => @tear_off(if @layout.has(:end) { :cut_short } else { :whole })
     :overflow => {
       @slip.note_long_line()
       none
@@ -25,16 +25,19 @@ fn Splitter.read_line(edit self, line: Str) -> Receipt? {
   // A marked line sets apart the receipt that it's in: either the one that it ends, or the open
   // one.
   claim if not line.is_blank() and Marks.in_line(old @layout, line).has_any() {
-    @slip.marks().has_any() or (result is some(ended) and ended.status is not :good | :review)
+    @slip.marks().has_any() or (result is some(ended) and not ended.status.is_sale())
   }
 
   // Once a receipt is marked, no later line makes it a sale.
   claim if (old @slip).has_begun and (old @slip).marks().has_any() {
     match result {
-      some(ended) => ended.status is not :good | :review
+      some(ended) => not ended.status.is_sale()
       none => @slip.has_begun and @slip.marks().has_any()
     }
   }
+
+  // A receipt that has begun stays open until it's answered.
+  claim if (old @slip).has_begun and result is none { @slip.has_begun }
 
   // A banner above a receipt's first line reaches that receipt.
   claim if not (old @slip).has_begun and (old @slip).marks().has_any() and @slip.has_begun {
@@ -46,18 +49,34 @@ fn Splitter.read_line(edit self, line: Str) -> Receipt? {
   // Some registers print the same rule above and below a receipt.
   is_end = @layout.matches(:end, line)
   if @layout.matches(:begin, line) and not (is_end and @slip.is_receipt()) {
-    banner = @slip.loose_marks
-    interrupted = @close_slip(:cut_short)
-    @slip = Slip.begin(@layout, line, banner)
-    return interrupted
+    return @begin_slip(line)
   }
 
   @slip.read(@layout, line)
   if is_end and @slip.is_receipt() { @close_slip(:whole) } else { none }
 }
 
+fn Splitter.begin_slip(edit self, line: Str) -> Receipt? {
+  is_whole = @layout.ends_at_next and @slip.has_begun and @slip.has_total()
+  banner = if is_whole { Marks {} } else { @slip.loose_marks }
+  previous = @close_slip(if is_whole { :whole } else { :cut_short })
+  @slip = Slip.begin(@layout, line, banner)
+  previous
+}
+
 // Returns the receipt that was open when the text stopped, if there is one.
-pub fn Splitter.stop(edit self) -> Receipt? { @close_slip(:cut_short) }
+pub fn Splitter.stop(edit self) -> Receipt? { @tear_off(:cut_short) }
+
+// A mark can't be the banner of a receipt on other paper. So one that has no receipt is answered by
+// itself, which shows the owner that the layout's `end` may come too early.
+fn Splitter.tear_off(edit self, ending: Ending) -> Receipt? {
+  // A receipt that has begun is always answered, and a marked one isn't answered as a sale.
+  claim if (old @slip).has_begun { result is not none }
+  claim if (old @slip).marks().has_any() { result is some(ended) and not ended.status.is_sale() }
+
+  torn = replace(edit @slip, Slip.new())
+  if torn.is_receipt() or torn.marks().has_any() { torn.finish(ending) } else { none }
+}
 
 fn Splitter.close_slip(edit self, ending: Ending) -> Receipt? {
   closed = replace(edit @slip, Slip.new())

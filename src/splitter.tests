@@ -41,3 +41,18 @@ test "a receipt that's too long is reported, and the next one is read" {
 test "a receipt can have 2,000 lines" {
   expect cafe.read_one("Tea 1.00|".repeat(1_997) + "TOTAL 1997.00").status == :good
 }
+
+const cut = "\u{c}"
+
+test "a cut ends a receipt, unless the layout has a last line that hasn't come" {
+  text = "CORNER CAFE|Tea 2.00|TOTAL 2.00{cut}{cut}{tea}{cut}"
+  expect read_all(text, `"end": []`).map(problems_of) == [[], []]
+  expect read_all(text).map(problems_of) == [[:cut_short], []]
+}
+
+test "the next receipt only stands in for a cut if the layout says so" {
+  text = "{tea}|CORNER CAFE|Tea 2.00|{tea}|{tea}"
+  expect read_all(text, `"end": [], "ends_at_next": true`).map(problems_of)
+    == [[], [:cut_short, :no_total], [], [:cut_short]]
+  expect read_all(text, `"end": []`).all(receipt => problems_of(receipt).has(:cut_short))
+}
