@@ -1,14 +1,14 @@
 // What a receipt says was bought. This ties extras, discounts and voids to their items.
 import json { Json }
-import unicode
+import ./names { Name }
 import ./numbers { Cents, Quantity }
 
 // An extra or a discount. A discount's amount is negative.
-pub data Charge { name: Text, cents: Cents, is_voided: Bool = false }
+pub data Charge { name: Name, cents: Cents, is_voided: Bool = false }
 pub Charge is Json { is_voided as "voided" }
 
 pub data Item {
-  name: Text,
+  name: Name,
   quantity: Quantity = 1,
   cents: Cents,             // For the whole line, before extras and discounts.
   is_voided: Bool = false,  // If so, its extras and discounts are out of the sale too.
@@ -23,11 +23,6 @@ pub fn Item.net_cents(self) -> Int { @cents + sum_of(@extras) + sum_of(@discount
 
 fn sum_of(charges: [Charge]) -> Int {
   charges.sum(charge => if charge.is_voided { 0 } else { Int(charge.cents) })
-}
-
-// A name can wrap at a different place each time that it's printed, so its spaces don't count.
-pub fn is_same_name(a: Str, b: Str) -> Bool {
-  unicode.equals_no_case(a.replace(" ", ""), b.replace(" ", ""))
 }
 
 pub type Basket {
@@ -63,7 +58,7 @@ pub fn Basket.add_extra(edit self, take extra: Charge) -> Bool {
 
 // Adds a discount to the item that it names, or else to the one above it. Returns false if there's
 // no such item.
-pub fn Basket.add_discount(edit self, take discount: Charge, item_name: Text?) -> Bool {
+pub fn Basket.add_discount(edit self, take discount: Charge, item_name: Name?) -> Bool {
   if @current is some(index) and @items[index].is_voided and @items[index].answers_to(item_name) {
     if void_last(edit @items[index].discounts, Void.of(discount)) { return true }
   }
@@ -73,13 +68,13 @@ pub fn Basket.add_discount(edit self, take discount: Charge, item_name: Text?) -
   true
 }
 
-fn Basket.find_discounted(self, discount: Charge, item_name: Text?) -> Int? {
+fn Basket.find_discounted(self, discount: Charge, item_name: Name?) -> Int? {
   // A discount never goes to an item that's voided, has another name or is worth less than it.
   claim if result is some(index) {
     not @items[index].is_voided
       and @items[index].net_cents() >= -discount.cents
       and if item_name is some(name) {
-        is_same_name(@items[index].name, name)
+        @items[index].name.is_same_as(name)
       } else {
         @current == index
       }
@@ -103,14 +98,14 @@ fn Item.can_take(self, discount: Charge) -> Bool {
   not @is_voided and @net_cents() + discount.cents >= 0
 }
 
-fn Item.answers_to(self, name: Text?) -> Bool { is_same_name(@name, name else return true) }
+fn Item.answers_to(self, name: Name?) -> Bool { @name.is_same_as(name else return true) }
 
 pub fn Basket.add_sale_discount(edit self, take discount: Charge) { @discounts.push(discount) }
 
 // ## Voids
 
 // What a void's line says about its target. What it leaves out can be anything.
-pub data Void { name: Text? = none, quantity: Quantity? = none, cents: Cents? = none }
+pub data Void { name: Name? = none, quantity: Quantity? = none, cents: Cents? = none }
 
 fn Void.of(charge: Charge) -> Void { Void { name: charge.name, cents: charge.cents } }
 
@@ -127,7 +122,7 @@ fn Void.is_for_item(self, item: Item, cents: Int) -> Bool {
 fn Void.is_for_charge(self, charge: Charge) -> Bool {
   not charge.is_voided
     and @is_for_amount(charge.cents)
-    and if @name is some(name) { is_same_name(charge.name, name) } else { @cents is not none }
+    and if @name is some(name) { charge.name.is_same_as(name) } else { @cents is not none }
 }
 
 pub type Voided = item(Int) | charge | nothing
@@ -136,7 +131,7 @@ pub type Voided = item(Int) | charge | nothing
 // amount can be the item's own, or include the extras and discounts.
 spec fn is_match(void: Void, item: Item) -> Bool {
   not item.is_voided
-    and (if void.name is some(name) { is_same_name(item.name, name) })
+    and (if void.name is some(name) { item.name.is_same_as(name) })
     and (if void.quantity is some(quantity) { quantity == item.quantity })
     and (if void.cents is some(cents) {
       cents.abs() == item.cents.abs() or cents.abs() == item.net_cents().abs()

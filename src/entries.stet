@@ -1,6 +1,7 @@
 // The lines of a receipt that fill its basket.
 import ./basket { Basket, Charge, Item, Void }
 import ./layout { Layout, Role }
+import ./names { Name }
 import ./pattern { Match }
 import ./receipt { Draft, Problem, ProblemKind }
 
@@ -37,12 +38,17 @@ pub fn itemize(edit draft: Draft, entries: [Entry]) {
 
 fn Entry.add_to(self, edit basket: Basket, follows_subtotal: Bool) -> ProblemKind? {
   found = @found
-  name = found.name_or_label()
+  name = Name(found.name_or_label())
   match @kind {
     :subtotal => {}
     :item => basket.add_item(Item { name, quantity: found.quantity else 1, cents: found.amount() })
     :void => {
-      void = Void { name: found.name, quantity: found.quantity, cents: found.cents }
+      void = Void {
+        name: found.name.map(text => Name(text)),
+        quantity: found.quantity,
+        cents: found.cents,
+      }
+
       if basket.void(void) is :nothing { return :unmatched_void }
     }
     :extra => {
@@ -54,7 +60,7 @@ fn Entry.add_to(self, edit basket: Basket, follows_subtotal: Bool) -> ProblemKin
       discount = Charge { name, cents: -found.amount().abs() }
       if @kind is :sale_discount or (follows_subtotal and found.item is none) {
         basket.add_sale_discount(discount)
-      } else if not basket.add_discount(discount, found.item) {
+      } else if not basket.add_discount(discount, found.item.map(text => Name(text))) {
         return :unmatched_discount
       }
     }

@@ -1,7 +1,9 @@
+import ./names { Name }
+
 // Tea for 2.00, with 0.16 of tax.
 fn tea_sale(total_cents: Cents?) -> Draft {
   var draft = Draft { taxes: [Tax { name: "Tax", cents: 16 }], total_cents, lines: ["Tea 2.00"] }
-  draft.basket.add_item(Item { name: "Tea", cents: 200 })
+  draft.basket.add_item(Item { name: Name("Tea"), cents: 200 })
   draft
 }
 

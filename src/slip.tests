@@ -1,5 +1,6 @@
 import ./basket { Item }
 import ./cafe { problems_of, read_one }
+import ./names { Name }
 
 test "a sale is itemized" {
   sale = read_one(
@@ -7,7 +8,7 @@ test "a sale is itemized" {
   )
   expect sale.status == :good and sale.number == "7" and sale.time == "09:30"
   expect sale.items
-    == [Item { name: "Tea", quantity: 2, cents: 400 }, Item { name: "Bun", cents: 150 }]
+    == [Item { name: Name("Tea"), quantity: 2, cents: 400 }, Item { name: Name("Bun"), cents: 150 }]
   expect sale.taxes == [Tax { name: "Tax 8%", cents: 44 }]
 }
 
