@@ -1,0 +1,78 @@
+// Tries the built server with real sockets, many boxes and the largest receipts. It's run with the
+// program's path in PROGRAM and a free port in PORT.
+import exec
+import net
+import settings
+import tasks
+
+const layout = `{"begin":["CAFE"],"end":["Bye"],"item":["{name} {amount}"],`
+  + `"void":["VOID {name} {amount}"],"total":["TOTAL {amount}"]}`
+  + "\n"
+
+// Sends a layout and the text, closes the sending side, and returns the replies after "ready".
+fn replies_to(port: net.Port, text: Str) -> List<Text> {
+  box = net.connect("127.0.0.1", port)
+  (_, received) = tasks.all(
+    () => {
+      box.add(layout + text)
+      Net.shutdown(box)
+    },
+    () => {
+      var bytes = List<u8>()
+      while box.next() is some(more) { bytes.append(more) }
+      bytes.utf8_lossy()
+    },
+  )
+
+  lines = received.lines()
+  if lines.first() != `{"type":"ready"}` { panic("the layout wasn't accepted") }
+  lines[1..].map(line => "{line}")
+}
+
+fn is_good(reply: Str, cents: Int) -> Bool {
+  reply.contains(`"status":"good"`) and reply.contains("\"total_cents\":{cents},")
+}
+
+fn try_many_boxes(port: net.Port) {
+  _ = tasks.map_index(100, i => {
+    replies = replies_to(port, "CAFE\nTea {i}.00\nTOTAL {i}.00\nBye\n".repeat(500))
+    if replies.size != 500 or not replies.all(reply => is_good(reply, i * 100)) {
+      panic("box {i} didn't get its own sales")
+    }
+  })
+}
+
+// It has 2,000 lines and nearly 128 KiB, and each void is for the earliest item that's left.
+fn try_largest_receipt(port: net.Port) {
+  var text = "CAFE\nTea 2.00\n"
+  for prefix in ["", "VOID "] {
+    for i in 0..998 {
+      text.add("{prefix}{"\"".repeat(45)}{i.zero_pad(3)} 999999999.99\n")
+    }
+  }
+
+  replies = replies_to(port, text + "TOTAL 2.00\nBye\n")
+  if replies.size != 1 or not is_good(replies[0], 200) { panic("the largest receipt wasn't good") }
+}
+
+// This is more than a connection's memory, so it can't all have been kept.
+fn try_endless_receipt(port: net.Port) {
+  replies = replies_to(port, "CAFE\n" + "x".repeat(20 << 20))
+  if replies.size != 1 or not replies[0].contains(`{"kind":"cut_short"},{"kind":"too_long"}`) {
+    panic("the endless receipt wasn't reported")
+  }
+}
+
+fn main() {
+  program = Env.get("PROGRAM") else panic("PROGRAM isn't set")
+  port = settings.port("PORT") else panic("PORT isn't set")
+  command = exec.any_program(program, ["--listen", "127.0.0.1:{port}"])
+  :started(server) = exec.start(command, exec.Start { output: :pipe, error: :inherit })
+    else panic("the server didn't start")
+  if Exec.stream(server, :output)?.next() is none { panic("the server didn't start") }
+
+  try_many_boxes(port)
+  try_largest_receipt(port)
+  try_endless_receipt(port)
+  if exec.stop(server, :term, 10s) is not :exited(0) { panic("the server didn't stop cleanly") }
+}
