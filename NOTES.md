@@ -9,6 +9,12 @@
 - **Whose is a mark that follows a paper jam?** If a receipt is interrupted by the next, a mark below
   its first item (or anywhere, if it has none) may be the next one's banner. Both are set apart,
   since the spec forbids counting a reprint, though this can hide a real sale.
+- **Can a mark come below the line that a layout calls the end?** It's taken not to. If one does, the
+  reprint has already been answered as a sale, and the mark goes to the next receipt unless the paper
+  is cut first. README.md says how to describe such a register. One that prints marks both above
+  and below, and never cuts, needs its box to send a form feed between receipts.
+- **What about tips, service charges and cash rounding?** The spec's sum has none. They count as items
+  if they fit an item's pattern above the total, and otherwise the sale goes to review.
 
 ## Rules that must always hold
 1. A sale is marked good only when its items, discounts and tax equal the printed total to the cent.
@@ -17,3 +23,28 @@
 4. An extra or a discount goes to the item that it belongs to. If there's none, the sale isn't good.
 5. No receipt that the server has begun to read is dropped silently, and half of one is never good.
 6. What comes back depends only on what my own box sent, however the network split it up.
+
+## Other rules
+- A receipt with several kinds of mark is a reprint before it's practice, and practice before other.
+- Text outside a receipt is dropped, unless it has a total, is too long, or has a mark that no
+  receipt follows on the same paper. Then it's answered with `no_begin`.
+- Without `header_end`, lines that fit no pattern are skipped until the first item. Below the total,
+  they always are. Subtotals and payments aren't checked.
+- A cut before the layout's `end` line, a shutdown or the end of the connection makes the open receipt
+  `cut_short`. A last line with no line ending is still read.
+- Names match whatever their case and spaces, but an abbreviation doesn't match.
+- A discount always takes money off, and a void's amount matches with either sign. An item or a tax
+  keeps its sign, so a refund can be good.
+- A void's amount can be an item's own price or its price with extras and discounts, and an item that
+  matches the second way is chosen first. If no item matches, it can cancel an extra or a discount.
+- An extra, a discount or a void that follows an item's void, and repeats one of that item's extras
+  or discounts, is part of that void. Any other extra or unnamed discount there is unmatched.
+- A discount that's worth more than its item is unmatched. One that names an item goes to the latest
+  that doesn't have the same discount yet, or else to the latest.
+- A discount or a tax whose pattern has no name is named by the rest of its first line.
+- Common ESC/POS commands are skipped, with up to 256 KiB of picture each. A tab is two spaces.
+- A layout has up to 16 KiB, with 32 patterns of 120 characters for each role, and has 30 s to start.
+- A receipt has up to 2,000 lines that aren't blank, 512 bytes in each and 128 KiB in all. Past that
+  it's `too_long`, though its marks still count. An amount is under a billion, and a quantity has up
+  to three places.
+- A box is disconnected after a quiet day, or after a few quiet seconds if the server is full.

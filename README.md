@@ -1,3 +1,114 @@
 # Receipts Back Into Sales
 
 A TCP server that reads the text a cash register sends to its printer, and returns itemized sales.
+It finds where receipts begin and end, joins wrapped names, ties extras, discounts and voids to
+their items, and sets reprints and practice receipts apart.
+
+    stet build
+    tmp/main --listen 127.0.0.1:9000 &
+    demo/box.py 127.0.0.1:9000 demo/layout.json < demo/receipts.txt
+
+The demo has a sale, its reprint, a practice receipt and a garbled one. The first is printed as
+
+            CORNER CAFE
+    Receipt 41        6 Jan 09:30
+    -----------------------------
+    2 x Large oat milk       8.40
+      latte
+      + Extra shot           0.60
+    Bun                      1.50
+    VOID Bun                -1.50
+    Coupon Large oat        -1.00
+      milk latte
+    Tax 8%                   0.64
+    TOTAL                    8.64
+    Cash                    10.00
+             Thank you
+
+and comes back, on one line, as
+
+    {"type":"receipt","status":"good","number":"41","time":"6 Jan 09:30",
+     "items":[
+       {"name":"Large oat milk latte","quantity":2.000,"cents":840,"voided":false,
+        "extras":[{"name":"Extra shot","cents":60,"voided":false}],
+        "discounts":[{"name":"Coupon Large oat","cents":-100,"voided":false}]},
+       {"name":"Bun","quantity":1.000,"cents":150,"voided":true,"extras":[],"discounts":[]}],
+     "discounts":[],"taxes":[{"name":"Tax 8%","cents":64}],
+     "total_cents":864,"computed_cents":864,"problems":[]}
+
+The server keeps nothing, and has no sign-in or encryption, so run it on a network that you trust.
+
+## The protocol
+A box sends its layout as one line of JSON, and gets `{"type":"ready"}`. All that it sends after
+that is the printer's bytes, and it gets a line of JSON as each receipt ends. It has to read these
+as it goes. After `{"type":"error","message":"…"}` the connection closes.
+
+| `status` | Meaning |
+|-|-|
+| `good` | A new sale that adds up and has no problems |
+| `review` | Anything else that isn't marked. Don't count it until someone has looked |
+| `reprint`, `practice`, `other` | Marked as such, and not a new sale |
+
+An item's `cents` are for its whole line, without its extras and discounts. What's voided counts for
+nothing, and nor do a voided item's extras and discounts. The outer `discounts` are on the whole sale.
+
+A receipt with `problems` also has its printed `lines`. Each problem has a `kind`, and the `line` at
+fault if there is one. The kinds are `no_begin`, `cut_short`, `no_total`, `total_mismatch`,
+`conflict` (two different totals or numbers), `unread_line`, `unmatched_extra`,
+`unmatched_discount`, `unmatched_void` and `too_long`.
+
+## The layout
+Most members are lists of patterns, as in [demo/layout.json](demo/layout.json). `begin`, `item` and
+`total` are required. A line among the items takes the first role that fits, from `header` down.
+
+| Role | The line | Fields (bold ones are needed) |
+|-|-|-|
+| `begin` | starts a receipt | |
+| `end` | is the last of a receipt. With no `end`, a paper cut or a form feed ends it | |
+| `reprint`, `practice`, `other` | marks a receipt, from inside it or above it. `other` is for reports and canceled sales | |
+| `header` | gives the receipt's number or time, anywhere in it | number, time |
+| `header_end` | ends the header. Nothing above it is an item | |
+| `ignore` | means nothing | |
+| `total` | has the total. Nothing below it is an item or a tax | **amount** |
+| `tax` | has a tax that's added to the prices. If they include it, `ignore` the line | **amount**, name |
+| `subtotal` | makes the discounts below it apply to the whole sale, unless they name an item | amount |
+| `void` | cancels the latest item that agrees with its fields | name, quantity, amount |
+| `sale_discount` | is a discount on the whole sale | **amount**, name |
+| `discount` | is a discount on the item that it names, or else on the one above | **amount**, name, item |
+| `extra` | adds to the item above | **name**, amount |
+| `item` | is an item | **name**, **amount**, quantity |
+| `wrap_after` | continues the name above | **name** |
+| `wrap_before` | is the start of the next line, and is joined to it. This needs `header_end` | |
+
+A pattern has to match the whole line, in either case of A to Z. `{*}` matches any text or none,
+and a field of text takes as little as it can. Spaces, even at the start, match at least that many.
+An amount has two decimal places, and may look like `1,234.50`, `-1.50`, `1.50-` or `(1.50)`.
+
+| Setting | |
+|-|-|
+| `decimal` | `"point"`, or `"comma"` for `1.234,50` |
+| `currency` | A symbol that may come before an amount's digits |
+| `wrap_column` | The last column of a name, if the register cuts names there even in mid-word |
+| `code_page` | The 128 characters for bytes 0x80 to 0xFF. Without it, a line is UTF-8, or else Latin-1 |
+| `ends_at_next` | `true` if a receipt runs on until the next begins, or until a cut |
+
+**If the register prints its marks below a receipt, leave out `end`,** since a receipt is answered at
+its `end` line, and a later mark can't take that back. If it doesn't cut the paper either, set
+`ends_at_next`, and have the box send a form feed when the printer goes quiet.
+
+## What's proved
+- A receipt is good exactly when the items, extras, discounts and taxes in its answer equal its
+  total to the cent, it has no mark, and no other problem was found.
+- A receipt whose beginning or end wasn't found is never good.
+- Once a line matches a mark's pattern, the receipt that's open is never answered as a sale, whatever
+  lines follow. A banner between two receipts marks the second, unless the paper is cut first or
+  the layout has `ends_at_next`.
+- Applying a void cancels at most one item. That item is already in the sale, isn't yet voided, and
+  agrees with the void's name, quantity and amount. A void only goes unused if no item agrees.
+- The item that's chosen for a discount isn't voided, is worth at least the discount, and is the
+  one that it names or the one above it.
+
+The rest is only tested. That includes reading bytes, patterns and amounts, finding where receipts
+begin and end, joining and comparing names, attaching extras, applying each line once and in order,
+choosing among several items that match, and writing the replies. A model of a register prints
+generated sales, which have to come back as they were rung up. No real register's text has been tried.
