@@ -100,11 +100,11 @@ its `end` line, and a later mark can't take that back. If it doesn't cut the pap
 - A receipt is good exactly when the items, extras, discounts and taxes in its answer equal its
   total to the cent, it has no mark, and no other problem was found.
 - A receipt whose beginning or end wasn't found is never good.
-- Once a line matches a mark's pattern, the receipt that's open is never answered as a sale, whatever
-  lines follow. A banner between two receipts marks the second, unless the paper is cut first or
-  the layout has `ends_at_next`.
+- A line that matches a mark's pattern marks the receipt that's open, or else the next one to be
+  answered. Nothing that's printed later makes that receipt a sale.
 - Applying a void cancels at most one item. That item is already in the sale, isn't yet voided, and
-  agrees with the void's name, quantity and amount. A void only goes unused if no item agrees.
+  agrees with the void's name, quantity and amount. If there's such an item, one is canceled,
+  unless the void is taken for an extra or a discount of the item that was just voided.
 - The item that's chosen for a discount isn't voided, is worth at least the discount, and is the
   one that it names or the one above it.
 

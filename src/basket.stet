@@ -162,6 +162,10 @@ pub fn Basket.void(edit self, void: Void) -> Voided {
     every item in before { not is_match(void, item) }
   }
 
+  // An item that matches is always canceled, unless the lines above were about a voided item.
+  spec follows_void = old @current is some(above) and before.get(above)?.is_voided == true
+  claim if not follows_void and before.any(item => is_match(void, item)) { result is :item(_) }
+
   // Some registers follow an item's void with one for each of its extras.
   if @current is some(index) and @items[index].is_voided and @items[index].void_charge(void) {
     return :charge

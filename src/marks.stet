@@ -4,6 +4,11 @@ import ./layout { Layout }
 pub data Marks { is_reprint: Bool = false, is_practice: Bool = false, is_other: Bool = false }
 
 pub fn Marks.in_line(layout: Layout, line: Str) -> Marks {
+  claim result.has_any()
+    == (layout.matches(:reprint, line)
+      or layout.matches(:practice, line)
+      or layout.matches(:other, line))
+
   Marks {
     is_reprint: layout.matches(:reprint, line),
     is_practice: layout.matches(:practice, line),

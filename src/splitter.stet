@@ -11,6 +11,17 @@ pub fn Splitter.new(take layout: Layout) -> Splitter { Splitter { layout } }
 
 // Returns the receipt that this ends or interrupts, if there is one.
 pub fn Splitter.read(edit self, output: Output) -> Receipt? {
+  // Once there's a mark, it stays until it has set a receipt apart.
+  claim if (old @slip).marks().has_any() {
+    match result {
+      some(ended) => not ended.status.is_sale()
+      none => @slip.marks().has_any()
+    }
+  }
+
+  // A receipt that has begun stays open until it's answered.
+  claim if (old @slip).has_begun and result is none { @slip.has_begun }
+
   match output {
     :line(line) => @read_line(line)
     :cut => @tear_off(if @layout.has(:end) { :cut_short } else { :whole })
@@ -27,17 +38,6 @@ fn Splitter.read_line(edit self, line: Str) -> Receipt? {
   claim if not line.is_blank() and Marks.in_line(old @layout, line).has_any() {
     @slip.marks().has_any() or (result is some(ended) and not ended.status.is_sale())
   }
-
-  // Once a receipt is marked, no later line makes it a sale.
-  claim if (old @slip).has_begun and (old @slip).marks().has_any() {
-    match result {
-      some(ended) => not ended.status.is_sale()
-      none => @slip.has_begun and @slip.marks().has_any()
-    }
-  }
-
-  // A receipt that has begun stays open until it's answered.
-  claim if (old @slip).has_begun and result is none { @slip.has_begun }
 
   // A banner above a receipt's first line reaches that receipt.
   claim if not (old @slip).has_begun and (old @slip).marks().has_any() and @slip.has_begun {
