@@ -29,8 +29,11 @@ pub type Basket {
   pub readonly items: List<Item> = [],
   pub readonly discounts: List<Charge> = [],  // These are on the whole sale.
   // The item that was last added or voided, which the lines below it are about.
-  current: Int? = none,
+  pub readonly current: Int? = none,
 }
+  claim if @current is some(index) {
+    0 <= index < @items.size and (index == @items.size - 1 or @items[index].is_voided)
+  }
 
 pub fn Basket.new() -> Basket { Basket {} }
 
@@ -138,6 +141,53 @@ spec fn is_match(void: Void, item: Item) -> Bool {
     })
 }
 
+// A void that has no name needs an amount to match an extra or a discount.
+spec fn is_charge_match(void: Void, charge: Charge) -> Bool {
+  not charge.is_voided
+    and (void.name is not none or void.cents is not none)
+    and (if void.name is some(name) { charge.name.is_same_as(name) })
+    and (if void.cents is some(cents) { cents.abs() == charge.cents.abs() })
+}
+
+spec fn has_match(void: Void, charges: [Charge]) -> Bool {
+  any charge in charges { is_charge_match(void, charge) }
+}
+
+spec fn has_charge_match(void: Void, item: Item) -> Bool {
+  has_match(void, item.extras) or has_match(void, item.discounts)
+}
+
+// One charge that matches the void has been canceled, and the others are as they were.
+spec fn cancels_one(void: Void, before: [Charge], after: [Charge]) -> Bool {
+  any i in 0..before.size {
+    is_charge_match(void, before[i])
+      and after == before.with_item_at(i, Charge { ..before[i], is_voided: true })
+  }
+}
+
+// The same, for an item's extras and discounts together.
+spec fn cancels_one_of(void: Void, before: Item, after: Item) -> Bool {
+  (after == Item { ..before, extras: after.extras }
+      and cancels_one(void, before.extras, after.extras))
+    or (after == Item { ..before, discounts: after.discounts }
+      and cancels_one(void, before.discounts, after.discounts))
+}
+
+// Nothing but the item at this index has changed.
+spec fn changes_only(index: Int, before: Basket, after: Basket) -> Bool {
+  0 <= index < before.items.size
+    and after.items.size == before.items.size
+    and after.discounts == before.discounts
+    and every i in 0..before.items.size { i == index or after.items[i] == before.items[i] }
+}
+
+// Whether the void repeats an extra or a discount of the item that was voided just above it.
+spec fn is_repeat(void: Void, basket: Basket) -> Bool {
+  basket.current is some(above)
+    and basket.items[above].is_voided
+    and has_charge_match(void, basket.items[above])
+}
+
 pub fn Basket.void(edit self, void: Void) -> Voided {
   spec before = old @items
 
@@ -149,22 +199,38 @@ pub fn Basket.void(edit self, void: Void) -> Voided {
 
   // That item matches the void, and nothing else changes.
   claim if result is :item(index) {
-    0 <= index < before.size
+    changes_only(index, old self, self)
       and is_match(void, before[index])
-      and @discounts == old @discounts
-      and every i in 0..before.size {
-        @items[i] == Item { ..before[i], is_voided: @items[i].is_voided }
+      and @items[index] == Item { ..before[index], is_voided: true }
+  }
+
+  // Or else it cancels one extra or discount that matches, and nothing else changes. That's never
+  // on an item that was voided further up.
+  claim if result is :charge {
+    (@items == before and cancels_one(void, old @discounts, @discounts))
+      or any i in 0..before.size {
+        changes_only(i, old self, self)
+          and cancels_one_of(void, before[i], @items[i])
+          and if is_repeat(void, old self) { old @current == i } else { not before[i].is_voided }
       }
   }
 
-  // A void only goes unused if no item matches it.
+  // A void only goes unused if nothing in the sale matches it, and then it changes nothing.
   claim if result is :nothing {
-    every item in before { not is_match(void, item) }
+    self == old self and not has_match(void, @discounts) and every item in before {
+      item.is_voided or not (is_match(void, item) or has_charge_match(void, item))
+    }
   }
 
-  // An item that matches is always canceled, unless the lines above were about a voided item.
-  spec follows_void = old @current is some(above) and before.get(above)?.is_voided == true
-  claim if not follows_void and before.any(item => is_match(void, item)) { result is :item(_) }
+  // An item that matches is always canceled, unless the void is part of the one above it.
+  claim if is_repeat(void, old self) {
+    result is :charge
+  } else {
+    (result is :item(_)) == before.any(item => is_match(void, item))
+  }
+
+  // The lines below a void are about the item that it canceled.
+  claim @current == if result is :item(index) { index } else { old @current }
 
   // Some registers follow an item's void with one for each of its extras.
   if @current is some(index) and @items[index].is_voided and @items[index].void_charge(void) {
@@ -178,6 +244,11 @@ pub fn Basket.void(edit self, void: Void) -> Voided {
   }
 
   for index in reverse 0..@items.size {
+    invariant self == old self
+    invariant every i in index..before.size {
+      before[i].is_voided or not has_charge_match(void, before[i])
+    }
+
     if not @items[index].is_voided and @items[index].void_charge(void) { return :charge }
   }
 
@@ -191,10 +262,16 @@ fn Basket.find_voided(self, void: Void) -> Int? {
 }
 
 fn Item.void_charge(edit self, void: Void) -> Bool {
+  claim result == has_charge_match(void, old self)
+  claim if result { cancels_one_of(void, old self, self) } else { self == old self }
+
   void_last(edit @extras, void) or void_last(edit @discounts, void)
 }
 
 fn void_last(edit charges: List<Charge>, void: Void) -> Bool {
+  claim result == has_match(void, old charges)
+  claim if result { cancels_one(void, old charges, charges) } else { charges == old charges }
+
   index = charges.find_last_where(charge => void.is_for_charge(charge)) else return false
   charges[index].is_voided = true
   true

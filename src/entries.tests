@@ -98,6 +98,23 @@ test "an extra or a discount can be voided by itself" {
   ) == "Tea 200 (~Milk 20); Bun 100; ~Loyalty -10"
 }
 
+test "a void cancels only the latest of the extras or discounts that match it" {
+  expect good("Tea 2.00|+ Shot 0.60|+ Shot 0.60|{each("VOID Shot -0.60", "VOID -0.60")}|TOTAL 2.60")
+    == "Tea 200 (Shot 60, ~Shot 60)"
+  expect good("Tea 2.00|+ Shot 0.60|Tea 2.00|+ Shot 0.60|VOID Shot -0.60|TOTAL 4.60")
+    == "Tea 200 (Shot 60); Tea 200 (~Shot 60)"
+  expect good("Tea 2.00|Loyalty -0.10|Loyalty -0.10|VOID Loyalty 0.10|TOTAL 1.90")
+    == "Tea 200; Loyalty -10; ~Loyalty -10"
+}
+
+test "a void isn't spent on an extra of an item that was voided further up" {
+  above = "Burger 5.00|+ Cheese 0.50|VOID Burger -5.50|Tea 2.00"
+  sale = read_one("{above}|VOID Cheese -0.50|TOTAL 2.00")
+  expect sale.problems == [Problem { kind: :unmatched_void, line: "VOID Cheese -0.50" }]
+  expect good("Toast 1.00|+ Cheese 0.50|{above}|VOID Cheese -0.50|TOTAL 3.00")
+    == "Toast 100 (~Cheese 50); ~Burger 500 (Cheese 50); Tea 200"
+}
+
 test "a coupon passes over a voided item" {
   expect good("Tea 2.00|Tea 2.00|VOID LAST|Coupon Tea -0.50|TOTAL 1.50")
     == "Tea 200 (Coupon Tea -50); ~Tea 200"
