@@ -38,7 +38,8 @@
 - A void's amount can be an item's own price or its price with extras and discounts, and an item that
   matches the second way is chosen first. If no item matches, it can cancel an extra or a discount.
 - An extra, a discount or a void that follows an item's void, and repeats one of that item's extras
-  or discounts, is part of that void. Any other extra or unnamed discount there is unmatched.
+  or discounts, is part of that void, until the next item or subtotal. Any other extra there is
+  unmatched. So is any other unnamed discount, unless a subtotal has put it on the whole sale.
 - A discount that's worth more than its item is unmatched. One that names an item goes to the latest
   that doesn't have the same discount yet, or else to the latest.
 - A discount or a tax whose pattern has no name is named by the rest of its first line.

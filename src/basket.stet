@@ -28,7 +28,7 @@ fn sum_of(charges: [Charge]) -> Int {
 pub type Basket {
   pub readonly items: List<Item> = [],
   pub readonly discounts: List<Charge> = [],  // These are on the whole sale.
-  // The item that was last added or voided, which the lines below it are about.
+  // The item that was last added or voided, which the lines below it are about until a subtotal.
   pub readonly current: Int? = none,
 }
   claim if @current is some(index) {
@@ -48,6 +48,9 @@ pub fn Basket.add_item(edit self, take item: Item) {
   @items.push(item)
 }
 
+// The lines below a subtotal aren't about the item above it.
+pub fn Basket.note_subtotal(edit self) { @current = none }
+
 // ## Extras and discounts
 
 // Adds an extra to the item above it, and returns false if there's none. Under a void, a register
@@ -62,13 +65,18 @@ pub fn Basket.add_extra(edit self, take extra: Charge) -> Bool {
 // Adds a discount to the item that it names, or else to the one above it. Returns false if there's
 // no such item.
 pub fn Basket.add_discount(edit self, take discount: Charge, item_name: Name?) -> Bool {
-  if @current is some(index) and @items[index].is_voided and @items[index].answers_to(item_name) {
-    if void_last(edit @items[index].discounts, Void.of(discount)) { return true }
-  }
-
+  if @repeat_discount(discount, item_name) { return true }
   index = @find_discounted(discount, item_name) else return false
   @items[index].discounts.push(discount)
   true
+}
+
+// Takes a discount as part of the void above it, and returns false if it isn't one of that item's.
+pub fn Basket.repeat_discount(edit self, discount: Charge, item_name: Name?) -> Bool {
+  edit item = @items[@current else return false]
+  item.is_voided
+    and item.answers_to(item_name)
+    and void_last(edit item.discounts, Void.of(discount))
 }
 
 fn Basket.find_discounted(self, discount: Charge, item_name: Name?) -> Int? {

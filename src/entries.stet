@@ -40,7 +40,7 @@ fn Entry.add_to(self, edit basket: Basket, follows_subtotal: Bool) -> ProblemKin
   found = @found
   name = Name(found.name_or_label())
   match @kind {
-    :subtotal => {}
+    :subtotal => basket.note_subtotal()
     :item => basket.add_item(Item { name, quantity: found.quantity else 1, cents: found.amount() })
     :void => {
       void = Void {
@@ -53,13 +53,15 @@ fn Entry.add_to(self, edit basket: Basket, follows_subtotal: Bool) -> ProblemKin
     }
     :extra => {
       extra = Charge { name, cents: found.cents else 0 }
-      if follows_subtotal or not basket.add_extra(extra) { return :unmatched_extra }
+      if not basket.add_extra(extra) { return :unmatched_extra }
     }
     :discount | :sale_discount => {
       // Registers print a discount with a minus or without one.
       discount = Charge { name, cents: -found.amount().abs() }
-      if @kind is :sale_discount or (follows_subtotal and found.item is none) {
+      if @kind is :sale_discount {
         basket.add_sale_discount(discount)
+      } else if follows_subtotal and found.item is none {
+        if not basket.repeat_discount(discount, none) { basket.add_sale_discount(discount) }
       } else if not basket.add_discount(discount, found.item.map(text => Name(text))) {
         return :unmatched_discount
       }

@@ -92,6 +92,22 @@ test "the lines under a void are about the voided item, and not another" {
   expect problems_of(read_one("Tea 2.00|Bun 1.00|VOID LAST|+ Jam|TOTAL 2.00")) == [:unmatched_extra]
 }
 
+test "a void below a subtotal can list its item's extras and discounts too" {
+  above = "Tea 2.00|Burger 5.00|+ Cheese 0.50|Promo -1.00|Subtotal 6.50|VOID Burger -5.00"
+  expect good("{above}|+ Cheese -0.50|Promo 1.00|TOTAL 2.00")
+    == "Tea 200; ~Burger 500 (~Cheese 50, ~Promo -100)"
+
+  // Any other discount there is still on the whole sale.
+  expect good("{above}|Promo -0.20|TOTAL 1.80")
+    == "Tea 200; ~Burger 500 (Cheese 50, Promo -100); Promo -20"
+}
+
+test "the lines below a subtotal aren't part of a void above it" {
+  above = "Toast 2.00|+ Egg 0.50|Bun 1.00|+ Egg 0.50|Promo -0.20|VOID Bun -1.30|Subtotal 2.50"
+  expect good("{above}|VOID Egg -0.50|Promo -0.20|TOTAL 1.80")
+    == "Toast 200 (~Egg 50); ~Bun 100 (Egg 50, Promo -20); Promo -20"
+}
+
 test "an extra or a discount can be voided by itself" {
   expect good(
     "Tea 2.00|+ Milk 0.20|Loyalty -0.10|Bun 1.00|VOID Milk -0.20|VOID Loyalty 0.10|TOTAL 3.00"
