@@ -97,7 +97,7 @@ fn Basket.find_discounted(self, discount: Charge, item_name: Name?) -> Int? {
 
   // Two of the same coupon are for two of the item, if there are two.
   without_one = @items.find_last_where(item => {
-    item.answers_to(item_name) and item.can_take(discount) and not item.discounts.has(discount)
+    item.answers_to(item_name) and item.can_take(discount) and not item.has_discount(discount)
   })
 
   without_one
@@ -107,6 +107,12 @@ fn Basket.find_discounted(self, discount: Charge, item_name: Name?) -> Int? {
 // A discount that's worth more than an item is likely to be for something else.
 fn Item.can_take(self, discount: Charge) -> Bool {
   not @is_voided and @net_cents() + discount.cents >= 0
+}
+
+fn Item.has_discount(self, discount: Charge) -> Bool {
+  @discounts.any(other => {
+    not other.is_voided and other.cents == discount.cents and other.name.is_same_as(discount.name)
+  })
 }
 
 fn Item.answers_to(self, name: Name?) -> Bool { @name.is_same_as(name else return true) }

@@ -17,6 +17,16 @@ test "two coupons go to two of their item, and a third to the later one" {
   expect sale.items.map(item => item.discounts.size) == [1, 2]
 }
 
+test "two coupons are the same whatever their case, but not once one is voided" {
+  teas = "Tea 2.00|Tea 2.00|Coupon Tea -0.50"
+  expect good("{teas}|Coupon TEA -0.50|TOTAL 3.00")
+    == "Tea 200 (Coupon TEA -50); Tea 200 (Coupon Tea -50)"
+  expect good("{teas}|VOID 0.50|Coupon Tea -0.50|TOTAL 3.50")
+    == "Tea 200; Tea 200 (~Coupon Tea -50, Coupon Tea -50)"
+  expect good("{teas}|Coupon Tea -0.25|TOTAL 3.25")
+    == "Tea 200; Tea 200 (Coupon Tea -50, Coupon Tea -25)"
+}
+
 test "a discount is on the whole sale if the layout says so, or if it follows a subtotal" {
   sale =
     read_one("Tea 2.00|Loyalty -0.10|Subtotal 1.90|Promo -0.20|Bun 1.00|Promo -0.30|TOTAL 2.40")
