@@ -37,34 +37,123 @@ pub type Basket {
 
 pub fn Basket.new() -> Basket { Basket {} }
 
+// Nothing but the item at this index has changed.
+spec fn changes_only(index: Int, before: Basket, after: Basket) -> Bool {
+  0 <= index < before.items.size
+    and after.items.size == before.items.size
+    and after.discounts == before.discounts
+    and every i in 0..before.items.size { i == index or after.items[i] == before.items[i] }
+}
+
 pub fn Basket.net_cents(self) -> Int {
   @items.sum(item => if item.is_voided { 0 } else { item.net_cents() }) + sum_of(@discounts)
 }
 
 pub fn Basket.add_item(edit self, take item: Item) {
-  claim @items == old @items + [item]
+  claim @items == old @items + [item] and @discounts == old @discounts
+  claim @current == (old @items).size
 
   @current = @items.size
   @items.push(item)
 }
 
 // The lines below a subtotal aren't about the item above it.
-pub fn Basket.note_subtotal(edit self) { @current = none }
+pub fn Basket.note_subtotal(edit self) {
+  claim @current is none and @items == old @items and @discounts == old @discounts
+
+  @current = none
+}
 
 // ## Extras and discounts
 
 // Adds an extra to the item above it, and returns false if there's none. Under a void, a register
 // may list that item's extras and discounts again, and those are part of the void.
 pub fn Basket.add_extra(edit self, take extra: Charge) -> Bool {
+  spec added = old extra
+  spec repeat = Void { name: added.name, cents: added.cents }
+
+  // An extra goes to the item above it and to no other, or else nothing changes.
+  claim @current == old @current
+  claim if not result { self == old self }
+  claim match old @current {
+    none => not result
+    some(above) => {
+      before = (old @items)[above]
+      changes_only(above, old self, self)
+        and if before.is_voided {
+          result == has_match(repeat, before.extras)
+            and @items[above] == Item { ..before, extras: @items[above].extras }
+            and if result { cancels_one(repeat, before.extras, @items[above].extras) }
+        } else {
+          result and @items[above] == Item { ..before, extras: before.extras + [added] }
+        }
+    }
+  }
+
   edit item = @items[@current else return false]
   if item.is_voided { return void_last(edit item.extras, Void.of(extra)) }
   item.extras.push(extra)
   true
 }
 
+// A discount belongs to the item that it names, or else to the one above it. It never goes to one
+// that's voided or is worth less than it.
+spec fn belongs_to(discount: Charge, item_name: Name?, basket: Basket, index: Int) -> Bool {
+  0 <= index < basket.items.size
+    and not basket.items[index].is_voided
+    and basket.items[index].net_cents() >= -discount.cents
+    and if item_name is some(name) {
+      basket.items[index].name.is_same_as(name)
+    } else {
+      basket.current == index
+    }
+}
+
+// Whether a discount is one of those of the item that was voided just above it.
+spec fn is_repeated(discount: Charge, item_name: Name?, basket: Basket) -> Bool {
+  basket.current is some(above)
+    and basket.items[above].is_voided
+    and (if item_name is some(name) { basket.items[above].name.is_same_as(name) })
+    and has_match(
+      Void { name: discount.name, cents: discount.cents },
+      basket.items[above].discounts,
+    )
+}
+
+// One of that voided item's discounts has been canceled, and nothing else has changed.
+spec fn cancels_repeated(discount: Charge, before: Basket, after: Basket) -> Bool {
+  before.current is some(above)
+    and changes_only(above, before, after)
+    and after.items[above]
+      == Item { ..before.items[above], discounts: after.items[above].discounts }
+    and cancels_one(
+      Void { name: discount.name, cents: discount.cents },
+      before.items[above].discounts,
+      after.items[above].discounts,
+    )
+}
+
 // Adds a discount to the item that it names, or else to the one above it. Returns false if there's
 // no such item.
 pub fn Basket.add_discount(edit self, take discount: Charge, item_name: Name?) -> Bool {
+  spec added = old discount
+  spec before = old @items
+
+  // Unless it's part of a void, a discount goes to one item that it belongs to. It's only refused
+  // if there's none, and then nothing changes.
+  claim @current == old @current
+  claim if is_repeated(added, item_name, old self) {
+    result and cancels_repeated(added, old self, self)
+  } else if result {
+    any i in 0..before.size {
+      belongs_to(added, item_name, old self, i)
+        and changes_only(i, old self, self)
+        and @items[i] == Item { ..before[i], discounts: before[i].discounts + [added] }
+    }
+  } else {
+    self == old self and every i in 0..before.size { not belongs_to(added, item_name, self, i) }
+  }
+
   if @repeat_discount(discount, item_name) { return true }
   index = @find_discounted(discount, item_name) else return false
   @items[index].discounts.push(discount)
@@ -73,6 +162,10 @@ pub fn Basket.add_discount(edit self, take discount: Charge, item_name: Name?) -
 
 // Takes a discount as part of the void above it, and returns false if it isn't one of that item's.
 pub fn Basket.repeat_discount(edit self, discount: Charge, item_name: Name?) -> Bool {
+  claim @current == old @current
+  claim result == is_repeated(discount, item_name, old self)
+  claim if result { cancels_repeated(discount, old self, self) } else { self == old self }
+
   edit item = @items[@current else return false]
   item.is_voided
     and item.answers_to(item_name)
@@ -80,15 +173,9 @@ pub fn Basket.repeat_discount(edit self, discount: Charge, item_name: Name?) -> 
 }
 
 fn Basket.find_discounted(self, discount: Charge, item_name: Name?) -> Int? {
-  // A discount never goes to an item that's voided, has another name or is worth less than it.
-  claim if result is some(index) {
-    not @items[index].is_voided
-      and @items[index].net_cents() >= -discount.cents
-      and if item_name is some(name) {
-        @items[index].name.is_same_as(name)
-      } else {
-        @current == index
-      }
+  claim match result {
+    some(index) => belongs_to(discount, item_name, self, index)
+    none => every i in 0..@items.size { not belongs_to(discount, item_name, self, i) }
   }
 
   if item_name is none {
@@ -117,7 +204,12 @@ fn Item.has_discount(self, discount: Charge) -> Bool {
 
 fn Item.answers_to(self, name: Name?) -> Bool { @name.is_same_as(name else return true) }
 
-pub fn Basket.add_sale_discount(edit self, take discount: Charge) { @discounts.push(discount) }
+pub fn Basket.add_sale_discount(edit self, take discount: Charge) {
+  claim @discounts == old @discounts + [discount]
+  claim @items == old @items and @current == old @current
+
+  @discounts.push(discount)
+}
 
 // ## Voids
 
@@ -185,14 +277,6 @@ spec fn cancels_one_of(void: Void, before: Item, after: Item) -> Bool {
       and cancels_one(void, before.extras, after.extras))
     or (after == Item { ..before, discounts: after.discounts }
       and cancels_one(void, before.discounts, after.discounts))
-}
-
-// Nothing but the item at this index has changed.
-spec fn changes_only(index: Int, before: Basket, after: Basket) -> Bool {
-  0 <= index < before.items.size
-    and after.items.size == before.items.size
-    and after.discounts == before.discounts
-    and every i in 0..before.items.size { i == index or after.items[i] == before.items[i] }
 }
 
 // Whether the void repeats an extra or a discount of the item that was voided just above it.
