@@ -49,6 +49,24 @@ pub fn Basket.net_cents(self) -> Int {
   @items.sum(item => if item.is_voided { 0 } else { item.net_cents() }) + sum_of(@discounts)
 }
 
+// How many printed entries a sale accounts for: one for each item, extra and discount, and one more
+// for each of those that was voided.
+pub spec fn entries_in(items: [Item], discounts: [Charge]) -> Int {
+  items.sum(item => entries_in_item(item)) + entries_in_charges(discounts)
+}
+
+spec fn entries_in_item(item: Item) -> Int {
+  (if item.is_voided { 2 } else { 1 })
+    + entries_in_charges(item.extras)
+    + entries_in_charges(item.discounts)
+}
+
+spec fn entries_in_charges(charges: [Charge]) -> Int {
+  charges.sum(charge => if charge.is_voided { 2 } else { 1 })
+}
+
+pub spec fn Basket.entry_count(self) -> Int { entries_in(@items, @discounts) }
+
 pub fn Basket.add_item(edit self, take item: Item) {
   claim @items == old @items + [item] and @discounts == old @discounts
   claim @current == (old @items).size
@@ -69,6 +87,7 @@ pub fn Basket.note_subtotal(edit self) {
 // Adds an extra to the item above it, and returns false if there's none. Under a void, a register
 // may list that item's extras and discounts again, and those are part of the void.
 pub fn Basket.add_extra(edit self, take extra: Charge) -> Bool {
+  proved require not extra.is_voided
   spec added = old extra
   spec repeat = Void { name: added.name, cents: added.cents }
 
@@ -89,6 +108,8 @@ pub fn Basket.add_extra(edit self, take extra: Charge) -> Bool {
         }
     }
   }
+
+  claim @entry_count() == (old self).entry_count() + if result { 1 } else { 0 }
 
   edit item = @items[@current else return false]
   if item.is_voided { return void_last(edit item.extras, Void.of(extra)) }
@@ -136,6 +157,7 @@ spec fn cancels_repeated(discount: Charge, before: Basket, after: Basket) -> Boo
 // Adds a discount to the item that it names, or else to the one above it. Returns false if there's
 // no such item.
 pub fn Basket.add_discount(edit self, take discount: Charge, item_name: Name?) -> Bool {
+  proved require not discount.is_voided
   spec added = old discount
   spec before = old @items
 
@@ -154,6 +176,8 @@ pub fn Basket.add_discount(edit self, take discount: Charge, item_name: Name?) -
     self == old self and every i in 0..before.size { not belongs_to(added, item_name, self, i) }
   }
 
+  claim @entry_count() == (old self).entry_count() + if result { 1 } else { 0 }
+
   if @repeat_discount(discount, item_name) { return true }
   index = @find_discounted(discount, item_name) else return false
   @items[index].discounts.push(discount)
@@ -165,6 +189,7 @@ pub fn Basket.repeat_discount(edit self, discount: Charge, item_name: Name?) -> 
   claim @current == old @current
   claim result == is_repeated(discount, item_name, old self)
   claim if result { cancels_repeated(discount, old self, self) } else { self == old self }
+  claim @entry_count() == (old self).entry_count() + if result { 1 } else { 0 }
 
   edit item = @items[@current else return false]
   item.is_voided
@@ -329,6 +354,7 @@ pub fn Basket.void(edit self, void: Void) -> Voided {
 
   // The lines below a void are about the item that it canceled.
   claim @current == if result is :item(index) { index } else { old @current }
+  claim @entry_count() == (old self).entry_count() + if result is :nothing { 0 } else { 1 }
 
   // Some registers follow an item's void with one for each of its extras.
   if @current is some(index) and @items[index].is_voided and @items[index].void_charge(void) {
@@ -362,6 +388,7 @@ fn Basket.find_voided(self, void: Void) -> Int? {
 fn Item.void_charge(edit self, void: Void) -> Bool {
   claim result == has_charge_match(void, old self)
   claim if result { cancels_one_of(void, old self, self) } else { self == old self }
+  claim entries_in_item(self) == entries_in_item(old self) + if result { 1 } else { 0 }
 
   void_last(edit @extras, void) or void_last(edit @discounts, void)
 }
@@ -369,6 +396,7 @@ fn Item.void_charge(edit self, void: Void) -> Bool {
 fn void_last(edit charges: List<Charge>, void: Void) -> Bool {
   claim result == has_match(void, old charges)
   claim if result { cancels_one(void, old charges, charges) } else { charges == old charges }
+  claim entries_in_charges(charges) == entries_in_charges(old charges) + if result { 1 } else { 0 }
 
   index = charges.find_last_where(charge => void.is_for_charge(charge)) else return false
   charges[index].is_voided = true

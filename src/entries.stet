@@ -25,10 +25,24 @@ pub fn Entry.read(layout: Layout, line: Str) -> Entry? {
   none
 }
 
+// How many of the entries have to show in the sale. A subtotal doesn't.
+pub spec fn count_to_show(entries: [Entry]) -> Int {
+  entries.count(entry => entry.kind is not :subtotal)
+}
+
 // Adds the entries to the draft's basket in order, and reports each one that has no item to go to.
 pub fn itemize(edit draft: Draft, entries: [Entry]) {
+  // Each entry changes the basket once or is reported, and never both.
+  claim draft.basket.entry_count() + draft.problems.size
+    == (old draft).basket.entry_count() + (old draft).problems.size + count_to_show(entries)
+  claim (old draft).problems.is_prefix_of(draft.problems)
+  claim draft == Draft { ..old draft, basket: draft.basket, problems: draft.problems }
+
   var follows_subtotal = false
-  for entry in entries {
+  for at, entry in entries {
+    invariant draft.basket.entry_count() + draft.problems.size
+      == (old draft).basket.entry_count() + (old draft).problems.size + count_to_show(entries[..at])
+
     if entry.kind is :subtotal | :item { follows_subtotal = entry.kind is :subtotal }
     if entry.add_to(edit draft.basket, follows_subtotal) is some(kind) {
       draft.problems.push(Problem { kind, line: entry.line })
@@ -37,6 +51,13 @@ pub fn itemize(edit draft: Draft, entries: [Entry]) {
 }
 
 fn Entry.add_to(self, edit basket: Basket, follows_subtotal: Bool) -> ProblemKind? {
+  // An entry is reported exactly when it found no place in the basket.
+  claim match result {
+    none => basket.entry_count()
+      == (old basket).entry_count() + if @kind is :subtotal { 0 } else { 1 }
+    some(_) => basket == old basket and @kind is :void | :extra | :discount
+  }
+
   found = @found
   name = Name(found.name_or_label())
   match @kind {

@@ -1,5 +1,6 @@
 // Reads the lines of one receipt, from its header to its footer.
-import ./entries
+import ./basket { entries_in }
+import ./entries { count_to_show }
 import ./joiner { Joiner }
 import ./layout { Layout }
 import ./marks { Marks, includes }
@@ -24,6 +25,7 @@ pub type Slip {
   has_long_line: Bool = false,
 }
   claim @has_begun or includes(@loose_marks, @draft.marks)
+  claim @draft.basket.entry_count() == 0  // It's filled when the slip is finished.
 
 pub fn Slip.new() -> Slip { Slip {} }
 
@@ -124,6 +126,19 @@ pub fn Slip.finish(take self, ending: Ending) -> Receipt {
   // Half a receipt is never good.
   claim if result.status is :good { (old self).has_begun and ending is :whole }
   claim result.status.is_sale() == not (old self).marks().has_any()
+
+  // A good sale shows every item, extra, discount and void that was read, once each. So one that
+  // found no item keeps the sale from being good, even if it's free.
+  claim if result.status is :good {
+    entries_in(result.items, result.discounts) == count_to_show((old self).joiner.entries)
+  }
+
+  // It has the taxes and the total that were read, and nothing was wrong with any of its lines.
+  claim result.taxes == (old self).draft.taxes
+    and result.total_cents == (old self).draft.total_cents
+  claim if result.status is :good {
+    (old self).draft.problems.is_empty() and not (old self).is_full and not (old self).has_long_line
+  }
 
   @joiner.interrupt()
   for line in copy @joiner.leftovers { @report(:unread_line, line) }
