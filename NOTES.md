@@ -46,6 +46,7 @@
 - Common ESC/POS commands are skipped, with up to 256 KiB of picture each. A tab is two spaces.
 - A layout has up to 16 KiB, with 32 patterns of 120 characters for each role, and has 30 s to start.
 - A receipt has up to 2,000 lines that aren't blank, 512 bytes in each and 128 KiB in all. Past that
-  it's `too_long`, though its marks still count. An amount is under a billion, and a quantity has up
-  to three places.
+  it's `too_long`, though its marks still count. A longer line is only searched for marks, in each
+  piece of 512 bytes and each pair of pieces, so it neither begins nor ends a receipt.
+- An amount is under a billion, and a quantity has up to three places.
 - A box is disconnected after a quiet day, or after a few quiet seconds if the server is full.

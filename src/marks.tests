@@ -53,6 +53,12 @@ test "a mark counts in a receipt that's too long to read" {
   expect read_one("---|".repeat(3_000) + "REPRINT").status == :reprint
 }
 
+test "a mark counts wherever it lies in a line that's too long" {
+  line = "-".repeat(each(0, 505, 506, 509, 511, 512, 1_021)) + "REPRINT" + "-".repeat(512)
+  expect statuses("{line}|{tea}|{tea}").last_items(2) == [:reprint, :good]
+  expect read_one("Tea 2.00|{line}|TOTAL 2.00").status == :reprint
+}
+
 const cut = "\u{c}"
 
 test "between cuts, a mark can be above a receipt or below it" {

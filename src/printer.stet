@@ -6,7 +6,7 @@ pub const max_line_size = 512
 pub type Output =
   | line(Text)
   | cut
-  | overflow  // The current line is too long. It's broken here, as a printer would break it.
+  | overflow(Text)  // A piece of a line that's too long. All of that line comes in such pieces.
 
 // The characters for the bytes from 0x80 up.
 pub type CodePage = List<Char> where it.size == 128
@@ -14,7 +14,8 @@ pub type CodePage = List<Char> where it.size == 128
 pub type Printer {
   code_page: CodePage?,
   line: List<u8> = [],
-  command: List<u8> = [],  // The start of a command that hasn't all arrived.
+  is_too_long: Bool = false,  // Whether this line has already filled a piece.
+  command: List<u8> = [],     // The start of a command that hasn't all arrived.
   bytes_to_skip: Int = 0,
 }
 
@@ -72,16 +73,20 @@ fn Printer.apply(edit self, effect: escpos.Effect, edit outputs: List<Output>) {
 
 fn Printer.add_text(edit self, bytes: [u8], edit outputs: List<Output>) {
   if @line.size + bytes.size > max_line_size {
-    outputs.push(:overflow)
-    @end_line(edit outputs)
+    outputs.push(:overflow(@decode_line()))
+    @line.clear()
+    @is_too_long = true
   }
 
   @line.extend(bytes)
 }
 
 fn Printer.end_line(edit self, edit outputs: List<Output>) {
-  if not @line.is_empty() { outputs.push(:line(@decode_line())) }
+  if @line.is_empty() { return }
+  text = @decode_line()
+  outputs.push(if @is_too_long { :overflow(text) } else { :line(text) })
   @line.clear()
+  @is_too_long = false
 }
 
 fn Printer.decode_line(self) -> Text {

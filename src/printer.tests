@@ -20,7 +20,7 @@ test "a line that isn't UTF-8 is read as Latin-1" {
 test "a line that's too long is broken" {
   longest = "a".repeat(max_line_size)
   expect print_all(longest) == [:line(longest)]
-  expect print_all(longest + "b") == [:overflow, :line(longest), :line("b")]
+  expect print_all(longest + "b\nc") == [:overflow(longest), :overflow("b"), :line("c")]
 }
 
 test "it doesn't matter how the bytes are split up" (chunks: List<List<u8>>) {

@@ -23,6 +23,7 @@ pub type Slip {
   text_size: Int = 0,
   is_full: Bool = false,
   has_long_line: Bool = false,
+  last_piece: Text = "",  // The piece of a long line that came last, if no line has followed it.
 }
   claim @has_begun or includes(@loose_marks, @draft.marks)
   claim @draft.basket.entry_count() == 0  // It's filled when the slip is finished.
@@ -44,15 +45,31 @@ pub fn Slip.read(edit self, layout: Layout, line: Str) {
   claim includes(@marks(), Marks.in_line(layout, line)) and includes(@marks(), (old self).marks())
 
   marks = Marks.in_line(layout, line)
-  @draft.marks.add(marks)
-  @loose_marks.add(marks)
+  @add_marks(marks)
   @keep(line)
+  @last_piece.clear()
   if not @is_full and not @read_heading(layout, line) and not marks.has_any() {
     @read_body(layout, line)
   }
 }
 
+// A line that's too long is only searched for marks, which may lie across a break.
+pub fn Slip.read_piece(edit self, layout: Layout, piece: Str) {
+  claim includes(@marks(), Marks.in_line(layout, piece)) and includes(@marks(), (old self).marks())
+
+  @add_marks(Marks.in_line(layout, piece))
+  if not @last_piece.is_empty() { @add_marks(Marks.in_line(layout, @last_piece + piece)) }
+  @keep(piece)
+  @last_piece = piece
+  @has_long_line = true
+}
+
 pub fn Slip.marks(self) -> Marks { @draft.marks }
+
+fn Slip.add_marks(edit self, marks: Marks) {
+  @draft.marks.add(marks)
+  @loose_marks.add(marks)
+}
 
 fn Slip.read_body(edit self, layout: Layout, line: Str) {
   if layout.matches(:ignore, line) { return }
@@ -84,8 +101,6 @@ fn Slip.keep(edit self, line: Str) {
   @draft.lines.push(line)
   @text_size += line.size
 }
-
-pub fn Slip.note_long_line(edit self) { @has_long_line = true }
 
 // Reads a line that's about the receipt as a whole, and returns whether it was one.
 fn Slip.read_heading(edit self, layout: Layout, line: Str) -> Bool {

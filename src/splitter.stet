@@ -25,8 +25,8 @@ pub fn Splitter.read(edit self, output: Output) -> Receipt? {
   match output {
     :line(line) => @read_line(line)
     :cut => @tear_off(if @layout.has(:end) { :cut_short } else { :whole })
-    :overflow => {
-      @slip.note_long_line()
+    :overflow(piece) => {
+      @slip.read_piece(@layout, piece)
       none
     }
   }

@@ -38,6 +38,13 @@ test "a receipt that's too long is reported, and the next one is read" {
   expect receipts.map(problems_of) == [[:too_long], []]
 }
 
+test "a receipt whose first or last line is too long isn't good" {
+  changes = `"begin": ["CORNER{*}"], "end": ["Thank{*}"]`
+  long = "-".repeat(512)
+  expect read_all(tea.replace("CAFE", long), changes).map(problems_of) == [[:no_begin, :too_long]]
+  expect read_all(tea + long, changes).map(problems_of) == [[:cut_short, :too_long]]
+}
+
 test "a receipt can have 2,000 lines" {
   expect cafe.read_one("Tea 1.00|".repeat(1_997) + "TOTAL 1997.00").status == :good
 }
