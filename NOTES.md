@@ -26,8 +26,8 @@
 
 ## Other rules
 - A receipt with several kinds of mark is a reprint before it's practice, and practice before other.
-- Text outside a receipt is dropped, unless it has a total, is too long, or has a mark that no
-  receipt follows on the same paper. Then it's answered with `no_begin`.
+- Text outside a receipt is dropped, unless it has a total, is too long or has a line that is, or
+  has a mark that no receipt follows on the same paper. Then it's answered with `no_begin`.
 - Without `header_end`, lines that fit no pattern are skipped until the first item. Below the total,
   they always are. Subtotals and payments aren't checked.
 - A cut before the layout's `end` line, a shutdown or the end of the connection makes the open receipt

@@ -55,7 +55,7 @@ test "a mark counts in a receipt that's too long to read" {
 
 test "a mark counts wherever it lies in a line that's too long" {
   line = "-".repeat(each(0, 505, 506, 509, 511, 512, 1_021)) + "REPRINT" + "-".repeat(512)
-  expect statuses("{line}|{tea}|{tea}").last_items(2) == [:reprint, :good]
+  expect statuses("{line}|{tea}|{tea}") == [:reprint, :reprint, :good]
   expect read_one("Tea 2.00|{line}|TOTAL 2.00").status == :reprint
 }
 

@@ -133,6 +133,9 @@ fn Slip.report(edit self, kind: ProblemKind, line: Str) {
 // So is text that filled the slip, since its total wouldn't have been read.
 pub fn Slip.is_receipt(self) -> Bool { @has_begun or @has_total() or @is_full }
 
+// Only this may be dropped. A line that was too long to read may have held a whole receipt.
+pub fn Slip.is_noise(self) -> Bool { not @is_receipt() and not @has_long_line }
+
 pub fn Slip.has_total(self) -> Bool { @draft.total_cents is not none }
 
 pub type Ending = whole | cut_short

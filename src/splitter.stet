@@ -75,10 +75,10 @@ fn Splitter.tear_off(edit self, ending: Ending) -> Receipt? {
   claim if (old @slip).marks().has_any() { result is some(ended) and not ended.status.is_sale() }
 
   torn = replace(edit @slip, Slip.new())
-  if torn.is_receipt() or torn.marks().has_any() { torn.finish(ending) } else { none }
+  if torn.is_noise() and not torn.marks().has_any() { none } else { torn.finish(ending) }
 }
 
 fn Splitter.close_slip(edit self, ending: Ending) -> Receipt? {
   closed = replace(edit @slip, Slip.new())
-  if closed.is_receipt() { closed.finish(ending) } else { none }
+  if closed.is_noise() { none } else { closed.finish(ending) }
 }

@@ -1,4 +1,5 @@
 import ./cafe { problems_of, read_all }
+import ./receipt { ProblemKind }
 
 const tea = "CORNER CAFE|Tea 2.00|TOTAL 2.00|Thank you"
 
@@ -50,6 +51,19 @@ test "a receipt can have 2,000 lines" {
 }
 
 const cut = "\u{c}"
+
+test "text that's too long is answered even if it has no beginning" {
+  text = each("---|".repeat(2_001), ("-".repeat(500) + "|").repeat(300), "-".repeat(513))
+  too_long: List<ProblemKind> = [:no_begin, :cut_short, :too_long, :no_total]
+  expect read_all(text + each("", cut)).map(problems_of) == [too_long]
+  expect read_all("{text}|{tea}").map(problems_of) == [too_long, []]
+}
+
+test "a long line above a receipt doesn't turn its first line into an end" {
+  text = "{"-".repeat(513)}|===|Tea 2.00|TOTAL 2.00|==="
+  receipts = read_all(text, `"begin": ["==="], "end": ["==="]`)
+  expect receipts.map(receipt => receipt.status) == [:review, :good]
+}
 
 test "a cut ends a receipt, unless the layout has a last line that hasn't come" {
   text = "CORNER CAFE|Tea 2.00|TOTAL 2.00{cut}{cut}{tea}{cut}"
