@@ -8,6 +8,7 @@ pub fn Marks.in_line(layout: Layout, line: Str) -> Marks {
     == (layout.matches(:reprint, line)
       or layout.matches(:practice, line)
       or layout.matches(:other, line))
+  claim result.is_reprint == layout.matches(:reprint, line)
 
   Marks {
     is_reprint: layout.matches(:reprint, line),

@@ -26,6 +26,7 @@ pub type Slip {
   last_piece: Text = "",  // The piece of a long line that came last, if no line has followed it.
 }
   claim @has_begun or includes(@loose_marks, @draft.marks)
+  claim includes(@draft.marks, @loose_marks)
   claim @draft.basket.entry_count() == 0  // It's filled when the slip is finished.
 
 pub fn Slip.new() -> Slip { Slip {} }
@@ -43,6 +44,11 @@ pub fn Slip.begin(layout: Layout, line: Str, banner: Marks) -> Slip {
 pub fn Slip.read(edit self, layout: Layout, line: Str) {
   // A mark always counts, whatever else its line is and however full the slip is.
   claim includes(@marks(), Marks.in_line(layout, line)) and includes(@marks(), (old self).marks())
+
+  // It may be the next receipt's banner too, unless this one's first item comes below it.
+  claim includes(@loose_marks, Marks.in_line(layout, line))
+  claim includes(@loose_marks, old @loose_marks)
+    or (@has_begun and (old @joiner).entries.is_empty() and not @joiner.entries.is_empty())
 
   marks = Marks.in_line(layout, line)
   @add_marks(marks)

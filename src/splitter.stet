@@ -9,8 +9,43 @@ pub type Splitter { layout: Layout, slip: Slip = Slip.new() }
 
 pub fn Splitter.new(take layout: Layout) -> Splitter { Splitter { layout } }
 
+spec fn is_marked(layout: Layout, output: Output) -> Bool {
+  match output {
+    :line(line) => not line.is_blank() and Marks.in_line(layout, line).has_any()
+    :overflow(piece) => Marks.in_line(layout, piece).has_any()
+    :cut => false
+  }
+}
+
 // Returns the receipt that this ends or interrupts, if there is one.
 pub fn Splitter.read(edit self, output: Output) -> Receipt? {
+  // A marked line sets apart the receipt that it's in: either the one that it ends, or the open
+  // one.
+  claim if is_marked(old @layout, output) {
+    if result is some(ended) and not @slip.has_begun {
+      not ended.status.is_sale()
+    } else {
+      @slip.marks().has_any()
+    }
+  }
+
+  // A banner above a receipt's first line reaches that receipt, even past one that jammed.
+  claim if not (old @slip).has_begun and (old @slip).marks().has_any() and @slip.has_begun {
+    @slip.marks().has_any()
+  }
+
+  claim if (old @slip).loose_marks.has_any() and @slip.has_begun and not @layout.ends_at_next {
+    @slip.marks().has_any()
+  }
+
+  // Nothing but a mark sets a receipt apart, and a mark doesn't outlast its receipt's end.
+  claim if not (old @slip).marks().has_any() and not is_marked(old @layout, output) {
+    (if result is some(ended) { ended.status.is_sale() })
+      and (output is :overflow(_) or not @slip.marks().has_any())
+  }
+
+  claim if result is not none and not @slip.has_begun { not @slip.marks().has_any() }
+
   // Once there's a mark, it stays until it has set a receipt apart.
   claim if (old @slip).marks().has_any() {
     match result {
@@ -33,17 +68,6 @@ pub fn Splitter.read(edit self, output: Output) -> Receipt? {
 }
 
 fn Splitter.read_line(edit self, line: Str) -> Receipt? {
-  // A marked line sets apart the receipt that it's in: either the one that it ends, or the open
-  // one.
-  claim if not line.is_blank() and Marks.in_line(old @layout, line).has_any() {
-    @slip.marks().has_any() or (result is some(ended) and not ended.status.is_sale())
-  }
-
-  // A banner above a receipt's first line reaches that receipt.
-  claim if not (old @slip).has_begun and (old @slip).marks().has_any() and @slip.has_begun {
-    @slip.marks().has_any()
-  }
-
   if line.is_blank() { return none }
 
   // Some registers print the same rule above and below a receipt.
@@ -65,7 +89,11 @@ fn Splitter.begin_slip(edit self, line: Str) -> Receipt? {
 }
 
 // Returns the receipt that was open when the text stopped, if there is one.
-pub fn Splitter.stop(edit self) -> Receipt? { @tear_off(:cut_short) }
+pub fn Splitter.stop(edit self) -> Receipt? {
+  claim if (old @slip).marks().has_any() { result is some(ended) and not ended.status.is_sale() }
+
+  @tear_off(:cut_short)
+}
 
 // A mark can't be the banner of a receipt on other paper. So one that has no receipt is answered by
 // itself, which shows the owner that the layout's `end` may come too early.
