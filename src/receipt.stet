@@ -69,7 +69,7 @@ spec fn charges_due(charges: [Charge]) -> Int {
   charges.sum(charge => if charge.is_voided { 0 } else { charge.cents })
 }
 
-spec fn adds_up(receipt: Receipt) -> Bool {
+pub spec fn adds_up(receipt: Receipt) -> Bool {
   receipt.total_cents is some(total) and total == amount_due(receipt)
 }
 

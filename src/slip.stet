@@ -5,7 +5,7 @@ import ./joiner { Joiner }
 import ./layout { Layout }
 import ./marks { Marks, includes }
 import ./numbers { Cents }
-import ./receipt { Draft, Problem, ProblemKind, Receipt, Tax }
+import ./receipt { Draft, Problem, ProblemKind, Receipt, Tax, adds_up }
 
 const max_lines = 2_000
 const max_text_size = 128 << 10
@@ -142,11 +142,18 @@ pub fn Slip.is_receipt(self) -> Bool { @has_begun or @has_total() or @is_full }
 // Only this may be dropped. A line that was too long to read may have held a whole receipt.
 pub fn Slip.is_noise(self) -> Bool { not @is_receipt() and not @has_long_line }
 
+// The rule for what has to be answered is written out again, so that one edit can't change both.
+pub spec fn Slip.is_open(self) -> Bool { @has_begun or @draft.total_cents is not none or @is_full }
+
+pub spec fn Slip.is_owed_answer(self) -> Bool { @is_open() or @has_long_line }
+
 pub fn Slip.has_total(self) -> Bool { @draft.total_cents is not none }
 
 pub type Ending = whole | cut_short
 
 pub fn Slip.finish(take self, ending: Ending) -> Receipt {
+  claim if result.status is :good { adds_up(result) }
+
   // Half a receipt is never good.
   claim if result.status is :good { (old self).has_begun and ending is :whole }
   claim result.status.is_sale() == not (old self).marks().has_any()

@@ -1,8 +1,8 @@
 // Finds where receipts begin and end in one printer's lines.
-import ./layout { Layout }
+import ./layout { Layout, Role }
 import ./marks { Marks }
 import ./printer { Output }
-import ./receipt { Receipt }
+import ./receipt { Receipt, adds_up }
 import ./slip { Ending, Slip }
 
 pub type Splitter { layout: Layout, slip: Slip = Slip.new() }
@@ -17,10 +17,18 @@ spec fn is_marked(layout: Layout, output: Output) -> Bool {
   }
 }
 
+spec fn is_line_of(role: Role, layout: Layout, output: Output) -> Bool {
+  output is :line(line) and not line.is_blank() and layout.matches(role, line)
+}
+
 // Returns the receipt that this ends or interrupts, if there is one.
 pub fn Splitter.read(edit self, output: Output) -> Receipt? {
-  // A marked line sets apart the receipt that it's in: either the one that it ends, or the open
-  // one.
+  claim identical(@layout, old @layout)
+
+  // A good sale adds up to its total.
+  claim if result is some(ended) and ended.status is :good { adds_up(ended) }
+
+  // A marked line sets apart the receipt that it ends, or else the open one.
   claim if is_marked(old @layout, output) {
     if result is some(ended) and not @slip.has_begun {
       not ended.status.is_sale()
@@ -54,8 +62,34 @@ pub fn Splitter.read(edit self, output: Output) -> Receipt? {
     }
   }
 
-  // A receipt that has begun stays open until it's answered.
-  claim if (old @slip).has_begun and result is none { @slip.has_begun }
+  spec is_begin = is_line_of(:begin, old @layout, output)
+  spec is_end = is_line_of(:end, old @layout, output)
+
+  // A first line opens a receipt, unless it's the last line of the open one too.
+  claim if is_begin and not (is_end and (old @slip).is_open()) { @slip.has_begun }
+  claim if output is :overflow(_) { @slip.is_owed_answer() }
+
+  // A receipt that has begun stays open until it's answered, and so does text that may be one.
+  claim if result is none {
+    (if (old @slip).has_begun { @slip.has_begun })
+      and (if (old @slip).is_owed_answer() { @slip.is_owed_answer() })
+  }
+
+  // It's answered at its last line, at a cut or when the next begins.
+  claim if (old @slip).is_open() and is_end { result is not none }
+  claim if (old @slip).is_owed_answer() and (output is :cut or (is_begin and not is_end)) {
+    result is not none
+  }
+
+  // Half a receipt is never good. A good one had a first line, and ended as the layout says.
+  claim if result is some(ended) and ended.status is :good {
+    (old @slip).has_begun
+      and (is_end
+        or (output is :cut and not @layout.has(:end))
+        or (is_begin and @layout.ends_at_next))
+  }
+
+  claim if @slip.has_begun { is_begin or ((old @slip).has_begun and result is none) }
 
   match output {
     :line(line) => @read_line(line)
@@ -90,6 +124,9 @@ fn Splitter.begin_slip(edit self, line: Str) -> Receipt? {
 
 // Returns the receipt that was open when the text stopped, if there is one.
 pub fn Splitter.stop(edit self) -> Receipt? {
+  // Whatever is open is answered, and never as a good sale.
+  claim if (old @slip).is_owed_answer() { result is not none }
+  claim if result is some(ended) { ended.status is not :good }
   claim if (old @slip).marks().has_any() { result is some(ended) and not ended.status.is_sale() }
 
   @tear_off(:cut_short)
