@@ -93,6 +93,16 @@ test "a box that goes quiet for a day is told about its open receipt" with scena
   })
 }
 
+test "a last line with no line ending is read, however the text stops" with scenarios {
+  with_server(() => {
+    connect("box")
+    expect send("box", "CORNER CAFE\nTea 2.00\nTOTAL 2.00\nThank you") == ""
+    if each(true, false) { send_sigterm() } else { wait(25h) }
+    replies = send("box", "")
+    expect replies.lines().size == 2 and replies.contains(`"status":"good"`)
+  })
+}
+
 test "a printer's commands and code page are understood" with scenarios {
   with_server(() => {
     connect("box", "\"code_page\":\"Çüé{"?".repeat(125)}\"")

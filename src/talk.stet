@@ -5,7 +5,7 @@ import net
 import tasks
 import server/listener
 import ./layout { Layout }
-import ./printer { Printer }
+import ./printer { Output, Printer }
 import ./receipt { Receipt }
 import ./splitter { Splitter }
 
@@ -45,23 +45,44 @@ pub fn handle_connection(edit connection: listener.Connection) {
 }
 
 fn read_receipts(edit connection: listener.Connection, take described: Layout) {
+  // All that the printer gives is read, even at the end.
+  claim after Printer.print(_, _) returned printed { read_outputs(outputs: printed) called }
+  claim after Printer.stop(_) returned printed { read_outputs(outputs: printed) called }
+
+  // However the text ends, the open receipt is answered, unless the box can't be reached.
+  claim listener.Connection.send failed _ or Splitter.stop called
+  claim before Splitter.stop(_) { Printer.stop returned _ }
+  claim after Splitter.stop(_) returned answer { send_receipt(finished: answer) called }
+
   var printer = Printer.new(described.code_page), splitter = Splitter.new(described)
   loop {
     connection.mark_idle()
     bytes = connection.read_some(chunk_size) catch reason {
       // However the text stops, the box hears about the receipt that was open, if it still can.
-      for output in printer.stop() { send_receipt(edit connection, splitter.read(output)) }
+      read_outputs(edit connection, edit splitter, printer.stop())
       send_receipt(edit connection, splitter.stop())
       connection.flush()
       connection.mark_idle()
       fail reason
     }
 
-    for output in printer.print(bytes) { send_receipt(edit connection, splitter.read(output)) }
+    read_outputs(edit connection, edit splitter, printer.print(bytes))
   }
 }
 
+fn read_outputs(edit connection: listener.Connection, edit splitter: Splitter, outputs: [Output]) {
+  // Each is read once and in order, and each receipt that they end is sent.
+  claim before Splitter.read(_, output) { outputs.get(Splitter.read.calls.size) == output }
+  claim if succeeds { Splitter.read.calls.size == outputs.size }
+  claim after Splitter.read(_, _) returned answer { send_receipt(finished: answer) called }
+  claim send_receipt.calls.size == Splitter.read.calls.size
+
+  for output in outputs { send_receipt(edit connection, splitter.read(output)) }
+}
+
 fn send_receipt(edit connection: listener.Connection, finished: Receipt?) {
+  claim listener.Connection.send.calls.size == if finished is none { 0 } else { 1 }
+
   if finished is some(receipt) { connection.send(Reply.receipt(receipt).line()) }
 }
 

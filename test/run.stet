@@ -42,6 +42,17 @@ fn try_many_boxes(port: net.Port) {
   })
 }
 
+// Only a real socket can close its sending side and go on reading.
+fn try_unended_lines(port: net.Port) {
+  replies = replies_to(port, "CAFE\nTea 2.00\nTOTAL 2.00\nBye")
+  if replies.size != 1 or not is_good(replies[0], 200) { panic("the last line wasn't read") }
+
+  half = replies_to(port, "CAFE\nTea 2.00\nTOTAL 2.00")
+  if half.size != 1 or not half[0].contains(`"problems":[{"kind":"cut_short"}]`) {
+    panic("the open receipt wasn't answered")
+  }
+}
+
 // It has 2,000 lines and nearly 128 KiB, and each void is for the earliest item that's left.
 fn try_largest_receipt(port: net.Port) {
   var text = "CAFE\nTea 2.00\n"
@@ -72,6 +83,7 @@ fn main() {
   if Exec.stream(server, :output)?.next() is none { panic("the server didn't start") }
 
   try_many_boxes(port)
+  try_unended_lines(port)
   try_largest_receipt(port)
   try_endless_receipt(port)
   if exec.stop(server, :term, 10s) is not :exited(0) { panic("the server didn't stop cleanly") }
