@@ -1,6 +1,6 @@
 // These tests run the real main on a simulated network and clock.
 import tasks
-import server/scenarios { checkpoint, send_sigterm, wait, write_bytes }
+import server/scenarios { checkpoint, close, send_sigterm, wait, write_bytes }
 import ./cafe
 
 fn with_server(scenario: fn()) {
@@ -109,5 +109,77 @@ test "a printer's commands and code page are understood" with scenarios {
     text = concat([[0x1b, '!', '0'], "CORNER CAFE\nCaf", [0x82], "\t2.00\nTOTAL 2.00\nThank you\n"])
     reply = write_bytes("box", text, 1s).bytes()
     expect reply.contains(`"status":"good"`) and reply.contains(`"name":"Café"`)
+  })
+}
+
+// This has every kind of entry.
+const full_sale = "CORNER CAFE\nReceipt 41  6 Jan 09:30\n2 x Large oat  8.40\n  latte\n"
+  + "+ Shot 0.60\n+ Syrup 0.40\nVOID Syrup -0.40\nBun 1.50\nVOID Bun -1.50\n"
+  + "Coupon Large oat latte -1.00\nLoyalty -0.50\nTax 8% 0.60\nTOTAL 8.10\nThank you\n"
+
+const full_reply = `{"type":"receipt","status":"good","number":"41","time":"6 Jan 09:30","items":[`
+  + `{"name":"Large oat latte","quantity":2.000,"cents":840,"voided":false,"extras":[`
+  + `{"name":"Shot","cents":60,"voided":false},{"name":"Syrup","cents":40,"voided":true}],`
+  + `"discounts":[{"name":"Coupon Large oat latte","cents":-100,"voided":false}]},`
+  + `{"name":"Bun","quantity":1.000,"cents":150,"voided":true,"extras":[],"discounts":[]}],`
+  + `"discounts":[{"name":"Loyalty","cents":-50,"voided":false}],`
+  + `"taxes":[{"name":"Tax 8%","cents":60}],"total_cents":810,"computed_cents":810,"problems":[]}`
+  + "\n"
+
+const wraps = `"wrap_after": ["  {name}"]`
+
+test "a reply has every part of a sale, and a marked copy differs only in its status"
+    with scenarios {
+  with_server(() => {
+    connect("box", wraps)
+    for (mark, status) in [
+      ("", "good"),
+      ("REPRINT", "reprint"),
+      ("Training mode", "practice"),
+      ("Z report", "other"),
+    ] {
+      expect send("box", "{mark}\n{full_sale}") == full_reply.replace("good", status)
+    }
+  })
+}
+
+test "a reply for review has its problems and its lines" with scenarios {
+  with_server(() => {
+    connect("box")
+    expect send("box", "CORNER CAFE\nVOID \"Tea\" -2.00\nTOTAL 2.00\nThank you\n")
+      == `{"type":"receipt","status":"review","items":[],"discounts":[],"taxes":[],`
+        + `"total_cents":200,"computed_cents":0,"problems":[`
+        + `{"kind":"unmatched_void","line":"VOID \"Tea\" -2.00"},{"kind":"total_mismatch"}],`
+        + `"lines":["CORNER CAFE","VOID \"Tea\" -2.00","TOTAL 2.00","Thank you"]}`
+        + "\n"
+  })
+}
+
+test "the replies are the same however the network splits up what a box sends" with scenarios {
+  // A picture that holds a line feed and a form feed, and a cut with two parameters.
+  picture: [u8] = [0x1d, 'v', '0', 0, 3, 0, 1, 0, 'A', 0x0a, 0x0c]
+  sale = concat([
+    picture,
+    full_sale.replace("Bun", "Éclair").replace("\n", "\r\n"),
+    [0x1d, 'V', 66, 'A'],
+  ])
+  stream = concat([cafe.layout_json(wraps), "\n", sale, sale, sale, sale])
+  size = each(1, 7, 1_025, stream.size)
+  with_server(() => {
+    replies = stream.chunks(size).map(chunk => write_bytes("box", chunk, 10ms).bytes()).join([])
+    expect replies == ready + full_reply.replace("Bun", "Éclair").repeat(4)
+  })
+}
+
+test "a box's open receipt and marks don't reach another box, or its own next connection"
+    with scenarios {
+  with_server(() => {
+    connect("first")
+    connect("second", wraps)
+    expect send("first", "REPRINT\nCORNER CAFE\nTea 2.00\nSoup \u{1b}") == ""
+    expect send("second", full_sale) == full_reply
+    close("first")
+    connect("first", wraps)
+    expect send("first", full_sale) == full_reply
   })
 }

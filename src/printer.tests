@@ -36,7 +36,16 @@ test "a code page gives the characters outside ASCII" {
 
 // Reads bytes in hex between an "a" and a "b".
 fn between_letters(hex: Str) -> List<Output> {
-  print_all(concat(["a", codec.from_hex(hex.replace(" ", "")) else panic("bad hex"), "b"]))
+  bytes = concat(["a", codec.from_hex(hex.replace(" ", "")) else panic("bad hex"), "b"])
+
+  // Generated bytes seldom hold a whole command, so each of these is split at every place too.
+  for at in 0..bytes.size {
+    var printer = Printer.new()
+    expect printer.print(bytes[..at]) + printer.print(bytes[at..]) + printer.stop()
+      == print_all(bytes)
+  }
+
+  print_all(bytes)
 }
 
 test "a command prints nothing, whatever bytes it holds" {
@@ -48,6 +57,7 @@ test "a command prints nothing, whatever bytes it holds" {
     "1004 0c",                       // ask for the status
     "1b44 0a 0c 41 00",              // tab stops
     "1b2a 21 0100 0a0c41",           // a picture
+    "1b2a 00 0200 0a41",             // one that's 8 dots high
     "1d2a 0101 0a0c414141414141",    // a logo
     "1d76 3000 0200 0200 0a0c1b41",  // a raster picture
     "1d38 4c 02000000 0a41",         // graphics
