@@ -6,6 +6,9 @@
   answered twice.
 - **Can a void take back part of a line,** such as one of three coffees? The spec says that it cancels
   an item, so here it cancels a whole line or nothing, and a partial void sends the sale to review.
+- **Should the extras that are listed below a void choose its item?** The void's own line does. So of
+  two burgers at one price with different extras, it may cancel the wrong one. The sale then goes to
+  review, unless each extra is listed as a void of its own and the total still comes out right.
 - **Whose is a mark that follows a paper jam?** If a receipt is interrupted by the next, a mark below
   its first item (or anywhere, if it has none) may be the next one's banner. Both are set apart,
   since the spec forbids counting a reprint, though this can hide a real sale.

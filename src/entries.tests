@@ -102,6 +102,12 @@ test "the lines under a void are about the voided item, and not another" {
   expect problems_of(read_one("Tea 2.00|Bun 1.00|VOID LAST|+ Jam|TOTAL 2.00")) == [:unmatched_extra]
 }
 
+test "a void whose listed extras aren't those of the item that it chose sends the sale to review" {
+  burgers = "Burger 5.00|+ Cheese 0.50|Burger 5.00|+ Egg 0.50"
+  sale = read_one("{burgers}|VOID Burger -5.00|+ Cheese -0.50|TOTAL 5.50")
+  expect sale.problems == [Problem { kind: :unmatched_extra, line: "+ Cheese -0.50" }]
+}
+
 test "a void below a subtotal can list its item's extras and discounts too" {
   above = "Tea 2.00|Burger 5.00|+ Cheese 0.50|Promo -1.00|Subtotal 6.50|VOID Burger -5.00"
   expect good("{above}|+ Cheese -0.50|Promo 1.00|TOTAL 2.00")

@@ -13,23 +13,65 @@ table Product | title: Str             | cents: Int {
 
 type Few = Int where 0 <= it <= 2
 data Order { product: Product, more_units: Few, shots: Few, has_promo: Bool }
-type Key = ring_up(Order) | void(u8) | subtotal
+
+// A void gives the order's whole price, or else it lists the extras and discounts below the item:
+// as they were first printed, or each as a void of its own.
+type VoidStyle = whole | listed | each_voided
+
+// A number chooses one of the orders that are still in the sale.
+type Key = ring_up(Order) | void(u8, VoidStyle) | coupon(u8) | subtotal | subtotal_with_promo
 type Wrapping = after | before
 type Width = Int where 6 <= it <= 24
 data Visit { keys: List<Key>, is_reprint: Bool, tax: u8, is_cent_out: Bool }
 
-fn Order.cents(self) -> Int { @product.cents * (1 + @more_units) }
-
-fn Order.net(self) -> Int {
-  @cents() + 60 * @shots - if @has_promo { 25 } else { 0 }
+// An order as the register holds it. No two of a product have the same net price unless they're
+// alike.
+data Rung {
+  order: Order,
+  has_coupon: Bool = false,
+  is_voided: Bool = false,
+  is_listed: Bool = false,
 }
 
-data Paper { wrapping: Wrapping, width: Width, lines: List<Text> = [] }
+fn Rung.cents(self) -> Int { @order.product.cents * (1 + @order.more_units) }
 
-fn money(cents: Int) -> Text { "{cents / 100}.{(cents % 100).zero_pad(2)}" }
+fn Rung.discounts(self) -> List<Int> {
+  var discounts = List<Int>()
+  if @order.has_promo { discounts.push(-25) }
+  if @has_coupon { discounts.push(-7) }
+  discounts
+}
+
+fn Rung.net(self) -> Int { @cents() + 60 * @order.shots + @discounts().sum() }
+
+data Sale {
+  orders: List<Rung> = [],
+  promos: Int = 0,            // These are on the whole sale.
+  just_voided: Rung? = none,  // Since the last item or subtotal.
+}
+
+fn Sale.net(self) -> Int {
+  @orders.sum(rung => if rung.is_voided { 0 } else { rung.net() }) - 25 * @promos
+}
+
+fn Sale.choose(self, choice: u8) -> Rung? {
+  kept = @orders.filter(rung => not rung.is_voided)
+  if kept.is_empty() { none } else { kept[choice % kept.size] }
+}
+
+data Style { wrapping: Wrapping, width: Width, cuts_words: Bool }
+
+// This leaves room for the longest prefix and a letter.
+fn Style.column(self) -> Int { @width + 2 }
+
+fn Style.layout_changes(self) -> Text {
+  wrap = if @wrapping is :after { `"wrap_after": ["  {name}"]` } else { `"wrap_before": ["{*}"]` }
+  column = if @cuts_words { ", \"wrap_column\": {@column()}" } else { "" }
+  `"header_end": ["==="], ` + wrap + column
+}
 
 // Wraps the words of the name, of which the first stays with the prefix.
-fn Paper.print(edit self, prefix: Str, name: Str, amount: Str) {
+fn Style.wrap_words(self, prefix: Str, name: Str) -> List<Text> {
   var rows = List<Text>()
   for word in name.words() {
     if rows.is_empty() {
@@ -41,58 +83,137 @@ fn Paper.print(edit self, prefix: Str, name: Str, amount: Str) {
     }
   }
 
-  priced = if @wrapping is :after { 0 } else { rows.size - 1 }
-  rows[priced].add("   {amount}")
+  rows
+}
+
+fn Style.cut_at_column(self, text: Str) -> List<Text> {
+  var rows: List<Text> = [""]
+  for letter in text.chars {
+    if rows[rows.size - 1].size == @column() {
+      rows.push(if @wrapping is :after { "  " } else { "" })
+    }
+
+    rows[rows.size - 1].push_char(letter)
+  }
+
+  rows
+}
+
+data Paper { style: Style, lines: List<Text> = [] }
+
+fn money(cents: Int) -> Text {
+  "{if cents < 0 { "-" } else { "" }}{cents.abs() / 100}.{(cents.abs() % 100).zero_pad(2)}"
+}
+
+fn Paper.print(edit self, prefix: Str, name: Str, cents: Int) {
+  var rows = if @style.cuts_words {
+    @style.cut_at_column(prefix + name)
+  } else {
+    @style.wrap_words(prefix, name)
+  }
+
+  priced = if @style.wrapping is :after { 0 } else { rows.size - 1 }
+  rows[priced].add("   {money(cents)}")
   @lines.append(rows)
 }
 
-// Returns the orders that the customer was charged for.
-fn Paper.print_visit(edit self, visit: Visit) -> List<Order> {
+fn Paper.ring_up(edit self, edit sale: Sale, order: Order) {
+  rung = Rung { order }
+  @print("{1 + order.more_units} x ", order.product.title, rung.cents())
+  for _ in 0..order.shots { @lines.push("+ Shot 0.60") }
+  if order.has_promo { @lines.push("Promo 0.25-") }
+  sale.orders.push(rung)
+  sale.just_voided = none
+}
+
+// The register gives a coupon to the latest order of its product that has none.
+fn Paper.add_coupon(edit self, edit sale: Sale, product: Product) {
+  // The paper couldn't show that this isn't the voided order's coupon. NOTES.md says that it is.
+  if sale.just_voided is some(above) and above.order.product == product {
+    if above.has_coupon and not above.is_listed { return }
+  }
+
+  index = sale.orders.find_last_where(rung => {
+    rung.order.product == product and not rung.is_voided and not rung.has_coupon
+  }) else return
+
+  sale.orders[index].has_coupon = true
+  @print("Coupon ", product.title, -7)
+}
+
+// Of the orders that are alike, the register voids the latest.
+fn Paper.void(edit self, edit sale: Sale, rung: Rung, style: VoidStyle) {
+  index = sale.orders.find_last_where(other => other == rung) else panic("it's in the sale")
+  sale.orders[index].is_voided = true
+  sale.orders[index].is_listed = style is not :whole
+  sale.just_voided = sale.orders[index]
+
+  // An item's own price doesn't always tell it from another. NOTES.md has that open question.
+  has_twin = sale.orders.any(other => {
+    not other.is_voided
+      and other.order.product == rung.order.product
+      and other.cents() == rung.cents()
+  })
+
+  title = rung.order.product.title
+  @print("VOID ", title, if style is :whole or has_twin { -rung.net() } else { -rung.cents() })
+  match style {
+    :whole => {}
+    :listed => {
+      for _ in 0..rung.order.shots { @lines.push("+ Shot -0.60") }
+      if rung.order.has_promo { @lines.push("Promo 0.25") }
+      if rung.has_coupon { @print("Coupon ", title, 7) }
+    }
+    :each_voided => {
+      for _ in 0..rung.order.shots { @lines.push("VOID Shot -0.60") }
+      for cents in rung.discounts() { @lines.push("VOID {money(-cents)}") }
+    }
+  }
+}
+
+fn Paper.print_visit(edit self, visit: Visit) -> Sale {
   if visit.is_reprint { @lines.push("** REPRINT **") }
   @lines.extend(["CORNER CAFE", "1 High St", "==="])
-  var kept = List<Order>()
+  var sale = Sale {}
   for key in visit.keys {
     match key {
-      :ring_up(order) => {
-        @print("{1 + order.more_units} x ", order.product.title, money(order.cents()))
-        for _ in 0..order.shots { @lines.push("+ Shot 0.60") }
-        if order.has_promo { @lines.push("Promo 0.25-") }
-        kept.push(order)
+      :ring_up(order) => @ring_up(edit sale, order)
+      :void(choice, style) => if sale.choose(choice) is some(rung) { @void(edit sale, rung, style) }
+      :coupon(choice) => if sale.choose(choice) is some(rung) {
+        @add_coupon(edit sale, rung.order.product)
       }
-      :void(choice) => if not kept.is_empty() {
-        order = kept.remove(choice % kept.size)
-        @print("VOID ", order.product.title, "-{money(order.net())}")
+      :subtotal | :subtotal_with_promo => {
+        @lines.push("Subtotal {money(sale.net())}")
+        sale.just_voided = none
+        if key is :subtotal_with_promo {
+          @lines.push("Promo 0.25-")
+          sale.promos += 1
+        }
       }
-      :subtotal => @lines.push("Subtotal {money(kept.sum(order => order.net()))}")
     }
   }
 
-  total = kept.sum(order => order.net()) + visit.tax + if visit.is_cent_out { 1 } else { 0 }
+  total = sale.net() + visit.tax + if visit.is_cent_out { 1 } else { 0 }
   @lines.extend(["Tax {money(visit.tax)}", "TOTAL {money(total)}", "Cash 500.00", "Thank you"])
-  kept
-}
-
-table layout_changes(wrapping: Wrapping) -> Str {
-  :after  => `"header_end": ["==="], "wrap_after": ["  {name}"]`
-  :before => `"header_end": ["==="], "wrap_before": ["{*}"]`
+  sale
 }
 
 fn describe_item(item: Item) -> Text {
-  "{item.quantity} {item.name} {item.cents} {item.extras.size} {not item.discounts.is_empty()}"
+  charges = (item.extras + item.discounts).map(charge => (Int(charge.cents), charge.is_voided))
+  "{item.quantity} {item.name} {item.cents} {item.is_voided} {charges}"
 }
 
-fn describe_order(order: Order) -> Text {
-  "{1 + order.more_units}.000 {order.product.title} {order.cents()} {order.shots} {order.has_promo}"
+fn describe_order(rung: Rung) -> Text {
+  amounts = List.filled(rung.order.shots, 60) + rung.discounts()
+  charges = amounts.map(cents => (cents, rung.is_listed))
+  quantity = 1 + rung.order.more_units
+  "{quantity}.000 {rung.order.product.title} {rung.cents()} {rung.is_voided} {charges}"
 }
 
-test "a register's sales come back as they were rung up" (
-  visits: List<Visit>,
-  wrapping: Wrapping,
-  width: Width,
-) {
-  var paper = Paper { wrapping, width }
-  charged = visits.map(visit => paper.print_visit(visit))
-  receipts = read_all(paper.lines.join("|"), layout_changes(wrapping))
+test "a register's sales come back as they were rung up" (visits: List<Visit>, style: Style) {
+  var paper = Paper { style }
+  sales = visits.map(visit => paper.print_visit(visit))
+  receipts = read_all(paper.lines.join("|"), style.layout_changes())
   expect receipts.size == visits.size
   for i, visit in visits {
     status: Status = if visit.is_reprint {
@@ -104,23 +225,21 @@ test "a register's sales come back as they were rung up" (
     }
 
     expect receipts[i].status == status
-
-    // Of two orders that are alike, the paper doesn't say which was voided.
-    read = receipts[i].items.filter(item => not item.is_voided).map(describe_item)
-    rung_up = charged[i].map(describe_order)
-    expect read.sorted() == rung_up.sorted()
+    expect receipts[i].items.map(describe_item) == sales[i].orders.map(describe_order)
+    expect receipts[i].discounts.size == sales[i].promos
+    expect receipts[i].computed_cents == sales[i].net() + visit.tax
   }
 }
 
 test "whatever noise comes first, a reprint isn't a sale and the next sale is read" (
   noise: List<Text>,
-  wrapping: Wrapping,
+  style: Style,
 ) {
   sale = "CORNER CAFE|===|Tea 2.00|TOTAL 2.00|Thank you"
 
   // The zeros print nothing, and finish any command that the noise began.
   settle = "\u{0}".repeat(if noise.any(text => text.has_controls()) { 300 << 10 } else { 0 })
   text = "CORNER CAFE|===|{noise.join("|")}{settle}|REPRINT|{sale}|{sale}"
-  receipts = read_all(text, layout_changes(wrapping))
+  receipts = read_all(text, style.layout_changes())
   expect receipts.last_items(2).map(receipt => receipt.status) == [:reprint, :good]
 }
