@@ -1,7 +1,7 @@
 // A model of a register prints generated sales, and the server has to give them back. The model
 // knows nothing of how they're read.
 import ./basket { Item }
-import ./cafe { read_all }
+import ./cafe { problems_of, read_all }
 import ./receipt { Status }
 
 table Product | title: Str             | cents: Int {
@@ -22,7 +22,23 @@ type VoidStyle = whole | listed | each_voided
 type Key = ring_up(Order) | void(u8, VoidStyle) | coupon(u8) | subtotal | subtotal_with_promo
 type Wrapping = after | before
 type Width = Int where 6 <= it <= 24
-data Visit { keys: List<Key>, is_reprint: Bool, tax: u8, is_cent_out: Bool }
+
+// The numbers choose where on the paper the mark is printed, and where the paper jams.
+data Visit { keys: List<Key>, tax: u8, is_cent_out: Bool, mark_at: u8?, jam_at: u8? }
+
+table Mark | line: Str       | status: Status {
+  reprint  | "** REPRINT **" | :reprint
+  practice | "Training mode" | :practice
+  report   | "Z report"      | :other
+}
+
+// How a register ends its receipts, and whether it may print a mark above or below one.
+table Framing       | layout_changes: Str               | cuts: Bool | marks_above: Bool | marks_below: Bool {
+  last_line         | `"end": ["Thank you"]`            | false      | true              | false
+  last_line_and_cut | `"end": ["Thank you"]`            | true       | true              | false
+  cut               | `"end": []`                       | true       | true              | true
+  next_receipt      | `"end": [], "ends_at_next": true` | false      | false             | true
+}
 
 // An order as the register holds it. No two of a product have the same net price unless they're
 // alike.
@@ -59,7 +75,7 @@ fn Sale.choose(self, choice: u8) -> Rung? {
   if kept.is_empty() { none } else { kept[choice % kept.size] }
 }
 
-data Style { wrapping: Wrapping, width: Width, cuts_words: Bool }
+data Style { wrapping: Wrapping, width: Width, cuts_words: Bool, framing: Framing, mark: Mark }
 
 // This leaves room for the longest prefix and a letter.
 fn Style.column(self) -> Int { @width + 2 }
@@ -67,7 +83,7 @@ fn Style.column(self) -> Int { @width + 2 }
 fn Style.layout_changes(self) -> Text {
   wrap = if @wrapping is :after { `"wrap_after": ["  {name}"]` } else { `"wrap_before": ["{*}"]` }
   column = if @cuts_words { ", \"wrap_column\": {@column()}" } else { "" }
-  `"header_end": ["==="], ` + wrap + column
+  `"header_end": ["==="], ` + wrap + column + ", {@framing.layout_changes}"
 }
 
 // Wraps the words of the name, of which the first stays with the prefix.
@@ -172,7 +188,6 @@ fn Paper.void(edit self, edit sale: Sale, rung: Rung, style: VoidStyle) {
 }
 
 fn Paper.print_visit(edit self, visit: Visit) -> Sale {
-  if visit.is_reprint { @lines.push("** REPRINT **") }
   @lines.extend(["CORNER CAFE", "1 High St", "==="])
   var sale = Sale {}
   for key in visit.keys {
@@ -210,21 +225,71 @@ fn describe_order(rung: Rung) -> Text {
   "{quantity}.000 {rung.order.product.title} {rung.cents()} {rung.is_voided} {charges}"
 }
 
+const cut = "\u{c}"
+
+// Returns what reaches the printer for one receipt, whose lines these are.
+fn Style.feed(self, visit: Visit, take lines: List<Text>) -> Text {
+  if visit.jam_at is some(choice) {
+    // If only the next receipt ends one, a jam below the total loses nothing.
+    most = if @framing is :next_receipt { lines.size - 3 } else { lines.size - 1 }
+    lines.truncate(most - choice % most)
+  }
+
+  if visit.mark_at is some(choice) {
+    first = if @framing.marks_above { 0 } else { 1 }
+    last = if @framing.marks_below or visit.jam_at is not none {
+      lines.size
+    } else {
+      lines.size - 1
+    }
+
+    lines.insert(first + choice % (last - first + 1), @mark.line)
+  }
+
+  lines.join("|") + if @framing.cuts and visit.jam_at is none { cut } else { "|" }
+}
+
+// Whether jams join this visit's paper to a marked one's, so that the mark may be taken for its
+// own.
+fn is_joined_to_mark(visits: [Visit], index: Int) -> Bool {
+  for other, visit in visits {
+    between = visits[min(index, other)..max(index, other)]
+    if visit.mark_at is not none and between.all(each => each.jam_at is not none) { return true }
+  }
+
+  false
+}
+
 test "a register's sales come back as they were rung up" (visits: List<Visit>, style: Style) {
-  var paper = Paper { style }
-  sales = visits.map(visit => paper.print_visit(visit))
-  receipts = read_all(paper.lines.join("|"), style.layout_changes())
+  var text = "", sales = List<Sale>()
+  for visit in visits {
+    var paper = Paper { style }
+    sales.push(paper.print_visit(visit))
+    text.add(style.feed(visit, paper.lines))
+  }
+
+  // The box sends a form feed when the printer goes quiet, as README.md says to.
+  if style.framing is :next_receipt and visits.last()?.jam_at is none { text.add(cut) }
+
+  receipts = read_all(text, style.layout_changes())
   expect receipts.size == visits.size
   for i, visit in visits {
-    status: Status = if visit.is_reprint {
-      :reprint
-    } else if visit.is_cent_out {
+    is_jammed = visit.jam_at is not none
+    is_set_apart = visit.mark_at is not none
+      or (is_joined_to_mark(visits, i) and receipts[i].status == style.mark.status)
+    status: Status = if is_set_apart {
+      style.mark.status
+    } else if visit.is_cent_out or is_jammed {
       :review
     } else {
       :good
     }
 
     expect receipts[i].status == status
+    expect problems_of(receipts[i]).has(:cut_short) == is_jammed
+    if is_jammed { continue }
+
+    expect receipts[i].problems.size == if visit.is_cent_out { 1 } else { 0 }
     expect receipts[i].items.map(describe_item) == sales[i].orders.map(describe_order)
     expect receipts[i].discounts.size == sales[i].promos
     expect receipts[i].computed_cents == sales[i].net() + visit.tax
@@ -240,6 +305,6 @@ test "whatever noise comes first, a reprint isn't a sale and the next sale is re
   // The zeros print nothing, and finish any command that the noise began.
   settle = "\u{0}".repeat(if noise.any(text => text.has_controls()) { 300 << 10 } else { 0 })
   text = "CORNER CAFE|===|{noise.join("|")}{settle}|REPRINT|{sale}|{sale}"
-  receipts = read_all(text, style.layout_changes())
+  receipts = read_all(text, Style { ..style, framing: :last_line }.layout_changes())
   expect receipts.last_items(2).map(receipt => receipt.status) == [:reprint, :good]
 }
