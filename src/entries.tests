@@ -6,6 +6,10 @@ test "extras and discounts go to the item above them" {
   expect outline(sale) == "Burger 500 (Cheese 50, No onion 0, Promo -100); Tea 200 (Promo -20)"
 }
 
+test "an extra keeps its sign" {
+  expect good("Burger 5.00|+ No cheese -0.50|TOTAL 4.50") == "Burger 500 (No cheese -50)"
+}
+
 test "a discount that names an item goes to that one" {
   sale = read_one("Tea 2.00|Bun 1.00|Subtotal 3.00|Coupon TEA -0.50|TOTAL 2.50")
   expect sale.status == :good

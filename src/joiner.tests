@@ -52,3 +52,22 @@ test "a name doesn't carry on past a subtotal or a tax" {
   sale = read_one("Tea 2.00|{each("Subtotal 2.00", "Tax 0.00")}|  latte|TOTAL 2.00", after)
   expect problems_of(sale) == [:unread_line] and outline(sale) == "Tea 200"
 }
+
+test "a name doesn't carry on past a line that wasn't read" {
+  sale = read_one("Tea 2.00|B#n 1.5?|  roll|TOTAL 2.00", after)
+  expect problems_of(sale) == [:unread_line, :unread_line] and outline(sale) == "Tea 200"
+}
+
+test "a name doesn't carry on past the start of the next one" {
+  expect good("Tea 2.00|Large|  oat|latte 4.00|TOTAL 6.00", "{before}, {after}")
+    == "Tea 200; Large oat latte 400"
+}
+
+test "a void is joined to its start even if its last line looks like another void" {
+  expect good("Oat void tea 2.00|VOID Oat|void tea -2.00|TOTAL 0.00", before) == "~Oat void tea 200"
+}
+
+test "the start of a name can't grow without limit" {
+  sale = read_one("===|{("a".repeat(300) + "|").repeat(3)}Tea 2.00|TOTAL 2.00", before)
+  expect problems_of(sale) == [:unread_line]
+}

@@ -23,6 +23,10 @@ test "a reprint is still itemized, and is a reprint whatever else it is" {
   expect reprint.status == :reprint and reprint.items.size == 1
 }
 
+test "a practice report is practice" {
+  expect read_one(each("Z report|Training mode", "Training mode|Z report")).status == :practice
+}
+
 test "a mark counts on a line that's something else too" {
   expect read_one("Receipt 7 REPRINT|Tea 2.00|TOTAL 2.00").status == :reprint
   expect read_one("--- REPRINT ---|Tea 2.00|TOTAL 2.00").status == :reprint
@@ -38,6 +42,11 @@ test "a banner reaches its receipt past lines that look like a sale's" {
 test "a banner that follows a paper jam marks the next receipt" {
   jammed = each("CORNER CAFE", "CORNER CAFE|Tea 2.00", "CORNER CAFE|Tea 2.00|TOTAL 2.00")
   expect statuses("{jammed}|REPRINT|{tea}|{tea}")[1..] == [:reprint, :good]
+}
+
+test "a banner that follows a jam reaches its receipt past the start of a name" {
+  changes = `"header_end": ["==="], "wrap_before": ["{*}"]`
+  expect statuses("CORNER CAFE|===|REPRINT|Keep this copy|{tea}", changes) == [:reprint, :reprint]
 }
 
 test "a reprint that jams doesn't mark the next receipt" {
@@ -69,6 +78,9 @@ test "between cuts, a mark can be above a receipt or below it" {
 test "a mark below a receipt is its own if receipts run on until the next" {
   changes = `"end": [], "ends_at_next": true`
   expect statuses("{tea}|REPRINT|{tea}{cut}", changes) == [:reprint, :good]
+
+  // Text with no beginning doesn't use up a mark, which may be a banner.
+  expect statuses("TOTAL 2.00|REPRINT|{tea}{cut}", changes) == [:reprint, :reprint]
 }
 
 test "a mark with no receipt on its paper is answered by itself" {

@@ -52,3 +52,30 @@ test "an amount never starts in the middle of a number" {
     == Match { name: "Tea", cents: 1250, label: "Tea", name_end: 3 }
   expect not matches(`{name}{amount}`, each("Tea 12,34.50", "Tea 1234567890.50", "Tea 1.2.50"))
 }
+
+// A box chooses its patterns and its text, and a panic would lose its open receipt.
+table Token | in_pattern: Str | in_line: Str {
+  star      | `{*}`           | ""
+  name      | `{name}`        | "Té €"
+  item      | `{item}`        | " 茶"
+  quantity  | `{quantity}`    | "2."
+  amount    | `{amount}`      | "(-€1,234.50)"
+  space     | " "             | "  "
+  tab       | "\t"            | "\t"
+  letter    | "é"             | "É"
+  digit     | "1"             | "1"
+  point     | "."             | ".50"
+}
+
+test "no pattern and line make the search panic, and a match has each of its fields" (
+  parts: List<Token>,
+  before: List<Token>,
+  after: List<Token>,
+) {
+  pattern = Pattern.read(parts.map(part => part.in_pattern).join("")) catch BadPattern(_) { return }
+  line = (before + parts + after).map(part => part.in_line).join("")
+  found = pattern.match_line(line, NumberStyle { currency: "€" }) else return
+  expect (found.cents is not none) == parts.has(:amount)
+  expect (found.quantity is not none) == parts.has(:quantity)
+  expect (found.name is not none) == parts.has(:name)
+}

@@ -77,4 +77,11 @@ test "commands can move along the line, feed the paper and cut it" {
 
 test "noise that looks like a huge picture doesn't swallow the text" {
   expect between_letters("1d76 3000 ffff ffff") == [:line("ab")]
+  expect between_letters("1d38 4c 01000400") == [:line("ab")]
+  expect print_all(concat([[0x1d, '8', 'L', 0, 0, 4, 0], "a".repeat(256 << 10), "b"]))
+    == [:line("b")]
+}
+
+test "noise that looks like an endless list doesn't swallow the text" {
+  expect print_all(concat([[0x1b, 'D'], "a".repeat(256), "b"])) == [:line("b")]
 }

@@ -1,5 +1,5 @@
 import ./basket { Item }
-import ./cafe { problems_of, read_one }
+import ./cafe { outline, problems_of, read_one }
 import ./names { Name }
 
 test "a sale is itemized" {
@@ -36,4 +36,34 @@ test "nothing above the header's end is an item" {
 test "two receipts that ran together aren't one good sale" {
   second = each("TOTAL 3.00", "Receipt 8 09:31")
   expect problems_of(read_one("Receipt 7 09:30|Tea 2.00|TOTAL 2.00|{second}")) == [:conflict]
+}
+
+test "a line that the layout ignores means nothing, whatever else it looks like" {
+  ignored = "---|Tax included 0.20|Points 3.00|TOTAL SAVED 1.00"
+  changes = `"ignore": ["---", "Tax included {*}", "Points {*}", "TOTAL SAVED {*}"], "total": ["TOTAL{*} {amount}"]`
+  sale = read_one("Tea 2.00|{ignored}|+ Milk 0.20|TOTAL 2.20", changes)
+  expect sale.status == :good and outline(sale) == "Tea 200 (Milk 20)" and sale.taxes.is_empty()
+}
+
+test "the header's end doesn't start the items again below the total" {
+  sale = read_one("===|Tea 2.00|TOTAL 2.00|===|Cash 5.00", `"header_end": ["==="]`)
+  expect sale.status == :good and outline(sale) == "Tea 200"
+}
+
+test "the first number and the first time are kept, from whichever lines have them" {
+  sale =
+    read_one("#7|At 09:30|Tea 2.00|TOTAL 2.00|At 09:31", `"header": ["#{number}", "At {time}"]`)
+  expect sale.status == :good and sale.number == "7" and sale.time == "09:30"
+}
+
+test "a receipt can have 128 KiB, and no more" {
+  // The other lines have 38 bytes.
+  body = "Tea 2.00|TOTAL 2.00|" + ("-".repeat(512) + "|").repeat(255) + "-".repeat(512 - 38)
+  expect read_one(body).status == :good
+  expect problems_of(read_one(body + "-")) == [:too_long]
+}
+
+test "a line that's too long is kept for review, in pieces" {
+  piece = "-".repeat(512)
+  expect read_one("{piece}x").lines == ["CORNER CAFE", piece, "x", "Thank you"]
 }
