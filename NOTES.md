@@ -11,7 +11,10 @@
   review, unless each extra is listed as a void of its own and the total still comes out right.
 - **Whose is a mark that follows a paper jam?** If a receipt is interrupted by the next, a mark below
   its first item (or anywhere, if it has none) may be the next one's banner. Both are set apart,
-  since the spec forbids counting a reprint, though this can hide a real sale.
+  since the spec forbids counting a reprint, though this can hide a real sale. A mark above its first
+  item is taken to be its own. So if a receipt jams before any item, and the next one's banner has a
+  line that fits an item's pattern (`Printed at 12.30`) below the mark, that reprint is answered as a
+  sale. The paper looks just like a reprint that jammed and a new sale. Should both be set apart?
 - **Can a mark come below the line that a layout calls the end?** It's taken not to. If one does, the
   reprint has already been answered as a sale, and the mark goes to the next receipt unless the paper
   is cut first. README.md says how to describe such a register. One that prints marks both above

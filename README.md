@@ -97,18 +97,54 @@ its `end` line, and a later mark can't take that back. If it doesn't cut the pap
 `ends_at_next`, and have the box send a form feed when the printer goes quiet.
 
 ## What's proved
+The proofs start from lines that have been matched to the layout's patterns, and stop at the receipt
+that's handed over to be written as JSON.
+
+**Totals**
 - A receipt is good exactly when the items, extras, discounts and taxes in its answer equal its
   total to the cent, it has no mark, and no other problem was found.
-- A receipt whose beginning or end wasn't found is never good.
-- A line that matches a mark's pattern marks the receipt that's open, or else the next one to be
-  answered. Nothing that's printed later makes that receipt a sale.
-- Applying a void cancels at most one item. That item is already in the sale, isn't yet voided, and
-  agrees with the void's name, quantity and amount. If there's such an item, one is canceled,
-  unless the void is taken for an extra or a discount of the item that was just voided.
-- The item that's chosen for a discount isn't voided, is worth at least the discount, and is the
-  one that it names or the one above it.
+- A good receipt began at a `begin` line, ended in a way that its layout allows, and wasn't too long.
 
-The rest is only tested. That includes reading bytes, patterns and amounts, finding where receipts
-begin and end, joining and comparing names, attaching extras, applying each line once and in order,
-choosing among several items that match, and writing the replies. A model of a register prints
-generated sales, which have to come back as they were rung up. No real register's text has been tried.
+**Marks**
+- A line that matches a mark's pattern marks the receipt that it begins or is in, or else the next
+  one to be answered. Nothing that's printed later makes that receipt a sale.
+- A line of up to 512 bytes that matches no mark's pattern doesn't mark anything.
+
+**Voids, extras and discounts**
+- A void cancels one item, or one extra or discount, or else changes nothing. What it cancels is
+  already in the sale, isn't yet voided, and agrees with the void's name and amount, and for an item,
+  its quantity. Nothing else in the sale changes.
+- If an item matches, one is canceled, unless the void repeats an extra or a discount of the item
+  that was just voided. No other voided item's extras or discounts are touched. A void only goes
+  unused if nothing in the sale matches it.
+- An extra goes to the item above it. An item's discount goes to one item that it names, or else to
+  the one above it, and that item isn't voided and is worth at least the discount. If there's no such
+  item, nothing changes. Under a void, either may instead cancel one of that item's own.
+- A good sale has as many items, extras, discounts and voids as were read from its lines. So if one
+  found no item, the sale isn't good, even if it adds up.
+
+**Nothing is dropped**
+- A receipt that has begun, and other text that has a total or is too long, is answered by the next
+  cut, the next `begin` line or the end of the text.
+- All of the printer's lines are read, in order, even a last one with no line ending. Each receipt
+  that they end is passed on to the box, and so is the open one when the text stops, unless a reply
+  can't be sent.
+
+**The proofs don't rule out a panic.** Indexes and sums are checked at run time, and a panic or a limit
+on time or memory ends that box's connection, without an answer for its open receipt.
+
+## What's only tested
+- Reading bytes, printer commands, patterns and amounts, and so which role each line has.
+- Joining and comparing names, and carrying a line's name, quantity and amount into the sale.
+- Whether a discount is on an item or on the whole sale, and which is chosen of several that match.
+- Which receipts get a mark after a jam, and finding a mark across a break in a long line.
+- The JSON of the replies, and that neither another box nor the network's splits can change them.
+
+A model of a register prints generated sales, which have to come back as they were rung up. It has
+coupons, voids that list their extras, names that wrap or are cut at a column, each way to end a
+receipt, jams, and marks on any line that its layout allows. It leaves out two cases that the server
+can misread, both in NOTES.md: a void at the own price of two different orders, and a coupon just below
+the void of an item that had the same one. A script tries the built server with 100 boxes and the
+largest receipts.
+
+No real register's text has been tried, and nor has a server that's full.
