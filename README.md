@@ -103,7 +103,8 @@ that's handed over to be written as JSON.
 **Totals**
 - A receipt is good exactly when the items, extras, discounts and taxes in its answer equal its
   total to the cent, it has no mark, and no other problem was found.
-- A good receipt began at a `begin` line, ended in a way that its layout allows, and wasn't too long.
+- A good receipt began at a `begin` line, ended in a way that its layout allows, and wasn't found
+  to be too long.
 
 **Marks**
 - A line that matches a mark's pattern marks the receipt that it begins or is in, or else the next
@@ -124,17 +125,18 @@ that's handed over to be written as JSON.
   found no item, the sale isn't good, even if it adds up.
 
 **Nothing is dropped**
-- A receipt that has begun, and other text that has a total or is too long, is answered by the next
-  cut, the next `begin` line or the end of the text.
-- All of the printer's lines are read, in order, even a last one with no line ending. Each receipt
-  that they end is passed on to the box, and so is the open one when the text stops, unless a reply
-  can't be sent.
+- A receipt that has begun, and other text that was found to have a total or be too long, is answered
+  by the next cut, the next `begin` line or the end of the text.
+- Each line that's made from the printer's bytes is read, including what's left when the text stops.
+  Each receipt that they end is passed on to the box, and so is the open one, unless a reply can't
+  be sent.
 
 **The proofs don't rule out a panic.** Indexes and sums are checked at run time, and a panic or a limit
 on time or memory ends that box's connection, without an answer for its open receipt.
 
 ## What's only tested
 - Reading bytes, printer commands, patterns and amounts, and so which role each line has.
+- Counting a receipt's lines and bytes against its limits.
 - Joining and comparing names, and carrying a line's name, quantity and amount into the sale.
 - Whether a discount is on an item or on the whole sale, and which is chosen of several that match.
 - Which receipts get a mark after a jam, and finding a mark across a break in a long line.

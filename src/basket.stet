@@ -369,6 +369,8 @@ pub fn Basket.void(edit self, void: Void) -> Voided {
 
   for index in reverse 0..@items.size {
     invariant self == old self
+
+    // The items that were passed over had nothing for this void, which `:nothing` has to show.
     invariant every i in index..before.size {
       before[i].is_voided or not has_charge_match(void, before[i])
     }
