@@ -34,6 +34,11 @@ test "a mark counts on a line that's something else too" {
   expect statuses(marked, `"begin": ["CORNER{*}"], "end": ["Thank{*}"]`) == [:reprint]
 }
 
+test "a mark counts when the stars around it in its pattern have no text to match" {
+  pattern = each(`{*} REPRINT {*}`, `REPRINT {*}`)
+  expect statuses("    REPRINT    |{tea}", "\"reprint\": [\"{pattern}\"]") == [:reprint]
+}
+
 test "a banner reaches its receipt past lines that look like a sale's" {
   between = each("Printed at 12.30", "Thank you", "TOTAL 2.00", "---|".repeat(3_000))
   expect statuses("REPRINT|{between}|{tea}").last() == :reprint

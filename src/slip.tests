@@ -12,6 +12,12 @@ test "a sale is itemized" {
   expect sale.taxes == [Tax { name: "Tax 8%", cents: 44 }]
 }
 
+test "a tax isn't taken for an item when its pattern has a star between spaces, or a tab" {
+  changes = each(`"tax": ["Tax {*} {amount}"]`, `"tax": ["Tax\t{amount}"]`)
+  sale = read_one("Tea 2.00|Tax\t0.16|TOTAL 2.16", changes)
+  expect outline(sale) == "Tea 200" and sale.taxes == [Tax { name: "Tax", cents: 16 }]
+}
+
 test "what follows the total isn't part of the sale" {
   sale = read_one("Tea 2.00|TOTAL 2.00|Cash 5.00|Change 3.00|Tax included 0.20|See you|TOTAL 2.00")
   expect sale.status == :good and sale.items.size == 1 and sale.taxes.is_empty()
