@@ -53,6 +53,51 @@ test "an amount never starts in the middle of a number" {
   expect not matches(`{name}{amount}`, each("Tea 12,34.50", "Tea 1234567890.50", "Tea 1.2.50"))
 }
 
+// README.md's rules for patterns, by trying every way to match. A `*` is a star and an `N` a name.
+// The paper is blank past the end of the line.
+fn fits_slowly(pattern: Str, line: Str) -> Bool {
+  if pattern.is_empty() { return line.is_blank() }
+  for size in 0..=line.size {
+    taken = line[..size]
+    is_fit = match pattern[0] {
+      '*' => true
+      'N' => not taken.is_blank()
+      ' ' => taken.is_blank() and (size > 0 or line.is_empty())
+      else => taken == pattern[..1]
+    }
+
+    if is_fit and fits_slowly(pattern[1..], line[size..]) { return true }
+  }
+
+  false
+}
+
+// Every text of these letters, up to this size.
+fn all_texts(letters: Str, size: Int) -> List<Text> {
+  if size == 0 { return [""] }
+  var texts: List<Text> = [""]
+  for rest in all_texts(letters, size - 1) {
+    for letter in letters.chars { texts.push("{letter}{rest}") }
+  }
+
+  texts
+}
+
+test "every short pattern matches just the lines that README.md says it does" {
+  lines = all_texts("ab ", 4).filter(line => not line.is_blank())
+  for short in all_texts("a *N", 5) + ["a\t*", "*\ta", "a\ta", "\ta"] {
+    source = short.replace("*", `{*}`).replace("N", `{name}`)
+    pattern = Pattern.read(source) catch BadPattern(_) { continue }
+    spaced = short.replace("\t", "  ")
+    for line in lines {
+      // A line can be centered.
+      is_fit = any margin in 0..=line.skip(0, " ") { fits_slowly(spaced, line[margin..]) }
+      expect (source, line, pattern.match_line(line, NumberStyle {}) is not none)
+        == (source, line, is_fit)
+    }
+  }
+}
+
 // A box chooses its patterns and its text, and a panic would lose its open receipt.
 table Token | in_pattern: Str | in_line: Str {
   star      | `{*}`           | ""
