@@ -81,7 +81,8 @@ Most members are lists of patterns, as in [demo/layout.json](demo/layout.json). 
 | `wrap_before` | is the start of the next line, and is joined to it. This needs `header_end` | |
 
 A pattern has to match the whole line, in either case of A to Z. `{*}` matches any text or none,
-and a field of text takes as little as it can. Spaces, even at the start, match at least that many.
+and a field of text takes as little as it can. Spaces, even at the start, match at least that many,
+and the paper is blank past the end of a line, so `REPRINT {*}` matches `REPRINT`.
 An amount has two decimal places, and may look like `1,234.50`, `-1.50`, `1.50-` or `(1.50)`.
 
 | Setting | |

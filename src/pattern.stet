@@ -2,6 +2,7 @@
 // whole line.
 import error
 import ./numbers { Cents, NumberStyle, Quantity }
+import ./printer
 
 // A placeholder in a pattern. A field of text takes as little of the line as it can.
 pub table Field | label: Str | is_text: Bool {
@@ -14,15 +15,21 @@ pub table Field | label: Str | is_text: Bool {
   amount        | "amount"   | false
 }
 
-// A gap is a whole run of spaces, and holds how many it needs.
-type Part = literal(Text) | gap(Int) | field(Field)
+type Part =
+  | literal(Text)
+  | gap(Int)     // The rest of a run of spaces, which needs this many.
+  | spaces(Int)  // Just this many. It comes before a star, whose own gap may need the rest.
+  | field(Field)
+
+const star = `{*}`
 
 pub type Pattern { indent: Int, parts: List<Part> }
 
 pub data BadPattern { reason: error.Sentence }
 
 pub fn Pattern.read(source: Str) -> Pattern fails BadPattern {
-  var parts = List<Part>(), rest = source.trim()
+  spaced = source.replace("\t", printer.tab)
+  var parts = List<Part>(), rest = spaced.trim()
   while not rest.is_empty() {
     if rest.strip_prefix("\{") is some(opened) {
       (label, after) = opened.cut('}')
@@ -40,8 +47,8 @@ pub fn Pattern.read(source: Str) -> Pattern fails BadPattern {
       parts.push(:field(field))
     } else if rest.starts_with(" ") {
       spaces = rest.skip(0, " ")
-      parts.push(:gap(spaces))
       rest = rest[spaces..]
+      parts.push(if rest.starts_with(star) { :spaces(spaces) } else { :gap(spaces) })
     } else {
       size = rest.find_in(literal_ends) else rest.size
       parts.push(:literal(rest[..size]))
@@ -50,7 +57,7 @@ pub fn Pattern.read(source: Str) -> Pattern fails BadPattern {
   }
 
   if parts.is_empty() { fail BadPattern { reason: "is blank" } }
-  Pattern { indent: source.skip(0, " "), parts }
+  Pattern { indent: spaced.skip(0, " "), parts }
 }
 
 const literal_ends = ascii_set(" \{")
@@ -78,7 +85,7 @@ pub fn Match.amount(self) -> Cents { @cents else panic("the pattern has no amoun
 pub fn Pattern.match_line(self, printed: Str, style: NumberStyle) -> Match? {
   line = printed.trim_end()
   edges = try @find_edges(line, style)
-  var found = Match { has_extra_indent: edges[0] > @indent }
+  var found = Match { has_extra_indent: line.skip(0, " ") > @indent }
   for index, part in @parts {
     :field(field) = part else continue
     text = line[edges[index]..edges[index + 1]]
@@ -112,7 +119,8 @@ fn Pattern.find_edges(self, line: Str, style: NumberStyle) -> List<Int>? {
   start = line.skip(0, " ")
   if start < @indent { return none }
 
-  var edges: List<Int> = [start]
+  // As elsewhere, the spaces before a star take no more than they need.
+  var edges: List<Int> = [if @parts[0] is :field(:anything) { @indent } else { start }]
   loop {
     done = edges.size - 1
     if done == @parts.size and edges[done] == line.size { return edges }
@@ -134,10 +142,11 @@ fn Part.shortest_end(self, line: Str, at: Int, style: NumberStyle) -> Int? {
       if here.equals_no_case_ascii(text) { at + text.size } else { none }
     }
     :gap(spaces) => {
-      if line.get(at - 1) == ' ' { return none }
       end = line.skip(at, " ")
       if end - at >= spaces { end } else { none }
     }
+    :spaces(_) if at == line.size => at  // The paper is blank past the end of the line.
+    :spaces(count) => if line.skip(at, " ") - at >= count { at + count } else { none }
     :field(:anything) => at
     :field(:quantity | :amount) if numbers.ends_inside_number(line[..at]) => none
     :field(:quantity) => at + (try style.scan_quantity(line[at..])).size

@@ -2,6 +2,7 @@
 import ./escpos
 
 pub const max_line_size = 512
+pub const tab = "  "
 
 pub type Output =
   | line(Text)
@@ -62,7 +63,7 @@ fn Printer.print_byte(edit self, byte: u8, edit outputs: List<Output>) {
 fn Printer.apply(edit self, effect: escpos.Effect, edit outputs: List<Output>) {
   match effect {
     :nothing => {}
-    :gap => @add_text("  ", edit outputs)
+    :gap => @add_text(tab, edit outputs)
     :new_line => @end_line(edit outputs)
     :cut => {
       @end_line(edit outputs)
