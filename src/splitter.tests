@@ -13,6 +13,12 @@ test "a receipt is cut short by the next one, or by the end of the text" {
   expect read_all("{half}|{tea}|{half}").map(problems_of) == [[:cut_short], [], [:cut_short]]
 }
 
+test "a register that restarts partway through a line doesn't hide the next line" {
+  restarted = "CORNER CAFE|Tea 2.00|TOTAL 2.00|Cash 5.\u{1b}@"
+  expect read_all(restarted + tea).map(problems_of) == [[:cut_short], []]
+  expect read_all("{restarted}Training mode|{tea}").last()?.status == :practice
+}
+
 test "a receipt whose beginning is missing is still answered" {
   expect read_all("Tea 2.00|TOTAL 2.00|Thank you|{tea}").map(problems_of) == [[:no_begin], []]
 }
