@@ -1,5 +1,5 @@
 import ./cafe { problems_of, read_all }
-import ./receipt { ProblemKind }
+import ./receipt { ProblemKind, Status }
 
 const tea = "CORNER CAFE|Tea 2.00|TOTAL 2.00|Thank you"
 
@@ -17,6 +17,18 @@ test "a register that restarts partway through a line doesn't hide the next line
   restarted = "CORNER CAFE|Tea 2.00|TOTAL 2.00|Cash 5.\u{1b}@"
   expect read_all(restarted + tea).map(problems_of) == [[:cut_short], []]
   expect read_all("{restarted}Training mode|{tea}").last()?.status == :practice
+}
+
+test "wherever a line is broken off, and by whichever command, the next receipt is read as printed" {
+  half = "CORNER CAFE|Tea 2.00|TOTAL 2.00|Cash 5.00|Thank"
+  stop = each("CORNER CAFE".size..=half.size)
+
+  // A reset, and the commands that print the line and then feed the paper forward or back.
+  command = "\u{1b}" + each("@", "dA", "JA", "KA", "eA")
+  (banner, status) = each(("", Status.good), ("Training mode|", Status.practice))
+  [first, second] = read_all(half[..stop] + command + banner + tea) else panic("expected two")
+  expect problems_of(first).has(:cut_short)
+  expect second.status == status and cafe.outline(second) == "Tea 200"
 }
 
 test "a receipt whose beginning is missing is still answered" {
