@@ -50,7 +50,7 @@
   that doesn't have the same discount yet, or else to the latest.
 - A discount or a tax whose pattern has no name is named by the rest of its first line.
 - Common ESC/POS commands are skipped, with up to 256 KiB of picture each. A tab is two spaces,
-  in a pattern too.
+  in a pattern too. A reset of the printer ends a line.
 - A layout has up to 16 KiB, with 32 patterns of 120 characters for each role, and has 30 s to start.
 - A receipt has up to 2,000 lines that aren't blank, 512 bytes in each and 128 KiB in all. Past that
   it's `too_long`, though its marks still count. A longer line is only searched for marks, in each

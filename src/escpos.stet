@@ -42,7 +42,8 @@ pub fn read(bytes: [u8]) -> Command? {
     }
     (:gs, 'V') => Command { effect: :cut, data_size: if (try bytes.get(2)) < 65 { 0 } else { 1 } }
     (:esc, 'i' | 'm') => Command { effect: :cut }
-    (:esc, 'd' | 'J') => Command { effect: :new_line, data_size: 1 }
+    (:esc, '@') => Command { effect: :new_line }  // A reset, as when a register starts again.
+    (:esc, 'd' | 'e' | 'J' | 'K') => Command { effect: :new_line, data_size: 1 }
     (:esc, '$' | '\\') => Command { effect: :gap, data_size: 2 }
     else => Command { data_size: parameter_count(prefix, code) }
   }
@@ -51,7 +52,7 @@ pub fn read(bytes: [u8]) -> Command? {
 // These set styles, open the drawer or ask for the status. An unknown one is taken to have none.
 fn parameter_count(prefix: Prefix, code: u8) -> Int {
   match prefix {
-    :esc if " !%-3=?EGKMRTUVaertu\{".has(code) => 1
+    :esc if " !%-3=?EGMRTUVartu\{".has(code) => 1
     :esc if "Bc".has(code) => 2
     :esc if code == 'p' => 3
     :esc if code == 'W' => 8

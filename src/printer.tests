@@ -50,7 +50,6 @@ fn between_letters(hex: Str) -> List<Output> {
 
 test "a command prints nothing, whatever bytes it holds" {
   command = each(
-    "1b40",                          // reset
     "1b21 30",                       // a style
     "1d21 0a",                       // a size
     "1b70 30 37 79",                 // open the drawer
@@ -68,9 +67,9 @@ test "a command prints nothing, whatever bytes it holds" {
   expect between_letters(command) == [:line("ab")]
 }
 
-test "commands can move along the line, feed the paper and cut it" {
+test "commands can move along the line, end it and cut the paper" {
   expect between_letters("1b24 4101") == [:line("a  b")]
-  expect between_letters("1b64 41") == [:line("a"), :line("b")]
+  expect between_letters(each("1b64 41", "1b40")) == [:line("a"), :line("b")]
   expect between_letters(each("0c", "1b69", "1d56 00", "1d56 31", "1d56 42 41"))
     == [:line("a"), :cut, :line("b")]
 }
