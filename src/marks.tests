@@ -49,6 +49,20 @@ test "a banner that follows a paper jam marks the next receipt" {
   expect statuses("{jammed}|REPRINT|{tea}|{tea}")[1..] == [:reprint, :good]
 }
 
+test "a banner that follows a jam isn't lost to a line that looks like an item" {
+  expect statuses("CORNER CAFE|REPRINT|Printed at 12.30|{tea}|{tea}")[1..] == [:review, :good]
+}
+
+test "a canceled sale or a report that has no last line doesn't hide the next sale" {
+  unended = each("CORNER CAFE|Bun 1.00|Z report", "Z report|Sales 500.00|TOTAL 500.00")
+  expect statuses("{unended}|{tea}|{tea}") == [:other, :review, :good]
+}
+
+test "a canceled sale's mark is its own if receipts run on until the next, though it has no total" {
+  expect statuses("CORNER CAFE|Bun 1.00|Z report|{tea}{cut}", `"end": [], "ends_at_next": true`)
+    == [:other, :good]
+}
+
 test "a banner that follows a jam reaches its receipt past the start of a name" {
   changes = `"header_end": ["==="], "wrap_before": ["{*}"]`
   expect statuses("CORNER CAFE|===|REPRINT|Keep this copy|{tea}", changes) == [:reprint, :reprint]
