@@ -107,3 +107,36 @@ test "a mark with no receipt on its paper is answered by itself" {
   expect receipts.map(receipt => receipt.status) == [:reprint, :good]
   expect receipts[0].lines == ["REPRINT"]
 }
+
+// The first lines of a receipt that never ends.
+fn unended() -> List<Text> {
+  var lines: List<Text> = ["CORNER CAFE", "1 High St", "===", "Bun 1.00", "Tax 0.10", "TOTAL 1.10"]
+  lines.truncate(each(1..=lines.size))
+  lines
+}
+
+const ruled_tea = "CORNER CAFE|===|Tea 2.00|TOTAL 2.00|Thank you"
+
+fn layout_with_banners() -> Str {
+  each("", `"end": []`, `"header_end": ["==="], "wrap_before": ["{*}"]`)
+}
+
+test "a receipt under a banner is never good, wherever the last one stopped and whatever's between" {
+  mark = each("REPRINT", "Training mode", "Z report")
+  between = each("", "Keep this", "===|Printed at 12.30", "VOID LAST", "Tax 0.10", "TOTAL 2.00")
+  text = "{unended().join("|")}|{mark}|{between}|{ruled_tea}{cut}"
+  [_, second] = statuses(text, layout_with_banners()) else panic("expected two")
+  expect second != :good
+}
+
+test "a sale is never set apart without warning, wherever the marked one above it stopped" {
+  mark = each("REPRINT", "Training mode", "Z report")
+  var lines = unended()
+  lines.insert(each(0..=lines.size), mark)
+  changes = each(layout_with_banners(), `"end": [], "ends_at_next": true`)
+  [first, second] =
+    read_all("{lines.join("|")}|{ruled_tea}{cut}", changes) else panic("expected two")
+  expect first.status is :reprint | :practice | :other
+  expect second.status == :good or not second.problems.is_empty()
+  expect second.status != :other
+}
