@@ -9,12 +9,10 @@
 - **Should the extras that are listed below a void choose its item?** The void's own line does. So of
   two burgers at one price with different extras, it may cancel the wrong one. The sale then goes to
   review, unless each extra is listed as a void of its own and the total still comes out right.
-- **Whose is a mark that follows a paper jam?** If a receipt is interrupted by the next, a mark below
-  its first item (or anywhere, if it has none) may be the next one's banner. Both are set apart,
-  since the spec forbids counting a reprint, though this can hide a real sale. A mark above its first
-  item is taken to be its own. So if a receipt jams before any item, and the next one's banner has a
-  line that fits an item's pattern (`Printed at 12.30`) below the mark, that reprint is answered as a
-  sale. The paper looks just like a reprint that jammed and a new sale. Should both be set apart?
+- **Should a reprint's mark that follows a paper jam set both receipts apart?** A mark below the
+  jammed receipt's first item may be its own or the next one's banner. Both are set apart, since the
+  spec forbids counting a reprint. So a sale that jams and is reprinted is never `good` or `review`,
+  and only its problems (`cut_short`, `unclear_mark`) show it. Both could go to `review` instead.
 - **Can a mark come below the line that a layout calls the end?** It's taken not to. If one does, the
   reprint has already been answered as a sale, and the mark goes to the next receipt unless the paper
   is cut first. README.md says how to describe such a register. One that prints marks both above
@@ -32,6 +30,10 @@
 
 ## Other rules
 - A receipt with several kinds of mark is a reprint before it's practice, and practice before other.
+- If a receipt is interrupted by the next, its marks may be that one's banner, which then has an
+  `unclear_mark`. It's set apart too by a reprint or practice mark that no item followed, and
+  otherwise goes to review. A mark on or above the first line is a receipt's own once it has an item.
+  With `ends_at_next`, all of its marks are if it has a total, or is only marked `other`.
 - Text outside a receipt is dropped, unless it has a total, is too long or has a line that is, or
   has a mark that no receipt follows on the same paper. Then it's answered with `no_begin`.
 - Without `header_end`, lines that fit no pattern are skipped until the first item. Below the total,

@@ -55,7 +55,10 @@ nothing, and nor do a voided item's extras and discounts. The outer `discounts` 
 A receipt with `problems` also has its printed `lines`. Each problem has a `kind`, and the `line` at
 fault if there is one. The kinds are `no_begin`, `cut_short`, `no_total`, `total_mismatch`,
 `conflict` (two different totals or numbers), `unread_line`, `unmatched_extra`,
-`unmatched_discount`, `unmatched_void` and `too_long`.
+`unmatched_discount`, `unmatched_void`, `too_long` and `unclear_mark`.
+
+**Look at a receipt with `unclear_mark` even if it's set apart,** since it may be a real sale. It
+interrupted the receipt above, and the paper doesn't show which of them a mark was for.
 
 ## The layout
 Most members are lists of patterns, as in [demo/layout.json](demo/layout.json). `begin`, `item` and
@@ -110,6 +113,8 @@ that's handed over to be written as JSON.
 **Marks**
 - A line that matches a mark's pattern marks the receipt that it begins or is in, or else the next
   one to be answered. Nothing that's printed later makes that receipt a sale.
+- A mark inside a receipt that's interrupted keeps the next one from being good, unless the layout
+  has `ends_at_next`. If an interrupted receipt's mark sets the next apart, that has `unclear_mark`.
 - A line of up to 512 bytes that matches no mark's pattern doesn't mark anything.
 
 **Voids, extras and discounts**

@@ -3,6 +3,10 @@ import ./layout { Layout }
 
 pub data Marks { is_reprint: Bool = false, is_practice: Bool = false, is_other: Bool = false }
 
+// What the text above a receipt's first line says about it. It's unclear if that text was an
+// interrupted receipt, whose mark may have been its own or this one's.
+pub data Banner { marks: Marks = Marks {}, is_unclear: Bool = false }
+
 pub fn Marks.in_line(layout: Layout, line: Str) -> Marks {
   claim result.has_any()
     == (layout.matches(:reprint, line)

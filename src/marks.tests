@@ -69,12 +69,17 @@ test "a banner that follows a jam reaches its receipt past the start of a name" 
 }
 
 test "a reprint that jams doesn't mark the next receipt" {
-  jammed = each("REPRINT|CORNER CAFE|Tea 2.00", "CORNER CAFE|REPRINT|Tea 2.00")
-  expect statuses("{jammed}|{tea}") == [:reprint, :good]
+  expect statuses("REPRINT|CORNER CAFE|Tea 2.00|{tea}") == [:reprint, :good]
+
+  // This paper could be a jam, and then a banner with a line that looks like an item.
+  receipts = read_all("CORNER CAFE|REPRINT|Tea 2.00|{tea}")
+  expect receipts.map(receipt => receipt.status) == [:reprint, :review]
+  expect cafe.problems_of(receipts[1]) == [:unclear_mark]
 }
 
 test "a mark isn't lost when the first line is printed twice" {
   expect statuses("REPRINT|CORNER CAFE|{tea}") == [:reprint, :reprint]
+  expect statuses("CORNER CAFE|REPRINT|Printed at 12.30|CORNER CAFE|{tea}").last() == :review
 }
 
 test "a mark counts in a receipt that's too long to read" {

@@ -10,8 +10,9 @@ pub Status is Json
 pub spec fn Status.is_sale(self) -> Bool { self is :good | :review }
 
 pub type ProblemKind =
-  | no_begin   // The receipt's first line is missing.
-  | cut_short  // Its end is missing.
+  | no_begin      // The receipt's first line is missing.
+  | cut_short     // Its end is missing.
+  | unclear_mark  // It interrupted a receipt whose mark may be its own.
   | no_total
   | total_mismatch
   | conflict     // It has two different totals or numbers.
@@ -85,6 +86,7 @@ pub fn judge(draft: Draft) -> Receipt {
   // The answer holds what was read. Nothing is adjusted to make it add up.
   claim result.items == draft.basket.items and result.discounts == draft.basket.discounts
   claim result.taxes == draft.taxes and result.total_cents == draft.total_cents
+  claim draft.problems.is_prefix_of(result.problems)
 
   computed_cents = draft.basket.net_cents() + draft.taxes.sum(tax => Int(tax.cents))
   var problems = draft.problems

@@ -261,25 +261,37 @@ fn is_joined_to_mark(visits: [Visit], index: Int) -> Bool {
 }
 
 test "a register's sales come back as they were rung up" (visits: List<Visit>, style: Style) {
-  var text = "", sales = List<Sale>()
+  var feeds = List<Text>(), sales = List<Sale>()
   for visit in visits {
     var paper = Paper { style }
     sales.push(paper.print_visit(visit))
-    text.add(style.feed(visit, paper.lines))
+    feeds.push(style.feed(visit, paper.lines))
   }
 
   // The box sends a form feed when the printer goes quiet, as README.md says to.
+  var text = feeds.join("")
   if style.framing is :next_receipt and visits.last()?.jam_at is none { text.add(cut) }
 
   receipts = read_all(text, style.layout_changes())
   expect receipts.size == visits.size
   for i, visit in visits {
     is_jammed = visit.jam_at is not none
-    is_set_apart = visit.mark_at is not none
-      or (is_joined_to_mark(visits, i) and receipts[i].status == style.mark.status)
+    is_unclear = problems_of(receipts[i]).has(:unclear_mark)
+    if is_unclear {
+      expect is_joined_to_mark(visits, i) and visits[i - 1].jam_at is not none
+    }
+
+    // A jammed receipt can take the next one's banner. A report's only leaves a doubt.
+    is_set_apart = if receipts[i].status == style.mark.status {
+      visit.mark_at is not none or (is_joined_to_mark(visits, i) and (is_jammed or is_unclear))
+    } else {
+      visit.mark_at is not none
+        and not (is_unclear and style.mark is :report and feeds[i].starts_with(Mark.report.line))
+    }
+
     status: Status = if is_set_apart {
       style.mark.status
-    } else if visit.is_cent_out or is_jammed {
+    } else if visit.is_cent_out or is_jammed or is_unclear {
       :review
     } else {
       :good
@@ -289,7 +301,7 @@ test "a register's sales come back as they were rung up" (visits: List<Visit>, s
     expect problems_of(receipts[i]).has(:cut_short) == is_jammed
     if is_jammed { continue }
 
-    expect receipts[i].problems.size == if visit.is_cent_out { 1 } else { 0 }
+    expect receipts[i].problems.size == [visit.is_cent_out, is_unclear].count(is_so => is_so)
     expect receipts[i].items.map(describe_item) == sales[i].orders.map(describe_order)
     expect receipts[i].discounts.size == sales[i].promos
     expect receipts[i].computed_cents == sales[i].net() + visit.tax

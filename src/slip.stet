@@ -3,7 +3,7 @@ import ./basket { entries_in }
 import ./entries { count_to_show }
 import ./joiner { Joiner }
 import ./layout { Layout }
-import ./marks { Marks, includes }
+import ./marks { Banner, Marks, includes }
 import ./numbers { Cents }
 import ./receipt { Draft, Problem, ProblemKind, Receipt, Tax, adds_up }
 
@@ -20,6 +20,8 @@ pub type Slip {
   joiner: Joiner = Joiner.new(),
   // The marks that may be a banner above the next receipt, if that one interrupts this slip.
   pub readonly loose_marks: Marks = Marks {},
+  pub readonly has_inner_mark: Bool = false,  // Whether a mark was printed below its first line.
+  pub readonly has_unclear_banner: Bool = false,
   text_size: Int = 0,
   is_full: Bool = false,
   has_long_line: Bool = false,
@@ -27,15 +29,23 @@ pub type Slip {
 }
   claim @has_begun or includes(@loose_marks, @draft.marks)
   claim includes(@draft.marks, @loose_marks)
+  claim if @has_inner_mark { @draft.marks.has_any() }
+  claim if @has_unclear_banner { @has_begun }
   claim @draft.basket.entry_count() == 0  // It's filled when the slip is finished.
 
 pub fn Slip.new() -> Slip { Slip {} }
 
 // Starts a slip with a line that the layout calls the beginning of a receipt.
-pub fn Slip.begin(layout: Layout, line: Str, banner: Marks) -> Slip {
-  var marks = banner
+pub fn Slip.begin(layout: Layout, line: Str, banner: Banner) -> Slip {
+  var marks = banner.marks
   marks.add(Marks.in_line(layout, line))
-  var slip = Slip { has_begun: true, draft: Draft { marks }, loose_marks: marks }
+  var slip = Slip {
+    has_begun: true,
+    draft: Draft { marks },
+    loose_marks: marks,
+    has_unclear_banner: banner.is_unclear,
+  }
+
   slip.keep(line)
   _ = slip.read_heading(layout, line)
   slip
@@ -75,6 +85,21 @@ pub fn Slip.marks(self) -> Marks { @draft.marks }
 fn Slip.add_marks(edit self, marks: Marks) {
   @draft.marks.add(marks)
   @loose_marks.add(marks)
+  if marks.has_any() { @has_inner_mark = true }
+}
+
+// What this text says about a receipt that begins before it has ended.
+pub fn Slip.as_banner(self) -> Banner {
+  if not @is_receipt() { return Banner { marks: @loose_marks } }
+  Banner {
+    // Reports and canceled sales often have no last line, so their marks are likely to be their
+    // own.
+    marks: Marks { ..@loose_marks, is_other: false },
+    // Even a mark above the first item may be a banner, whose next line only looks like an item.
+    is_unclear: @loose_marks.has_any()
+      or @has_inner_mark
+      or (@has_unclear_banner and @joiner.entries.is_empty()),
+  }
 }
 
 fn Slip.read_body(edit self, layout: Layout, line: Str) {
@@ -157,6 +182,9 @@ pub fn Slip.finish(take self, ending: Ending) -> Receipt {
   // Half a receipt is never good.
   claim if result.status is :good { (old self).has_begun and ending is :whole }
   claim result.status.is_sale() == not (old self).marks().has_any()
+  claim if (old self).has_unclear_banner {
+    result.status is not :good and result.problems.has(Problem { kind: :unclear_mark })
+  }
 
   // A good sale shows every item, extra, discount and void that was read, once each. So one that
   // found no item keeps the sale from being good, even if it's free.
@@ -178,6 +206,7 @@ pub fn Slip.finish(take self, ending: Ending) -> Receipt {
   entries.itemize(edit draft, @joiner.entries)
   if not @has_begun { draft.problems.push(Problem { kind: :no_begin }) }
   if ending is :cut_short { draft.problems.push(Problem { kind: :cut_short }) }
+  if @has_unclear_banner { draft.problems.push(Problem { kind: :unclear_mark }) }
   if @is_full or @has_long_line { draft.problems.push(Problem { kind: :too_long }) }
   receipt.judge(draft)
 }

@@ -1,8 +1,8 @@
 // Finds where receipts begin and end in one printer's lines.
 import ./layout { Layout, Role }
-import ./marks { Marks }
+import ./marks { Banner, Marks }
 import ./printer { Output }
-import ./receipt { Receipt, adds_up }
+import ./receipt { Problem, Receipt, adds_up }
 import ./slip { Ending, Slip }
 
 pub type Splitter { layout: Layout, slip: Slip = Slip.new() }
@@ -23,6 +23,9 @@ spec fn is_line_of(role: Role, layout: Layout, output: Output) -> Bool {
 
 // Returns the receipt that this ends or interrupts, if there is one.
 pub fn Splitter.read(edit self, output: Output) -> Receipt? {
+  spec is_begin = is_line_of(:begin, old @layout, output)
+  spec is_end = is_line_of(:end, old @layout, output)
+
   claim identical(@layout, old @layout)
 
   // A good sale adds up to its total.
@@ -37,13 +40,44 @@ pub fn Splitter.read(edit self, output: Output) -> Receipt? {
     }
   }
 
-  // A banner above a receipt's first line reaches that receipt, even past one that jammed.
-  claim if not (old @slip).has_begun and (old @slip).marks().has_any() and @slip.has_begun {
+  // A banner above a receipt's first line sets that receipt apart. That of a reprint or a practice
+  // receipt does so even past one that jammed.
+  claim if not (old @slip).is_open() and (old @slip).marks().has_any() and @slip.has_begun {
     @slip.marks().has_any()
   }
 
-  claim if (old @slip).loose_marks.has_any() and @slip.has_begun and not @layout.ends_at_next {
+  spec runs_on = (old @layout).ends_at_next and (old @slip).has_begun
+  spec loose = (old @slip).loose_marks
+  claim if @slip.has_begun and not runs_on and (loose.is_reprint or loose.is_practice) {
     @slip.marks().has_any()
+  }
+
+  // Any other mark inside an interrupted receipt at least keeps the next from being good.
+  claim if result is none and is_marked(old @layout, output) and not is_begin {
+    @slip.has_inner_mark
+  }
+
+  claim if result is none and (old @slip).has_inner_mark and not is_begin { @slip.has_inner_mark }
+  claim if @slip.has_begun and not runs_on and (loose.has_any() or (old @slip).has_inner_mark) {
+    @slip.marks().has_any() or @slip.has_unclear_banner
+  }
+
+  claim if (old @slip).has_unclear_banner {
+    match result {
+      some(ended) =>
+        ended.status is not :good and ended.problems.has(Problem { kind: :unclear_mark })
+      none => @slip.has_unclear_banner
+    }
+  }
+
+  // One receipt's mark never sets the next apart without warning, or as a report.
+  claim if (old @slip).is_open() and result is not none and not is_marked(old @layout, output) {
+    not @slip.marks().is_other and if @slip.marks().has_any() { @slip.has_unclear_banner }
+  }
+
+  // Only a mark leaves a receipt in doubt.
+  claim if @slip.has_unclear_banner {
+    (old @slip).has_unclear_banner or (old @slip).marks().has_any()
   }
 
   // Nothing but a mark sets a receipt apart, and a mark doesn't outlast its receipt's end.
@@ -61,9 +95,6 @@ pub fn Splitter.read(edit self, output: Output) -> Receipt? {
       none => @slip.marks().has_any()
     }
   }
-
-  spec is_begin = is_line_of(:begin, old @layout, output)
-  spec is_end = is_line_of(:end, old @layout, output)
 
   // A first line opens a receipt, unless it's the last line of the open one too.
   claim if is_begin and not (is_end and (old @slip).is_open()) { @slip.has_begun }
@@ -115,8 +146,12 @@ fn Splitter.read_line(edit self, line: Str) -> Receipt? {
 }
 
 fn Splitter.begin_slip(edit self, line: Str) -> Receipt? {
-  is_whole = @layout.ends_at_next and @slip.has_begun and @slip.has_total()
-  banner = if is_whole { Marks {} } else { @slip.loose_marks }
+  runs_on = @layout.ends_at_next and @slip.has_begun
+  is_whole = runs_on and @slip.has_total()
+
+  // A report or a canceled sale needs no total to keep its mark.
+  keeps_marks = is_whole or (runs_on and @slip.marks() == Marks { is_other: true })
+  banner = if keeps_marks { Banner {} } else { @slip.as_banner() }
   previous = @close_slip(if is_whole { :whole } else { :cut_short })
   @slip = Slip.begin(@layout, line, banner)
   previous
