@@ -106,10 +106,19 @@ test "the lines under a void are about the voided item, and not another" {
   expect problems_of(read_one("Tea 2.00|Bun 1.00|VOID LAST|+ Jam|TOTAL 2.00")) == [:unmatched_extra]
 }
 
-test "a void whose listed extras aren't those of the item that it chose sends the sale to review" {
+test "the extras that are listed below a void tell two of the same item apart" {
+  free = "Burger 5.00|+ No onion|Burger 5.00|+ No pickle"
+  expect good("{free}|VOID Burger -5.00|VOID No onion 0.00|TOTAL 5.00")
+    == "~Burger 500 (~No onion 0); Burger 500 (No pickle 0)"
+  burgers = "Burger 5.00|+ Cheese 0.50|Burger 5.00{each("", "|+ Egg 0.00")}"
+  expect good("{burgers}|VOID Burger -5.00|+ Cheese -0.50|TOTAL 5.00")
+    .starts_with("~Burger 500 (~Cheese 50); Burger 500")
+}
+
+test "a void whose listed extras aren't those of any item that it matches sends the sale to review" {
   burgers = "Burger 5.00|+ Cheese 0.50|Burger 5.00|+ Egg 0.50"
-  sale = read_one("{burgers}|VOID Burger -5.00|+ Cheese -0.50|TOTAL 5.50")
-  expect sale.problems == [Problem { kind: :unmatched_extra, line: "+ Cheese -0.50" }]
+  sale = read_one("{burgers}|VOID Burger -5.00|+ Ham -0.50|TOTAL 5.50")
+  expect sale.problems == [Problem { kind: :unmatched_extra, line: "+ Ham -0.50" }]
 }
 
 test "a void below a subtotal can list its item's extras and discounts too" {
