@@ -115,6 +115,31 @@ test "the extras that are listed below a void tell two of the same item apart" {
     .starts_with("~Burger 500 (~Cheese 50); Burger 500")
 }
 
+fn any_extras() -> List<(Str, Int)> {
+  [("Cheese", 1), ("Egg", 1), ("No onion", 0)].filter(_ => each(false, true))
+}
+
+fn print_extras(prefix: Str, extras: [(Str, Int)]) -> Text {
+  extras.map(((name, dollars)) => "{prefix} {name} {dollars}.00|").join("")
+}
+
+test "a void that lists its item's extras leaves the other item as it was, whatever each has" {
+  voided = any_extras()
+  if voided.is_empty() { return }
+  kept = any_extras()
+  var burgers = [kept, voided].map(extras => "Burger 5.00|{print_extras("+", extras)}")
+  if each(false, true) { burgers.reverse() }
+  listed =
+    print_extras(each("+", "VOID"), if each(false, true) { voided } else { voided.reversed() })
+  total = 5 + kept.sum(extra => extra.1)
+
+  sale = read_one("{burgers.join("")}VOID Burger -5.00|{listed}TOTAL {total}.00")
+  expect sale.status == :good
+  [left] = sale.items.filter(item => not item.is_voided) else panic("expected one")
+  expect left.extras.map(extra => ("{extra.name}", extra.is_voided))
+    == kept.map(extra => ("{extra.0}", false))
+}
+
 test "a void whose listed extras aren't those of any item that it matches sends the sale to review" {
   burgers = "Burger 5.00|+ Cheese 0.50|Burger 5.00|+ Egg 0.50"
   sale = read_one("{burgers}|VOID Burger -5.00|+ Ham -0.50|TOTAL 5.50")
