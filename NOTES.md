@@ -6,9 +6,9 @@
   answered twice.
 - **Can a void take back part of a line,** such as one of three coffees? The spec says that it cancels
   an item, so here it cancels a whole line or nothing, and a partial void sends the sale to review.
-- **Should the extras that are listed below a void choose its item?** The void's own line does. So of
-  two burgers at one price with different extras, it may cancel the wrong one. The sale then goes to
-  review, unless each extra is listed as a void of its own and the total still comes out right.
+- **Should the discounts that are listed below a void choose its item?** Only its extras do, since a
+  coupon there may be a new one. So of two items that differ only in their discounts, it may cancel
+  the wrong one, and the sale then usually goes to review.
 - **Should a reprint's mark that follows a paper jam set both receipts apart?** A mark below the
   jammed receipt's first item may be its own or the next one's banner. Both are set apart, since the
   spec forbids counting a reprint. So a sale that jams and is reprinted is never `good` or `review`,
@@ -43,8 +43,9 @@
 - Names match whatever their case and spaces, but an abbreviation doesn't match.
 - A discount always takes money off, and a void's amount matches with either sign. An item or a tax
   keeps its sign, so a refund can be good.
-- A void's amount can be an item's own price or its price with extras and discounts, and an item that
-  matches the second way is chosen first. If no item matches, it can cancel an extra or a discount.
+- A void's amount can be an item's own price or its price with extras and discounts. Of the items
+  that match, it chooses one whose extras are all listed just below it (the most, if several are),
+  and then one that matches the second way. If no item matches, it can cancel an extra or a discount.
 - An extra, a discount or a void that follows an item's void, and repeats one of that item's extras
   or discounts, is part of that void, until the next item or subtotal. Any other extra there is
   unmatched. So is any other unnamed discount, unless a subtotal has put it on the whole sale.

@@ -151,7 +151,7 @@ on time or memory ends that box's connection, without an answer for its open rec
 A model of a register prints generated sales, which have to come back as they were rung up. It has
 coupons, voids that list their extras, names that wrap or are cut at a column, each way to end a
 receipt, jams, and marks on any line that its layout allows. It leaves out two cases that the server
-can misread, both in NOTES.md: a void at the own price of two different orders, and a coupon just below
+can misread, both in NOTES.md: a void at the own price of two orders that no listed extras tell apart, and a coupon just below
 the void of an item that had the same one. A script tries the built server with 100 boxes and the
 largest receipts.
 

@@ -311,7 +311,8 @@ spec fn is_repeat(void: Void, basket: Basket) -> Bool {
     and has_charge_match(void, basket.items[above])
 }
 
-pub fn Basket.void(edit self, void: Void) -> Voided {
+// `below` has what each of the later lines would cancel, if it were listing an extra of the item.
+pub fn Basket.void(edit self, void: Void, below: [Void?]) -> Voided {
   spec before = old @items
 
   // A void cancels at most one item, and never adds, removes or brings back one.
@@ -361,7 +362,7 @@ pub fn Basket.void(edit self, void: Void) -> Voided {
     return :charge
   }
 
-  if @find_voided(void) is some(index) {
+  if @find_voided(void, below) is some(index) {
     @items[index].is_voided = true
     @current = index
     return :item(index)
@@ -381,10 +382,42 @@ pub fn Basket.void(edit self, void: Void) -> Voided {
   if void_last(edit @discounts, void) { :charge } else { :nothing }
 }
 
-// Of a plain burger and one with cheese, a void for the plain price is for the plain one.
-fn Basket.find_voided(self, void: Void) -> Int? {
-  whole = @items.find_last_where(item => void.is_for_item(item, item.net_cents()))
-  whole else @items.find_last_where(item => void.is_for_item(item, item.cents))
+// The extras that are listed below a void show which burger it's for. Failing that, of a plain
+// burger and one with cheese, a void for the plain price is for the plain one.
+fn Basket.find_voided(self, void: Void, below: [Void?]) -> Int? {
+  claim match result {
+    some(index) => 0 <= index < @items.size and is_match(void, @items[index])
+    none => every item in @items { not is_match(void, item) }
+  }
+
+  var best: Int? = none, best_rank = (0, false)
+  for index, item in @items {
+    invariant match best {
+      some(at) => 0 <= at < @items.size and is_match(void, @items[at])
+      none => every i in 0..index { not is_match(void, @items[i]) }
+    }
+
+    is_whole = void.is_for_item(item, item.net_cents())
+    if not is_whole and not void.is_for_item(item, item.cents) { continue }
+    rank = (item.count_listed(below), is_whole)
+    if best is none or rank >= best_rank {
+      best = index
+      best_rank = rank
+    }
+  }
+
+  best
+}
+
+// How many extras the item has, if the next lines list them all in some order, and otherwise 0.
+fn Item.count_listed(self, below: [Void?]) -> Int {
+  var extras = @extras.filter(extra => not extra.is_voided)
+  for at in 0..extras.size {
+    some(some(listed)) = below.get(at) else return 0
+    if not void_last(edit extras, listed) { return 0 }
+  }
+
+  extras.size
 }
 
 fn Item.void_charge(edit self, void: Void) -> Bool {

@@ -38,19 +38,29 @@ pub fn itemize(edit draft: Draft, entries: [Entry]) {
   claim (old draft).problems.is_prefix_of(draft.problems)
   claim draft == Draft { ..old draft, basket: draft.basket, problems: draft.problems }
 
+  listed = entries.map(entry => entry.as_listed_extra())
   var follows_subtotal = false
   for at, entry in entries {
     invariant draft.basket.entry_count() + draft.problems.size
       == (old draft).basket.entry_count() + (old draft).problems.size + count_to_show(entries[..at])
 
     if entry.kind is :subtotal | :item { follows_subtotal = entry.kind is :subtotal }
-    if entry.add_to(edit draft.basket, follows_subtotal) is some(kind) {
+    if entry.add_to(edit draft.basket, follows_subtotal, listed[at + 1..]) is some(kind) {
       draft.problems.push(Problem { kind, line: entry.line })
     }
   }
 }
 
-fn Entry.add_to(self, edit basket: Basket, follows_subtotal: Bool) -> ProblemKind? {
+// Below a void, a register may list an extra as it was first printed, or as a void of its own.
+fn Entry.as_listed_extra(self) -> Void? {
+  match @kind {
+    :extra => Void { name: Name(@found.name_or_label()), cents: @found.cents else 0 }
+    :void => Void { name: Name(try @found.name), cents: @found.cents }
+    else => none
+  }
+}
+
+fn Entry.add_to(self, edit basket: Basket, follows_subtotal: Bool, below: [Void?]) -> ProblemKind? {
   // An entry is reported exactly when it found no place in the basket.
   claim match result {
     none => basket.entry_count()
@@ -70,7 +80,7 @@ fn Entry.add_to(self, edit basket: Basket, follows_subtotal: Bool) -> ProblemKin
         cents: found.cents,
       }
 
-      if basket.void(void) is :nothing { return :unmatched_void }
+      if basket.void(void, below) is :nothing { return :unmatched_void }
     }
     :extra => {
       extra = Charge { name, cents: found.cents else 0 }

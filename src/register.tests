@@ -164,11 +164,12 @@ fn Paper.void(edit self, edit sale: Sale, rung: Rung, style: VoidStyle) {
   sale.orders[index].is_listed = style is not :whole
   sale.just_voided = sale.orders[index]
 
-  // An item's own price doesn't always tell it from another. NOTES.md has that open question.
+  // An item's own price and extras don't always tell it from another. NOTES.md has that question.
   has_twin = sale.orders.any(other => {
     not other.is_voided
       and other.order.product == rung.order.product
       and other.cents() == rung.cents()
+      and (rung.order.shots == 0 or other.order.shots == rung.order.shots)
   })
 
   title = rung.order.product.title
