@@ -30,6 +30,24 @@ test "a void or a coupon finds its item, wherever each of them wraps" {
     == "~Oat milk latte 400; Tea 400"
 }
 
+test "a tax can start above its amount" {
+  sale = read_one("===|Tea 2.00|Tax, city of|Springfield 0.16|TOTAL 2.16", before)
+  expect outline(sale) == "Tea 200" and sale.taxes.map(tax => tax.cents) == [16]
+}
+
+test "a coupon whose item wraps can be voided by name" {
+  latte = "Oat milk 4.00|  latte|Coupon Oat -1.00|  milk latte"
+  expect good("{latte}|VOID Coupon 1.00|  Oat milk|  latte|TOTAL 4.00", after)
+    == "Oat milk latte 400 (~Coupon Oat milk latte -100)"
+}
+
+test "a discount's own name carries on, if it comes after its item's" {
+  expect good(
+    "Tea 4.00|Tea: Happy -1.00|  hour|TOTAL 3.00",
+    after + `, "discount": ["{item}: {name} {amount}"]`,
+  ) == "Tea 400 (Happy hour -100)"
+}
+
 test "a void can be announced on a line of its own" {
   expect good("Tea 2.00|VOID|Tea -2.00|TOTAL 0.00", before) == "~Tea 200"
 }
