@@ -89,3 +89,41 @@ test "the start of a name can't grow without limit" {
   sale = read_one("===|{("a".repeat(300) + "|").repeat(3)}Tea 2.00|TOTAL 2.00", before)
   expect problems_of(sale) == [:unread_line]
 }
+
+// A line of every kind that can wrap, and whether it has a field that can carry on below its
+// amount.
+const every_kind: List<(Str, Str, Bool)> = [
+  ("2 x Oat milk latte", "8.00", true),
+  ("+ Extra large shot", "1.00", true),
+  ("Coupon Oat milk latte", "-1.00", true),
+  ("Oat milk latte: Happy hour deal", "-2.00", true),
+  ("VOID Coupon Oat milk latte", "1.00", true),
+  ("Points earned today", "9.00", false),
+  ("Subtotal of items", "7.00", false),
+  ("Tax of the city", "0.50", false),
+  ("TOTAL to pay", "7.50", false),
+]
+
+const every_role = `"extra": ["+ {name} {amount}"], "ignore": ["Points {*} 9.00"],`
+  + `"discount": ["Coupon {item} {amount}", "{item}: {name} {amount}"],`
+  + `"subtotal": ["Subtotal {*} {amount}"], "total": ["TOTAL {*} {amount}"]`
+
+test "a receipt is read the same, whichever line wraps and after whichever word" {
+  var lines = every_kind.map(((text, amount, _)) => "{text} {amount}")
+  wraps_after = each(false, true)
+  changes = "{every_role}, {if wraps_after { after } else { before }}"
+  unwrapped = read_one("===|{lines.join("|")}", changes)
+  expect unwrapped.status == :good
+
+  index = each(0..lines.size)
+  (text, amount, can_carry_on) = every_kind[index]
+  words = text.words().list()
+  count = each(1..=words.size)
+  first = words[..count].join(" ")
+  rest = words[count..].join(" ")
+
+  // A line that has the amount needs the start of its last field.
+  if wraps_after and (not can_carry_on or count < words.size - 2) { return }
+  lines[index] = if wraps_after { "{first} {amount}|  {rest}" } else { "{first}|{rest} {amount}" }
+  expect read_one("===|{lines.join("|")}", changes) == unwrapped
+}
