@@ -51,7 +51,7 @@
   unmatched. So is any other unnamed discount, unless a subtotal has put it on the whole sale.
 - A discount that's worth more than its item is unmatched. One that names an item goes to the latest
   that doesn't have the same discount yet, or else to the latest.
-- A discount or a tax whose pattern has no name is named by the rest of its first line.
+- A discount or a tax whose pattern has no name is named by the rest of its line, with what wraps.
 - Common ESC/POS commands are skipped, with up to 256 KiB of picture each. A tab is two spaces,
   in a pattern too. A reset of the printer ends a line.
 - A layout has up to 16 KiB, with 32 patterns of 120 characters for each role, and has 30 s to start.

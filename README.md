@@ -31,7 +31,7 @@ and comes back, on one line, as
      "items":[
        {"name":"Large oat milk latte","quantity":2.000,"cents":840,"voided":false,
         "extras":[{"name":"Extra shot","cents":60,"voided":false}],
-        "discounts":[{"name":"Coupon Large oat","cents":-100,"voided":false}]},
+        "discounts":[{"name":"Coupon Large oat milk latte","cents":-100,"voided":false}]},
        {"name":"Bun","quantity":1.000,"cents":150,"voided":true,"extras":[],"discounts":[]}],
      "discounts":[],"taxes":[{"name":"Tax 8%","cents":64}],
      "total_cents":864,"computed_cents":864,"problems":[]}
@@ -80,7 +80,7 @@ Most members are lists of patterns, as in [demo/layout.json](demo/layout.json). 
 | `discount` | is a discount on the item that it names, or else on the one above | **amount**, name, item |
 | `extra` | adds to the item above | **name**, amount |
 | `item` | is an item | **name**, **amount**, quantity |
-| `wrap_after` | continues the name above | **name** |
+| `wrap_after` | continues the name or the `{item}` above, whichever came last | **name** |
 | `wrap_before` | is the start of the next line, and is joined to it. This needs `header_end` | |
 
 A pattern has to match the whole line, in either case of A to Z. `{*}` matches any text or none,

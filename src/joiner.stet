@@ -1,6 +1,6 @@
 // Collects a receipt's entries, and joins each one that wraps over several lines.
-import ./entries { Entry }
-import ./layout { Layout }
+import ./entries { Entry, Kind }
+import ./layout { Layout, Role }
 import ./printer { max_line_size }
 
 pub type Joiner {
@@ -12,10 +12,26 @@ pub type Joiner {
 
 pub fn Joiner.new() -> Joiner { Joiner {} }
 
-// Returns false if the line is no part of an entry.
+// Returns the line with its start in front, if the lines above have one that fits it.
+pub fn Joiner.complete(edit self, layout: Layout, line: Str) -> Text {
+  if @start.is_empty() { return line }
+  joined = @start + line
+  role = role_of(layout, joined) else return line
+
+  // The end of any line can look like an item, but stray text mustn't turn a void into one.
+  if role is :item and role_of(layout, line) is some(alone) and alone is not :item { return line }
+  @start.clear()
+  joined
+}
+
+fn role_of(layout: Layout, line: Str) -> Role? {
+  roles = [Role.ignore, Role.total, Role.tax] + Kind.all.map(kind => kind.role)
+  roles.first_where(role => layout.matches(role, line))
+}
+
+// Reads a line that `complete` gave, and returns false if it's no part of an entry.
 pub fn Joiner.read(edit self, layout: Layout, line: Str) -> Bool {
-  alone = Entry.read(layout, line)
-  if (@join_to_start(layout, line, alone) else alone) is some(entry) {
+  if Entry.read(layout, line) is some(entry) {
     @interrupt()
     @is_name_open = entry.found.name is not none or entry.found.item is not none
     @entries.push(entry)
@@ -43,16 +59,6 @@ pub fn Joiner.interrupt(edit self) {
   @start.clear()
 }
 
-fn Joiner.join_to_start(edit self, layout: Layout, line: Str, alone: Entry?) -> Entry? {
-  if @start.is_empty() { return none }
-  joined = try Entry.read(layout, @start + line)
-
-  // The end of any entry can look like an item, but stray text mustn't turn a void into one.
-  if alone is some(entry) and entry.kind is not :item and entry.kind != joined.kind { return none }
-  @start.clear()
-  joined
-}
-
 fn Joiner.continue_name(edit self, layout: Layout, line: Str) -> Bool {
   if not @is_name_open { return false }
   piece = layout.find(:wrap_after, line) else return false
@@ -60,9 +66,10 @@ fn Joiner.continue_name(edit self, layout: Layout, line: Str) -> Bool {
 
   // A cut that falls just before a space leaves that space at the start of the next line.
   space = if layout.cuts_words_at(found.name_end) and not piece.has_extra_indent { "" } else { " " }
-  edit name =
-    (if found.item is not none { found.item } else { found.name }) else panic("it has a name")
-  name.add(space + piece.name_or_label())
+  more = space + piece.name_or_label()
+  edit name = (if found.is_item_last { found.item } else { found.name }) else panic("it has a name")
+  name.add(more)
+  found.label.add(more)
   found.name_end = piece.name_end
   true
 }

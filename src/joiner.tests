@@ -21,7 +21,7 @@ test "a name can start above its price" {
 }
 
 test "a void or a coupon finds its item, wherever each of them wraps" {
-  voided = "~Oat milk latte 400; Oat milk tea 400 (Coupon Oat -100)"
+  voided = "~Oat milk latte 400; Oat milk tea 400 (Coupon Oat milk tea -100)"
   expect good(
     "Oat milk 4.00|  latte|Oat milk 4.00|  tea|VOID Oat -4.00|  milk latte|Coupon Oat -1.00|  milk tea|TOTAL 3.00",
     after,
@@ -63,6 +63,11 @@ test "a word that's cut at the register's column is put back together" {
 test "the start of a name that's never finished is reported" {
   next = each("", "Subtotal 2.00|", "Tax 0.00|Bun 0.00|", "Promo 0.00|")
   sale = read_one("===|Tea 2.00|Large oat|{next}TOTAL 2.00", before)
+  expect sale.problems == [Problem { kind: :unread_line, line: "Large oat" }]
+}
+
+test "a payment below the total doesn't finish the start of a name above it" {
+  sale = read_one("===|Tea 2.00|Large oat|TOTAL 2.00|Cash 5.00", before)
   expect sale.problems == [Problem { kind: :unread_line, line: "Large oat" }]
 }
 

@@ -72,8 +72,10 @@ pub data Match {
   item: Text? = none,
   quantity: Quantity? = none,
   cents: Cents? = none,
-  label: Text = "",  // All of the line but its amount.
-  name_end: Int = 0,  // The column of the last character of the item, or else of the name.
+  label: Text = "",            // All of the line but its amount.
+  is_item_last: Bool = false,  // Whether there's an item, with no name after it.
+  // The column of the last character of the name or the item, whichever is later.
+  name_end: Int = 0,
   has_extra_indent: Bool = false,  // Whether the line is indented further than the pattern.
 }
 
@@ -89,7 +91,8 @@ pub fn Pattern.match_line(self, printed: Str, style: NumberStyle) -> Match? {
   for index, part in @parts {
     :field(field) = part else continue
     text = line[edges[index]..edges[index + 1]]
-    if field is :item or (field is :name and found.item is none) {
+    if field is :item | :name {
+      found.is_item_last = field is :item
       found.name_end = line[..edges[index + 1]].char_count()
     }
 

@@ -102,8 +102,11 @@ pub fn Slip.as_banner(self) -> Banner {
   }
 }
 
-fn Slip.read_body(edit self, layout: Layout, line: Str) {
-  if layout.matches(:ignore, line) { return }
+fn Slip.read_body(edit self, layout: Layout, printed: Str) {
+  // What's ignored doesn't use up the start of a line, and may be wrapped itself.
+  if layout.matches(:ignore, printed) { return }
+  line = @joiner.complete(layout, printed)
+  if line != printed and layout.matches(:ignore, line) { return }
   if layout.find(:total, line) is some(found) { return @read_total(found.amount(), line) }
 
   // Payments and tax summaries come after the total, and look like items and taxes.
@@ -151,6 +154,7 @@ fn Slip.read_heading(edit self, layout: Layout, line: Str) -> Bool {
 // A card slip often repeats the total, but a different one may be from another receipt.
 fn Slip.read_total(edit self, cents: Cents, line: Str) {
   @section = :footer
+  @joiner.interrupt()
   first = @draft.total_cents else cents
   @draft.total_cents = first
   if cents != first { @report(:conflict, line) }
