@@ -92,6 +92,11 @@ test "a mark counts wherever it lies in a line that's too long" {
   expect read_one("Tea 2.00|{line}|TOTAL 2.00").status == :reprint
 }
 
+test "a mark outside ASCII counts when a long line breaks inside one of its letters" {
+  expect statuses("{"-".repeat(511)}КОПИЯ|{tea}", `"reprint": ["{*}КОПИЯ{*}"]`)
+    == [:reprint, :reprint]
+}
+
 const cut = "\u{c}"
 
 test "between cuts, a mark can be above a receipt or below it" {
