@@ -23,6 +23,18 @@ test "a line that's too long is broken" {
   expect print_all(longest + "b\nc") == [:overflow(longest), :overflow("b"), :line("c")]
 }
 
+test "a long line's pieces add up to its text, wherever in a character the breaks would fall" {
+  line = "a".repeat(each(0..4)) + each("é", "─", "😀", "é─😀").repeat(600)
+  var joined = ""
+  for output in print_all(line) {
+    :overflow(piece) = output else panic("expected a piece")
+    expect piece.size <= max_line_size
+    joined.add(piece)
+  }
+
+  expect joined == line
+}
+
 test "it doesn't matter how the bytes are split up" (chunks: List<List<u8>>) {
   var printer = Printer.new(), outputs = List<Output>()
   for chunk in chunks { outputs.append(printer.print(chunk)) }
