@@ -74,8 +74,10 @@ fn Printer.apply(edit self, effect: escpos.Effect, edit outputs: List<Output>) {
 
 fn Printer.add_text(edit self, bytes: [u8], edit outputs: List<Output>) {
   if @line.size + bytes.size > max_line_size {
+    // Half a character would have the whole piece read as Latin-1, so it waits for the next.
+    rest = @line.split_off(@line.trim_partial_char().size)
     outputs.push(:overflow(@decode_line()))
-    @line.clear()
+    @line = rest
     @is_too_long = true
   }
 
