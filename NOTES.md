@@ -17,6 +17,15 @@
   reprint has already been answered as a sale, and the mark goes to the next receipt unless the paper
   is cut first. README.md says how to describe such a register. One that prints marks both above
   and below, and never cuts, needs its box to send a form feed between receipts.
+- **Should a void that only has an amount go to the latest entry of any kind?** An item comes first.
+  So a void of an extra cancels an earlier item of the same price instead, and the sale is good.
+- **Is a line with no amount a whole extra, or the start of one?** If an `extra` pattern has no
+  amount, it's whole. So with `wrap_before`, the rest of a wrapped extra is an item of a good sale.
+- **Should a layout be able to say that a space separates thousands?** It can't. `1 234,50` goes to
+  review, unless the total's pattern has a `{*}` that takes the `1`. Then it can be good at `234,50`.
+- **What should follow a picture that's broken off?** As on a printer, the next bytes are taken for
+  the rest of it, so up to 256 KiB of receipts can be lost with no reply. A pause could end it, but
+  the replies would then depend on the network's timing.
 - **What about tips, service charges and cash rounding?** The spec's sum has none. They count as items
   if they fit an item's pattern above the total, and otherwise the sale goes to review.
 

@@ -100,6 +100,10 @@ An amount has two decimal places, and may look like `1,234.50`, `-1.50`, `1.50-`
 its `end` line, and a later mark can't take that back. If it doesn't cut the paper either, set
 `ends_at_next`, and have the box send a form feed when the printer goes quiet.
 
+**A mark outside any receipt is a banner for the next one.** So give `begin` the first line of each
+report too, or a report can set the next sale apart. And no line of a banner should match `end`, or
+after a jam it ends the jammed receipt, and the reprint below it can be good.
+
 ## What's proved
 The proofs start from lines that have been matched to the layout's patterns, and stop at the receipt
 that's handed over to be written as JSON.
@@ -113,8 +117,9 @@ that's handed over to be written as JSON.
 **Marks**
 - A line that matches a mark's pattern marks the receipt that it begins or is in, or else the next
   one to be answered. Nothing that's printed later makes that receipt a sale.
-- A mark inside a receipt that's interrupted keeps the next one from being good, unless the layout
-  has `ends_at_next`. If an interrupted receipt's mark sets the next apart, that has `unclear_mark`.
+- If a receipt is marked below its first line and is then interrupted, the next one isn't good,
+  unless the layout has `ends_at_next`.
+- A receipt that's only set apart by the mark of one that it interrupted has `unclear_mark`.
 - A line of up to 512 bytes that matches no mark's pattern doesn't mark anything.
 
 **Voids, extras and discounts**
@@ -145,14 +150,15 @@ on time or memory ends that box's connection, without an answer for its open rec
 - Counting a receipt's lines and bytes against its limits.
 - Joining and comparing names, and carrying a line's name, quantity and amount into the sale.
 - Whether a discount is on an item or on the whole sale, and which is chosen of several that match.
-- Which receipts get a mark after a jam, and finding a mark across a break in a long line.
+- Whether a doubtful mark sets a receipt apart or sends it to review, and finding a mark across a
+  break in a long line.
 - The JSON of the replies, and that neither another box nor the network's splits can change them.
 
 A model of a register prints generated sales, which have to come back as they were rung up. It has
 coupons, voids that list their extras, names that wrap or are cut at a column, each way to end a
 receipt, jams, and marks on any line that its layout allows. It leaves out two cases that the server
-can misread, both in NOTES.md: a void at the own price of two orders that no listed extras tell apart, and a coupon just below
-the void of an item that had the same one. A script tries the built server with 100 boxes and the
-largest receipts.
+can misread, both in NOTES.md: a void at the own price of two orders that no listed extras tell
+apart, and a coupon just below the void of an item that had the same one. A script tries the built
+server with 100 boxes and the largest receipts.
 
-No real register's text has been tried, and nor has a server that's full.
+No real register's text has been tried, and no test fills the server.
