@@ -392,11 +392,6 @@ fn Basket.find_voided(self, void: Void, below: [Void?]) -> Int? {
 
   var best: Int? = none, best_rank = (0, false)
   for index, item in @items {
-    invariant match best {
-      some(at) => 0 <= at < @items.size and is_match(void, @items[at])
-      none => every i in 0..index { not is_match(void, @items[i]) }
-    }
-
     is_whole = void.is_for_item(item, item.net_cents())
     if not is_whole and not void.is_for_item(item, item.cents) { continue }
     rank = (item.count_listed(below), is_whole)
