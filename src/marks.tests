@@ -1,4 +1,4 @@
-import ./cafe { read_all, read_one }
+import ./cafe { outline, problems_of, read_all, read_one }
 import ./receipt { Status }
 
 const tea = "CORNER CAFE|Tea 2.00|TOTAL 2.00|Thank you"
@@ -49,6 +49,27 @@ test "a banner that follows a paper jam marks the next receipt" {
   expect statuses("{jammed}|REPRINT|{tea}|{tea}")[1..] == [:reprint, :good]
 }
 
+const heading = "CORNER CAFE|Receipt 7 12:01"
+const jam = "{heading}|Tea 2.00"
+const tea_and_bun = "{heading}|Tea 2.00|Bun 1.00|TOTAL 3.00"
+const bun = "{heading}|Bun 1.00|TOTAL 1.00|Thank you"
+
+test "a sale that jams and is reprinted goes to review both times" {
+  text = "{jam}|{each("** REPRINT **", "TRAINING")}|{tea_and_bun}|Thank you|{bun}"
+  receipts = read_all(text, `"practice": ["{*}TRAINING{*}"]`)
+  expect receipts.map(receipt => receipt.status) == [:review, :review, :good]
+  expect receipts.map(problems_of) == [[:cut_short, :unclear_mark, :no_total], [:unclear_mark], []]
+  expect outline(receipts[1]) == "Tea 200; Bun 100" and receipts[1].total_cents == 300
+}
+
+test "a mark that's a receipt's own sets it apart, with or without a jam above it" {
+  expect statuses("{jam}|** REPRINT **|{tea_and_bun}|** REPRINT **|Thank you|{bun}")
+    == [:review, :reprint, :good]
+  receipts = read_all("** REPRINT **|{tea_and_bun}|Thank you|{bun}")
+  expect receipts.map(receipt => receipt.status) == [:reprint, :good]
+  expect receipts.map(problems_of) == [[], []]
+}
+
 test "a banner that follows a jam isn't lost to a line that looks like an item" {
   expect statuses("CORNER CAFE|REPRINT|Printed at 12.30|{tea}|{tea}")[1..] == [:review, :good]
 }
@@ -74,7 +95,7 @@ test "a reprint that jams doesn't mark the next receipt" {
   // This paper could be a jam, and then a banner with a line that looks like an item.
   receipts = read_all("CORNER CAFE|REPRINT|Tea 2.00|{tea}")
   expect receipts.map(receipt => receipt.status) == [:reprint, :review]
-  expect cafe.problems_of(receipts[1]) == [:unclear_mark]
+  expect problems_of(receipts[1]) == [:unclear_mark]
 }
 
 test "a mark isn't lost when the first line is printed twice" {
