@@ -171,3 +171,23 @@ test "a sale is never set apart without warning, wherever the marked one above i
   expect second.status == :good or not second.problems.is_empty()
   expect second.status != :other
 }
+
+// Some lines that only a mark of the receipt's own would add, and its status then.
+fn own_mark() -> (Str, Status) {
+  each(("", Status.review), ("REPRINT|", Status.reprint), ("Training mode|", Status.practice))
+}
+
+test "a mark that may be either receipt's sends both to review, unless one has a mark of its own" {
+  var lines = each(unended(), ["Bun 1.00", "TOTAL 1.00"])
+  last_own = if lines[0] == "CORNER CAFE" { lines.find("Bun 1.00") } else { none }
+  (first_mark, first_status) = if last_own is none { ("", Status.review) } else { own_mark() }
+  (second_mark, second_status) = own_mark()
+  lines.insert(each((last_own else -1) + 1..=lines.size), each("REPRINT", "Training mode"))
+  second = ruled_tea.replace("TOTAL", "{second_mark}TOTAL")
+
+  text = "{first_mark}{lines.join("|")}|{second}{cut}{ruled_tea}{cut}"
+  receipts = read_all(text, layout_with_banners())
+  expect receipts.map(receipt => receipt.status) == [first_status, second_status, :good]
+  expect receipts.map(receipt => problems_of(receipt).count(kind => kind is :unclear_mark))
+    == [1, 1, 0]
+}

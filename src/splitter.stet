@@ -70,9 +70,9 @@ pub fn Splitter.read(edit self, output: Output) -> Receipt? {
     }
   }
 
-  // One receipt's mark never sets the next apart without warning, or as a report.
+  // A mark in one receipt never sets the next apart.
   claim if (old @slip).is_open() and result is not none and not is_marked(old @layout, output) {
-    not @slip.marks().is_other and if @slip.marks().has_any() { @slip.has_unclear_banner }
+    not @slip.marks().has_any()
   }
 
   // Only a mark leaves a receipt in doubt.
