@@ -9,10 +9,6 @@
 - **Should the discounts that are listed below a void choose its item?** Only its extras do, since a
   coupon there may be a new one. So of two items that differ only in their discounts, it may cancel
   the wrong one, and the sale then usually goes to review.
-- **Should a reprint's mark that follows a paper jam set both receipts apart?** A mark below the
-  jammed receipt's first item may be its own or the next one's banner. Both are set apart, since the
-  spec forbids counting a reprint. So a sale that jams and is reprinted is never `good` or `review`,
-  and only its problems (`cut_short`, `unclear_mark`) show it. Both could go to `review` instead.
 - **Can a mark come below the line that a layout calls the end?** It's taken not to. If one does, the
   reprint has already been answered as a sale, and the mark goes to the next receipt unless the paper
   is cut first. README.md says how to describe such a register. One that prints marks both above
@@ -31,7 +27,8 @@
 
 ## Rules that must always hold
 1. A sale is marked good only when its items, discounts and tax equal the printed total to the cent.
-2. A marked reprint never counts as a new sale, and nor does a practice receipt.
+2. A marked reprint never counts as a new sale, and nor does a practice receipt. A receipt with
+   `unclear_mark` is never good.
 3. A void cancels at most one item, which was printed earlier and matches it.
 4. An extra or a discount goes to the item that it belongs to. If there's none, the sale isn't good.
 5. No receipt that the server has begun to read is dropped silently, and half of one is never good.
@@ -39,10 +36,14 @@
 
 ## Other rules
 - A receipt with several kinds of mark is a reprint before it's practice, and practice before other.
-- If a receipt is interrupted by the next, its marks may be that one's banner, which then has an
-  `unclear_mark`. It's set apart too by a reprint or practice mark that no item followed, and
-  otherwise goes to review. A mark on or above the first line is a receipt's own once it has an item.
-  With `ends_at_next`, all of its marks are if it has a total, or is only marked `other`.
+- If a receipt is interrupted by the next, a reprint or practice mark in it or above it is its own
+  only if its first line and its first item were read, and that item is below the mark. Otherwise the
+  mark sets neither apart, and both have `unclear_mark`. So does a third, if the second has no item.
+- An interrupted receipt is set apart by its own marks and by any `other` mark. The next one still
+  has `unclear_mark`, unless they were on or above the first line of a receipt that has an item.
+  With `ends_at_next`, a receipt keeps all of its marks if it has a total, or is only marked `other`.
+- A mark in a line that's too long, outside any receipt, is a banner like any other. It sets the next
+  receipt apart, and the reply for that line too.
 - Text outside a receipt is dropped, unless it has a total, is too long or has a line that is, or
   has a mark that no receipt follows on the same paper. Then it's answered with `no_begin`.
 - Without `header_end`, lines that fit no pattern are skipped until the first item. Below the total,

@@ -46,7 +46,7 @@ as it goes. After `{"type":"error","message":"…"}` the connection closes.
 | `status` | Meaning |
 |-|-|
 | `good` | A new sale that adds up and has no problems |
-| `review` | Anything else that isn't marked. Don't count it until someone has looked |
+| `review` | Anything else that has no mark of its own. Don't count it until someone has looked |
 | `reprint`, `practice`, `other` | Marked as such, and not a new sale |
 
 An item's `cents` are for its whole line, without its extras and discounts. What's voided counts for
@@ -57,8 +57,9 @@ fault if there is one. The kinds are `no_begin`, `cut_short`, `no_total`, `total
 `conflict` (two different totals or numbers), `unread_line`, `unmatched_extra`,
 `unmatched_discount`, `unmatched_void`, `too_long` and `unclear_mark`.
 
-**Look at a receipt with `unclear_mark` even if it's set apart,** since it may be a real sale. It
-interrupted the receipt above, and the paper doesn't show which of them a mark was for.
+`unclear_mark` means that the paper doesn't show whether a mark was for this receipt or its neighbor.
+So a sale that jams and is reprinted goes to review twice, and should be counted once. A receipt
+that also has a mark of its own is still set apart.
 
 ## The layout
 Most members are lists of patterns, as in [demo/layout.json](demo/layout.json). `begin`, `item` and
@@ -116,10 +117,13 @@ that's handed over to be written as JSON.
 
 **Marks**
 - A line that matches a mark's pattern marks the receipt that it begins or is in, or else the next
-  one to be answered. Nothing that's printed later makes that receipt a sale.
+  one to be answered. That receipt is set apart, unless the next one interrupts it and both get
+  `unclear_mark`. A receipt with `unclear_mark` is never good.
+- An `other` mark, or one that was found to be the receipt's own, always sets it apart. Any other
+  reprint or practice mark in an interrupted receipt gives it and the next `unclear_mark` instead,
+  unless it has a total and the layout has `ends_at_next`. No mark in a receipt sets the next apart.
 - If a receipt is marked below its first line and is then interrupted, the next one isn't good,
   unless the layout has `ends_at_next`.
-- A receipt that's only set apart by the mark of one that it interrupted has `unclear_mark`.
 - A line of up to 512 bytes that matches no mark's pattern doesn't mark anything.
 
 **Voids, extras and discounts**
@@ -150,8 +154,8 @@ on time or memory ends that box's connection, without an answer for its open rec
 - Counting a receipt's lines and bytes against its limits.
 - Joining and comparing names, and carrying a line's name, quantity and amount into the sale.
 - Whether a discount is on an item or on the whole sale, and which is chosen of several that match.
-- Whether a doubtful mark sets a receipt apart or sends it to review, and finding a mark across a
-  break in a long line.
+- Which marks are a receipt's own, how a doubt is handed down through several jams, and finding a
+  mark across a break in a long line.
 - The JSON of the replies, and that neither another box nor the network's splits can change them.
 
 A model of a register prints generated sales, which have to come back as they were rung up. It has

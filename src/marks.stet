@@ -3,9 +3,13 @@ import ./layout { Layout }
 
 pub data Marks { is_reprint: Bool = false, is_practice: Bool = false, is_other: Bool = false }
 
-// What the text above a receipt's first line says about it. It's unclear if that text was an
-// interrupted receipt, whose mark may have been its own or this one's.
-pub data Banner { marks: Marks = Marks {}, is_unclear: Bool = false }
+// Why a receipt can't be good, if a mark in the one above it may have been its banner.
+pub type Doubt =
+  | mark_above   // The mark counted for the one above.
+  | shared_mark  // It's as likely to be either's, so it sets neither apart.
+
+// What the text above a receipt's first line says about it.
+pub data Banner { marks: Marks = Marks {}, doubt: Doubt? = none }
 
 pub fn Marks.in_line(layout: Layout, line: Str) -> Marks {
   claim result.has_any()

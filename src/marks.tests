@@ -40,13 +40,15 @@ test "a mark counts when the stars around it in its pattern have no text to matc
 }
 
 test "a banner reaches its receipt past lines that look like a sale's" {
-  between = each("Printed at 12.30", "Thank you", "TOTAL 2.00", "---|".repeat(3_000))
-  expect statuses("REPRINT|{between}|{tea}").last() == :reprint
+  expect statuses("REPRINT|{each("Printed at 12.30", "Thank you")}|{tea}") == [:reprint]
+
+  // These may be a receipt with no first line, and the mark its own.
+  expect statuses("REPRINT|{each("TOTAL 2.00", "---|".repeat(3_000))}|{tea}") == [:review, :review]
 }
 
-test "a banner that follows a paper jam marks the next receipt" {
+test "a banner that follows a paper jam keeps the next receipt from being good" {
   jammed = each("CORNER CAFE", "CORNER CAFE|Tea 2.00", "CORNER CAFE|Tea 2.00|TOTAL 2.00")
-  expect statuses("{jammed}|REPRINT|{tea}|{tea}")[1..] == [:reprint, :good]
+  expect statuses("{jammed}|REPRINT|{tea}|{tea}") == [:review, :review, :good]
 }
 
 const heading = "CORNER CAFE|Receipt 7 12:01"
@@ -86,7 +88,7 @@ test "a canceled sale's mark is its own if receipts run on until the next, thoug
 
 test "a banner that follows a jam reaches its receipt past the start of a name" {
   changes = `"header_end": ["==="], "wrap_before": ["{*}"]`
-  expect statuses("CORNER CAFE|===|REPRINT|Keep this copy|{tea}", changes) == [:reprint, :reprint]
+  expect statuses("CORNER CAFE|===|REPRINT|Keep this copy|{tea}", changes) == [:review, :review]
 }
 
 test "a reprint that jams doesn't mark the next receipt" {
@@ -99,7 +101,7 @@ test "a reprint that jams doesn't mark the next receipt" {
 }
 
 test "a mark isn't lost when the first line is printed twice" {
-  expect statuses("REPRINT|CORNER CAFE|{tea}") == [:reprint, :reprint]
+  expect statuses("REPRINT|CORNER CAFE|{tea}") == [:review, :review]
   expect statuses("CORNER CAFE|REPRINT|Printed at 12.30|CORNER CAFE|{tea}").last() == :review
 }
 
@@ -130,7 +132,14 @@ test "a mark below a receipt is its own if receipts run on until the next" {
   expect statuses("{tea}|REPRINT|{tea}{cut}", changes) == [:reprint, :good]
 
   // Text with no beginning doesn't use up a mark, which may be a banner.
-  expect statuses("TOTAL 2.00|REPRINT|{tea}{cut}", changes) == [:reprint, :reprint]
+  expect statuses("TOTAL 2.00|REPRINT|{tea}{cut}", changes) == [:review, :review]
+}
+
+test "a report that jams doesn't use up a reprint's mark that it shared with the jam above it" {
+  expect statuses(
+    "{jam}|REPRINT|CORNER CAFE|Z report|{tea}{cut}",
+    `"end": [], "ends_at_next": true`,
+  ) == [:review, :other, :review]
 }
 
 test "a mark with no receipt on its paper is answered by itself" {
@@ -160,16 +169,16 @@ test "a receipt under a banner is never good, wherever the last one stopped and 
   expect second != :good
 }
 
-test "a sale is never set apart without warning, wherever the marked one above it stopped" {
+test "a sale is never set apart, wherever the marked one above it stopped" {
   mark = each("REPRINT", "Training mode", "Z report")
   var lines = unended()
   lines.insert(each(0..=lines.size), mark)
   changes = each(layout_with_banners(), `"end": [], "ends_at_next": true`)
   [first, second] =
     read_all("{lines.join("|")}|{ruled_tea}{cut}", changes) else panic("expected two")
-  expect first.status is :reprint | :practice | :other
-  expect second.status == :good or not second.problems.is_empty()
-  expect second.status != :other
+  is_shared = [first, second].all(receipt => problems_of(receipt).has(:unclear_mark))
+  expect (first.status is :reprint | :practice | :other) == not is_shared
+  expect second.status is :good | :review
 }
 
 // Some lines that only a mark of the receipt's own would add, and its status then.

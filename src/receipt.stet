@@ -12,7 +12,7 @@ pub spec fn Status.is_sale(self) -> Bool { self is :good | :review }
 pub type ProblemKind =
   | no_begin      // The receipt's first line is missing.
   | cut_short     // Its end is missing.
-  | unclear_mark  // It interrupted a receipt whose mark may be its own.
+  | unclear_mark  // A mark may be its own, or that of the receipt above or below.
   | no_total
   | total_mismatch
   | conflict     // It has two different totals or numbers.
@@ -55,6 +55,8 @@ pub type Receipt {
 
 pub Receipt is Json
 
+pub spec fn Receipt.is_unclear(self) -> Bool { @problems.has(Problem { kind: :unclear_mark }) }
+
 // The sum is written out here again, so that a slip in the basket's own sums can't change both.
 spec fn amount_due(receipt: Receipt) -> Int {
   receipt.items.sum(item => if item.is_voided { 0 } else { item_due(item) })
@@ -78,6 +80,7 @@ pub fn judge(draft: Draft) -> Receipt {
   // A sale is good exactly when it adds up to the cent, and nothing else was wrong with it.
   claim (result.status is :good)
     == (adds_up(result) and draft.problems.is_empty() and not draft.marks.has_any())
+  claim if result.status is :good { result.problems.is_empty() }
 
   // A marked receipt is never a new sale, and an unmarked one always is.
   claim result.status.is_sale() == not draft.marks.has_any()

@@ -261,6 +261,12 @@ fn is_joined_to_mark(visits: [Visit], index: Int) -> Bool {
   false
 }
 
+// Only the lines with amounts have points, and the tax comes after the last item.
+fn is_above_first_item(mark: Mark, feed: Str) -> Bool {
+  (above, below) = feed.cut_text(mark.line)
+  not above.contains(".") and (below else "").cut_text("Tax ").0.contains(".")
+}
+
 test "a register's sales come back as they were rung up" (visits: List<Visit>, style: Style) {
   var feeds = List<Text>(), sales = List<Sale>()
   for visit in visits {
@@ -278,18 +284,23 @@ test "a register's sales come back as they were rung up" (visits: List<Visit>, s
   for i, visit in visits {
     is_jammed = visit.jam_at is not none
     is_unclear = problems_of(receipts[i]).has(:unclear_mark)
+    follows_jam = i > 0 and visits[i - 1].jam_at is not none
+    is_interrupted = is_jammed and i + 1 < visits.size and style.mark is not :report
     if is_unclear {
-      expect is_joined_to_mark(visits, i) and visits[i - 1].jam_at is not none
+      expect is_joined_to_mark(visits, i) and (follows_jam or is_interrupted)
     }
 
-    // A jammed receipt can take the next one's banner. A report's only leaves a doubt.
-    is_set_apart = if receipts[i].status == style.mark.status {
-      visit.mark_at is not none or (is_joined_to_mark(visits, i) and (is_jammed or is_unclear))
-    } else {
-      visit.mark_at is not none
-        and not (is_unclear and style.mark is :report and feeds[i].starts_with(Mark.report.line))
-    }
+    // A mark between two receipts, or at the end of a jammed one, may be either's.
+    is_shared = visit.mark_at is not none
+      and ((follows_jam and feeds[i].starts_with(style.mark.line))
+        or (is_interrupted and not is_above_first_item(style.mark, feeds[i])))
+    if is_shared { expect is_unclear }
 
+    // A jammed receipt takes the next one's banner if that's a report's.
+    takes_banner = style.mark is :report
+      and is_jammed
+      and feeds.get(i + 1)?.starts_with(Mark.report.line) == true
+    is_set_apart = takes_banner or (visit.mark_at is not none and not is_shared)
     status: Status = if is_set_apart {
       style.mark.status
     } else if visit.is_cent_out or is_jammed or is_unclear {
@@ -319,5 +330,10 @@ test "whatever noise comes first, a reprint isn't a sale and the next sale is re
   settle = "\u{0}".repeat(if noise.any(text => text.has_controls()) { 300 << 10 } else { 0 })
   text = "CORNER CAFE|===|{noise.join("|")}{settle}|REPRINT|{sale}|{sale}"
   receipts = read_all(text, Style { ..style, framing: :last_line }.layout_changes())
-  expect receipts.last_items(2).map(receipt => receipt.status) == [:reprint, :good]
+  [.., before, reprint, next] = receipts else panic("expected three")
+
+  // Unless the noise ended the first receipt, the mark may be that one's.
+  is_shared = problems_of(before).has(:unclear_mark)
+  expect reprint.status == if is_shared { :review } else { :reprint }
+  expect problems_of(reprint).has(:unclear_mark) == is_shared and next.status == :good
 }

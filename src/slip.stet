@@ -3,7 +3,7 @@ import ./basket { entries_in }
 import ./entries { count_to_show }
 import ./joiner { Joiner }
 import ./layout { Layout }
-import ./marks { Banner, Marks, includes }
+import ./marks { Banner, Doubt, Marks, includes }
 import ./numbers { Cents }
 import ./receipt { Draft, Problem, ProblemKind, Receipt, Tax, adds_up }
 
@@ -18,19 +18,21 @@ pub type Slip {
   section: Section = :header,
   draft: Draft = Draft {},
   joiner: Joiner = Joiner.new(),
+  pub readonly own_marks: Marks = Marks {},  // Those above its first item, once it has one.
   // The marks that may be a banner above the next receipt, if that one interrupts this slip.
   pub readonly loose_marks: Marks = Marks {},
   pub readonly has_inner_mark: Bool = false,  // Whether a mark was printed below its first line.
-  pub readonly has_unclear_banner: Bool = false,
+  pub readonly doubt: Doubt? = none,
   text_size: Int = 0,
   is_full: Bool = false,
   has_long_line: Bool = false,
   last_piece: Text = "",  // The piece of a long line that came last, if no line has followed it.
 }
   claim @has_begun or includes(@loose_marks, @draft.marks)
-  claim includes(@draft.marks, @loose_marks)
+  claim includes(@draft.marks, @loose_marks) and includes(@draft.marks, @own_marks)
+  claim @has_begun or not @own_marks.has_any()
   claim if @has_inner_mark { @draft.marks.has_any() }
-  claim if @has_unclear_banner { @has_begun }
+  claim if @doubt is not none { @has_begun }
   claim @draft.basket.entry_count() == 0  // It's filled when the slip is finished.
 
 pub fn Slip.new() -> Slip { Slip {} }
@@ -43,7 +45,7 @@ pub fn Slip.begin(layout: Layout, line: Str, banner: Banner) -> Slip {
     has_begun: true,
     draft: Draft { marks },
     loose_marks: marks,
-    has_unclear_banner: banner.is_unclear,
+    doubt: banner.doubt,
   }
 
   slip.keep(line)
@@ -57,8 +59,11 @@ pub fn Slip.read(edit self, layout: Layout, line: Str) {
 
   // It may be the next receipt's banner too, unless this one's first item comes below it.
   claim includes(@loose_marks, Marks.in_line(layout, line))
-  claim includes(@loose_marks, old @loose_marks)
-    or (@has_begun and (old @joiner).entries.is_empty() and not @joiner.entries.is_empty())
+  claim (includes(@loose_marks, old @loose_marks) and @own_marks == old @own_marks)
+    or (@has_begun
+      and (old @joiner).entries.is_empty()
+      and not @joiner.entries.is_empty()
+      and @own_marks == @marks())
 
   marks = Marks.in_line(layout, line)
   @add_marks(marks)
@@ -88,18 +93,22 @@ fn Slip.add_marks(edit self, marks: Marks) {
   if marks.has_any() { @has_inner_mark = true }
 }
 
+// Whether this is a receipt with a mark that's as likely to be the next one's banner, if it stops
+// here. Reports and canceled sales often have no last line, so their marks don't count.
+pub fn Slip.has_shareable_mark(self) -> Bool {
+  is_handed_down = @doubt is some(:shared_mark) and @joiner.entries.is_empty()
+  @is_receipt() and (@loose_marks.is_reprint or @loose_marks.is_practice or is_handed_down)
+}
+
 // What this text says about a receipt that begins before it has ended.
 pub fn Slip.as_banner(self) -> Banner {
   if not @is_receipt() { return Banner { marks: @loose_marks } }
-  Banner {
-    // Reports and canceled sales often have no last line, so their marks are likely to be their
-    // own.
-    marks: Marks { ..@loose_marks, is_other: false },
-    // Even a mark above the first item may be a banner, whose next line only looks like an item.
-    is_unclear: @loose_marks.has_any()
-      or @has_inner_mark
-      or (@has_unclear_banner and @joiner.entries.is_empty()),
-  }
+  if @has_shareable_mark() { return Banner { doubt: :shared_mark } }
+
+  // Even a mark above the first item may be a banner, whose next line only looks like an item.
+  is_unclear =
+    @loose_marks.has_any() or @has_inner_mark or (@doubt is not none and @joiner.entries.is_empty())
+  if is_unclear { Banner { doubt: :mark_above } } else { Banner {} }
 }
 
 fn Slip.read_body(edit self, layout: Layout, printed: Str) {
@@ -122,7 +131,10 @@ fn Slip.read_body(edit self, layout: Layout, printed: Str) {
     @section = :items
 
     // Once a receipt has an item, the marks above that can only be its own.
-    if @has_begun and is_first and not @joiner.entries.is_empty() { @loose_marks = Marks {} }
+    if @has_begun and is_first and not @joiner.entries.is_empty() {
+      @own_marks = @draft.marks
+      @loose_marks = Marks {}
+    }
   } else if @section is :items {
     @report(:unread_line, line)
   }
@@ -176,19 +188,26 @@ pub spec fn Slip.is_open(self) -> Bool { @has_begun or @draft.total_cents is not
 
 pub spec fn Slip.is_owed_answer(self) -> Bool { @is_open() or @has_long_line }
 
+// Whether it has a mark that sets it apart however it ends.
+pub spec fn Slip.has_own_mark(self) -> Bool { @own_marks.has_any() or @marks().is_other }
+
 pub fn Slip.has_total(self) -> Bool { @draft.total_cents is not none }
 
 pub type Ending = whole | cut_short
 
-pub fn Slip.finish(take self, ending: Ending) -> Receipt {
-  claim if result.status is :good { adds_up(result) }
+// `next` is the banner that this slip leaves for the receipt below it.
+pub fn Slip.finish(take self, ending: Ending, next: Banner = Banner {}) -> Receipt {
+  spec is_shared = next.doubt is some(:shared_mark)
+
+  claim if result.status is :good { adds_up(result) and result.problems.is_empty() }
 
   // Half a receipt is never good.
   claim if result.status is :good { (old self).has_begun and ending is :whole }
-  claim result.status.is_sale() == not (old self).marks().has_any()
-  claim if (old self).has_unclear_banner {
-    result.status is not :good and result.problems.has(Problem { kind: :unclear_mark })
-  }
+
+  // Every mark sets it apart, but for one that it shares with the next.
+  claim result.status.is_sale()
+    == not if is_shared { (old self).has_own_mark() } else { (old self).marks().has_any() }
+  claim if is_shared or (old self).doubt is not none { result.is_unclear() }
 
   // A good sale shows every item, extra, discount and void that was read, once each. So one that
   // found no item keeps the sale from being good, even if it's free.
@@ -210,7 +229,12 @@ pub fn Slip.finish(take self, ending: Ending) -> Receipt {
   entries.itemize(edit draft, @joiner.entries)
   if not @has_begun { draft.problems.push(Problem { kind: :no_begin }) }
   if ending is :cut_short { draft.problems.push(Problem { kind: :cut_short }) }
-  if @has_unclear_banner { draft.problems.push(Problem { kind: :unclear_mark }) }
+  shares_mark = next.doubt is some(:shared_mark)
+  if shares_mark {
+    draft.marks = Marks { ..@own_marks, is_other: draft.marks.is_other }
+  }
+
+  if shares_mark or @doubt is not none { draft.problems.push(Problem { kind: :unclear_mark }) }
   if @is_full or @has_long_line { draft.problems.push(Problem { kind: :too_long }) }
   receipt.judge(draft)
 }

@@ -2,7 +2,7 @@
 import ./layout { Layout, Role }
 import ./marks { Banner, Marks }
 import ./printer { Output }
-import ./receipt { Problem, Receipt, adds_up }
+import ./receipt { Receipt, adds_up }
 import ./slip { Ending, Slip }
 
 pub type Splitter { layout: Layout, slip: Slip = Slip.new() }
@@ -31,6 +31,9 @@ pub fn Splitter.read(edit self, output: Output) -> Receipt? {
   // A good sale adds up to its total.
   claim if result is some(ended) and ended.status is :good { adds_up(ended) }
 
+  // One with an unclear mark is never good.
+  claim if result is some(ended) and ended.is_unclear() { ended.status is not :good }
+
   // A marked line sets apart the receipt that it ends, or else the open one.
   claim if is_marked(old @layout, output) {
     if result is some(ended) and not @slip.has_begun {
@@ -40,16 +43,21 @@ pub fn Splitter.read(edit self, output: Output) -> Receipt? {
     }
   }
 
-  // A banner above a receipt's first line sets that receipt apart. That of a reprint or a practice
-  // receipt does so even past one that jammed.
+  // A banner above a receipt's first line sets that receipt apart.
   claim if not (old @slip).is_open() and (old @slip).marks().has_any() and @slip.has_begun {
     @slip.marks().has_any()
   }
 
+  // Past one that jammed, that of a reprint or a practice receipt may be either's. Both are
+  // unclear, and the jammed one is only set apart by a mark of its own.
   spec runs_on = (old @layout).ends_at_next and (old @slip).has_begun
   spec loose = (old @slip).loose_marks
-  claim if @slip.has_begun and not runs_on and (loose.is_reprint or loose.is_practice) {
-    @slip.marks().has_any()
+  spec is_shareable = (old @slip).is_open() and (loose.is_reprint or loose.is_practice)
+  claim if is_begin and not is_end and is_shareable and not (runs_on and (old @slip).has_total()) {
+    result is some(ended)
+      and ended.is_unclear()
+      and ended.status.is_sale() == not (old @slip).has_own_mark()
+      and @slip.doubt is not none
   }
 
   // Any other mark inside an interrupted receipt at least keeps the next from being good.
@@ -59,14 +67,13 @@ pub fn Splitter.read(edit self, output: Output) -> Receipt? {
 
   claim if result is none and (old @slip).has_inner_mark and not is_begin { @slip.has_inner_mark }
   claim if @slip.has_begun and not runs_on and (loose.has_any() or (old @slip).has_inner_mark) {
-    @slip.marks().has_any() or @slip.has_unclear_banner
+    @slip.marks().has_any() or @slip.doubt is not none
   }
 
-  claim if (old @slip).has_unclear_banner {
+  claim if (old @slip).doubt is not none {
     match result {
-      some(ended) =>
-        ended.status is not :good and ended.problems.has(Problem { kind: :unclear_mark })
-      none => @slip.has_unclear_banner
+      some(ended) => ended.is_unclear()
+      none => @slip.doubt is not none
     }
   }
 
@@ -76,8 +83,8 @@ pub fn Splitter.read(edit self, output: Output) -> Receipt? {
   }
 
   // Only a mark leaves a receipt in doubt.
-  claim if @slip.has_unclear_banner {
-    (old @slip).has_unclear_banner or (old @slip).marks().has_any()
+  claim if @slip.doubt is not none {
+    (old @slip).doubt is not none or (old @slip).marks().has_any()
   }
 
   // Nothing but a mark sets a receipt apart, and a mark doesn't outlast its receipt's end.
@@ -88,11 +95,21 @@ pub fn Splitter.read(edit self, output: Output) -> Receipt? {
 
   claim if result is not none and not @slip.has_begun { not @slip.marks().has_any() }
 
-  // Once there's a mark, it stays until it has set a receipt apart.
+  // Once there's a mark, it stays until it has set a receipt apart, or left both it and the one
+  // that interrupted it unclear.
   claim if (old @slip).marks().has_any() {
     match result {
-      some(ended) => not ended.status.is_sale()
+      some(ended) =>
+        not ended.status.is_sale() or (is_begin and ended.is_unclear() and @slip.doubt is not none)
       none => @slip.marks().has_any()
+    }
+  }
+
+  // A receipt's own mark always sets it apart.
+  claim if (old @slip).has_own_mark() {
+    match result {
+      some(ended) => not ended.status.is_sale()
+      none => @slip.has_own_mark()
     }
   }
 
@@ -150,9 +167,10 @@ fn Splitter.begin_slip(edit self, line: Str) -> Receipt? {
   is_whole = runs_on and @slip.has_total()
 
   // A report or a canceled sale needs no total to keep its mark.
-  keeps_marks = is_whole or (runs_on and @slip.marks() == Marks { is_other: true })
+  is_report = @slip.marks() == Marks { is_other: true } and @slip.doubt is not some(:shared_mark)
+  keeps_marks = is_whole or (runs_on and is_report)
   banner = if keeps_marks { Banner {} } else { @slip.as_banner() }
-  previous = @close_slip(if is_whole { :whole } else { :cut_short })
+  previous = @close_slip(if is_whole { :whole } else { :cut_short }, banner)
   @slip = Slip.begin(@layout, line, banner)
   previous
 }
@@ -178,7 +196,7 @@ fn Splitter.tear_off(edit self, ending: Ending) -> Receipt? {
   if torn.is_noise() and not torn.marks().has_any() { none } else { torn.finish(ending) }
 }
 
-fn Splitter.close_slip(edit self, ending: Ending) -> Receipt? {
+fn Splitter.close_slip(edit self, ending: Ending, next: Banner = Banner {}) -> Receipt? {
   closed = replace(edit @slip, Slip.new())
-  if closed.is_noise() { none } else { closed.finish(ending) }
+  if closed.is_noise() { none } else { closed.finish(ending, next) }
 }

@@ -16,7 +16,8 @@ test "a receipt is cut short by the next one, or by the end of the text" {
 test "a register that restarts partway through a line doesn't hide the next line" {
   restarted = "CORNER CAFE|Tea 2.00|TOTAL 2.00|Cash 5.\u{1b}@"
   expect read_all(restarted + tea).map(problems_of) == [[:cut_short], []]
-  expect read_all("{restarted}Training mode|{tea}").last()?.status == :practice
+  expect read_all("{restarted}Training mode|{tea}").map(problems_of)
+    == [[:cut_short, :unclear_mark], [:unclear_mark]]
 }
 
 test "wherever a line is broken off, and by whichever command, the next receipt is read as printed" {
@@ -25,10 +26,11 @@ test "wherever a line is broken off, and by whichever command, the next receipt 
 
   // A reset, and the commands that print the line and then feed the paper forward or back.
   command = "\u{1b}" + each("@", "dA", "JA", "KA", "eA")
-  (banner, status) = each(("", Status.good), ("Training mode|", Status.practice))
+  (banner, status) = each(("", Status.good), ("Training mode|", Status.review))
   [first, second] = read_all(half[..stop] + command + banner + tea) else panic("expected two")
   expect problems_of(first).has(:cut_short)
   expect second.status == status and cafe.outline(second) == "Tea 200"
+  expect second.problems.all(problem => problem.kind is :unclear_mark)
 }
 
 test "a receipt whose beginning is missing is still answered" {
