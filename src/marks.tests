@@ -72,6 +72,16 @@ test "a mark that's a receipt's own sets it apart, with or without a jam above i
   expect receipts.map(problems_of) == [[], []]
 }
 
+const stars = `"end": ["*****"]`
+const starred_tea = "{heading}|Tea 2.00|TOTAL 2.00|*****"
+
+test "a reprint isn't good when its banner's last line ends the jammed receipt" {
+  receipts = read_all("{jam}|REPRINT|*****|{starred_tea}", stars)
+  expect receipts.map(receipt => receipt.status) == [:review, :review]
+  expect receipts.map(problems_of) == [[:unclear_mark, :no_total], [:unclear_mark]]
+  expect statuses("{jam}|REPRINT|*****|{cut}{starred_tea}", stars) == [:review, :good]
+}
+
 test "a banner that follows a jam isn't lost to a line that looks like an item" {
   expect statuses("CORNER CAFE|REPRINT|Printed at 12.30|{tea}|{tea}")[1..] == [:review, :good]
 }
