@@ -82,6 +82,11 @@ test "a reprint isn't good when its banner's last line ends the jammed receipt" 
   expect statuses("{jam}|REPRINT|*****|{cut}{starred_tea}", stars) == [:review, :good]
 }
 
+test "the line that ends a jammed receipt can have the mark, or look like its first item" {
+  banner = each("***** REPRINT *****", "REPRINT|***** 12.30")
+  expect statuses("{heading}|{banner}|{starred_tea}", `"end": ["*****{*}"]`) == [:review, :review]
+}
+
 test "a banner that follows a jam isn't lost to a line that looks like an item" {
   expect statuses("CORNER CAFE|REPRINT|Printed at 12.30|{tea}|{tea}")[1..] == [:review, :good]
 }
@@ -209,4 +214,25 @@ test "a mark that may be either receipt's sends both to review, unless one has a
   expect receipts.map(receipt => receipt.status) == [first_status, second_status, :good]
   expect receipts.map(receipt => problems_of(receipt).count(kind => kind is :unclear_mark))
     == [1, 1, 0]
+}
+
+test "a receipt that ends with no total leaves the same marks in doubt as one that's interrupted" {
+  var lines = unended().filter(line => not line.starts_with("TOTAL"))
+  at = each(0..=lines.size)
+  mark = each("REPRINT", "Training mode", "Z report")
+  lines.insert(at, mark)
+  is_own = mark == "Z report" or lines[at..].has("Bun 1.00")
+
+  // The rest of a banner, or a receipt that has no item either, may come before the next sale.
+  between = each("", "Thank you", "===|Printed at 12.30", "CORNER CAFE", "CORNER CAFE|Thank you")
+  is_cut = each(false, true)
+  text =
+    "{lines.join("|")}|Thank you|{between}|{if is_cut { cut } else { "" }}{ruled_tea}|{ruled_tea}"
+  receipts = read_all(text, each("", `"header_end": ["==="], "wrap_before": ["{*}"]`))
+  expect receipts.size == if between.starts_with("CORNER") { 4 } else { 3 }
+  [first, .., sale, last] = receipts else panic("expected three")
+  expect (first.status is :review) == not is_own
+  expect problems_of(first).has(:unclear_mark) == not is_own
+  expect problems_of(sale) == if is_own or is_cut { [] } else { [:unclear_mark] }
+  expect sale.status is :good | :review and last.status == :good
 }

@@ -60,6 +60,11 @@ pub fn Splitter.read(edit self, output: Output) -> Receipt? {
       and @slip.doubt is not none
   }
 
+  // So they are if the jammed one has no total, and the banner has a line that ends it.
+  claim if is_end and is_shareable and result is some(ended) and ended.total_cents is none {
+    ended.is_unclear() and @slip.doubt is not none
+  }
+
   // Any other mark inside an interrupted receipt at least keeps the next from being good.
   claim if result is none and is_marked(old @layout, output) and not is_begin {
     @slip.has_inner_mark
