@@ -39,6 +39,9 @@
 - If a receipt is interrupted by the next, a reprint or practice mark in it or above it is its own
   only if its first line and its first item were read, and that item is below the mark. Otherwise the
   mark sets neither apart, and both have `unclear_mark`. So does a third, if the second has no item.
+- The same goes for a receipt that reaches its `end` line with no total, and the next one on the same
+  paper, even if the first is a report or was too long to read. The `end` line can have the mark, but
+  doesn't count as a first item.
 - An interrupted receipt is set apart by its own marks and by any `other` mark. The next one still
   has `unclear_mark`, unless they were on or above the first line of a receipt that has an item.
   With `ends_at_next`, a receipt keeps all of its marks if it has a total, or is only marked `other`.

@@ -102,8 +102,12 @@ its `end` line, and a later mark can't take that back. If it doesn't cut the pap
 `ends_at_next`, and have the box send a form feed when the printer goes quiet.
 
 **A mark outside any receipt is a banner for the next one.** So give `begin` the first line of each
-report too, or a report can set the next sale apart. And no line of a banner should match `end`, or
-after a jam it ends the jammed receipt, and the reprint below it can be good.
+report too, or a report can set the next sale apart.
+
+**No line of a banner should match `end`,** since after a jam it ends the jammed receipt. If that has
+no total, both it and the next receipt on the same paper go to review. But the reprint can still be
+good if the jam came below the total or the banner has a line like a total, or if the jam came above
+the first item and the banner has a line like an item below its mark.
 
 ## What's proved
 The proofs start from lines that have been matched to the layout's patterns, and stop at the receipt
@@ -117,11 +121,13 @@ that's handed over to be written as JSON.
 
 **Marks**
 - A line that matches a mark's pattern marks the receipt that it begins or is in, or else the next
-  one to be answered. That receipt is set apart, unless the next one interrupts it and both get
+  one to be answered. That receipt is set apart, unless it's interrupted or has no total, and has
   `unclear_mark`. A receipt with `unclear_mark` is never good.
-- An `other` mark, or one that was found to be the receipt's own, always sets it apart. Any other
-  reprint or practice mark in an interrupted receipt gives it and the next `unclear_mark` instead,
-  unless it has a total and the layout has `ends_at_next`. No mark in a receipt sets the next apart.
+- An `other` mark, or one that was found to be the receipt's own, always sets it apart. No mark in a
+  receipt sets the next apart.
+- If a receipt has any other reprint or practice mark, and is interrupted or reaches its `end` line
+  with no total, it and the next on the same paper have `unclear_mark`. This leaves out one that has a
+  total in a layout with `ends_at_next`.
 - If a receipt is marked below its first line and is then interrupted, the next one isn't good,
   unless the layout has `ends_at_next`.
 - A line of up to 512 bytes that matches no mark's pattern doesn't mark anything.

@@ -24,7 +24,11 @@ test "a reprint is still itemized, and is a reprint whatever else it is" {
 }
 
 test "a practice report is practice" {
-  expect read_one(each("Z report|Training mode", "Training mode|Z report")).status == :practice
+  marks = each("Z report|Training mode", "Training mode|Z report")
+  expect read_one("{marks}|TOTAL 0.00").status == :practice
+
+  // With no total, the practice mark may be the next receipt's.
+  expect statuses("CORNER CAFE|{marks}|Thank you|{tea}") == [:other, :review]
 }
 
 test "a mark counts on a line that's something else too" {
@@ -78,7 +82,7 @@ const starred_tea = "{heading}|Tea 2.00|TOTAL 2.00|*****"
 test "a reprint isn't good when its banner's last line ends the jammed receipt" {
   receipts = read_all("{jam}|REPRINT|*****|{starred_tea}", stars)
   expect receipts.map(receipt => receipt.status) == [:review, :review]
-  expect receipts.map(problems_of) == [[:unclear_mark, :no_total], [:unclear_mark]]
+  expect receipts.map(problems_of) == [[:unread_line, :unclear_mark, :no_total], [:unclear_mark]]
   expect statuses("{jam}|REPRINT|*****|{cut}{starred_tea}", stars) == [:review, :good]
 }
 
@@ -121,7 +125,9 @@ test "a mark isn't lost when the first line is printed twice" {
 }
 
 test "a mark counts in a receipt that's too long to read" {
-  expect read_one("---|".repeat(3_000) + "REPRINT").status == :reprint
+  long = "---|".repeat(3_000) + "REPRINT"
+  expect read_one("TOTAL 0.00|{long}").status == :reprint
+  expect problems_of(read_one(long)) == [:unclear_mark, :too_long, :no_total]
 }
 
 test "a mark counts wherever it lies in a line that's too long" {

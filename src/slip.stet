@@ -18,6 +18,7 @@ pub type Slip {
   section: Section = :header,
   draft: Draft = Draft {},
   joiner: Joiner = Joiner.new(),
+  has_item: Bool = false,  // Whether it has an item between its first line and its last.
   pub readonly own_marks: Marks = Marks {},  // Those above its first item, once it has one.
   // The marks that may be a banner above the next receipt, if that one interrupts this slip.
   pub readonly loose_marks: Marks = Marks {},
@@ -32,10 +33,10 @@ pub type Slip {
   claim includes(@draft.marks, @loose_marks) and includes(@draft.marks, @own_marks)
   claim @has_begun or not @own_marks.has_any()
   claim if @has_inner_mark { @draft.marks.has_any() }
-  claim if @doubt is not none { @has_begun }
   claim @draft.basket.entry_count() == 0  // It's filled when the slip is finished.
 
-pub fn Slip.new() -> Slip { Slip {} }
+// The doubt is for the next receipt, if the one above left any.
+pub fn Slip.new(doubt: Doubt? = none) -> Slip { Slip { doubt } }
 
 // Starts a slip with a line that the layout calls the beginning of a receipt.
 pub fn Slip.begin(layout: Layout, line: Str, banner: Banner) -> Slip {
@@ -61,8 +62,9 @@ pub fn Slip.read(edit self, layout: Layout, line: Str) {
   claim includes(@loose_marks, Marks.in_line(layout, line))
   claim (includes(@loose_marks, old @loose_marks) and @own_marks == old @own_marks)
     or (@has_begun
-      and (old @joiner).entries.is_empty()
+      and not (old @has_item)
       and not @joiner.entries.is_empty()
+      and not layout.matches(:end, line)
       and @own_marks == @marks())
 
   marks = Marks.in_line(layout, line)
@@ -96,18 +98,17 @@ fn Slip.add_marks(edit self, marks: Marks) {
 // Whether this is a receipt with a mark that's as likely to be the next one's banner, if it stops
 // here. Reports and canceled sales often have no last line, so their marks don't count.
 pub fn Slip.has_shareable_mark(self) -> Bool {
-  is_handed_down = @doubt is some(:shared_mark) and @joiner.entries.is_empty()
+  is_handed_down = @doubt is some(:shared_mark) and not @has_item
   @is_receipt() and (@loose_marks.is_reprint or @loose_marks.is_practice or is_handed_down)
 }
 
 // What this text says about a receipt that begins before it has ended.
 pub fn Slip.as_banner(self) -> Banner {
-  if not @is_receipt() { return Banner { marks: @loose_marks } }
+  if not @is_receipt() { return Banner { marks: @loose_marks, doubt: @doubt } }
   if @has_shareable_mark() { return Banner { doubt: :shared_mark } }
 
   // Even a mark above the first item may be a banner, whose next line only looks like an item.
-  is_unclear =
-    @loose_marks.has_any() or @has_inner_mark or (@doubt is not none and @joiner.entries.is_empty())
+  is_unclear = @loose_marks.has_any() or @has_inner_mark or (@doubt is not none and not @has_item)
   if is_unclear { Banner { doubt: :mark_above } } else { Banner {} }
 }
 
@@ -126,12 +127,13 @@ fn Slip.read_body(edit self, layout: Layout, printed: Str) {
     return
   }
 
-  is_first = @joiner.entries.is_empty()
   if @joiner.read(layout, line) {
     @section = :items
 
     // Once a receipt has an item, the marks above that can only be its own.
-    if @has_begun and is_first and not @joiner.entries.is_empty() {
+    is_first = @has_begun and not @has_item and not @joiner.entries.is_empty()
+    if is_first and not layout.matches(:end, printed) {
+      @has_item = true
       @own_marks = @draft.marks
       @loose_marks = Marks {}
     }

@@ -21,6 +21,11 @@ spec fn is_line_of(role: Role, layout: Layout, output: Output) -> Bool {
   output is :line(line) and not line.is_blank() and layout.matches(role, line)
 }
 
+// A receipt can only share a mark with the next if that one interrupted it, or if it has no total.
+spec fn shares_mark(ended: Receipt, next: Slip) -> Bool {
+  ended.is_unclear() and next.doubt is not none and (next.has_begun or ended.total_cents is none)
+}
+
 // Returns the receipt that this ends or interrupts, if there is one.
 pub fn Splitter.read(edit self, output: Output) -> Receipt? {
   spec is_begin = is_line_of(:begin, old @layout, output)
@@ -34,10 +39,10 @@ pub fn Splitter.read(edit self, output: Output) -> Receipt? {
   // One with an unclear mark is never good.
   claim if result is some(ended) and ended.is_unclear() { ended.status is not :good }
 
-  // A marked line sets apart the receipt that it ends, or else the open one.
+  // A marked line sets apart the receipt that it ends, unless that shares it, or else the open one.
   claim if is_marked(old @layout, output) {
     if result is some(ended) and not @slip.has_begun {
-      not ended.status.is_sale()
+      not ended.status.is_sale() or shares_mark(ended, @slip)
     } else {
       @slip.marks().has_any()
     }
@@ -75,11 +80,16 @@ pub fn Splitter.read(edit self, output: Output) -> Receipt? {
     @slip.marks().has_any() or @slip.doubt is not none
   }
 
+  // A doubt lasts until it has made a receipt unclear, or the paper is cut above that receipt.
   claim if (old @slip).doubt is not none {
     match result {
       some(ended) => ended.is_unclear()
-      none => @slip.doubt is not none
+      none => @slip.doubt is not none or output is :cut
     }
+  }
+
+  claim if (old @slip).doubt is not none and not (old @slip).is_open() and @slip.has_begun {
+    @slip.doubt is not none
   }
 
   // A mark in one receipt never sets the next apart.
@@ -89,7 +99,7 @@ pub fn Splitter.read(edit self, output: Output) -> Receipt? {
 
   // Only a mark leaves a receipt in doubt.
   claim if @slip.doubt is not none {
-    (old @slip).doubt is not none or (old @slip).marks().has_any()
+    (old @slip).doubt is not none or (old @slip).marks().has_any() or is_marked(old @layout, output)
   }
 
   // Nothing but a mark sets a receipt apart, and a mark doesn't outlast its receipt's end.
@@ -100,12 +110,10 @@ pub fn Splitter.read(edit self, output: Output) -> Receipt? {
 
   claim if result is not none and not @slip.has_begun { not @slip.marks().has_any() }
 
-  // Once there's a mark, it stays until it has set a receipt apart, or left both it and the one
-  // that interrupted it unclear.
+  // Once there's a mark, it stays until it has set a receipt apart or been shared.
   claim if (old @slip).marks().has_any() {
     match result {
-      some(ended) =>
-        not ended.status.is_sale() or (is_begin and ended.is_unclear() and @slip.doubt is not none)
+      some(ended) => not ended.status.is_sale() or shares_mark(ended, @slip)
       none => @slip.marks().has_any()
     }
   }
@@ -164,7 +172,11 @@ fn Splitter.read_line(edit self, line: Str) -> Receipt? {
   }
 
   @slip.read(@layout, line)
-  if is_end and @slip.is_receipt() { @close_slip(:whole) } else { none }
+  if not is_end or not @slip.is_receipt() { return none }
+
+  // A receipt with no total may have jammed, and this line be the last of the next one's banner.
+  is_shared = not @slip.has_total() and @slip.has_shareable_mark()
+  @close_slip(:whole, if is_shared { @slip.as_banner() } else { Banner {} })
 }
 
 fn Splitter.begin_slip(edit self, line: Str) -> Receipt? {
@@ -201,7 +213,7 @@ fn Splitter.tear_off(edit self, ending: Ending) -> Receipt? {
   if torn.is_noise() and not torn.marks().has_any() { none } else { torn.finish(ending) }
 }
 
-fn Splitter.close_slip(edit self, ending: Ending, next: Banner = Banner {}) -> Receipt? {
-  closed = replace(edit @slip, Slip.new())
+fn Splitter.close_slip(edit self, ending: Ending, next: Banner) -> Receipt? {
+  closed = replace(edit @slip, Slip.new(next.doubt))
   if closed.is_noise() { none } else { closed.finish(ending, next) }
 }
