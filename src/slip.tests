@@ -73,3 +73,23 @@ test "a line that's too long is kept for review, in pieces" {
   piece = "-".repeat(512)
   expect read_one("{piece}x").lines == ["CORNER CAFE", piece, "x", "Thank you"]
 }
+
+const spaced = `"decimal": "comma", "space_thousands": true, "total": ["TOTAL {*} {amount}"]`
+
+test "a layout can say that a space separates thousands" {
+  space = each(" ", "\u{a0}", "\u{202f}")
+  sale = read_one("Sofa 1{space}234,50|Table no 2  150,00|TOTAL EUR 1{space}384,50", spaced)
+  expect sale.status == :good and sale.total_cents == 138_450
+  expect outline(sale) == "Sofa 123450; Table no 2 15000"
+}
+
+test "an amount takes every group that it can, even from the end of a name" {
+  sale = read_one("Sofa 1 234,50|Table no 2 150,00|TOTAL EUR 1 384,50", spaced)
+  expect sale.status == :review and problems_of(sale) == [:total_mismatch]
+  expect outline(sale) == "Sofa 123450; Table no 215000"
+}
+
+test "a space doesn't separate thousands unless the layout says so" {
+  changes = spaced.replace(`"space_thousands": true,`, each("", `"space_thousands": false,`))
+  expect outline(read_one("Table no 2 150,00|TOTAL EUR 150,00", changes)) == "Table no 2 15000"
+}
