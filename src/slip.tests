@@ -1,6 +1,7 @@
 import ./basket { Item }
 import ./cafe { outline, problems_of, read_one }
 import ./names { Name }
+import ./numbers { max_cents }
 
 test "a sale is itemized" {
   sale = read_one(
@@ -92,4 +93,33 @@ test "an amount takes every group that it can, even from the end of a name" {
 test "a space doesn't separate thousands unless the layout says so" {
   changes = spaced.replace(`"space_thousands": true,`, each("", `"space_thousands": false,`))
   expect outline(read_one("Table no 2 150,00|TOTAL EUR 150,00", changes)) == "Table no 2 15000"
+}
+
+// The amount as such a register prints it.
+fn with_spaces(cents: Int, space: Str, mark: Str) -> Text {
+  "{(cents / 100).with_commas().replace(",", space)}{mark}{(cents % 100).zero_pad(2)}"
+}
+
+test "an amount with spaces is read whole or not at all, whatever could take its first groups" {
+  cents = each(99_999, 100_000, 12_345_678, 100_000_005, max_cents, max_cents + 1, 10.pow(14))
+  (decimal, mark) = each(("comma", ","), ("point", "."))
+  (open, close, sign) = each(("", "", 1), ("€", "", 1), ("-€", "", -1), ("(", ")", -1))
+  amount = open + with_spaces(cents, each(" ", "\u{a0}", "\u{202f}"), mark) + close
+
+  // The last of these only fit the line by taking a group.
+  (pattern, start, fits) = each(
+    (`{name} {amount}`, "Sofa ", true),
+    (`{name}{amount}`, "Sofa", true),
+    (`{name} {amount}`, "Sofa A4 ", true),
+    (`{name} {amount}`, "Sofa 2027 ", true),
+    (`{name} {amount} {*}`, "Sofa 2  ", true),
+    (`{name} @ {*} {amount}`, "Sofa @ 2{mark}50 ", true),
+    (`{name} {amount}`, "", false),
+    (`{name} {quantity} {amount}`, "Sofa ", false),
+    (`{name}: {*} {amount}`, "Sofa: ", false),
+  )
+  changes = "\"decimal\": \"{decimal}\", \"item\": [\"{pattern}\"], "
+    + `"space_thousands": true, "currency": "€"`
+  read = read_one(start + amount, changes).items.map(item => Int(item.cents))
+  expect read == if fits and cents <= max_cents { [sign * cents] } else { [] }
 }
