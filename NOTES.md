@@ -17,8 +17,6 @@
   So a void of an extra cancels an earlier item of the same price instead, and the sale is good.
 - **Is a line with no amount a whole extra, or the start of one?** If an `extra` pattern has no
   amount, it's whole. So with `wrap_before`, the rest of a wrapped extra is an item of a good sale.
-- **Should a layout be able to say that a space separates thousands?** It can't. `1 234,50` goes to
-  review, unless the total's pattern has a `{*}` that takes the `1`. Then it can be good at `234,50`.
 - **What should follow a picture that's broken off?** As on a printer, the next bytes are taken for
   the rest of it, so up to 256 KiB of receipts can be lost with no reply. A pause could end it, but
   the replies would then depend on the network's timing.
@@ -71,5 +69,8 @@
 - A receipt has up to 2,000 lines that aren't blank, 512 bytes in each and 128 KiB in all. Past that
   it's `too_long`, though its marks still count. A longer line is only searched for marks, in each
   piece of 512 bytes and each pair of pieces, so it neither begins nor ends a receipt.
+- With `space_thousands`, a line doesn't match a pattern that needs an amount's first groups for a
+  name, a star or a quantity. Digits at the end of a word, as in `A4 150,00`, aren't a group unless
+  the pattern has no space before its amount. A break that `wrap_before` joins counts as one space.
 - An amount is under a billion, and a quantity has up to three places.
 - A box is disconnected after a quiet day, or after a few quiet seconds if the server is full.

@@ -92,10 +92,17 @@ An amount has two decimal places, and may look like `1,234.50`, `-1.50`, `1.50-`
 | Setting | |
 |-|-|
 | `decimal` | `"point"`, or `"comma"` for `1.234,50` |
+| `space_thousands` | `true` for `1 234,50`. One space or no-break space (U+00A0 or U+202F) then separates groups of three digits, in place of the point or comma. `1234,50` is still read |
 | `currency` | A symbol that may come before an amount's digits |
 | `wrap_column` | The last column of a name, if the register cuts names there even in mid-word |
 | `code_page` | The 128 characters for bytes 0x80 to 0xFF. Without it, a line is UTF-8, or else Latin-1 |
 | `ends_at_next` | `true` if a receipt runs on until the next begins, or until a cut |
+
+**If the register prints `1 234,50`, set `space_thousands`.** Without it the `1` is part of the name,
+and if the total's pattern has a `{*}` that takes its own `1`, the sale can be good at `234,50`. Set
+`currency` too if a symbol touches the digits, or `€1` is taken for a word in the same way. An amount
+takes every group that it can, so `Table no 2 150,00` is 2 150,00, and only two spaces keep a number
+or a quantity apart from it.
 
 **If the register prints its marks below a receipt, leave out `end`,** since a receipt is answered at
 its `end` line, and a later mark can't take that back. If it doesn't cut the paper either, set

@@ -41,7 +41,9 @@ pub type Layout {
   pub readonly ends_at_next: Bool,
 }
 
-const setting_names: List<Str> = ["decimal", "currency", "wrap_column", "code_page", "ends_at_next"]
+const setting_names: List<Str> = [
+  "decimal", "space_thousands", "currency", "wrap_column", "code_page", "ends_at_next",
+]
 
 pub fn Layout.read(source: [u8]) -> Layout fails json.Error {
   document = json.parse(source)
@@ -52,6 +54,7 @@ pub fn Layout.read(source: [u8]) -> Layout fails json.Error {
     style: NumberStyle {
       decimal: root.get("decimal")?.decode<DecimalMark>() else :point,
       currency: root.at("currency").opt_text(0, max_currency_size) else "",
+      space_thousands: root.at("space_thousands").opt_bool() else false,
     },
     wrap_column: root.at("wrap_column").opt_int(1, printer.max_line_size),
     code_page: root.at("code_page").opt_text(128, 128).map(text => text.char_list()),

@@ -30,4 +30,5 @@ test "a layout says how its numbers are printed" {
   layout = Layout.read(layout_json(`"decimal":"comma","currency":"€"`))
   expect layout.style == NumberStyle { decimal: :comma, currency: "€" }
   expect refusal(`"decimal":"dash"`).starts_with(`"decimal"`)
+  expect refusal(`"space_thousands":"yes"`).starts_with(`"space_thousands"`)
 }

@@ -15,12 +15,17 @@ pub table DecimalMark | mark: Str | separator: Str {
 
 pub DecimalMark is Json
 
-pub data NumberStyle { decimal: DecimalMark = :point, currency: Text = "" }
+pub data NumberStyle {
+  decimal: DecimalMark = :point,
+  currency: Text = "",
+  space_thousands: Bool = false,  // Whether a space takes the place of the mark's separator.
+}
 
 // A value from the start of a text, and how many bytes it took.
 pub data Scanned<T> { value: T, size: Int }
 
 const digits = ascii_set("0123456789")
+const spaces: List<Str> = [" ", "\u{a0}", "\u{202f}"]
 
 // An amount has exactly two places. It's negative with a minus on either side, or in parentheses.
 pub fn NumberStyle.scan_amount(self, text: Str) -> Scanned<Cents>? {
@@ -62,17 +67,37 @@ pub fn ends_inside_number(before: Str) -> Bool {
   before.trim_suffix(".").trim_suffix(",").bytes.last()?.is_digit() == true
 }
 
+// Whether an amount that started at a place would leave out its first groups. Digits at the end of
+// a word, as in `A4 150,00`, are only a group if an amount `can_touch_text`.
+pub fn NumberStyle.splits_amount(self, line: Str, at: Int, can_touch_text: Bool) -> Bool {
+  if not @space_thousands or line.skip(at, digits) - at != 3 { return false }
+  through_group = without_last_space(line[..at]) else return false
+  before = through_group.trim_end_chars(digits)
+  if not (1 <= through_group.size - before.size <= 3) or ends_inside_number(before) { return false }
+  before_sign = before.trim_suffix("-").trim_suffix(@currency).trim_suffix("-").trim_suffix("(")
+  can_touch_text or before_sign.is_empty() or without_last_space(before_sign) is not none
+}
+
+fn without_last_space(text: Str) -> Str? {
+  text.strip_suffix(try spaces.first_where(space => text.ends_with(space)))
+}
+
 // Returns the digits without their separators.
 fn NumberStyle.take_whole_part(self, edit rest: Str) -> Text? {
   var whole = take_digits(edit rest)
   can_have_groups = 1 <= whole.size <= 3
-  while can_have_groups and skip_prefix(edit rest, @decimal.separator) {
+  while can_have_groups and @skip_separator(edit rest) {
     group = take_digits(edit rest)
     if group.size != 3 { return none }
     whole.add(group)
   }
 
   whole
+}
+
+fn NumberStyle.skip_separator(self, edit rest: Str) -> Bool {
+  if not @space_thousands { return skip_prefix(edit rest, @decimal.separator) }
+  spaces.any(space => skip_prefix(edit rest, space))
 }
 
 fn take_digits(edit rest: Str) -> Text {

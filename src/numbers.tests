@@ -24,6 +24,15 @@ test "what isn't plainly an amount isn't read as one" {
   expect amount(dollars, text) is none
 }
 
+test "a space takes the place of the separator if the layout says so, and none is needed" {
+  spaced = NumberStyle { ..euros, space_thousands: true }
+  expect amount(spaced, each("1234567,50", "1 234 567,50", "€1\u{a0}234\u{202f}567,50"))
+    == 123_456_750
+  expect amount(spaced, each("1.234,50", "1  234,50", "1 23,50", "1234 567,50", "1 2345,50"))
+    is none
+  expect amount(euros, each("1 234,50", "1\u{a0}234,50")) is none
+}
+
 test "an amount that's too large isn't read" {
   expect amount(dollars, each("1000000000.00", "99999999999999999999999.00")) is none
 }

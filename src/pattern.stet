@@ -127,7 +127,7 @@ fn Pattern.find_edges(self, line: Str, style: NumberStyle) -> List<Int>? {
   loop {
     done = edges.size - 1
     if done == @parts.size and edges[done] == line.size { return edges }
-    if @parts.get(done) is some(part) and part.shortest_end(line, edges[done], style) is some(end) {
+    if done < @parts.size and @shortest_end(done, line, edges[done], style) is some(end) {
       edges.push(end)
       continue
     }
@@ -138,8 +138,8 @@ fn Pattern.find_edges(self, line: Str, style: NumberStyle) -> List<Int>? {
   }
 }
 
-fn Part.shortest_end(self, line: Str, at: Int, style: NumberStyle) -> Int? {
-  match self {
+fn Pattern.shortest_end(self, index: Int, line: Str, at: Int, style: NumberStyle) -> Int? {
+  match @parts[index] {
     :literal(text) => {
       here = try line.bytes.slice(at, at + text.size)
       if here.equals_no_case_ascii(text) { at + text.size } else { none }
@@ -152,10 +152,15 @@ fn Part.shortest_end(self, line: Str, at: Int, style: NumberStyle) -> Int? {
     :spaces(count) => if line.skip(at, " ") - at >= count { at + count } else { none }
     :field(:anything) => at
     :field(:quantity | :amount) if numbers.ends_inside_number(line[..at]) => none
+    :field(:amount) if style.splits_amount(line, at, @follows_text(index)) => none
     :field(:quantity) => at + (try style.scan_quantity(line[at..])).size
     :field(:amount) => at + (try style.scan_amount(line[at..])).size
     :field(_) => after_char(line, line.skip(at, " "))
   }
+}
+
+fn Pattern.follows_text(self, index: Int) -> Bool {
+  @parts.get(index - 1) is some(:field(field)) and field.is_text
 }
 
 fn after_char(line: Str, at: Int) -> Int? {

@@ -110,16 +110,18 @@ table Token | in_pattern: Str | in_line: Str {
   letter    | "é"             | "É"
   digit     | "1"             | "1"
   point     | "."             | ".50"
+  group     | "\u{a0}"        | "\u{a0}234"
 }
 
 test "no pattern and line make the search panic, and a match has each of its fields" (
   parts: List<Token>,
   before: List<Token>,
   after: List<Token>,
+  space_thousands: Bool,
 ) {
   pattern = Pattern.read(parts.map(part => part.in_pattern).join("")) catch BadPattern(_) { return }
   line = (before + parts + after).map(part => part.in_line).join("")
-  found = pattern.match_line(line, NumberStyle { currency: "€" }) else return
+  found = pattern.match_line(line, NumberStyle { currency: "€", space_thousands }) else return
   expect (found.cents is not none) == parts.has(:amount)
   expect (found.quantity is not none) == parts.has(:quantity)
   expect (found.name is not none) == parts.has(:name)
