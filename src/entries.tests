@@ -177,6 +177,13 @@ test "a void cancels only the latest of the extras or discounts that match it" {
     == "Tea 200; Loyalty -10; ~Loyalty -10"
 }
 
+test "a void with only an amount cancels an extra that came after the item that it matches" {
+  expect good("Cola 1.00|Burger 5.00|+ Bacon 1.00|VOID -1.00|TOTAL 6.00")
+    == "Cola 100; Burger 500 (~Bacon 100)"
+  expect good("Burger 5.00|+ Bacon 1.00|Cola 1.00|VOID -1.00|TOTAL 6.00")
+    == "Burger 500 (Bacon 100); ~Cola 100"
+}
+
 test "a void isn't spent on an extra of an item that was voided further up" {
   above = "Burger 5.00|+ Cheese 0.50|VOID Burger -5.50|Tea 2.00"
   sale = read_one("{above}|VOID Cheese -0.50|TOTAL 2.00")
