@@ -288,6 +288,10 @@ spec fn has_charge_match(void: Void, item: Item) -> Bool {
   has_match(void, item.extras) or has_match(void, item.discounts)
 }
 
+spec fn has_extra_in_sale(void: Void, item: Item) -> Bool {
+  not item.is_voided and has_match(void, item.extras)
+}
+
 // One charge that matches the void has been canceled, and the others are as they were.
 spec fn cancels_one(void: Void, before: [Charge], after: [Charge]) -> Bool {
   any i in 0..before.size {
@@ -344,6 +348,13 @@ pub fn Basket.void(edit self, void: Void, below: [Void?]) -> Voided {
     self == old self and not has_match(void, @discounts) and every item in before {
       item.is_voided or not (is_match(void, item) or has_charge_match(void, item))
     }
+  }
+
+  // A void with only an amount never passes over an extra to cancel an item that came before it,
+  // unless that item's extras are listed below.
+  spec is_bare = void.name is none and void.quantity is none and void.cents is not none
+  claim if is_bare and result is :item(index) and before[index].count_listed(below) == 0 {
+    every i in index..before.size { not has_extra_in_sale(void, before[i]) }
   }
 
   // An item that matches is always canceled, unless the void is part of the one above it.

@@ -184,6 +184,74 @@ test "a void with only an amount cancels an extra that came after the item that 
     == "Burger 500 (Bacon 100); ~Cola 100"
 }
 
+type Dollars = Int where 1 <= it <= 3
+data Rung { dollars: Dollars, extras: List<Dollars> }
+
+// Each line in the order that it's printed, as its item's index and its own among that one's
+// extras.
+fn printed_order(orders: [Rung]) -> List<(Int, Int?)> {
+  var places = List<(Int, Int?)>()
+  for index, order in orders {
+    places.push((index, none))
+    for at in 0..order.extras.size { places.push((index, at)) }
+  }
+
+  places
+}
+
+test "voids with only an amount take the latest extra, or an item that came after it" (
+  orders: List<Rung>,
+  voids: List<Dollars>,
+) {
+  var text = "", items = List<Item>()
+  for order in orders {
+    text.add("Meal {order.dollars}.00|")
+    for dollars in order.extras { text.add("+ Side {dollars}.00|") }
+    extras = order.extras.map(dollars => Charge { name: Name("Side"), cents: dollars * 100 })
+    items.push(Item { name: Name("Meal"), cents: order.dollars * 100, extras })
+  }
+
+  places = printed_order(orders)
+  for dollars in voids {
+    // The subtotal keeps each void from being part of the one above it.
+    text.add("Subtotal 0.00|VOID -{dollars}.00|")
+    cents = dollars * 100
+    item = items.find_last_where(each => not each.is_voided and each.net_cents() == cents)
+      else items.find_last_where(each => not each.is_voided and each.cents == cents)
+    (index, extra) = places.last_where(((index, extra)) => match extra {
+      none => index == item
+      some(at) => not items[index].is_voided
+        and items[index].extras[at] == Charge { name: Name("Side"), cents }
+    }) else continue
+
+    match extra {
+      none => items[index].is_voided = true
+      some(at) => items[index].extras[at].is_voided = true
+    }
+  }
+
+  expect read_one(text).items == items
+}
+
+test "a void with only an amount passes over a later discount" {
+  expect good("Cola 1.00|Burger 5.00|Promo -1.00|VOID -1.00|TOTAL 4.00")
+    == "~Cola 100; Burger 500 (Promo -100)"
+  expect good("Cola 1.00|Pie 5.00|+ Jam 1.00|Tea 3.00|Promo -1.00|VOID -1.00|TOTAL 8.00")
+    == "Cola 100; Pie 500 (~Jam 100); Tea 300 (Promo -100)"
+}
+
+test "a void's name, quantity or listed extras choose an item over a later extra" {
+  above = "Cola 1.00|+ Ice|Burger 5.00|+ Cola 1.00"
+  expect good("{above}|VOID -1.00|{each("+ Ice", "VOID Ice 0.00")}|TOTAL 6.00")
+    == "~Cola 100 (~Ice 0); Burger 500 (Cola 100)"
+  void = each("VOID Cola -1.00", "VOID 1 x -1.00")
+  sale = read_one(
+    "{above}|{void}|TOTAL 6.00",
+    `"void": ["VOID {quantity} x {amount}", "VOID {name} {amount}"]`,
+  )
+  expect outline(sale) == "~Cola 100 (Ice 0); Burger 500 (Cola 100)"
+}
+
 test "a void isn't spent on an extra of an item that was voided further up" {
   above = "Burger 5.00|+ Cheese 0.50|VOID Burger -5.50|Tea 2.00"
   sale = read_one("{above}|VOID Cheese -0.50|TOTAL 2.00")
