@@ -13,8 +13,6 @@
   reprint has already been answered as a sale, and the mark goes to the next receipt unless the paper
   is cut first. README.md says how to describe such a register. One that prints marks both above
   and below, and never cuts, needs its box to send a form feed between receipts.
-- **Should a void that only has an amount go to the latest entry of any kind?** An item comes first.
-  So a void of an extra cancels an earlier item of the same price instead, and the sale is good.
 - **Is a line with no amount a whole extra, or the start of one?** If an `extra` pattern has no
   amount, it's whole. So with `wrap_before`, the rest of a wrapped extra is an item of a good sale.
 - **What should follow a picture that's broken off?** As on a printer, the next bytes are taken for
@@ -57,6 +55,9 @@
 - A void's amount can be an item's own price or its price with extras and discounts. Of the items
   that match, it chooses one whose extras are all listed just below it (the most, if several are),
   and then one that matches the second way. If no item matches, it can cancel an extra or a discount.
+- A void with only an amount cancels the latest matching extra that was printed after the item that
+  it would choose, even one of that item's own, unless listed extras chose the item. A later discount
+  doesn't come before an item.
 - An extra, a discount or a void that follows an item's void, and repeats one of that item's extras
   or discounts, is part of that void, until the next item or subtotal. Any other extra there is
   unmatched. So is any other unnamed discount, unless a subtotal has put it on the whole sale.

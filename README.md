@@ -76,7 +76,7 @@ Most members are lists of patterns, as in [demo/layout.json](demo/layout.json). 
 | `total` | has the total. Nothing below it is an item or a tax | **amount** |
 | `tax` | has a tax that's added to the prices. If they include it, `ignore` the line | **amount**, name |
 | `subtotal` | makes the discounts below it apply to the whole sale, unless they name an item | amount |
-| `void` | cancels the latest item that agrees with its fields | name, quantity, amount |
+| `void` | cancels the latest item that agrees with its fields. With only an amount, it prefers a later extra | name, quantity, amount |
 | `sale_discount` | is a discount on the whole sale | **amount**, name |
 | `discount` | is a discount on the item that it names, or else on the one above | **amount**, name, item |
 | `extra` | adds to the item above | **name**, amount |
@@ -144,8 +144,11 @@ that's handed over to be written as JSON.
   already in the sale, isn't yet voided, and agrees with the void's name and amount, and for an item,
   its quantity. Nothing else in the sale changes.
 - If an item matches, one is canceled, unless the void repeats an extra or a discount of the item
-  that was just voided. No other voided item's extras or discounts are touched. A void only goes
-  unused if nothing in the sale matches it.
+  that was just voided, or has only an amount and cancels an extra that came after such an item. No
+  other voided item's extras or discounts are touched. A void only goes unused if nothing in the sale
+  matches it.
+- A void with only an amount never cancels an item above a matching extra that's still in the sale,
+  unless that item's extras were found listed below the void.
 - An extra goes to the item above it. An item's discount goes to one item that it names, or else to
   the one above it, and that item isn't voided and is worth at least the discount. If there's no such
   item, nothing changes. Under a void, either may instead cancel one of that item's own.
@@ -167,6 +170,7 @@ on time or memory ends that box's connection, without an answer for its open rec
 - Counting a receipt's lines and bytes against its limits.
 - Joining and comparing names, and carrying a line's name, quantity and amount into the sale.
 - Whether a discount is on an item or on the whole sale, and which is chosen of several that match.
+- Finding the extras that are listed below a void.
 - Which marks are a receipt's own, how a doubt is handed down through several jams, and finding a
   mark across a break in a long line.
 - The JSON of the replies, and that neither another box nor the network's splits can change them.

@@ -246,6 +246,8 @@ fn Void.of(charge: Charge) -> Void { Void { name: charge.name, cents: charge.cen
 // Registers print a void with a minus or without one.
 fn Void.is_for_amount(self, cents: Int) -> Bool { (@cents else return true).abs() == cents.abs() }
 
+fn Void.has_only_amount(self) -> Bool { @name is none and @quantity is none and @cents is not none }
+
 fn Void.is_for_item(self, item: Item, cents: Int) -> Bool {
   not item.is_voided
     and @is_for_amount(cents)
@@ -308,6 +310,17 @@ spec fn cancels_one_of(void: Void, before: Item, after: Item) -> Bool {
       and cancels_one(void, before.discounts, after.discounts))
 }
 
+// An extra has been canceled on the last item that has one to match, which isn't above `first`.
+spec fn cancels_extra_from(first: Int, void: Void, before: Basket, after: Basket) -> Bool {
+  any i in first..before.items.size {
+    changes_only(i, before, after)
+      and not before.items[i].is_voided
+      and after.items[i] == Item { ..before.items[i], extras: after.items[i].extras }
+      and cancels_one(void, before.items[i].extras, after.items[i].extras)
+      and every j in i + 1..before.items.size { not has_extra_in_sale(void, before.items[j]) }
+  }
+}
+
 // Whether the void repeats an extra or a discount of the item that was voided just above it.
 spec fn is_repeat(void: Void, basket: Basket) -> Bool {
   basket.current is some(above)
@@ -357,11 +370,14 @@ pub fn Basket.void(edit self, void: Void, below: [Void?]) -> Voided {
     every i in index..before.size { not has_extra_in_sale(void, before[i]) }
   }
 
-  // An item that matches is always canceled, unless the void is part of the one above it.
+  // An item that matches is always canceled, unless the void is part of the one above it, or has
+  // only an amount and cancels an extra that came after such an item.
   claim if is_repeat(void, old self) {
     result is :charge
-  } else {
-    (result is :item(_)) == before.any(item => is_match(void, item))
+  } else if before.any(item => is_match(void, item)) and result is not :item(_) {
+    is_bare and any i in 0..before.size {
+      is_match(void, before[i]) and cancels_extra_from(i, void, old self, self)
+    }
   }
 
   // The lines below a void are about the item that it canceled.
@@ -374,6 +390,9 @@ pub fn Basket.void(edit self, void: Void, below: [Void?]) -> Voided {
   }
 
   if @find_voided(void, below) is some(index) {
+    // An amount alone is for whatever came last, unless the extras below it show which item.
+    is_unsure = void.has_only_amount() and @items[index].count_listed(below) == 0
+    if is_unsure and @void_extra_from(index, void) { return :charge }
     @items[index].is_voided = true
     @current = index
     return :item(index)
@@ -424,6 +443,26 @@ fn Item.count_listed(self, below: [Void?]) -> Int {
   }
 
   extras.size
+}
+
+// Cancels the latest extra that matches, on the item at `first` or a later one.
+fn Basket.void_extra_from(edit self, first: Size, void: Void) -> Bool {
+  claim @current == old @current
+  claim @entry_count() == (old self).entry_count() + if result { 1 } else { 0 }
+  claim if result {
+    cancels_extra_from(first, void, old self, self)
+  } else {
+    self == old self and every i in first..@items.size { not has_extra_in_sale(void, @items[i]) }
+  }
+
+  for index in reverse first..@items.size {
+    invariant self == old self
+    invariant every i in index..@items.size { not has_extra_in_sale(void, @items[i]) }
+
+    if not @items[index].is_voided and void_last(edit @items[index].extras, void) { return true }
+  }
+
+  false
 }
 
 fn Item.void_charge(edit self, void: Void) -> Bool {
