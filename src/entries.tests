@@ -264,3 +264,13 @@ test "a coupon passes over a voided item" {
   expect good("Tea 2.00|Tea 2.00|VOID LAST|Coupon Tea -0.50|TOTAL 1.50")
     == "Tea 200 (Coupon Tea -50); ~Tea 200"
 }
+
+test "a return keeps its quantity's minus" {
+  sale = read_one("2 x Bun 3.00|-1 x Bun -1.50|TOTAL 1.50")
+  expect sale.status == :good
+  expect sale.items.get(1) == Item { name: Name("Bun"), quantity: -1, cents: -150 }
+}
+
+test "a void's quantity can have a minus" {
+  expect good("2 x Bun 3.00|VOID -2 x Bun -3.00|TOTAL 0.00") == "~Bun 300"
+}
