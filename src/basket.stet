@@ -264,11 +264,11 @@ fn Void.is_for_charge(self, charge: Charge) -> Bool {
 pub type Voided = item(Int) | charge | nothing
 
 // A void matches an item that's still in the sale and agrees with all that the void says. Its
-// amount can be the item's own, or include the extras and discounts.
+// amount can be the item's own, or include the extras and discounts. Its signs don't matter.
 spec fn is_match(void: Void, item: Item) -> Bool {
   not item.is_voided
     and (if void.name is some(name) { item.name.is_same_as(name) })
-    and (if void.quantity is some(quantity) { quantity == item.quantity })
+    and (if void.quantity is some(quantity) { quantity == item.quantity or quantity == -item.quantity })
     and (if void.cents is some(cents) {
       cents.abs() == item.cents.abs() or cents.abs() == item.net_cents().abs()
     })

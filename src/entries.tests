@@ -1,4 +1,5 @@
 import ./cafe { outline, problems_of, read_one }
+import ./numbers
 
 test "extras and discounts go to the item above them" {
   sale = read_one("Burger 5.00|+ Cheese 0.50|+ No onion|Promo -1.00|Tea 2.00|Promo 0.20|TOTAL 6.30")
@@ -273,4 +274,23 @@ test "a return keeps its quantity's minus" {
 
 test "a void's quantity can have a minus" {
   expect good("2 x Bun 3.00|VOID -2 x Bun -3.00|TOTAL 0.00") == "~Bun 300"
+}
+
+test "an item keeps each sign that it's printed with, and a void matches it whatever its own are" (
+  thousandths: u32,
+  is_quantity_last: Bool,
+) {
+  size = numbers.Quantity.units(thousandths)
+  (quantity, void_quantity) = (each(size, -size), each(size, -size))
+  (dollars, void_dollars) = (each(3, -3), each(3, -3))
+  (pattern, item, void) = if is_quantity_last {
+    (`{name} {quantity} {amount}`, "Bun {quantity}", "Bun {void_quantity}")
+  } else {
+    (`{quantity} x {name} {amount}`, "{quantity} x Bun", "{void_quantity} x Bun")
+  }
+
+  changes = "\"item\": [\"{pattern}\", \"\{name} \{amount}\"], \"void\": [\"VOID {pattern}\"]"
+  sale = read_one("{item} {dollars}.00|VOID {void} {void_dollars}.00|TOTAL 0.00", changes)
+  expect sale.status == :good
+  expect sale.items == [Item { name: Name("Bun"), quantity, cents: dollars * 100, is_voided: true }]
 }
