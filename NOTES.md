@@ -50,8 +50,8 @@
 - A cut before the layout's `end` line, a shutdown or the end of the connection makes the open receipt
   `cut_short`. A last line with no line ending is still read.
 - Names match whatever their case and spaces, but an abbreviation doesn't match.
-- A discount always takes money off, and a void's amount matches with either sign. An item or a tax
-  keeps its sign, so a refund can be good.
+- A discount always takes money off, and a void's amount and quantity match with either sign. An item
+  or a tax keeps its signs, so a refund can be good.
 - A void's amount can be an item's own price or its price with extras and discounts. Of the items
   that match, it chooses one whose extras are all listed just below it (the most, if several are),
   and then one that matches the second way. If no item matches, it can cancel an extra or a discount.

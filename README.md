@@ -88,6 +88,7 @@ A pattern has to match the whole line, in either case of A to Z. `{*}` matches a
 and a field of text takes as little as it can. Spaces, even at the start, match at least that many,
 and the paper is blank past the end of a line, so `REPRINT {*}` matches `REPRINT`.
 An amount has two decimal places, and may look like `1,234.50`, `-1.50`, `1.50-` or `(1.50)`.
+A quantity may have a minus just in front, as in the return `-1 x Bun -1.50`.
 
 | Setting | |
 |-|-|
@@ -142,7 +143,7 @@ that's handed over to be written as JSON.
 **Voids, extras and discounts**
 - A void cancels one item, or one extra or discount, or else changes nothing. What it cancels is
   already in the sale, isn't yet voided, and agrees with the void's name and amount, and for an item,
-  its quantity. Nothing else in the sale changes.
+  its quantity, whatever their signs. Nothing else in the sale changes.
 - If an item matches, one is canceled, unless the void repeats an extra or a discount of the item
   that was just voided, or has only an amount and cancels an extra that came after such an item. No
   other voided item's extras or discounts are touched. A void only goes unused if nothing in the sale

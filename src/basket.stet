@@ -251,7 +251,7 @@ fn Void.has_only_amount(self) -> Bool { @name is none and @quantity is none and 
 fn Void.is_for_item(self, item: Item, cents: Int) -> Bool {
   not item.is_voided
     and @is_for_amount(cents)
-    and (@quantity is none or @quantity == item.quantity)
+    and (@quantity is none or @quantity?.abs() == item.quantity.abs())
     and item.answers_to(@name)
 }
 
@@ -268,7 +268,9 @@ pub type Voided = item(Int) | charge | nothing
 spec fn is_match(void: Void, item: Item) -> Bool {
   not item.is_voided
     and (if void.name is some(name) { item.name.is_same_as(name) })
-    and (if void.quantity is some(quantity) { quantity == item.quantity or quantity == -item.quantity })
+    and (if void.quantity is some(quantity) {
+      quantity == item.quantity or quantity == -item.quantity
+    })
     and (if void.cents is some(cents) {
       cents.abs() == item.cents.abs() or cents.abs() == item.net_cents().abs()
     })

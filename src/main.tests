@@ -143,6 +143,14 @@ test "a reply has every part of a sale, and a marked copy differs only in its st
   })
 }
 
+test "a return's reply has its minus, even for less than one" with scenarios {
+  with_server(() => {
+    connect("box")
+    expect send("box", "CORNER CAFE\n-0.5 x Ham -1.50\nTOTAL -1.50\nThank you\n")
+      .contains(`{"name":"Ham","quantity":-0.500,"cents":-150,`)
+  })
+}
+
 test "a reply for review has its problems and its lines" with scenarios {
   with_server(() => {
     connect("box")

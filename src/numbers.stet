@@ -49,9 +49,10 @@ pub fn NumberStyle.scan_amount(self, text: Str) -> Scanned<Cents>? {
   }
 }
 
-// A quantity has no sign and no separators, and up to three places.
+// A quantity has no separators, and up to three places. It may have a minus just in front.
 pub fn NumberStyle.scan_quantity(self, text: Str) -> Scanned<Quantity>? {
   var rest = text
+  has_minus = skip_prefix(edit rest, "-")
   whole = take_digits(edit rest)
   if whole.is_empty() { return none }
   var number: Text = whole
@@ -59,7 +60,8 @@ pub fn NumberStyle.scan_quantity(self, text: Str) -> Scanned<Quantity>? {
     number.add(".{take_digits(edit rest)}")
   }
 
-  Scanned { value: try Quantity.read(number), size: text.size - rest.size }
+  quantity = try Quantity.read(number)
+  Scanned { value: if has_minus { -quantity } else { quantity }, size: text.size - rest.size }
 }
 
 // Whether the text before a place ends partway through a number, so that another can't start there.
