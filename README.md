@@ -148,6 +148,7 @@ that's handed over to be written as JSON.
   that was just voided, or has only an amount and cancels an extra that came after such an item. No
   other voided item's extras or discounts are touched. A void only goes unused if nothing in the sale
   matches it.
+- A void never cancels an item's discount if it matches one of that item's extras.
 - A void with only an amount never cancels an item above a matching extra that's still in the sale,
   unless that item's extras were found listed below the void.
 - An extra goes to the item above it. An item's discount goes to one item that it names, or else to

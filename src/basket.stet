@@ -358,6 +358,11 @@ pub fn Basket.void(edit self, void: Void, below: [Void?]) -> Voided {
       }
   }
 
+  // It never cancels an item's discount if one of that item's extras matches.
+  claim every i in 0..before.size {
+    if has_match(void, before[i].extras) { @items[i].discounts == before[i].discounts }
+  }
+
   // A void only goes unused if nothing in the sale matches it, and then it changes nothing.
   claim if result is :nothing {
     self == old self and not has_match(void, @discounts) and every item in before {
@@ -470,6 +475,7 @@ fn Basket.void_extra_from(edit self, first: Size, void: Void) -> Bool {
 fn Item.void_charge(edit self, void: Void) -> Bool {
   claim result == has_charge_match(void, old self)
   claim if result { cancels_one_of(void, old self, self) } else { self == old self }
+  claim if has_match(void, old @extras) { @discounts == old @discounts }
   claim entries_in_item(self) == entries_in_item(old self) + if result { 1 } else { 0 }
 
   void_last(edit @extras, void) or void_last(edit @discounts, void)

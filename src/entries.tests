@@ -253,6 +253,13 @@ test "a void's name, quantity or listed extras choose an item over a later extra
   expect outline(sale) == "~Cola 100 (Ice 0); Burger 500 (Cola 100)"
 }
 
+test "a void that matches both an extra and a discount of one item cancels the extra" {
+  burger = "Burger 5.00|+ Bacon 1.00|Coupon Burger -1.00"
+  expect good("{burger}|VOID -1.00|TOTAL 4.00") == "Burger 500 (~Bacon 100, Coupon Burger -100)"
+  expect good("{burger}|VOID LAST|VOID -1.00|TOTAL 0.00")
+    == "~Burger 500 (~Bacon 100, Coupon Burger -100)"
+}
+
 test "a void isn't spent on an extra of an item that was voided further up" {
   above = "Burger 5.00|+ Cheese 0.50|VOID Burger -5.50|Tea 2.00"
   sale = read_one("{above}|VOID Cheese -0.50|TOTAL 2.00")
