@@ -182,6 +182,6 @@ coupons, voids that list their extras, names that wrap or are cut at a column, e
 receipt, jams, and marks on any line that its layout allows. It leaves out two cases that the server
 can misread, both in NOTES.md: a void at the own price of two orders that no listed extras tell
 apart, and a coupon just below the void of an item that had the same one. A script tries the built
-server with 100 boxes and the largest receipts.
+server with 100 boxes and the largest receipts, and fills it until a quiet box gives up its place.
 
-No real register's text has been tried, and no test fills the server.
+No real register's text has been tried.

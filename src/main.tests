@@ -93,6 +93,39 @@ test "a box that goes quiet for a day is told about its open receipt" with scena
   })
 }
 
+// The server's own options, but with only three places.
+fn small_server() -> u8 {
+  options = listener.Options { ..talk.options, max_connections: 3 }
+  has_listened = listener.serve(
+    "127.0.0.1",
+    8090,
+    options,
+    _ => {},
+    connection => talk.handle_connection(edit connection),
+    talk.send_goodbye,
+  )
+  if has_listened { 0 } else { 1 }
+}
+
+test "a full server gives a quiet box its open receipt, and its place to a new box" with scenarios {
+  scenarios.run(small_server, () => {
+    boxes = ["a", "b", "c"]
+    for box in boxes {
+      connect(box)
+      expect write_bytes(box, "CORNER CAFE\nReceipt 7 12:01\nTea 2.00\n", 10ms).bytes().is_empty()
+    }
+
+    expect send("early", "{cafe.layout_json()}\n") == error_line("the server is full")
+    wait(8s)
+    connect("late")
+    [reply] = boxes.map(box => send(box, "")).filter(reply => not reply.is_empty())
+      else panic("expected one box to lose its place")
+    expect reply.lines().size == 2 and reply.contains(`"status":"review","number":"7"`)
+    expect reply.contains(`"problems":[{"kind":"cut_short"},{"kind":"no_total"}]`)
+    expect reply.ends_with(error_line("the connection was quiet for too long"))
+  })
+}
+
 test "a last line with no line ending is read, however the text stops" with scenarios {
   with_server(() => {
     connect("box")

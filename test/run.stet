@@ -9,6 +9,12 @@ const layout = `{"begin":["CAFE"],"end":["Bye"],"item":["{name} {amount}"],`
   + `"void":["VOID {name} {amount}"],"total":["TOTAL {amount}"]}`
   + "\n"
 
+fn read_to_end(box: net.Conn) -> Text {
+  var bytes = List<u8>()
+  while box.next() is some(more) { bytes.append(more) }
+  bytes.utf8_lossy()
+}
+
 // Sends a layout and the text, closes the sending side, and returns the replies after "ready".
 fn replies_to(port: net.Port, text: Str) -> List<Text> {
   box = net.connect("127.0.0.1", port)
@@ -17,11 +23,7 @@ fn replies_to(port: net.Port, text: Str) -> List<Text> {
       box.add(layout + text)
       Net.shutdown(box)
     },
-    () => {
-      var bytes = List<u8>()
-      while box.next() is some(more) { bytes.append(more) }
-      bytes.utf8_lossy()
-    },
+    () => read_to_end(box),
   )
 
   lines = received.lines()
@@ -74,17 +76,68 @@ fn try_endless_receipt(port: net.Port) {
   }
 }
 
-fn main() {
+// Sends a layout and half a receipt, and returns whether the box got a place.
+fn is_let_in(box: net.Conn) -> Bool {
+  box.add(layout + "CAFE\nTea 2.00\n")
+  reply = box.next() else panic("a box wasn't answered")
+  if reply.contains("the server is full") { return false }
+  if reply != `{"type":"ready"}` + "\n" { panic("the layout wasn't accepted") }
+  true
+}
+
+// The server may open 100 files, so it's full before that many boxes are in.
+fn try_full_server(port: net.Port) {
+  var boxes = List<net.Conn>()
+  loop {
+    box = net.connect("127.0.0.1", port)
+    if not is_let_in(box) { break }
+    boxes.push(box)
+    if boxes.size == 100 { panic("the server never became full") }
+  }
+
+  _ = tasks.sleep(8s)
+  newcomer = net.connect("127.0.0.1", port)
+  if not is_let_in(newcomer) { panic("no quiet box gave up its place") }
+
+  // Each box gets its open receipt once it stops sending, but only the evicted one gets an error.
+  var evicted = 0
+  for box in boxes {
+    Net.shutdown(box)
+    lines = read_to_end(box).lines().map(line => "{line}")
+    receipt = lines.first() else panic("a box's open receipt was lost")
+    if not receipt.contains(`"status":"review"`) or not receipt.contains(`{"kind":"cut_short"}`) {
+      panic("a box's open receipt wasn't cut short")
+    }
+
+    if lines.get(1)?.starts_with(`{"type":"error"`) == true { evicted += 1 }
+  }
+
+  if evicted != 1 { panic("{evicted} boxes lost their places to one") }
+}
+
+fn start(port: net.Port, take limits: List<exec.ResourceLimit> = []) -> exec.Child {
   program = Env.get("PROGRAM") else panic("PROGRAM isn't set")
-  port = settings.port("PORT") else panic("PORT isn't set")
   command = exec.any_program(program, ["--listen", "127.0.0.1:{port}"])
-  :started(server) = exec.start(command, exec.Start { output: :pipe, error: :inherit })
+  :started(server) = exec.start(command, exec.Start { output: :pipe, error: :inherit, limits })
     else panic("the server didn't start")
   if Exec.stream(server, :output)?.next() is none { panic("the server didn't start") }
+  server
+}
 
+fn stop(server: exec.Child) {
+  if exec.stop(server, :term, 10s) is not :exited(0) { panic("the server didn't stop cleanly") }
+}
+
+fn main() {
+  port = settings.port("PORT") else panic("PORT isn't set")
+  server = start(port)
   try_many_boxes(port)
   try_unended_lines(port)
   try_largest_receipt(port)
   try_endless_receipt(port)
-  if exec.stop(server, :term, 10s) is not :exited(0) { panic("the server didn't stop cleanly") }
+  stop(server)
+
+  small = start(port + 1, [exec.ResourceLimit { resource: :files, soft: 100, hard: 100 }])
+  try_full_server(port + 1)
+  stop(small)
 }
