@@ -1,25 +1,7 @@
 # Notes
 
 ## Open questions
-- **Is an unmarked copy a new sale?** The spec only speaks of marked reprints, and registers reuse
-  their receipt numbers. So the server remembers nothing, and a receipt that's sent twice is
-  answered twice.
-- **Can a void take back part of a line,** such as one of three coffees? The spec says that it cancels
-  an item, so here it cancels a whole line or nothing, and a partial void sends the sale to review.
-- **Should the discounts that are listed below a void choose its item?** Only its extras do, since a
-  coupon there may be a new one. So of two items that differ only in their discounts, it may cancel
-  the wrong one, and the sale then usually goes to review.
-- **Can a mark come below the line that a layout calls the end?** It's taken not to. If one does, the
-  reprint has already been answered as a sale, and the mark goes to the next receipt unless the paper
-  is cut first. README.md says how to describe such a register. One that prints marks both above
-  and below, and never cuts, needs its box to send a form feed between receipts.
-- **Is a line with no amount a whole extra, or the start of one?** If an `extra` pattern has no
-  amount, it's whole. So with `wrap_before`, the rest of a wrapped extra is an item of a good sale.
-- **What should follow a picture that's broken off?** As on a printer, the next bytes are taken for
-  the rest of it, so up to 256 KiB of receipts can be lost with no reply. A pause could end it, but
-  the replies would then depend on the network's timing.
-- **What about tips, service charges and cash rounding?** The spec's sum has none. They count as items
-  if they fit an item's pattern above the total, and otherwise the sale goes to review.
+None.
 
 ## Rules that must always hold
 1. A sale is marked good only when its items, discounts and tax equal the printed total to the cent.
@@ -31,6 +13,7 @@
 6. What comes back depends only on what my own box sent, however the network split it up.
 
 ## Other rules
+- An unmarked copy is a new sale, even with the same number, since registers reuse their numbers.
 - A receipt with several kinds of mark is a reprint before it's practice, and practice before other.
 - If a receipt is interrupted by the next, a reprint or practice mark in it or above it is its own
   only if its first line and its first item were read, and that item is below the mark. Otherwise the
@@ -41,6 +24,7 @@
 - An interrupted receipt is set apart by its own marks and by any `other` mark. The next one still
   has `unclear_mark`, unless they were on or above the first line of a receipt that has an item.
   With `ends_at_next`, a receipt keeps all of its marks if it has a total, or is only marked `other`.
+- A mark below a layout's `end` line is the next receipt's banner, unless the paper is cut first.
 - A mark in a line that's too long, outside any receipt, is a banner like any other. It sets the next
   receipt apart, and the reply for that line too.
 - Text outside a receipt is dropped, unless it has a total, is too long or has a line that is, or
@@ -52,20 +36,27 @@
 - Names match whatever their case and spaces, but an abbreviation doesn't match.
 - A discount always takes money off, and a void's amount and quantity match with either sign. An item
   or a tax keeps its signs, so a refund can be good.
+- A void cancels a whole line or nothing, so one for part of a line is unmatched.
 - A void's amount can be an item's own price or its price with extras and discounts. Of the items
   that match, it chooses one whose extras are all listed just below it (the most, if several are),
-  and then one that matches the second way. If no item matches, it can cancel an extra or a discount.
+  and then one that matches the second way. If no item matches, it can cancel an extra or a discount,
+  on the latest item that has one to match, and that item's extra before its discount.
+- The discounts that are listed below a void don't choose its item, since they may be new ones.
 - A void with only an amount cancels the latest matching extra that was printed after the item that
   it would choose, even one of that item's own, unless listed extras chose the item. A later discount
   doesn't come before an item.
 - An extra, a discount or a void that follows an item's void, and repeats one of that item's extras
   or discounts, is part of that void, until the next item or subtotal. Any other extra there is
   unmatched. So is any other unnamed discount, unless a subtotal has put it on the whole sale.
+- A line that fits an `extra` pattern with no amount is a whole extra, even with `wrap_before`.
+- A tip, a service charge or cash rounding is an item if it fits an item's pattern above the total.
+  Otherwise the sale goes to review.
 - A discount that's worth more than its item is unmatched. One that names an item goes to the latest
   that doesn't have the same discount yet, or else to the latest.
 - A discount or a tax whose pattern has no name is named by the rest of its line, with what wraps.
 - Common ESC/POS commands are skipped, with up to 256 KiB of picture each. A tab is two spaces,
   in a pattern too. A reset of the printer ends a line.
+- If a picture is broken off, the next bytes are the rest of it, however long the pause before them.
 - A layout has up to 16 KiB, with 32 patterns of 120 characters for each role, and has 30 s to start.
 - A receipt has up to 2,000 lines that aren't blank, 512 bytes in each and 128 KiB in all. Past that
   it's `too_long`, though its marks still count. A longer line is only searched for marks, in each

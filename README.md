@@ -113,9 +113,30 @@ its `end` line, and a later mark can't take that back. If it doesn't cut the pap
 report too, or a report can set the next sale apart.
 
 **No line of a banner should match `end`,** since after a jam it ends the jammed receipt. If that has
-no total, both it and the next receipt on the same paper go to review. But the reprint can still be
-good if the jam came below the total or the banner has a line like a total, or if the jam came above
-the first item and the banner has a line like an item below its mark.
+no total, both it and the next receipt on the same paper go to review.
+
+## Limits
+**A sale can be good though it's misread, or isn't new.**
+- A reprint can be good after a jam, if a line of its banner matches `end`. That takes a jam below
+  the total, a banner with a line like a total, or a jam above the first item and a banner with a line
+  like an item below its mark.
+- A reprint is good if it has no mark, or if its mark is below its `end` line. So is a receipt that's
+  sent twice. If marks come both above and below, and the paper is never cut, the box has to send a
+  form feed between receipts.
+- With `wrap_before`, a wrapped extra is read as a free extra and then an item, if its first line
+  fits an `extra` pattern that has no amount.
+- Of several lines that match a void, the wrong one may be canceled if the paper doesn't tell them
+  apart, or only does so by the discounts below the void. If they come to the same, the sale is good.
+  A void for part of a line can likewise cancel another line that matches it.
+- A tip, a service charge, cash rounding or a tax that has no pattern is an item, if it fits an item's.
+- Thousands can be dropped without `space_thousands`, as above.
+
+**A sale can be lost, or set apart.**
+- A picture that's broken off swallows what follows it, up to 256 KiB, as it would on a printer. Whole
+  receipts in that get no reply. If it swallows a mark, the reprint can be good.
+- A receipt gets no reply if neither its first line nor its total can be read.
+- A report with neither a `begin` line nor a total is taken for the next sale's banner, as is a mark
+  below an `end` line. That sale is set apart, with no problem to show it.
 
 ## What's proved
 The proofs start from lines that have been matched to the layout's patterns, and stop at the receipt
@@ -180,7 +201,7 @@ on time or memory ends that box's connection, without an answer for its open rec
 A model of a register prints generated sales, which have to come back as they were rung up. It has
 coupons, voids that list their extras, names that wrap or are cut at a column, each way to end a
 receipt, jams, and marks on any line that its layout allows. It leaves out two cases that the server
-can misread, both in NOTES.md: a void at the own price of two orders that no listed extras tell
+can misread: a void at the own price of two orders that no listed extras tell
 apart, and a coupon just below the void of an item that had the same one. A script tries the built
 server with 100 boxes and the largest receipts, and fills it until a quiet box gives up its place.
 
