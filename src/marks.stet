@@ -38,3 +38,11 @@ pub spec fn includes(marks: Marks, part: Marks) -> Bool {
     and (marks.is_practice or not part.is_practice)
     and (marks.is_other or not part.is_other)
 }
+
+pub spec fn union(marks: Marks, more: Marks) -> Marks {
+  Marks {
+    is_reprint: marks.is_reprint or more.is_reprint,
+    is_practice: marks.is_practice or more.is_practice,
+    is_other: marks.is_other or more.is_other,
+  }
+}

@@ -3,7 +3,7 @@ import ./basket { entries_in }
 import ./entries { count_to_show }
 import ./joiner { Joiner }
 import ./layout { Layout }
-import ./marks { Banner, Doubt, Marks, includes }
+import ./marks { Banner, Doubt, Marks, includes, union }
 import ./numbers { Cents }
 import ./receipt { Draft, Problem, ProblemKind, Receipt, Tax, adds_up }
 
@@ -29,8 +29,7 @@ pub type Slip {
   has_long_line: Bool = false,
   last_piece: Text = "",  // The piece of a long line that came last, if no line has followed it.
 }
-  claim @has_begun or includes(@loose_marks, @draft.marks)
-  claim includes(@draft.marks, @loose_marks) and includes(@draft.marks, @own_marks)
+  claim @draft.marks == union(@own_marks, @loose_marks)
   claim @has_begun or not @own_marks.has_any()
   claim if @has_inner_mark { @draft.marks.has_any() }
   claim @draft.basket.entry_count() == 0  // It's filled when the slip is finished.
