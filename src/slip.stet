@@ -59,9 +59,11 @@ pub fn Slip.read(edit self, layout: Layout, line: Str) {
 
   // It may be the next receipt's banner too, unless this one's first item comes below it.
   claim includes(@loose_marks, Marks.in_line(layout, line))
+  claim if old @has_item { @has_item }
   claim (includes(@loose_marks, old @loose_marks) and @own_marks == old @own_marks)
     or (@has_begun
       and not (old @has_item)
+      and @has_item
       and not @joiner.entries.is_empty()
       and not layout.matches(:end, line)
       and @own_marks == @marks())
