@@ -186,7 +186,11 @@ test "a void with only an amount cancels an extra that came after the item that 
 }
 
 type Dollars = Int where 1 <= it <= 3
-data Rung { dollars: Dollars, extras: List<Dollars> }
+
+// These keep a receipt under its 2,000 lines.
+type Amounts = List<Dollars> where it.size <= 40
+data Rung { dollars: Dollars, extras: Amounts }
+type Orders = List<Rung> where it.size <= 40
 
 // Each line in the order that it's printed, as its item's index and its own among that one's
 // extras.
@@ -201,8 +205,8 @@ fn printed_order(orders: [Rung]) -> List<(Int, Int?)> {
 }
 
 test "voids with only an amount take the latest extra, or an item that came after it" (
-  orders: List<Rung>,
-  voids: List<Dollars>,
+  orders: Orders,
+  voids: Amounts,
 ) {
   var text = "", items = List<Item>()
   for order in orders {

@@ -86,6 +86,10 @@ test "a reprint isn't good when its banner's last line ends the jammed receipt" 
   expect statuses("{jam}|REPRINT|*****|{cut}{starred_tea}", stars) == [:review, :good]
 }
 
+test "a banner of its own still sets apart the receipt below one that shared a mark at its end" {
+  expect statuses("CORNER CAFE|REPRINT|Thank you|REPRINT|{tea}") == [:review, :reprint]
+}
+
 test "the line that ends a jammed receipt can have the mark, or look like its first item" {
   banner = each("***** REPRINT *****", "REPRINT|***** 12.30")
   expect statuses("{heading}|{banner}|{starred_tea}", `"end": ["*****{*}"]`) == [:review, :review]

@@ -320,6 +320,10 @@ test "a register's sales come back as they were rung up" (visits: List<Visit>, s
   }
 }
 
+fn cut_shorts(text: Str, changes: Str) -> List<Bool> {
+  read_all(text, changes).map(receipt => problems_of(receipt).has(:cut_short))
+}
+
 test "whatever noise comes first, a reprint isn't a sale and the next sale is read" (
   noise: List<Text>,
   style: Style,
@@ -328,12 +332,14 @@ test "whatever noise comes first, a reprint isn't a sale and the next sale is re
 
   // The zeros print nothing, and finish any command that the noise began.
   settle = "\u{0}".repeat(if noise.any(text => text.has_controls()) { 300 << 10 } else { 0 })
-  text = "CORNER CAFE|===|{noise.join("|")}{settle}|REPRINT|{sale}|{sale}"
-  receipts = read_all(text, Style { ..style, framing: :last_line }.layout_changes())
-  [.., before, reprint, next] = receipts else panic("expected three")
+  above = "CORNER CAFE|===|{noise.join("|")}{settle}"
+  changes = Style { ..style, framing: :last_line }.layout_changes()
 
-  // Unless the noise ended the first receipt, the mark may be that one's.
-  is_shared = problems_of(before).has(:unclear_mark)
-  expect reprint.status == if is_shared { :review } else { :reprint }
-  expect problems_of(reprint).has(:unclear_mark) == is_shared and next.status == :good
+  // If the noise leaves a receipt open, which a last line would end, the mark may be that one's.
+  is_open = cut_shorts("{above}|Thank you", changes) != cut_shorts(above, changes)
+  [.., reprint, next] =
+    read_all("{above}|REPRINT|{sale}|{sale}", changes) else panic("expected two")
+  expect reprint.status == if is_open { :review } else { :reprint }
+  expect next.status == :good
+  if is_open { expect problems_of(reprint) == [:unclear_mark] }
 }
