@@ -7,10 +7,13 @@ None.
 1. A sale is marked good only when its items, discounts and tax equal the printed total to the cent.
 2. A marked reprint never counts as a new sale, and nor does a practice receipt. A receipt with
    `unclear_mark` is never good.
-3. A void cancels at most one item, which was printed earlier and matches it.
+3. A void cancels all or part of at most one item, which was printed earlier and matches it. What's
+   left of a line and its voided parts always add up to its printed quantity and amount.
 4. An extra or a discount goes to the item that it belongs to. If there's none, the sale isn't good.
 5. No receipt that the server has begun to read is dropped silently, and half of one is never good.
 6. What comes back depends only on what my own box sent, however the network split it up.
+7. In a good sale, each quantity line went to exactly one item or void, and each unit price agrees
+   with its line as printed.
 
 ## Other rules
 - An unmarked copy is a new sale, even with the same number, since registers reuse their numbers.
@@ -36,7 +39,15 @@ None.
 - Names match whatever their case and spaces, but an abbreviation doesn't match.
 - A discount always takes money off, and a void's amount and quantity match with either sign. An item
   or a tax keeps its signs, so a refund can be good.
-- A void cancels a whole line or nothing, so one for part of a line is unmatched.
+- A header line, a mark, a skipped line or another quantity line, even an unmatched one, keeps a
+  quantity line from its item. A line that fits both quantity roles is only ever `quantity_after`.
+- A quantity line doesn't count as a first item. Like any other line, it's skipped above `header_end`
+  and below the total.
+- A void only cancels part of a line if it matches no whole item, extra or discount. Its unit price
+  has to agree with the item's then too, but the part only shows the item's.
+- An item with no discount left can lose a part even if its negative extras then outweigh it.
+- A voided part has no extras or discounts to repeat. So below it, a discount that names the item is
+  a new one, and a void of an extra or a discount cancels one that's still in the sale.
 - A void's amount can be an item's own price or its price with extras and discounts. Of the items
   that match, it chooses one whose extras are all listed just below it (the most, if several are),
   and then one that matches the second way. If no item matches, it can cancel an extra or a discount,
