@@ -10,6 +10,7 @@ pub Charge is Json { is_voided as "voided" }
 pub data Item {
   name: Name,
   quantity: Quantity = 1,
+  unit_cents: Cents? = none,
   cents: Cents,             // For the whole line, before extras and discounts.
   is_voided: Bool = false,  // If so, its extras and discounts are out of the sale too.
   extras: List<Charge> = [],

@@ -72,7 +72,10 @@ fn Entry.add_to(self, edit basket: Basket, follows_subtotal: Bool, below: [Void?
   name = Name(found.name_or_label())
   match @kind {
     :subtotal => basket.note_subtotal()
-    :item => basket.add_item(Item { name, quantity: found.quantity else 1, cents: found.amount() })
+    :item => {
+      quantity = found.quantity else 1
+      basket.add_item(Item { name, quantity, unit_cents: found.unit_cents, cents: found.amount() })
+    }
     :void => {
       void = Void {
         name: found.name.map(text => Name(text)),

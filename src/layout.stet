@@ -19,11 +19,11 @@ pub table Role  | is_required: Bool | needs: [Field]   | allows: [Field] {
   other         | false             | []               | []
   header_end    | false             | []               | []
   ignore        | false             | []               | []
-  item          | true              | [:name, :amount] | [:quantity]
+  item          | true              | [:name, :amount] | [:quantity, :unit_price]
   extra         | false             | [:name]          | [:amount]
   discount      | false             | [:amount]        | [:name, :item]
   sale_discount | false             | [:amount]        | [:name]
-  void          | false             | []               | [:name, :quantity, :amount]
+  void          | false             | []               | [:name, :quantity, :unit_price, :amount]
   wrap_before   | false             | []               | []
   wrap_after    | false             | [:name]          | []
   subtotal      | false             | []               | [:amount]
@@ -90,6 +90,10 @@ fn read_pattern(node: json.Node, role: Role) -> Pattern {
     } else if pattern.has(field) and field is not :anything and not role.allows.has(field) {
       fail node.error("can't have \{{field}}")
     }
+  }
+
+  if pattern.has(:unit_price) and not pattern.has(:quantity) {
+    fail node.error(`needs {quantity} with {unit_price}`)
   }
 
   pattern

@@ -32,3 +32,12 @@ test "a layout says how its numbers are printed" {
   expect refusal(`"decimal":"dash"`).starts_with(`"decimal"`)
   expect refusal(`"space_thousands":"yes"`).starts_with(`"space_thousands"`)
 }
+
+test "a unit price needs a quantity, and a role that can have one" {
+  expect refusal(`"void":["VOID {quantity} @ {unit_price}"]`) == "accepted"
+  expect refusal(`"item":["{name} @ {unit_price} {amount}"]`)
+    == `"item[0]": needs {quantity} with {unit_price}`
+  expect refusal(`"void":["VOID @ {unit_price}"]`)
+    == `"void[0]": needs {quantity} with {unit_price}`
+  expect refusal(`"tax":["Tax {unit_price} {amount}"]`) == `"tax[0]": can't have {unit_price}`
+}

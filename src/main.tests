@@ -54,6 +54,15 @@ test "a sale comes back as soon as its last line has arrived" with scenarios {
   })
 }
 
+test "an item shows its unit price with its sign, if it has one" with scenarios {
+  with_server(() => {
+    connect("box", `"item": ["{name} {quantity} @ {unit_price} {amount}", "{name} {amount}"]`)
+    reply = send("box", "CORNER CAFE\nCup 2 @ -0.25 -0.50\nTea 2.00\nTOTAL 1.50\nThank you\n")
+    expect reply.contains(`{"name":"Cup","quantity":2.000,"unit_cents":-25,"cents":-50,`)
+    expect reply.contains(`{"name":"Tea","quantity":1.000,"cents":200,`)
+  })
+}
+
 test "boxes that print at once each get their own sale" with scenarios {
   with_server(() => {
     for i in 0..3 { connect("box-{i}", "\"begin\":[\"SHOP {i}\"]") }

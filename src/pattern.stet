@@ -5,14 +5,15 @@ import ./numbers { Cents, NumberStyle, Quantity }
 import ./printer
 
 // A placeholder in a pattern. A field of text takes as little of the line as it can.
-pub table Field | label: Str | is_text: Bool {
-  anything      | "*"        | true
-  number        | "number"   | true
-  time          | "time"     | true
-  name          | "name"     | true
-  item          | "item"     | true
-  quantity      | "quantity" | false
-  amount        | "amount"   | false
+pub table Field | label: Str   | is_text: Bool {
+  anything      | "*"          | true
+  number        | "number"     | true
+  time          | "time"       | true
+  name          | "name"       | true
+  item          | "item"       | true
+  quantity      | "quantity"   | false
+  unit_price    | "unit_price" | false
+  amount        | "amount"     | false
 }
 
 type Part =
@@ -71,6 +72,7 @@ pub data Match {
   name: Text? = none,
   item: Text? = none,
   quantity: Quantity? = none,
+  unit_cents: Cents? = none,
   cents: Cents? = none,
   label: Text = "",            // All of the line but its amount.
   is_item_last: Bool = false,  // Whether there's an item, with no name after it.
@@ -103,6 +105,7 @@ pub fn Pattern.match_line(self, printed: Str, style: NumberStyle) -> Match? {
       :name => found.name = tidy(text)
       :item => found.item = tidy(text)
       :quantity => found.quantity = style.scan_quantity(text)?.value
+      :unit_price => found.unit_cents = style.scan_amount(text)?.value
       :amount => {
         found.cents = style.scan_amount(text)?.value
         found.label = tidy(line[..edges[index]] + line[edges[index + 1]..])
@@ -151,10 +154,10 @@ fn Pattern.shortest_end(self, index: Int, line: Str, at: Int, style: NumberStyle
     :spaces(_) if at == line.size => at  // The paper is blank past the end of the line.
     :spaces(count) => if line.skip(at, " ") - at >= count { at + count } else { none }
     :field(:anything) => at
-    :field(:quantity | :amount) if numbers.ends_inside_number(line[..at]) => none
-    :field(:amount) if style.splits_amount(line, at, @follows_text(index)) => none
+    :field(:quantity | :unit_price | :amount) if numbers.ends_inside_number(line[..at]) => none
+    :field(:unit_price | :amount) if style.splits_amount(line, at, @follows_text(index)) => none
     :field(:quantity) => at + (try style.scan_quantity(line[at..])).size
-    :field(:amount) => at + (try style.scan_amount(line[at..])).size
+    :field(:unit_price | :amount) => at + (try style.scan_amount(line[at..])).size
     :field(_) => after_char(line, line.skip(at, " "))
   }
 }

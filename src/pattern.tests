@@ -53,6 +53,15 @@ test "an amount never starts in the middle of a number" {
   expect not matches(`{name}{amount}`, each("Tea 12,34.50", "Tea 1234567890.50", "Tea 1.2.50"))
 }
 
+test "a unit price is read wherever an amount would be, and nowhere else" {
+  style = NumberStyle { currency: "€", space_thousands: each(false, true) }
+  start = each(`{name}`, `{name} `, `{name} {quantity} `)
+  line =
+    each("Tea", "Tea ", "Tea 2 ") + each("12.50", "(€1,234.50)", "1 234.50-", "1.2.50", "1.505")
+  expect Pattern.read(start + `{unit_price}`).match_line(line, style)?.unit_cents
+    == Pattern.read(start + `{amount}`).match_line(line, style)?.cents
+}
+
 // README.md's rules for patterns, by trying every way to match. A `*` is a star and an `N` a name.
 // The paper is blank past the end of the line.
 fn fits_slowly(pattern: Str, line: Str) -> Bool {
@@ -104,6 +113,7 @@ table Token | in_pattern: Str | in_line: Str {
   name      | `{name}`        | "Té €"
   item      | `{item}`        | " 茶"
   quantity  | `{quantity}`    | "2."
+  price     | `{unit_price}`  | "€0.99-"
   amount    | `{amount}`      | "(-€1,234.50)"
   space     | " "             | "  "
   tab       | "\t"            | "\t"
@@ -124,5 +134,6 @@ test "no pattern and line make the search panic, and a match has each of its fie
   found = pattern.match_line(line, NumberStyle { currency: "€", space_thousands }) else return
   expect (found.cents is not none) == parts.has(:amount)
   expect (found.quantity is not none) == parts.has(:quantity)
+  expect (found.unit_cents is not none) == parts.has(:price)
   expect (found.name is not none) == parts.has(:name)
 }
