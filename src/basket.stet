@@ -240,12 +240,21 @@ pub fn Basket.add_sale_discount(edit self, take discount: Charge) {
 // ## Voids
 
 // What a void's line says about its target. What it leaves out can be anything.
-pub data Void { name: Name? = none, quantity: Quantity? = none, cents: Cents? = none }
+pub data Void {
+  name: Name? = none,
+  quantity: Quantity? = none,
+  unit_cents: Cents? = none,
+  cents: Cents? = none,
+}
 
 fn Void.of(charge: Charge) -> Void { Void { name: charge.name, cents: charge.cents } }
 
 // Registers print a void with a minus or without one.
 fn Void.is_for_amount(self, cents: Int) -> Bool { (@cents else return true).abs() == cents.abs() }
+
+fn Void.is_for_price(self, item: Item) -> Bool {
+  (@unit_cents else return true).abs() == (item.unit_cents else return true).abs()
+}
 
 fn Void.has_only_amount(self) -> Bool { @name is none and @quantity is none and @cents is not none }
 
@@ -253,6 +262,7 @@ fn Void.is_for_item(self, item: Item, cents: Int) -> Bool {
   not item.is_voided
     and @is_for_amount(cents)
     and (@quantity is none or @quantity?.abs() == item.quantity.abs())
+    and @is_for_price(item)
     and item.answers_to(@name)
 }
 
@@ -272,9 +282,14 @@ spec fn is_match(void: Void, item: Item) -> Bool {
     and (if void.quantity is some(quantity) {
       quantity == item.quantity or quantity == -item.quantity
     })
+    and not has_other_price(void, item)
     and (if void.cents is some(cents) {
       cents.abs() == item.cents.abs() or cents.abs() == item.net_cents().abs()
     })
+}
+
+spec fn has_other_price(void: Void, item: Item) -> Bool {
+  void.unit_cents is some(own) and item.unit_cents is some(other) and own != other and own != -other
 }
 
 // A void that has no name needs an amount to match an extra or a discount.

@@ -63,10 +63,24 @@ pub fn outline(receipt: Receipt) -> Text {
   (receipt.items.map(outline_item) + receipt.discounts.map(outline_charge)).join("; ")
 }
 
+// A receipt's items with their quantities and any unit prices, as in "2 Tea @200 400; ~1 Bun 150".
+pub fn counted(receipt: Receipt) -> Text {
+  receipt.items
+    .map(item => {
+      price = if item.unit_cents is some(cents) { " @{cents}" } else { "" }
+      quantity = item.quantity.text().without_trailing_zeros()
+      "{strike(item.is_voided)}{quantity} {item.name}{price} {item.cents}{outline_charges(item)}"
+    })
+    .join("; ")
+}
+
 fn outline_item(item: Item) -> Text {
+  "{strike(item.is_voided)}{item.name} {item.cents}{outline_charges(item)}"
+}
+
+fn outline_charges(item: Item) -> Text {
   charges = (item.extras + item.discounts).map(outline_charge)
-  "{strike(item.is_voided)}{item.name} {item.cents}"
-    + if charges.is_empty() { "" } else { " ({charges.join(", ")})" }
+  if charges.is_empty() { "" } else { " ({charges.join(", ")})" }
 }
 
 fn outline_charge(charge: Charge) -> Text {

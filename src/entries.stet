@@ -2,6 +2,7 @@
 import ./basket { Basket, Charge, Item, Void }
 import ./layout { Layout, Role }
 import ./names { Name }
+import ./numbers
 import ./pattern { Match }
 import ./receipt { Draft, Problem, ProblemKind }
 
@@ -30,11 +31,26 @@ pub spec fn count_to_show(entries: [Entry]) -> Int {
   entries.count(entry => entry.kind is not :subtotal)
 }
 
-// Adds the entries to the draft's basket in order, and reports each one that has no item to go to.
+// Whether a line's quantity times its unit price is a cent or more from its amount, signs aside.
+pub spec fn is_mispriced(entry: Entry) -> Bool {
+  entry.found.quantity is some(quantity)
+    and entry.found.unit_cents is some(price)
+    and entry.found.cents is some(cents)
+    and ((quantity.units * price).abs() - 1000 * cents.abs()).abs() >= 1000
+}
+
+spec fn count_mispriced(entries: [Entry]) -> Int { entries.count(entry => is_mispriced(entry)) }
+
+// Adds the entries to the draft's basket in order, and reports each one that has the wrong price or
+// no item to go to.
 pub fn itemize(edit draft: Draft, entries: [Entry]) {
-  // Each entry changes the basket once or is reported, and never both.
+  // Each entry changes the basket once or is reported, and never both. A wrong price is reported
+  // besides.
   claim draft.basket.entry_count() + draft.problems.size
-    == (old draft).basket.entry_count() + (old draft).problems.size + count_to_show(entries)
+    == (old draft).basket.entry_count()
+      + (old draft).problems.size
+      + count_to_show(entries)
+      + count_mispriced(entries)
   claim (old draft).problems.is_prefix_of(draft.problems)
   claim draft == Draft { ..old draft, basket: draft.basket, problems: draft.problems }
 
@@ -42,13 +58,28 @@ pub fn itemize(edit draft: Draft, entries: [Entry]) {
   var follows_subtotal = false
   for at, entry in entries {
     invariant draft.basket.entry_count() + draft.problems.size
-      == (old draft).basket.entry_count() + (old draft).problems.size + count_to_show(entries[..at])
+      == (old draft).basket.entry_count()
+        + (old draft).problems.size
+        + count_to_show(entries[..at])
+        + count_mispriced(entries[..at])
+
+    if not entry.has_right_price() {
+      draft.problems.push(Problem { kind: :price_mismatch, line: entry.line })
+    }
 
     if entry.kind is :subtotal | :item { follows_subtotal = entry.kind is :subtotal }
     if entry.add_to(edit draft.basket, follows_subtotal, listed[at + 1..]) is some(kind) {
       draft.problems.push(Problem { kind, line: entry.line })
     }
   }
+}
+
+fn Entry.has_right_price(self) -> Bool {
+  claim result == not is_mispriced(self)
+
+  (some(quantity), some(price), some(cents)) =
+    (@found.quantity, @found.unit_cents, @found.cents) else return true
+  numbers.comes_to(quantity, cents, price)
 }
 
 // Below a void, a register may list an extra as it was first printed, or as a void of its own.
@@ -80,6 +111,7 @@ fn Entry.add_to(self, edit basket: Basket, follows_subtotal: Bool, below: [Void?
       void = Void {
         name: found.name.map(text => Name(text)),
         quantity: found.quantity,
+        unit_cents: found.unit_cents,
         cents: found.cents,
       }
 

@@ -1,5 +1,4 @@
-import ./cafe { outline, problems_of, read_one }
-import ./numbers
+import ./cafe { counted, outline, problems_of, read_one }
 
 test "extras and discounts go to the item above them" {
   sale = read_one("Burger 5.00|+ Cheese 0.50|+ No onion|Promo -1.00|Tea 2.00|Promo 0.20|TOTAL 6.30")
@@ -304,4 +303,53 @@ test "an item keeps each sign that it's printed with, and a void matches it what
   sale = read_one("{item} {dollars}.00|VOID {void} {void_dollars}.00|TOTAL 0.00", changes)
   expect sale.status == :good
   expect sale.items == [Item { name: Name("Bun"), quantity, cents: dollars * 100, is_voided: true }]
+}
+
+test "a weighed item's amount can be rounded either way, and no further" {
+  changes = `"header_end": ["Receipt {*}"], "wrap_before": ["{*}"], "wrap_after": ["  {name}"],`
+    + `"item": ["{name} {quantity} lb @ {unit_price}/lb {amount}", "{name} {amount}"]`
+  cents = each(56..=59)
+  sale = read_one(
+    "Receipt 7 12:01|Cola 2.00|Salad bar|  0.62 lb @ 8.99/lb 5.{cents}|TOTAL 7.{cents}",
+    changes,
+  )
+  expect counted(sale) == "1 Cola 200; 0.62 Salad bar @899 5{cents}"
+  expect problems_of(sale) == if cents is 57 | 58 { [] } else { [:price_mismatch] }
+}
+
+const priced =
+  `"item": ["{name} {quantity} @ {unit_price} {amount}", "{quantity} x {name} {amount}"],`
+    + `"void": ["VOID {name} {quantity} @ {unit_price} {amount}", "VOID {quantity} @ {unit_price}",`
+    + `"VOID {name} {amount}"]`
+
+fn any_sign() -> Str { each("", "-") }
+
+test "a price that's a whole cent out is reported, whatever the signs" {
+  amount = each("5.99", "6.00", "6.01")
+  line = "Tea {any_sign()}3 @ {any_sign()}2.00 {any_sign()}{amount}"
+  expect read_one(line, priced).problems.has(Problem { kind: :price_mismatch, line })
+    == (amount != "6.00")
+}
+
+test "a wrong price is reported on an item and on its void, and both are used as printed" {
+  (item, void) = ("Tea 3 @ 2.00 7.00", "VOID Tea 3 @ 2.00 -7.00")
+  sale = read_one("{item}|{void}|TOTAL 0.00", priced)
+  expect counted(sale) == "~3 Tea @200 700"
+  expect sale.problems == [item, void].map(line => Problem { kind: :price_mismatch, line })
+}
+
+test "the largest quantity and price can be multiplied" {
+  sale = read_one("Tea -9223372036854775.807 @ 999999999.99 1.00|TOTAL 1.00", priced)
+  expect problems_of(sale) == [:price_mismatch]
+}
+
+test "a void passes over an item with another unit price" {
+  teas = "Tea 2 @ {any_sign()}2.00 4.00|Tea 2 @ 3.00 6.00"
+  sale = read_one("{teas}|VOID 2 @ {any_sign()}2.00|TOTAL 6.00", priced)
+  expect sale.status == :good and outline(sale) == "~Tea 400; Tea 600"
+}
+
+test "a void matches an item if only one of them has a unit price" {
+  body = each("2 x Tea 4.00|VOID Tea 2 @ 2.00 -4.00", "Tea 2 @ 2.00 4.00|VOID Tea -4.00")
+  expect read_one("{body}|TOTAL 0.00", priced).status == :good
 }

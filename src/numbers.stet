@@ -7,6 +7,14 @@ pub const max_cents = 99_999_999_999
 pub type Cents = Int where -max_cents <= it <= max_cents
 pub type Quantity = Decimal(3)
 
+// Whether a quantity comes to less than one cent from an amount, at a price for every `per`. So a
+// register can round either way. No sign matters.
+pub fn comes_to(quantity: Quantity, cents: Cents, price: Cents, per: Quantity = 1) -> Bool {
+  exact = (i128(quantity.units) * price).abs()
+  printed = (i128(per.units) * cents).abs()
+  (exact - printed).abs() < i128(per.units).abs()
+}
+
 // Each mark is the other's separator of thousands.
 pub table DecimalMark | mark: Str | separator: Str {
   point               | "."       | ","

@@ -15,8 +15,9 @@ pub type ProblemKind =
   | unclear_mark  // A mark may be its own, or that of the receipt above or below.
   | no_total
   | total_mismatch
-  | conflict     // It has two different totals or numbers.
-  | unread_line  // A line among the items fits no pattern.
+  | price_mismatch  // A line's amount isn't its quantity times its unit price.
+  | conflict        // It has two different totals or numbers.
+  | unread_line     // A line among the items fits no pattern.
   | unmatched_extra
   | unmatched_discount
   | unmatched_void
