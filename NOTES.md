@@ -42,7 +42,7 @@ None.
 - A header line, a mark, a skipped line or another quantity line, even an unmatched one, keeps a
   quantity line from its item. A line that fits both quantity roles is only ever `quantity_after`.
 - A quantity line doesn't count as a first item. Like any other line, it's skipped above `header_end`
-  and below the total.
+  and below the total. A name doesn't wrap past it.
 - A void only cancels part of a line if it matches no whole item, extra or discount. Its unit price
   has to agree with the item's then too, but the part only shows the item's.
 - An item with no discount left can lose a part even if its negative extras then outweigh it.

@@ -252,17 +252,13 @@ fn Void.of(charge: Charge) -> Void { Void { name: charge.name, cents: charge.cen
 // Registers print a void with a minus or without one.
 fn Void.is_for_amount(self, cents: Int) -> Bool { (@cents else return true).abs() == cents.abs() }
 
-fn Void.is_for_price(self, item: Item) -> Bool {
-  (@unit_cents else return true).abs() == (item.unit_cents else return true).abs()
-}
-
 fn Void.has_only_amount(self) -> Bool { @name is none and @quantity is none and @cents is not none }
 
 fn Void.is_for_item(self, item: Item, cents: Int) -> Bool {
   not item.is_voided
     and @is_for_amount(cents)
     and (@quantity is none or @quantity?.abs() == item.quantity.abs())
-    and @is_for_price(item)
+    and numbers.prices_agree(@unit_cents, item.unit_cents)
     and item.answers_to(@name)
 }
 

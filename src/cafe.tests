@@ -53,6 +53,18 @@ pub fn read_one(body: Str, changes: Str = "") -> Receipt {
   receipt
 }
 
+const demo = `"practice": ["{*}TRAINING{*}"], "wrap_after": ["  {name}"],`
+  + `"other": [], "subtotal": [], "sale_discount": [], "discount": ["Coupon {item} {amount}"],`
+  + `"void": ["VOID {quantity} x {name} {amount}", "VOID {name} {amount}"]`
+
+// The same with the demo's layout, and a void that can have a quantity.
+pub fn read_demo(body: Str, changes: Str = "") -> Receipt {
+  read_one("Receipt 7 12:01|{body}", if changes.is_empty() { demo } else { "{demo}, {changes}" })
+}
+
+pub const quantity_after = `"quantity_after": ["{quantity} @ {unit_price}"]`
+pub const quantity_before = `"quantity_before": ["{quantity} @ {unit_price}"]`
+
 pub fn problems_of(receipt: Receipt) -> List<ProblemKind> {
   receipt.problems.map(problem => problem.kind)
 }
@@ -72,6 +84,11 @@ pub fn counted(receipt: Receipt) -> Text {
       "{strike(item.is_voided)}{quantity} {item.name}{price} {item.cents}{outline_charges(item)}"
     })
     .join("; ")
+}
+
+// The same, for a sale that has to be good.
+pub fn sold(sale: Receipt) -> Text {
+  if sale.status is :good { counted(sale) } else { "not good: {problems_of(sale)}" }
 }
 
 fn outline_item(item: Item) -> Text {

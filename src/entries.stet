@@ -7,16 +7,20 @@ import ./pattern { Match }
 import ./receipt { Draft, Problem, ProblemKind }
 
 // An item's pattern fits most lines that have an amount, so it's tried last.
-pub table Kind  | role: Role {
-  subtotal      | :subtotal
-  void          | :void
-  sale_discount | :sale_discount
-  discount      | :discount
-  extra         | :extra
-  item          | :item
+pub table Kind    | role: Role {
+  subtotal        | :subtotal
+  void            | :void
+  sale_discount   | :sale_discount
+  discount        | :discount
+  extra           | :extra
+  quantity_after  | :quantity_after
+  quantity_before | :quantity_before
+  item            | :item
 }
 
-pub data Entry { kind: Kind, found: Match, line: Text }
+pub fn Kind.is_quantity_line(self) -> Bool { self is :quantity_after | :quantity_before }
+
+pub data Entry { kind: Kind, found: Match, line: Text, has_quantity_line: Bool = false }
 
 pub fn Entry.read(layout: Layout, line: Str) -> Entry? {
   for kind in Kind.all {
@@ -24,6 +28,18 @@ pub fn Entry.read(layout: Layout, line: Str) -> Entry? {
   }
 
   none
+}
+
+// Takes a quantity line's fields as if they were on this entry's own line, or else returns false.
+pub fn Entry.take_quantity(edit self, given: Match) -> Bool {
+  if @kind is not :item | :void or @has_quantity_line { return false }
+  if @found.quantity is some(own) and own.abs() != given.quantity?.abs() { return false }
+  if not numbers.prices_agree(@found.unit_cents, given.unit_cents) { return false }
+
+  @found.quantity = @found.quantity else given.quantity
+  @found.unit_cents = @found.unit_cents else given.unit_cents
+  @has_quantity_line = true
+  true
 }
 
 // How many of the entries have to show in the sale. A subtotal doesn't.
@@ -96,13 +112,15 @@ fn Entry.add_to(self, edit basket: Basket, follows_subtotal: Bool, below: [Void?
   claim match result {
     none => basket.entry_count()
       == (old basket).entry_count() + if @kind is :subtotal { 0 } else { 1 }
-    some(_) => basket == old basket and @kind is :void | :extra | :discount
+    some(_) => basket == old basket
+      and @kind is :void | :extra | :discount | :quantity_after | :quantity_before
   }
 
   found = @found
   name = Name(found.name_or_label())
   match @kind {
     :subtotal => basket.note_subtotal()
+    :quantity_after | :quantity_before => return :unmatched_quantity  // No entry took it.
     :item => {
       quantity = found.quantity else 1
       basket.add_item(Item { name, quantity, unit_cents: found.unit_cents, cents: found.amount() })

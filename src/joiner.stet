@@ -1,4 +1,5 @@
-// Collects a receipt's entries, and joins each one that wraps over several lines.
+// Collects a receipt's entries, and joins each one that wraps over several lines or has a quantity
+// line. A quantity line only stays among the entries if no item or void takes it.
 import ./entries { Entry, Kind }
 import ./layout { Layout, Role }
 import ./printer { max_line_size }
@@ -8,6 +9,7 @@ pub type Joiner {
   pub readonly leftovers: List<Text> = [],  // Starts of entries that were never finished.
   start: Text = "",  // The start of the next entry, with the space that its next line needs.
   is_name_open: Bool = false,  // Whether the next line can continue the last entry's name.
+  is_adjacent: Bool = false,  // Whether only wrapped text has come since the last entry.
 }
 
 pub fn Joiner.new() -> Joiner { Joiner {} }
@@ -32,9 +34,7 @@ fn role_of(layout: Layout, line: Str) -> Role? {
 // Reads a line that `complete` gave, and returns false if it's no part of an entry.
 pub fn Joiner.read(edit self, layout: Layout, line: Str) -> Bool {
   if Entry.read(layout, line) is some(entry) {
-    @interrupt()
-    @is_name_open = entry.found.name is not none or entry.found.item is not none
-    @entries.push(entry)
+    @add(entry)
     return true
   }
 
@@ -52,8 +52,29 @@ pub fn Joiner.read(edit self, layout: Layout, line: Str) -> Bool {
   true
 }
 
+fn Joiner.add(edit self, take entry: Entry) {
+  is_adjacent = @is_adjacent and @start.is_empty()
+  @interrupt()
+  @is_name_open = entry.found.name is not none or entry.found.item is not none
+  @is_adjacent = true
+
+  if is_adjacent and edit @entries.last() is some(above) {
+    if entry.kind is :quantity_after and above.take_quantity(entry.found) { return }
+    if above.kind is :quantity_before and entry.take_quantity(above.found) {
+      above = entry
+      return
+    }
+  }
+
+  @entries.push(entry)
+}
+
+// Keeps a quantity line from reaching past this point, though a name may still wrap past it.
+pub fn Joiner.separate(edit self) { @is_adjacent = false }
+
 // Says that the next line doesn't continue the ones above it.
 pub fn Joiner.interrupt(edit self) {
+  @separate()
   @is_name_open = false
   if not @start.is_empty() { @leftovers.push(@start.trim_end()) }
   @start.clear()

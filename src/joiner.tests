@@ -1,4 +1,6 @@
-import ./cafe { outline, problems_of, read_one }
+import ./cafe {
+  counted, outline, problems_of, quantity_after, quantity_before, read_demo, read_one, sold,
+}
 import ./receipt { Problem }
 
 const after = `"wrap_after": ["  {name}"]`
@@ -131,4 +133,119 @@ test "a receipt is read the same, whichever line wraps and after whichever word"
   if wraps_after and (not can_carry_on or count < words.size - 2) { return }
   lines[index] = if wraps_after { "{first} {amount}|  {rest}" } else { "{first}|{rest} {amount}" }
   expect read_one("===|{lines.join("|")}", changes) == unwrapped
+}
+
+// ## Quantity lines
+
+test "a quantity line goes to the item above it, past its wrapped name" {
+  body = "Tea 2.00|Large oat milk 8.40|  latte|  2 @ 4.20|+ Shot 0.60|Bun 1.50|TOTAL 12.50"
+  expect sold(read_demo(body, quantity_after))
+    == "1 Tea 200; 2 Large oat milk latte @420 840 (Shot 60); 1 Bun 150"
+}
+
+test "a quantity line goes to the item below it, past blank and ignored lines" {
+  body = "3 @ 2.00|Coffee 6.00|Tea 2.00|2 @ 1.50|{each("---", "")}|Bun 3.00|TOTAL 11.00"
+  expect sold(read_demo(body, quantity_before)) == "3 Coffee @200 600; 1 Tea 200; 2 Bun @150 300"
+}
+
+test "a name or a quantity line can start on the line above" {
+  quantity = each("2 @ 4.00", "2 @|4.00")
+  (body, role) = each(
+    ("{quantity}|Oat|latte 8.00", quantity_before),
+    ("Oat|latte 8.00|{quantity}", quantity_after),
+  )
+  expect sold(read_one("===|{body}|TOTAL 8.00", "{before}, {role}")) == "2 Oat latte @400 800"
+}
+
+test "a quantity line that no item takes changes nothing, and is reported" {
+  (body, role, line, items) = each(
+    (
+      "Burger 5.00|+ Bacon 1.00|2 @ 0.50|TOTAL 6.00",
+      quantity_after,
+      "2 @ 0.50",
+      "1 Burger 500 (Bacon 100)",
+    ),
+    ("2 x Bun 3.00|3 @ 1.00|TOTAL 3.00", quantity_after, "3 @ 1.00", "2 Bun 300"),
+    ("1 @ 2.00|Tea 2.00|TOTAL 2.00", quantity_after, "1 @ 2.00", "1 Tea 200"),
+    ("Tea 2.00|3 @ 2.00|TOTAL 2.00", quantity_before, "3 @ 2.00", "1 Tea 200"),
+  )
+  sale = read_demo(body, role)
+  expect sale.status == :review and counted(sale) == items
+  expect sale.problems == [Problem { kind: :unmatched_quantity, line }]
+}
+
+test "a quantity line's wrong price is reported on its item's line" {
+  sale = read_demo("Coffee 6.01|3 @ 2.00|TOTAL 6.01", quantity_after)
+  expect sale.status == :review and counted(sale) == "3 Coffee @200 601"
+  expect sale.problems == [Problem { kind: :price_mismatch, line: "Coffee 6.01" }]
+}
+
+test "any other line keeps a quantity line from its item" {
+  between = each(
+    "+ Milk",
+    "Promo -0.10",
+    "Loyalty -0.10",
+    "Subtotal 6.00",
+    "Tax 0.00",
+    "Receipt 7 12:01",
+    "REPRINT",
+    "Smudge",
+    "-".repeat(600),
+  )
+  (body, role) = each(
+    ("Tea 6.00|{between}|3 @ 2.00", quantity_after),
+    ("3 @ 2.00|{between}|Tea 6.00", quantity_before),
+  )
+  sale = read_one(body, role)
+  expect sale.problems.has(Problem { kind: :unmatched_quantity, line: "3 @ 2.00" })
+  expect counted(sale).starts_with("1 Tea 600")
+}
+
+test "so does the start of a name that's never finished" {
+  (body, role) = each(
+    ("Tea 6.00|Large oat|3 @ 2.00|VOID Tea -6.00", quantity_after),
+    ("3 x Tea 6.00|3 @ 2.00|Large oat|VOID Tea -6.00", quantity_before),
+  )
+  expect problems_of(read_one("===|{body}|TOTAL 0.00", "{before}, {role}"))
+    == [:unread_line, :unmatched_quantity]
+}
+
+const both_roles = quantity_after + `, "quantity_before": ["Qty {quantity}"]`
+
+test "an item takes only one quantity line" {
+  (body, line, item) = each(
+    ("Tea 6.00|3 @ 2.00|3  @ 2.00", "3  @ 2.00", "3 Tea @200 600"),
+    ("Qty 2|Qty 3|Tea 6.00", "Qty 2", "3 Tea 600"),
+    ("Qty 3|Tea 6.00|3 @ 2.00", "3 @ 2.00", "3 Tea 600"),
+    ("Qty 2|3 x Tea 6.00|3 @ 2.00", "Qty 2", "3 Tea @200 600"),
+  )
+  sale = read_one("{body}|TOTAL 6.00", both_roles)
+  expect counted(sale) == item and sale.problems == [Problem { kind: :unmatched_quantity, line }]
+}
+
+test "a line that fits both roles is for the item above" {
+  sale = read_one("Tea 6.00|3 @ 2.00|Bun 6.00|TOTAL 12.00", "{quantity_after}, {quantity_before}")
+  expect sold(sale) == "3 Tea @200 600; 1 Bun 600"
+}
+
+test "an item's own fields keep their signs, and have to agree with its quantity line" {
+  changes = quantity_after
+    + `, "item": ["{name}: {quantity} at {unit_price} {amount}", "{quantity} x {name} {amount}"]`
+  expect sold(read_one("-2 x Bun -3.00|2 @ -1.50|TOTAL -3.00", changes)) == "-2 Bun @-150 -300"
+
+  bun = "Bun: 2 at -1.50 -3.00"
+  expect sold(read_one("{bun}|-2 @ 1.50|TOTAL -3.00", changes)) == "2 Bun @-150 -300"
+  expect problems_of(read_one("{bun}|2 @ 1.51|TOTAL -3.00", changes)) == [:unmatched_quantity]
+}
+
+test "a void's quantity line chooses its item, and its extras can be listed below that" {
+  teas = "3 x Tea 6.00|+ Milk|3 x Tea 6.00|2 x Tea 6.00|+ Milk"
+  void = each("VOID Tea -6.00|-3 @ 2.00", "Qty 3|VOID Tea -6.00", "VOID LAST|3 @ 2.00")
+  expect sold(read_one("{teas}|{void}|+ Milk|TOTAL 12.00", both_roles))
+    == "~3 Tea 600 (~Milk 0); 3 Tea 600; 2 Tea 600 (Milk 0)"
+}
+
+test "a name doesn't carry on past a quantity line" {
+  sale = read_demo("Tea 6.00|3 @ 2.00|  latte|TOTAL 6.00", quantity_after)
+  expect problems_of(sale) == [:unread_line] and counted(sale) == "3 Tea @200 600"
 }

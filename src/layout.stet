@@ -10,25 +10,27 @@ const max_currency_size = 8
 
 // What a line can be. Each role is a member of the layout's JSON, and holds a list of patterns.
 // These must have the fields that it needs, and may have those that it allows.
-pub table Role  | is_required: Bool | needs: [Field]   | allows: [Field] {
-  begin         | true              | []               | []
-  end           | false             | []               | []
-  header        | false             | []               | [:number, :time]
-  reprint       | false             | []               | []
-  practice      | false             | []               | []
-  other         | false             | []               | []
-  header_end    | false             | []               | []
-  ignore        | false             | []               | []
-  item          | true              | [:name, :amount] | [:quantity, :unit_price]
-  extra         | false             | [:name]          | [:amount]
-  discount      | false             | [:amount]        | [:name, :item]
-  sale_discount | false             | [:amount]        | [:name]
-  void          | false             | []               | [:name, :quantity, :unit_price, :amount]
-  wrap_before   | false             | []               | []
-  wrap_after    | false             | [:name]          | []
-  subtotal      | false             | []               | [:amount]
-  tax           | false             | [:amount]        | [:name]
-  total         | true              | [:amount]        | []
+pub table Role    | is_required: Bool | needs: [Field]   | allows: [Field] {
+  begin           | true              | []               | []
+  end             | false             | []               | []
+  header          | false             | []               | [:number, :time]
+  reprint         | false             | []               | []
+  practice        | false             | []               | []
+  other           | false             | []               | []
+  header_end      | false             | []               | []
+  ignore          | false             | []               | []
+  item            | true              | [:name, :amount] | [:quantity, :unit_price]
+  quantity_after  | false             | [:quantity]      | [:unit_price]
+  quantity_before | false             | [:quantity]      | [:unit_price]
+  extra           | false             | [:name]          | [:amount]
+  discount        | false             | [:amount]        | [:name, :item]
+  sale_discount   | false             | [:amount]        | [:name]
+  void            | false             | []               | [:name, :quantity, :unit_price, :amount]
+  wrap_before     | false             | []               | []
+  wrap_after      | false             | [:name]          | []
+  subtotal        | false             | []               | [:amount]
+  tax             | false             | [:amount]        | [:name]
+  total           | true              | [:amount]        | []
 }
 
 // The patterns are in the order of the roles.

@@ -41,3 +41,9 @@ test "a unit price needs a quantity, and a role that can have one" {
     == `"void[0]": needs {quantity} with {unit_price}`
   expect refusal(`"tax":["Tax {unit_price} {amount}"]`) == `"tax[0]": can't have {unit_price}`
 }
+
+test "a quantity line needs a quantity, and has no amount" {
+  role = each("quantity_after", "quantity_before")
+  expect refusal("\"{role}\":" + `["@ {unit_price}"]`) == "\"{role}[0]\": " + `needs {quantity}`
+  expect refusal("\"{role}\":" + `["{quantity} {amount}"]`).ends_with(`can't have {amount}`)
+}

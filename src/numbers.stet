@@ -15,6 +15,11 @@ pub fn comes_to(quantity: Quantity, cents: Cents, price: Cents, per: Quantity = 
   (exact - printed).abs() < i128(per.units).abs()
 }
 
+// Two unit prices only disagree if both were printed, and differ by more than a sign.
+pub fn prices_agree(one: Cents?, other: Cents?) -> Bool {
+  (one else return true).abs() == (other else return true).abs()
+}
+
 // Each mark is the other's separator of thousands.
 pub table DecimalMark | mark: Str | separator: Str {
   point               | "."       | ","

@@ -21,6 +21,7 @@ pub type ProblemKind =
   | unmatched_extra
   | unmatched_discount
   | unmatched_void
+  | unmatched_quantity
   | too_long  // It has too much text, or one of its lines does.
 
 pub data Problem { kind: ProblemKind, line: Text? = none }

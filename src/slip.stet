@@ -64,7 +64,8 @@ pub fn Slip.read(edit self, layout: Layout, line: Str) {
     or (@has_begun
       and not (old @has_item)
       and @has_item
-      and not @joiner.entries.is_empty()
+      and @joiner.entries.last() is some(first)
+      and first.kind is not :quantity_after | :quantity_before
       and not layout.matches(:end, line)
       and @own_marks == @marks())
 
@@ -74,6 +75,8 @@ pub fn Slip.read(edit self, layout: Layout, line: Str) {
   @last_piece.clear()
   if not @is_full and not @read_heading(layout, line) and not marks.has_any() {
     @read_body(layout, line)
+  } else {
+    @joiner.separate()
   }
 }
 
@@ -84,6 +87,7 @@ pub fn Slip.read_piece(edit self, layout: Layout, piece: Str) {
   @add_marks(Marks.in_line(layout, piece))
   if not @last_piece.is_empty() { @add_marks(Marks.in_line(layout, @last_piece + piece)) }
   @keep(piece)
+  @joiner.separate()
   @last_piece = piece
   @has_long_line = true
 }
@@ -128,18 +132,17 @@ fn Slip.read_body(edit self, layout: Layout, printed: Str) {
     return
   }
 
-  if @joiner.read(layout, line) {
+  if not @joiner.read(layout, line) {
+    if @section is :items { @report(:unread_line, line) }
+  } else if @joiner.entries.last() is some(entry) and not entry.kind.is_quantity_line() {
     @section = :items
 
     // Once a receipt has an item, the marks above that can only be its own.
-    is_first = @has_begun and not @has_item and not @joiner.entries.is_empty()
-    if is_first and not layout.matches(:end, printed) {
+    if @has_begun and not @has_item and not layout.matches(:end, printed) {
       @has_item = true
       @own_marks = @draft.marks
       @loose_marks = Marks {}
     }
-  } else if @section is :items {
-    @report(:unread_line, line)
   }
 }
 

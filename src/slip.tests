@@ -1,5 +1,5 @@
 import ./basket { Item }
-import ./cafe { outline, problems_of, read_one }
+import ./cafe { outline, problems_of, quantity_after, quantity_before, read_all, read_one }
 import ./names { Name }
 import ./numbers { max_cents }
 
@@ -122,4 +122,23 @@ test "an amount with spaces is read whole or not at all, whatever could take its
     + `"space_thousands": true, "currency": "€"`
   read = read_one(start + amount, changes).items.map(item => Int(item.cents))
   expect read == if fits and cents <= max_cents { [sign * cents] } else { [] }
+}
+
+test "a quantity line doesn't make a mark a receipt's own, but the item below it does" {
+  (jammed, next) = ("CORNER CAFE|REPRINT|3 @ 2.00", "CORNER CAFE|Tea 2.00|TOTAL 2.00|Thank you")
+  role = each(quantity_after, quantity_before)
+  receipts = read_all("{jammed}|{next}", role)
+  expect receipts.map(receipt => receipt.status) == [:review, :review]
+  expect receipts.all(receipt => problems_of(receipt).has(:unclear_mark))
+  expect read_all("{jammed}|Tea 6.00|{next}", role)[0].status == :reprint
+}
+
+test "a quantity line doesn't end the header" {
+  expect problems_of(read_one("3 @ 2.00|1 High St|Tea 6.00|TOTAL 6.00", quantity_before))
+    == [:unmatched_quantity]
+}
+
+test "nothing above the header's end or below the total is a quantity line" {
+  changes = `"header_end": ["==="], ` + each(quantity_after, quantity_before)
+  expect cafe.sold(read_one("3 @ 2.00|===|Tea 6.00|TOTAL 6.00|3 @ 2.00", changes)) == "1 Tea 600"
 }
