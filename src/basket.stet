@@ -11,13 +11,17 @@ pub data Item {
   name: Name,
   quantity: Quantity = 1,
   unit_cents: Cents? = none,
-  cents: Cents,             // For the whole line, before extras and discounts.
+  cents: Cents,             // For all of its quantity, before extras and discounts.
   is_voided: Bool = false,  // If so, its extras and discounts are out of the sale too.
   extras: List<Charge> = [],
   discounts: List<Charge> = [],
+  part_of: Int? = none,  // For a voided part of a line, the index of the item that it came off.
 }
 
-pub Item is Json { is_voided as "voided" }
+pub Item is Json {
+  is_voided as "voided"
+  skip part_of
+}
 
 // What the item comes to with its extras and discounts.
 pub fn Item.net_cents(self) -> Int { @cents + sum_of(@extras) + sum_of(@discounts) }
@@ -51,13 +55,13 @@ pub fn Basket.net_cents(self) -> Int {
 }
 
 // How many printed entries a sale accounts for: one for each item, extra and discount, and one more
-// for each of those that was voided.
+// for each of those that was voided. A voided part only accounts for its void.
 pub spec fn entries_in(items: [Item], discounts: [Charge]) -> Int {
   items.sum(item => entries_in_item(item)) + entries_in_charges(discounts)
 }
 
 spec fn entries_in_item(item: Item) -> Int {
-  (if item.is_voided { 2 } else { 1 })
+  (if item.is_voided and item.part_of is none { 2 } else { 1 })
     + entries_in_charges(item.extras)
     + entries_in_charges(item.discounts)
 }
@@ -262,13 +266,22 @@ fn Void.is_for_item(self, item: Item, cents: Int) -> Bool {
     and item.answers_to(@name)
 }
 
+// Whether the item can lose this much of its quantity and its amount, and keep its discounts.
+fn Item.can_lose(self, part: Quantity, cents: Cents) -> Bool {
+  not @is_voided
+    and 0 < part < @quantity
+    and @cents >= 0
+    and numbers.comes_to(part, cents, price: @cents, per: @quantity)
+    and (@net_cents() >= cents or @discounts.all(discount => discount.is_voided))
+}
+
 fn Void.is_for_charge(self, charge: Charge) -> Bool {
   not charge.is_voided
     and @is_for_amount(charge.cents)
     and if @name is some(name) { charge.name.is_same_as(name) } else { @cents is not none }
 }
 
-pub type Voided = item(Int) | charge | nothing
+pub type Voided = item(Int) | part(Int) | charge | nothing
 
 // A void matches an item that's still in the sale and agrees with all that the void says. Its
 // amount can be the item's own, or include the extras and discounts. Its signs don't matter.
@@ -286,6 +299,51 @@ spec fn is_match(void: Void, item: Item) -> Bool {
 
 spec fn has_other_price(void: Void, item: Item) -> Bool {
   void.unit_cents is some(own) and item.unit_cents is some(other) and own != other and own != -other
+}
+
+spec fn part_size(void: Void) -> Int { (void.quantity?.units else 1000).abs() }
+
+// A void with a name and an amount can be for part of a larger line that isn't a return. That
+// part's share is less than a cent from the amount, and the rest is still worth the line's
+// discounts.
+spec fn is_part_match(void: Void, item: Item) -> Bool {
+  void.name is some(name)
+    and void.cents is some(cents)
+    and not item.is_voided
+    and item.name.is_same_as(name)
+    and not has_other_price(void, item)
+    and item.cents >= 0
+    and 0 < part_size(void) < item.quantity.units
+    and (item.cents * part_size(void) - cents.abs() * item.quantity.units).abs()
+      < item.quantity.units
+    and if item.discounts.any(discount => not discount.is_voided) {
+      item.net_cents() >= cents.abs()
+    }
+}
+
+// The item at this index has lost the void's quantity and amount to a voided part at the end of the
+// list, and nothing else has changed.
+spec fn cancels_part(index: Int, void: Void, before: Basket, after: Basket) -> Bool {
+  whole = before.items.get(index) else return false
+  left = after.items.get(index) else return false
+  part = after.items.last() else return false
+
+  is_part_match(void, whole)
+    and after.items == before.items.with_item_at(index, left) + [part]
+    and after.discounts == before.discounts
+    and left == Item { ..whole, quantity: left.quantity, cents: left.cents }
+    and part == Item {
+      name: whole.name,
+      quantity: part.quantity,
+      unit_cents: whole.unit_cents,
+      cents: part.cents,
+      is_voided: true,
+      part_of: index,
+    }
+    and part.quantity.units == part_size(void)
+    and part.cents == void.cents?.abs()
+    and left.quantity.units + part.quantity.units == whole.quantity.units
+    and left.cents + part.cents == whole.cents
 }
 
 // A void that has no name needs an amount to match an extra or a discount.
@@ -346,8 +404,8 @@ spec fn is_repeat(void: Void, basket: Basket) -> Bool {
 pub fn Basket.void(edit self, void: Void, below: [Void?]) -> Voided {
   spec before = old @items
 
-  // A void cancels at most one item, and never adds, removes or brings back one.
-  claim @items.size == before.size
+  // A void cancels at most one item, and never removes or brings back one. It only adds a part.
+  claim @items.size == before.size + if result is :part(_) { 1 } else { 0 }
   claim every i in 0..before.size {
     @items[i].is_voided == (before[i].is_voided or result == :item(i))
   }
@@ -375,12 +433,25 @@ pub fn Basket.void(edit self, void: Void, below: [Void?]) -> Voided {
     if has_match(void, before[i].extras) { @items[i].discounts == before[i].discounts }
   }
 
-  // A void only goes unused if nothing in the sale matches it, and then it changes nothing.
-  claim if result is :nothing {
-    self == old self and not has_match(void, @discounts) and every item in before {
+  // A void only cancels a part, or goes unused, if nothing whole in the sale matches it.
+  claim if result is :part(_) | :nothing {
+    not has_match(void, @discounts) and every item in before {
       item.is_voided or not (is_match(void, item) or has_charge_match(void, item))
     }
   }
+
+  // The part comes off the latest item that it can. If there's none, nothing changes.
+  claim if result is :part(index) {
+    cancels_part(index, void, old self, self)
+      and every i in index + 1..before.size { not is_part_match(void, before[i]) }
+  }
+
+  claim if result is :nothing {
+    self == old self and every item in before { not is_part_match(void, item) }
+  }
+
+  // What's left of a line is never empty, and never becomes a refund.
+  claim if result is :part(index) { @items[index].quantity > 0 and @items[index].cents >= 0 }
 
   // A void with only an amount never passes over an extra to cancel an item that came before it,
   // unless that item's extras are listed below.
@@ -399,8 +470,13 @@ pub fn Basket.void(edit self, void: Void, below: [Void?]) -> Voided {
     }
   }
 
-  // The lines below a void are about the item that it canceled.
-  claim @current == if result is :item(index) { index } else { old @current }
+  // The lines below a void are about the item or the part that it canceled.
+  claim match result {
+    :item(index) => @current == index
+    :part(_) => @current == before.size
+    :charge | :nothing => @current == old @current
+  }
+
   claim @entry_count() == (old self).entry_count() + if result is :nothing { 0 } else { 1 }
 
   // Some registers follow an item's void with one for each of its extras.
@@ -428,7 +504,34 @@ pub fn Basket.void(edit self, void: Void, below: [Void?]) -> Voided {
     if not @items[index].is_voided and @items[index].void_charge(void) { return :charge }
   }
 
-  if void_last(edit @discounts, void) { :charge } else { :nothing }
+  if void_last(edit @discounts, void) { return :charge }
+  if @void_part(void) is some(index) { :part(index) } else { :nothing }
+}
+
+// Takes part of a line off the latest item that can lose it, and returns that item's index.
+fn Basket.void_part(edit self, void: Void) -> Int? {
+  name = try void.name
+  cents = (try void.cents).abs()
+  quantity = (void.quantity else 1).abs()
+  index = try @items.find_last_where(item => {
+    item.name.is_same_as(name)
+      and numbers.prices_agree(void.unit_cents, item.unit_cents)
+      and item.can_lose(quantity, cents)
+  })
+
+  edit item = @items[index]
+  item.quantity -= quantity
+  item.cents -= cents
+  @add_item(Item {
+    name: item.name,
+    quantity,
+    unit_cents: item.unit_cents,
+    cents,
+    is_voided: true,
+    part_of: index,
+  })
+
+  index
 }
 
 // The extras that are listed below a void show which burger it's for. Failing that, of a plain

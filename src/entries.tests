@@ -80,7 +80,6 @@ test "a void that matches nothing above it cancels nothing, and is reported" {
     "Tea 2.00|VOID Bun -2.00",
     "Tea 2.00|VOID Tea -2.01",
     "2 x Tea 2.00|VOID 1 x Tea -2.00",
-    "2 x Tea 2.00|VOID 1 x Tea -1.00",
     "Bun 1.00|Tea 2.00|VOID Bun -1.00|VOID Bun -1.00",
   )
   expect problems_of(read_one("{body}|TOTAL 2.00")) == [:unmatched_void]

@@ -63,6 +63,16 @@ test "an item shows its unit price with its sign, if it has one" with scenarios 
   })
 }
 
+test "a voided part is written as any other voided item is" with scenarios {
+  with_server(() => {
+    connect("box")
+    expect send("box", "CORNER CAFE\n3 x Tea 6.00\nVOID Tea -2.00\nTOTAL 4.00\nThank you\n")
+      .contains(
+        `{"name":"Tea","quantity":1.000,"cents":200,"voided":true,"extras":[],"discounts":[]}]`
+      )
+  })
+}
+
 test "boxes that print at once each get their own sale" with scenarios {
   with_server(() => {
     for i in 0..3 { connect("box-{i}", "\"begin\":[\"SHOP {i}\"]") }
