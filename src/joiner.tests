@@ -249,3 +249,45 @@ test "a name doesn't carry on past a quantity line" {
   sale = read_demo("Tea 6.00|3 @ 2.00|  latte|TOTAL 6.00", quantity_after)
   expect problems_of(sale) == [:unread_line] and counted(sale) == "3 Tea @200 600"
 }
+
+table Row      | line: Str      | quantity: Int? {
+  tea          | "Tea 6.00"     | none
+  two_teas     | "2 x Tea 6.00" | 2
+  two_after    | "2 @ 3.00"     | 2
+  three_after  | "3 @ 2.00"     | 3
+  two_before   | "Qty 2"        | 2
+  three_before | "Qty 3"        | 3
+  ignored      | "---"          | none
+  tax          | "Tax 0.00"     | none
+}
+
+// The rule from each item's side: it takes the first of its two neighbors that's for it and agrees.
+// Returns the items' quantities, and the quantity lines that are left over.
+fn count_slowly(printed: [Row]) -> (List<Int>, List<Text>) {
+  rows = printed.filter(row => row is not :ignored)
+  var quantities = List<Int>(), left = rows.map(row => some(row))
+  for at, row in rows {
+    if row is not :tea | :two_teas { continue }
+    var offers = List<Int>()
+    if rows.get(at - 1) is some(:two_before | :three_before) { offers.push(at - 1) }
+    if rows.get(at + 1) is some(:two_after | :three_after) { offers.push(at + 1) }
+    taken =
+      offers.first_where(i => row.quantity is none or row.quantity == rows[i].quantity) else at
+    quantities.push(rows[taken].quantity else 1)
+    left[at] = none
+    left[taken] = none
+  }
+
+  (quantities, left.filter_map(row => row).filter(row => row is not :tax).map(row => "{row.line}"))
+}
+
+// This keeps a receipt under its 2,000 lines.
+type Rows = List<Row> where it.size <= 100
+
+test "each quantity line goes to one neighbor or is reported, in any order of lines" (rows: Rows) {
+  (quantities, left) = count_slowly(rows)
+  body = rows.map(row => row.line).join("|")
+  sale = read_one("{body}|TOTAL {6 * quantities.size}.00", both_roles)
+  expect sale.items.map(item => item.quantity.units) == quantities.map(quantity => quantity * 1000)
+  expect sale.problems == left.map(line => Problem { kind: :unmatched_quantity, line })
+}

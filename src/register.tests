@@ -19,8 +19,16 @@ data Order { product: Product, more_units: Few, shots: Few, has_promo: Bool }
 type VoidStyle = whole | listed | each_voided
 
 // A number chooses one of the orders that are still in the sale.
-type Key = ring_up(Order) | void(u8, VoidStyle) | coupon(u8) | subtotal | subtotal_with_promo
+type Key =
+  | ring_up(Order)
+  | void(u8, VoidStyle)
+  | void_one(u8)
+  | coupon(u8)
+  | subtotal
+  | subtotal_with_promo
+
 type Wrapping = after | before
+type QuantityPlace = in_line | above | below
 type Width = Int where 6 <= it <= 24
 
 // The numbers choose where on the paper the mark is printed, and where the paper jams.
@@ -60,6 +68,8 @@ fn Rung.discounts(self) -> List<Int> {
 
 fn Rung.net(self) -> Int { @cents() + 60 * @order.shots + @discounts().sum() }
 
+fn Rung.is_sold(self, product: Product) -> Bool { @order.product == product and not @is_voided }
+
 data Sale {
   orders: List<Rung> = [],
   promos: Int = 0,            // These are on the whole sale.
@@ -75,7 +85,14 @@ fn Sale.choose(self, choice: u8) -> Rung? {
   if kept.is_empty() { none } else { kept[choice % kept.size] }
 }
 
-data Style { wrapping: Wrapping, width: Width, cuts_words: Bool, framing: Framing, mark: Mark }
+data Style {
+  quantity_place: QuantityPlace,
+  wrapping: Wrapping,
+  width: Width,
+  cuts_words: Bool,
+  framing: Framing,
+  mark: Mark,
+}
 
 // This leaves room for the longest prefix and a letter.
 fn Style.column(self) -> Int { @width + 2 }
@@ -83,7 +100,13 @@ fn Style.column(self) -> Int { @width + 2 }
 fn Style.layout_changes(self) -> Text {
   wrap = if @wrapping is :after { `"wrap_after": ["  {name}"]` } else { `"wrap_before": ["{*}"]` }
   column = if @cuts_words { ", \"wrap_column\": {@column()}" } else { "" }
-  `"header_end": ["==="], ` + wrap + column + ", {@framing.layout_changes}"
+  quantity = match @quantity_place {
+    :in_line => ""
+    :above => ", {cafe.quantity_before}"
+    :below => ", {cafe.quantity_after}"
+  }
+
+  `"header_end": ["==="], ` + wrap + column + quantity + ", {@framing.layout_changes}"
 }
 
 // Wraps the words of the name, of which the first stays with the prefix.
@@ -133,9 +156,22 @@ fn Paper.print(edit self, prefix: Str, name: Str, cents: Int) {
   @lines.append(rows)
 }
 
+// The same, with a line for the quantity if the register prints one.
+fn Paper.print_units(edit self, prefix: Str, product: Product, units: Int) {
+  line = "  {units} @ {money(product.cents)}"
+  if @style.quantity_place is :above { @lines.push(line) }
+  @print(prefix, product.title, units * product.cents)
+  if @style.quantity_place is :below { @lines.push(line) }
+}
+
 fn Paper.ring_up(edit self, edit sale: Sale, order: Order) {
   rung = Rung { order }
-  @print("{1 + order.more_units} x ", order.product.title, rung.cents())
+  units = 1 + order.more_units
+  @print_units(
+    if @style.quantity_place is :in_line { "{units} x " } else { "" },
+    order.product,
+    units,
+  )
   for _ in 0..order.shots { @lines.push("+ Shot 0.60") }
   if order.has_promo { @lines.push("Promo 0.25-") }
   sale.orders.push(rung)
@@ -188,6 +224,23 @@ fn Paper.void(edit self, edit sale: Sale, rung: Rung, style: VoidStyle) {
   }
 }
 
+// The register takes one unit off the latest order of a product, unless one of them is a single.
+// Then the paper would show a void of that whole order.
+fn Paper.void_one(edit self, edit sale: Sale, product: Product) {
+  if sale.orders.any(rung => rung.is_sold(product) and rung.order.more_units == 0) { return }
+  index = sale.orders.find_last_where(rung => rung.is_sold(product)) else panic("it's in the sale")
+  sale.orders[index].order.more_units -= 1
+
+  part = Rung {
+    order: Order { product, more_units: 0, shots: 0, has_promo: false },
+    is_voided: true,
+  }
+
+  sale.orders.push(part)
+  sale.just_voided = part
+  @print_units("VOID ", product, -1)
+}
+
 fn Paper.print_visit(edit self, visit: Visit) -> Sale {
   @lines.extend(["CORNER CAFE", "1 High St", "==="])
   var sale = Sale {}
@@ -195,6 +248,9 @@ fn Paper.print_visit(edit self, visit: Visit) -> Sale {
     match key {
       :ring_up(order) => @ring_up(edit sale, order)
       :void(choice, style) => if sale.choose(choice) is some(rung) { @void(edit sale, rung, style) }
+      :void_one(choice) => if sale.choose(choice) is some(rung) {
+        @void_one(edit sale, rung.order.product)
+      }
       :coupon(choice) => if sale.choose(choice) is some(rung) {
         @add_coupon(edit sale, rung.order.product)
       }
@@ -261,10 +317,24 @@ fn is_joined_to_mark(visits: [Visit], index: Int) -> Bool {
   false
 }
 
-// Only the lines with amounts have points, and the tax comes after the last item.
+// A quantity line isn't an item. Of the rest, only the lines with amounts have points, and the tax
+// comes after the last item.
 fn is_above_first_item(mark: Mark, feed: Str) -> Bool {
-  (above, below) = feed.cut_text(mark.line)
+  rest = feed.split('|').filter(line => not line.contains("@")).join("|")
+  (above, below) = rest.cut_text(mark.line)
   not above.contains(".") and (below else "").cut_text("Tax ").0.contains(".")
+}
+
+// Whether the mark is between a quantity line and its item or void.
+fn Style.cuts_off_quantity(self, feed: Str) -> Bool {
+  (above, some(below)) = feed.cut_text(@mark.line) else return false
+  nearest = match @quantity_place {
+    :in_line => return false
+    :above => above.split('|').list().last_where(line => line.contains("."))
+    :below => below.split('|').first_where(line => line.contains("."))
+  }
+
+  nearest?.contains("@") == true
 }
 
 test "a register's sales come back as they were rung up" (visits: List<Visit>, style: Style) {
@@ -313,8 +383,21 @@ test "a register's sales come back as they were rung up" (visits: List<Visit>, s
     expect problems_of(receipts[i]).has(:cut_short) == is_jammed
     if is_jammed { continue }
 
+    // A marked receipt that has lost a quantity says so, and its items aren't those that were rung
+    // up.
+    is_cut_off = style.cuts_off_quantity(feeds[i])
+    expect problems_of(receipts[i]).has(:unmatched_quantity) == is_cut_off
+    if is_cut_off { continue }
+
     expect receipts[i].problems.size == [visit.is_cent_out, is_unclear].count(is_so => is_so)
     expect receipts[i].items.map(describe_item) == sales[i].orders.map(describe_order)
+    expect receipts[i].items.filter_map(item => item.unit_cents.map(cents => Int(cents)))
+      == if style.quantity_place is :in_line {
+        []
+      } else {
+        sales[i].orders.map(rung => rung.order.product.cents)
+      }
+
     expect receipts[i].discounts.size == sales[i].promos
     expect receipts[i].computed_cents == sales[i].net() + visit.tax
   }

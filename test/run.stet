@@ -6,6 +6,7 @@ import settings
 import tasks
 
 const layout = `{"begin":["CAFE"],"end":["Bye"],"item":["{name} {amount}"],`
+  + `"quantity_after":["{quantity} @ {unit_price}"],`
   + `"void":["VOID {name} {amount}"],"total":["TOTAL {amount}"]}`
   + "\n"
 
@@ -66,6 +67,20 @@ fn try_largest_receipt(port: net.Port) {
 
   replies = replies_to(port, text + "TOTAL 2.00\nBye\n")
   if replies.size != 1 or not is_good(replies[0], 200) { panic("the largest receipt wasn't good") }
+}
+
+// The same size, but each void takes one unit off the first line, past all the other lines and
+// parts.
+fn try_most_parts(port: net.Port) {
+  name = "\"".repeat(48)
+  text = "CAFE\n{name} 999999990.00\n1000 @ 999999.99\n"
+    + "{name} 0.01\n".repeat(997)
+    + "VOID {name} -999999.99\n".repeat(998)
+  replies = replies_to(port, text + "TOTAL 2000009.95\nBye\n")
+  left = `"quantity":2.000,"unit_cents":99999999,"cents":199999998,"voided":false`
+  if replies.size != 1 or not is_good(replies[0], 200_000_995) or not replies[0].contains(left) {
+    panic("the receipt with the most parts wasn't counted")
+  }
 }
 
 // This is more than a connection's memory, so it can't all have been kept.
@@ -134,6 +149,7 @@ fn main() {
   try_many_boxes(port)
   try_unended_lines(port)
   try_largest_receipt(port)
+  try_most_parts(port)
   try_endless_receipt(port)
   stop(server)
 
