@@ -40,6 +40,11 @@ pub type Basket {
     0 <= index < @items.size and (index == @items.size - 1 or @items[index].is_voided)
   }
 
+  // A part is voided, and came off an item above it.
+  claim every i, item in @items {
+    if item.part_of is some(whole) { item.is_voided and whole < i }
+  }
+
 pub fn Basket.new() -> Basket { Basket {} }
 
 // Nothing but the item at this index has changed.
@@ -73,6 +78,7 @@ spec fn entries_in_charges(charges: [Charge]) -> Int {
 pub spec fn Basket.entry_count(self) -> Int { entries_in(@items, @discounts) }
 
 pub fn Basket.add_item(edit self, take item: Item) {
+  proved require item.part_of is none
   claim @items == old @items + [item] and @discounts == old @discounts
   claim @current == (old @items).size
 
@@ -266,13 +272,19 @@ fn Void.is_for_item(self, item: Item, cents: Int) -> Bool {
     and item.answers_to(@name)
 }
 
-// Whether the item can lose this much of its quantity and its amount, and keep its discounts.
-fn Item.can_lose(self, part: Quantity, cents: Cents) -> Bool {
-  not @is_voided
-    and 0 < part < @quantity
-    and @cents >= 0
-    and numbers.comes_to(part, cents, price: @cents, per: @quantity)
-    and (@net_cents() >= cents or @discounts.all(discount => discount.is_voided))
+fn Void.part(self) -> Quantity { (@quantity else 1).abs() }
+
+fn Void.is_for_part_of(self, item: Item) -> Bool {
+  claim result == is_part_match(self, item)
+
+  (some(name), some(cents)) = (@name, @cents) else return false
+  not item.is_voided
+    and 0 < @part() < item.quantity
+    and item.cents >= 0
+    and item.name.is_same_as(name)
+    and numbers.prices_agree(@unit_cents, item.unit_cents)
+    and numbers.comes_to(@part(), cents, price: item.cents, per: item.quantity)
+    and (item.net_cents() >= cents.abs() or item.discounts.all(discount => discount.is_voided))
 }
 
 fn Void.is_for_charge(self, charge: Charge) -> Bool {
@@ -505,33 +517,47 @@ pub fn Basket.void(edit self, void: Void, below: [Void?]) -> Voided {
   }
 
   if void_last(edit @discounts, void) { return :charge }
-  if @void_part(void) is some(index) { :part(index) } else { :nothing }
+  index = @find_part(void) else return :nothing
+  @void_part(index, void)
+  :part(index)
 }
 
-// Takes part of a line off the latest item that can lose it, and returns that item's index.
-fn Basket.void_part(edit self, void: Void) -> Int? {
-  name = try void.name
-  cents = (try void.cents).abs()
-  quantity = (void.quantity else 1).abs()
-  index = try @items.find_last_where(item => {
-    item.name.is_same_as(name)
-      and numbers.prices_agree(void.unit_cents, item.unit_cents)
-      and item.can_lose(quantity, cents)
-  })
+fn Basket.find_part(self, void: Void) -> Int? {
+  claim if result is some(index) {
+    0 <= index < @items.size and is_part_match(void, @items[index])
+  }
+
+  claim every i in (result else -1) + 1..@items.size { not is_part_match(void, @items[i]) }
+
+  for index in reverse 0..@items.size {
+    invariant every i in index..@items.size { not is_part_match(void, @items[i]) }
+
+    if void.is_for_part_of(@items[index]) { return index }
+  }
+
+  none
+}
+
+fn Basket.void_part(edit self, index: Int, void: Void) {
+  proved require 0 <= index < @items.size and is_part_match(void, @items[index])
+  claim cancels_part(index, void, old self, self) and @current == (old @items).size
+  claim @items[index].quantity > 0 and @items[index].cents >= 0
+  claim @entry_count() == (old self).entry_count() + 1
 
   edit item = @items[index]
-  item.quantity -= quantity
-  item.cents -= cents
-  @add_item(Item {
+  part = Item {
     name: item.name,
-    quantity,
+    quantity: void.part(),
     unit_cents: item.unit_cents,
-    cents,
+    cents: (void.cents else panic("a part has an amount")).abs(),
     is_voided: true,
     part_of: index,
-  })
+  }
 
-  index
+  item.quantity -= part.quantity
+  item.cents -= part.cents
+  @current = @items.size
+  @items.push(part)
 }
 
 // The extras that are listed below a void show which burger it's for. Failing that, of a plain

@@ -67,6 +67,7 @@ pub fn itemize(edit draft: Draft, entries: [Entry]) {
       + (old draft).problems.size
       + count_to_show(entries)
       + count_mispriced(entries)
+  claim draft.problems.size >= (old draft).problems.size + count_mispriced(entries)
   claim (old draft).problems.is_prefix_of(draft.problems)
   claim draft == Draft { ..old draft, basket: draft.basket, problems: draft.problems }
 
@@ -78,6 +79,7 @@ pub fn itemize(edit draft: Draft, entries: [Entry]) {
         + (old draft).problems.size
         + count_to_show(entries[..at])
         + count_mispriced(entries[..at])
+    invariant draft.problems.size >= (old draft).problems.size + count_mispriced(entries[..at])
 
     if not entry.has_right_price() {
       draft.problems.push(Problem { kind: :price_mismatch, line: entry.line })
