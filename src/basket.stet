@@ -35,6 +35,7 @@ pub type Basket {
   pub readonly discounts: List<Charge> = [],  // These are on the whole sale.
   // The item that was last added or voided, which the lines below it are about until a subtotal.
   pub readonly current: Int? = none,
+  printed: ProofOnly<List<Item>> = proof_only([]),  // Each item as it was when it was added.
 }
   claim if @current is some(index) {
     0 <= index < @items.size and (index == @items.size - 1 or @items[index].is_voided)
@@ -44,6 +45,20 @@ pub type Basket {
   claim every i, item in @items {
     if item.part_of is some(whole) { item.is_voided and whole < i }
   }
+
+  // What's left of a line and its voided parts add up to its printed quantity and amount.
+  claim @printed.size == @items.size and every i in 0..@items.size {
+    @items[i].quantity.units + units_taken(@items, i) == @printed[i].quantity.units
+      and @items[i].cents + cents_taken(@items, i) == @printed[i].cents
+  }
+
+spec fn units_taken(items: [Item], index: Int) -> Int {
+  items.sum(item => if item.part_of == index { item.quantity.units } else { 0 })
+}
+
+spec fn cents_taken(items: [Item], index: Int) -> Int {
+  items.sum(item => if item.part_of == index { item.cents } else { 0 })
+}
 
 pub fn Basket.new() -> Basket { Basket {} }
 
@@ -83,6 +98,7 @@ pub fn Basket.add_item(edit self, take item: Item) {
   claim @current == (old @items).size
 
   @current = @items.size
+  @printed = proof_only(@printed + [item])
   @items.push(item)
 }
 
@@ -557,6 +573,7 @@ fn Basket.void_part(edit self, index: Int, void: Void) {
   item.quantity -= part.quantity
   item.cents -= part.cents
   @current = @items.size
+  @printed = proof_only(@printed + [part])
   @items.push(part)
 }
 
