@@ -30,8 +30,31 @@ pub fn Entry.read(layout: Layout, line: Str) -> Entry? {
   none
 }
 
+// Only an item or a void takes a quantity line, and only one, whose fields differ at most in sign.
+pub spec fn can_take(entry: Entry, given: Match) -> Bool {
+  entry.kind is :item | :void
+    and not entry.has_quantity_line
+    and (if entry.found.quantity is some(own) {
+      given.quantity is some(other) and own.units.abs() == other.units.abs()
+    })
+    and (if entry.found.unit_cents is some(own) and given.unit_cents is some(other) {
+      own == other or own == -other
+    })
+}
+
+// The entry with the given quantity and unit price, where it has none of its own.
+pub spec fn with_quantity(entry: Entry, given: Match) -> Entry {
+  own = entry.found
+  quantity = if own.quantity is none { given.quantity } else { own.quantity }
+  unit_cents = if own.unit_cents is none { given.unit_cents } else { own.unit_cents }
+  Entry { ..entry, found: Match { ..own, quantity, unit_cents }, has_quantity_line: true }
+}
+
 // Takes a quantity line's fields as if they were on this entry's own line, or else returns false.
 pub fn Entry.take_quantity(edit self, given: Match) -> Bool {
+  claim result == can_take(old self, given)
+  claim self == if result { with_quantity(old self, given) } else { old self }
+
   if @kind is not :item | :void or @has_quantity_line { return false }
   if @found.quantity is some(own) and own.abs() != given.quantity?.abs() { return false }
   if not numbers.prices_agree(@found.unit_cents, given.unit_cents) { return false }
@@ -48,7 +71,7 @@ pub spec fn count_to_show(entries: [Entry]) -> Int {
 }
 
 // Whether a line's quantity times its unit price is a cent or more from its amount, signs aside.
-pub spec fn is_mispriced(entry: Entry) -> Bool {
+spec fn is_mispriced(entry: Entry) -> Bool {
   entry.found.quantity is some(quantity)
     and entry.found.unit_cents is some(price)
     and entry.found.cents is some(cents)
@@ -56,6 +79,13 @@ pub spec fn is_mispriced(entry: Entry) -> Bool {
 }
 
 spec fn count_mispriced(entries: [Entry]) -> Int { entries.count(entry => is_mispriced(entry)) }
+
+// No quantity line is left without an item or a void, and no price is wrong.
+pub spec fn are_counted(entries: [Entry]) -> Bool {
+  every entry in entries {
+    entry.kind is not :quantity_after | :quantity_before and not is_mispriced(entry)
+  }
+}
 
 // Adds the entries to the draft's basket in order, and reports each one that has the wrong price or
 // no item to go to.
@@ -68,6 +98,7 @@ pub fn itemize(edit draft: Draft, entries: [Entry]) {
       + count_to_show(entries)
       + count_mispriced(entries)
   claim draft.problems.size >= (old draft).problems.size + count_mispriced(entries)
+  claim if draft.problems.is_empty() { are_counted(entries) }
   claim (old draft).problems.is_prefix_of(draft.problems)
   claim draft == Draft { ..old draft, basket: draft.basket, problems: draft.problems }
 
@@ -80,6 +111,7 @@ pub fn itemize(edit draft: Draft, entries: [Entry]) {
         + count_to_show(entries[..at])
         + count_mispriced(entries[..at])
     invariant draft.problems.size >= (old draft).problems.size + count_mispriced(entries[..at])
+    invariant if draft.problems.is_empty() { are_counted(entries[..at]) }
 
     if not entry.has_right_price() {
       draft.problems.push(Problem { kind: :price_mismatch, line: entry.line })

@@ -1,6 +1,6 @@
 // Collects a receipt's entries, and joins each one that wraps over several lines or has a quantity
 // line. A quantity line only stays among the entries if no item or void takes it.
-import ./entries { Entry, Kind }
+import ./entries { Entry, Kind, can_take, with_quantity }
 import ./layout { Layout, Role }
 import ./printer { max_line_size }
 
@@ -53,6 +53,19 @@ pub fn Joiner.read(edit self, layout: Layout, line: Str) -> Bool {
 }
 
 fn Joiner.add(edit self, take entry: Entry) {
+  spec added = old entry
+  spec before = old @entries
+  spec neighbor = if old @is_adjacent and (old @start).is_empty() { before.last() } else { none }
+
+  // A quantity line goes to its neighbor if that can take it, and to no other. All else is kept.
+  claim @entries == match neighbor {
+    some(above) if added.kind is :quantity_after and can_take(above, added.found) =>
+      before[..before.size - 1] + [with_quantity(above, added.found)]
+    some(above) if above.kind is :quantity_before and can_take(added, above.found) =>
+      before[..before.size - 1] + [with_quantity(added, above.found)]
+    else => before + [added]
+  }
+
   is_adjacent = @is_adjacent and @start.is_empty()
   @interrupt()
   @is_name_open = entry.found.name is not none or entry.found.item is not none

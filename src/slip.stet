@@ -1,6 +1,6 @@
 // Reads the lines of one receipt, from its header to its footer.
 import ./basket { entries_in }
-import ./entries { count_to_show }
+import ./entries { are_counted, count_to_show }
 import ./joiner { Joiner }
 import ./layout { Layout }
 import ./marks { Banner, Doubt, Marks, includes, union }
@@ -220,6 +220,9 @@ pub fn Slip.finish(take self, ending: Ending, next: Banner = Banner {}) -> Recei
   claim if result.status is :good {
     entries_in(result.items, result.discounts) == count_to_show((old self).joiner.entries)
   }
+
+  // In a good sale, each quantity line was taken, and each unit price agrees with its line.
+  claim if result.status is :good { are_counted((old self).joiner.entries) }
 
   // It has the taxes and the total that were read, and nothing was wrong with any of its lines.
   claim result.taxes == (old self).draft.taxes
