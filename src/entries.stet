@@ -102,8 +102,10 @@ pub fn itemize(edit draft: Draft, entries: [Entry]) {
   claim (old draft).problems.is_prefix_of(draft.problems)
   claim draft == Draft { ..old draft, basket: draft.basket, problems: draft.problems }
 
-  listed = entries.map(entry => entry.as_listed_extra())
-  var follows_subtotal = false
+  // An unmatched quantity line changes nothing, so it doesn't end the extras listed below a void.
+  listed =
+    entries.filter(entry => not entry.kind.is_quantity_line()).map(entry => entry.as_listed_extra())
+  var below = listed[..], follows_subtotal = false
   for at, entry in entries {
     invariant draft.basket.entry_count() + draft.problems.size
       == (old draft).basket.entry_count()
@@ -118,7 +120,8 @@ pub fn itemize(edit draft: Draft, entries: [Entry]) {
     }
 
     if entry.kind is :subtotal | :item { follows_subtotal = entry.kind is :subtotal }
-    if entry.add_to(edit draft.basket, follows_subtotal, listed[at + 1..]) is some(kind) {
+    if not entry.kind.is_quantity_line() { below = below[1..] }
+    if entry.add_to(edit draft.basket, follows_subtotal, below) is some(kind) {
       draft.problems.push(Problem { kind, line: entry.line })
     }
   }
@@ -149,6 +152,8 @@ fn Entry.add_to(self, edit basket: Basket, follows_subtotal: Bool, below: [Void?
     some(_) => basket == old basket
       and @kind is :void | :extra | :discount | :quantity_after | :quantity_before
   }
+
+  claim (result is some(:unmatched_quantity)) == (@kind is :quantity_after | :quantity_before)
 
   found = @found
   name = Name(found.name_or_label())

@@ -245,6 +245,15 @@ test "a void's quantity line chooses its item, and its extras can be listed belo
     == "~3 Tea 600 (~Milk 0); 3 Tea 600; 2 Tea 600 (Milk 0)"
 }
 
+test "an unmatched quantity line doesn't hide the extras that are listed below a void" {
+  burgers = "2 x Burger 8.00|+ No onion|+ No salt|2 x Burger 8.00"
+  listed = each("3 @ 2.00|+ No onion|+ No salt", "+ No onion|3 @ 2.00|+ No salt")
+  role = each(quantity_after, quantity_before)
+  sale = read_demo("{burgers}|VOID 2 x Burger -8.00|{listed}|TOTAL 8.00", role)
+  expect counted(sale) == "~2 Burger 800 (~No onion 0, ~No salt 0); 2 Burger 800"
+  expect problems_of(sale) == [:unmatched_quantity]
+}
+
 test "a name doesn't carry on past a quantity line" {
   sale = read_demo("Tea 6.00|3 @ 2.00|  latte|TOTAL 6.00", quantity_after)
   expect problems_of(sale) == [:unread_line] and counted(sale) == "3 Tea @200 600"
