@@ -1,8 +1,8 @@
 # Receipts Back Into Sales
 
 A TCP server that reads the text a cash register sends to its printer, and returns itemized sales.
-It finds where receipts begin and end, joins wrapped names, ties extras, discounts and voids to
-their items, and sets reprints and practice receipts apart.
+It finds where receipts begin and end, joins wrapped names, ties quantities, extras, discounts and
+voids to their items, and sets reprints and practice receipts apart.
 
     stet build
     tmp/main --listen 127.0.0.1:9000 &
@@ -51,11 +51,14 @@ as it goes. After `{"type":"error","message":"…"}` the connection closes.
 
 An item's `cents` are for its whole line, without its extras and discounts. What's voided counts for
 nothing, and nor do a voided item's extras and discounts. The outer `discounts` are on the whole sale.
+An item has `unit_cents` only if a unit price was printed for it, and its `quantity` is 1 if none was.
+Each keeps its printed sign, so a return can have a positive quantity and negative `cents`.
 
 A receipt with `problems` also has its printed `lines`. Each problem has a `kind`, and the `line` at
 fault if there is one. The kinds are `no_begin`, `cut_short`, `no_total`, `total_mismatch`,
 `conflict` (two different totals or numbers), `unread_line`, `unmatched_extra`,
-`unmatched_discount`, `unmatched_void`, `too_long` and `unclear_mark`.
+`unmatched_discount`, `unmatched_void`, `unmatched_quantity`, `price_mismatch`, `too_long` and
+`unclear_mark`.
 
 `unclear_mark` means that the paper doesn't show whether a mark was for this receipt or its neighbor.
 So a sale that jams and is reprinted goes to review twice, and should be counted once. A receipt
@@ -76,11 +79,13 @@ Most members are lists of patterns, as in [demo/layout.json](demo/layout.json). 
 | `total` | has the total. Nothing below it is an item or a tax | **amount** |
 | `tax` | has a tax that's added to the prices. If they include it, `ignore` the line | **amount**, name |
 | `subtotal` | makes the discounts below it apply to the whole sale, unless they name an item | amount |
-| `void` | cancels the latest item that agrees with its fields. With only an amount, it prefers a later extra | name, quantity, amount |
+| `void` | cancels the latest item that agrees with its fields. With only an amount, it prefers a later extra | name, quantity, unit_price, amount |
 | `sale_discount` | is a discount on the whole sale | **amount**, name |
 | `discount` | is a discount on the item that it names, or else on the one above | **amount**, name, item |
 | `extra` | adds to the item above | **name**, amount |
-| `item` | is an item | **name**, **amount**, quantity |
+| `quantity_after` | gives its fields to the item or void just above | **quantity**, unit_price |
+| `quantity_before` | gives its fields to the item or void just below | **quantity**, unit_price |
+| `item` | is an item | **name**, **amount**, quantity, unit_price |
 | `wrap_after` | continues the name or the `{item}` above, whichever came last | **name** |
 | `wrap_before` | is the start of the next line, and is joined to it. This needs `header_end` | |
 
@@ -89,6 +94,7 @@ and a field of text takes as little as it can. Spaces, even at the start, match 
 and the paper is blank past the end of a line, so `REPRINT {*}` matches `REPRINT`.
 An amount has two decimal places, and may look like `1,234.50`, `-1.50`, `1.50-` or `(1.50)`.
 A quantity may have a minus just in front, as in the return `-1 x Bun -1.50`.
+A `{unit_price}` is written like an amount, and needs a `{quantity}` in the same pattern.
 
 | Setting | |
 |-|-|
@@ -115,6 +121,50 @@ report too, or a report can set the next sale apart.
 **No line of a banner should match `end`,** since after a jam it ends the jammed receipt. If that has
 no total, both it and the next receipt on the same paper go to review.
 
+## Quantities
+**If a quantity has a line of its own,** add one of these to the demo's layout. Each reads its lines
+as 3 coffees for 600 cents, with a `unit_cents` of 200.
+
+    "quantity_after": ["{quantity} @ {unit_price}"]           Coffee                 6.00
+                                                                3 @ 2.00
+
+    "quantity_before": ["{quantity} @ {unit_price}"]            3 @ 2.00
+                                                              Coffee                 6.00
+
+Only a wrapped name, or blank or ignored lines, may come between the two. A quantity line changes
+nothing, and is `unmatched_quantity`, if it has no such item or void, or that has already taken a
+quantity line, or has another quantity or unit price, signs aside.
+
+**A weight is a quantity,** with its unit in the pattern:
+
+    "quantity_after": ["{quantity} kg @ {unit_price}/kg"]     Bananas                1.49
+                                                                0.748 kg @ 1.99/kg
+
+If the amount is on the weight's line, that line is the item, and the name is wrapped above it:
+
+    "header_end": ["Receipt {*}"],                            Salad bar
+    "wrap_before": ["{*}"],                                     0.62 lb @ 8.99/lb    5.57
+    "item": [
+      "{name} {quantity} lb @ {unit_price}/lb {amount}",
+      "{name} {amount}"
+    ]
+
+**A unit price is checked.** Times the quantity, it has to be less than a cent from the line's amount,
+signs aside, so the salad may be 5.57 or 5.58. Otherwise the item or void has `price_mismatch`, and is
+still used as printed. A void doesn't match an item that has another unit price, signs aside.
+
+**A void can cancel part of a line,** if it has a name and an amount, and matches no whole item, extra
+or discount. The part is the void's quantity, or else 1. It comes off the latest item with that name
+that has more than the part and isn't a return, if the part's share of that item's own amount is less
+than a cent from the void's, and what's left is still worth its discounts. The item keeps its extras
+and discounts, and the part is listed as a voided item where the void was printed. So
+
+    3 x Coffee               6.00
+    Bun                      1.50
+    VOID Coffee             -2.00
+
+comes back as 2 coffees for 400 cents, the bun, and 1 voided coffee for 200.
+
 ## Limits
 **A sale can be good though it's misread, or isn't new.**
 - A reprint can be good after a jam, if a line of its banner matches `end`. That takes a jam below
@@ -127,7 +177,14 @@ no total, both it and the next receipt on the same paper go to review.
   fits an `extra` pattern that has no amount.
 - Of several lines that match a void, the wrong one may be canceled if the paper doesn't tell them
   apart, or only does so by the discounts below the void. If they come to the same, the sale is good.
-  A void for part of a line can likewise cancel another line that matches it.
+  A void for part of a line can likewise cancel another line that matches it whole, or come off the
+  wrong one of several.
+- A quantity line that fits neither quantity role may be ignored, skipped above the first item, or
+  taken for a wrapped name. Its item then counts as one. That includes a unit price with three
+  places, as for fuel, which can only be passed over with `{*}`.
+- If the layout has `quantity_after` for `quantity_before`, or the reverse, a quantity can go to the
+  wrong item. Only a unit price checks it, and not if the two items have the same amount.
+- A quantity has no unit in the reply, so pounds and pieces look alike.
 - A tip, a service charge, cash rounding or a tax that has no pattern is an item, if it fits an item's.
 - Thousands can be dropped without `space_thousands`, as above.
 
@@ -137,6 +194,14 @@ no total, both it and the next receipt on the same paper go to review.
 - A receipt gets no reply if neither its first line nor its total can be read.
 - A report with neither a `begin` line nor a total is taken for the next sale's banner, as is a mark
   below an `end` line. That sale is set apart, with no problem to show it.
+
+**A sale can go to review though the register was right.**
+- An extra or a discount comes between an item and its quantity line, or the name wraps past that line.
+- A line's amount isn't its quantity times its unit price, as when an offer is already taken off.
+- A void is for part of a return, spans two lines, or is for several units and gives no quantity. Or it's
+  for part of a line, and has no name or no amount.
+- The register takes a share of a line's extras or discounts off with a part, or lists them below it.
+  They're never divided.
 
 ## What's proved
 The proofs start from lines that have been matched to the layout's patterns, and stop at the receipt
@@ -161,22 +226,33 @@ that's handed over to be written as JSON.
   unless the layout has `ends_at_next`.
 - A line of up to 512 bytes that matches no mark's pattern doesn't mark anything.
 
+**Quantities and unit prices**
+- A quantity line goes to the item or void that was found to be next to it, exactly when that has
+  taken no other and agrees with it, signs aside. That one only gains the fields that it lacks.
+  Otherwise the line is left over, and no item or void changes.
+- A good sale has no quantity line left over. Wherever one of its items or voids was read with a unit
+  price and an amount, its quantity times that price is less than a cent from the amount, signs aside.
+
 **Voids, extras and discounts**
-- A void cancels one item, or one extra or discount, or else changes nothing. What it cancels is
-  already in the sale, isn't yet voided, and agrees with the void's name and amount, and for an item,
-  its quantity, whatever their signs. Nothing else in the sale changes.
+- A void cancels one item, part of one, or one extra or discount, or else changes nothing. What it
+  cancels is already in the sale, isn't yet voided, and agrees with the void's name and amount, and for
+  an item, its quantity and unit price, whatever their signs. Nothing else in the sale changes.
+- A void cancels a part only if nothing whole matches it, and then from the latest item that meets the
+  rule under Quantities. That item loses just the void's quantity and amount, and is never left empty
+  or negative. What's left of a line and its voided parts always add up to the quantity and amount
+  that it entered the sale with.
 - If an item matches, one is canceled, unless the void repeats an extra or a discount of the item
   that was just voided, or has only an amount and cancels an extra that came after such an item. No
   other voided item's extras or discounts are touched. A void only goes unused if nothing in the sale
-  matches it.
+  matches it, whole or in part.
 - A void never cancels an item's discount if it matches one of that item's extras.
 - A void with only an amount never cancels an item above a matching extra that's still in the sale,
   unless that item's extras were found listed below the void.
 - An extra goes to the item above it. An item's discount goes to one item that it names, or else to
   the one above it, and that item isn't voided and is worth at least the discount. If there's no such
   item, nothing changes. Under a void, either may instead cancel one of that item's own.
-- A good sale has as many items, extras, discounts and voids as were read from its lines. So if one
-  found no item, the sale isn't good, even if it adds up.
+- A good sale has as many items, extras, discounts and voids as were read from its lines, where a
+  voided part counts as a void. So if one found no item, the sale isn't good, even if it adds up.
 
 **Nothing is dropped**
 - A receipt that has begun, and other text that was found to have a total or be too long, is answered
@@ -191,7 +267,8 @@ on time or memory ends that box's connection, without an answer for its open rec
 ## What's only tested
 - Reading bytes, printer commands, patterns and amounts, and so which role each line has.
 - Counting a receipt's lines and bytes against its limits.
-- Joining and comparing names, and carrying a line's name, quantity and amount into the sale.
+- Joining and comparing names, and carrying a line's name, quantity, unit price and amount into the sale.
+- Whether a quantity line is next to an item or a void, or something has come between them.
 - Whether a discount is on an item or on the whole sale, and which is chosen of several that match.
 - Finding the extras that are listed below a void.
 - Which marks are a receipt's own, how a doubt is handed down through several jams, and finding a
@@ -199,10 +276,11 @@ on time or memory ends that box's connection, without an answer for its open rec
 - The JSON of the replies, and that neither another box nor the network's splits can change them.
 
 A model of a register prints generated sales, which have to come back as they were rung up. It has
-coupons, voids that list their extras, names that wrap or are cut at a column, each way to end a
-receipt, jams, and marks on any line that its layout allows. It leaves out two cases that the server
-can misread: a void at the own price of two orders that no listed extras tell
-apart, and a coupon just below the void of an item that had the same one. A script tries the built
-server with 100 boxes and the largest receipts, and fills it until a quiet box gives up its place.
+coupons, quantity lines above or below, voids of one unit, voids that list their extras, names that
+wrap or are cut at a column, each way to end a receipt, jams, and marks on any line that its layout
+allows. It leaves out three cases that the server can misread: a void at the own price of two orders
+that no listed extras tell apart, a void of one unit when the sale has a single of the same product,
+and a coupon just below the void of an item that had the same one. A script tries the built server
+with 100 boxes and the largest receipts, and fills it until a quiet box gives up its place.
 
 No real register's text has been tried.

@@ -148,6 +148,12 @@ test "a quantity line goes to the item below it, past blank and ignored lines" {
   expect sold(read_demo(body, quantity_before)) == "3 Coffee @200 600; 1 Tea 200; 2 Bun @150 300"
 }
 
+test "a weight can have a quantity line, and a price with three places can be passed over" {
+  changes = `"quantity_after": ["{quantity} kg @ {unit_price}/kg", "{quantity} l @ {*}"]`
+  body = "Bananas 1.49|  0.748 kg @ 1.99/kg|Diesel 17.59|  10 l @ 1.759|TOTAL 19.08"
+  expect sold(read_demo(body, changes)) == "0.748 Bananas @199 149; 10 Diesel 1759"
+}
+
 test "a name or a quantity line can start on the line above" {
   quantity = each("2 @ 4.00", "2 @|4.00")
   (body, role) = each(
