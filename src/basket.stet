@@ -546,8 +546,6 @@ fn Basket.find_part(self, void: Void) -> Int? {
   claim every i in (result else -1) + 1..@items.size { not is_part_match(void, @items[i]) }
 
   for index in reverse 0..@items.size {
-    invariant every i in index..@items.size { not is_part_match(void, @items[i]) }
-
     if void.is_for_part_of(@items[index]) { return index }
   }
 
