@@ -40,11 +40,10 @@ None.
 - A discount always takes money off, and a void's amount and quantity match with either sign. An item
   or a tax keeps its signs, so a refund can be good.
 - A header line, a mark, a skipped line or another quantity line, even an unmatched one, keeps a
-  quantity line from its item. A line that fits both quantity roles is only ever `quantity_after`.
+  quantity line from its item. An unmatched one doesn't end the extras that are listed below a void.
 - A quantity line doesn't count as a first item. Like any other line, it's skipped above `header_end`
   and below the total. A name doesn't wrap past it.
-- A void only cancels part of a line if it matches no whole item, extra or discount. Its unit price
-  has to agree with the item's then too, but the part only shows the item's.
+- A voided part shows its item's unit price, and never the void's.
 - An item with no discount left can lose a part even if its negative extras then outweigh it.
 - A voided part has no extras or discounts to repeat. So below it, a discount that names the item is
   a new one, and a void of an extra or a discount cancels one that's still in the sale.

@@ -154,10 +154,15 @@ signs aside, so the salad may be 5.57 or 5.58. Otherwise the item or void has `p
 still used as printed. A void doesn't match an item that has another unit price, signs aside.
 
 **A void can cancel part of a line,** if it has a name and an amount, and matches no whole item, extra
-or discount. The part is the void's quantity, or else 1. It comes off the latest item with that name
-that has more than the part and isn't a return, if the part's share of that item's own amount is less
-than a cent from the void's, and what's left is still worth its discounts. The item keeps its extras
-and discounts, and the part is listed as a voided item where the void was printed. So
+or discount. The part is the void's quantity, or else 1. It comes off the latest item for which all of
+this holds:
+- It has that name, and neither its quantity nor its amount is negative.
+- Its quantity is more than the part, which isn't zero.
+- The part's share of its own amount is less than a cent from the void's amount.
+- What's left, with its extras, is still worth any discounts that it has.
+
+The item keeps its extras and discounts, and the part is listed as a voided item where the void was
+printed. So
 
     3 x Coffee               6.00
     Bun                      1.50
