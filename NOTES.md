@@ -1,7 +1,12 @@
 # Notes
 
 ## Open questions
-None.
+- Should a sale be good if its first total includes a tip, as in `Tea 2.00|Tip 0.50|TOTAL 2.50`? The
+  ticket on tips says that this alone shouldn't send it to review. But a tip isn't an item, a discount
+  or a tax, so SPEC.md and rule 1 say that it can't be good. The rule is kept, and the sale is `review`
+  with `total_mismatch`. Making it good means changing that rule.
+- May a later total include a tip from above the first, as in `Tea 2.00|Tip 0.50|TOTAL 2.00|TOTAL 2.50`?
+  That ticket's exact rule only allows the tips between the two totals, so this is still a `conflict`.
 
 ## Rules that must always hold
 1. A sale is marked good only when its items, discounts and tax equal the printed total to the cent.
@@ -14,6 +19,9 @@ None.
 6. What comes back depends only on what my own box sent, however the network split it up.
 7. In a good sale, each quantity line went to exactly one item or void, and each unit price agrees
    with its line as printed.
+8. Each tip that's read is counted once, on its own receipt. It's never an item or in `computed_cents`,
+   and no extra, discount or void applies to it.
+9. The `tip` role changes no reply for a layout that doesn't have it.
 
 ## Other rules
 - An unmarked copy is a new sale, even with the same number, since registers reuse their numbers.
@@ -59,8 +67,14 @@ None.
   or discounts, is part of that void, until the next item or subtotal. Any other extra there is
   unmatched. So is any other unnamed discount, unless a subtotal has put it on the whole sale.
 - A line that fits an `extra` pattern with no amount is a whole extra, even with `wrap_before`.
-- A tip, a service charge or cash rounding is an item if it fits an item's pattern above the total.
-  Otherwise the sale goes to review.
+- A service charge, cash rounding or a tip that fits no `tip` pattern is an item if it fits an item's
+  pattern above the total. Otherwise the sale goes to review.
+- Like a tax, a tip is skipped above `header_end`, doesn't count as a first item, and doesn't keep an
+  extra, a discount or a void from the item above it.
+- A tip outside any receipt is dropped with the text around it, or else is in that text's `no_begin`
+  reply. It never goes to the receipt above or below.
+- `wrap_before` joins no lines below the total, so a tip there has to fit its pattern on one line.
+- A later total is a `conflict` unless it's the first total, or that plus all the tips between the two.
 - A discount that's worth more than its item is unmatched. One that names an item goes to the latest
   that doesn't have the same discount yet, or else to the latest.
 - A discount or a tax whose pattern has no name is named by the rest of its line, with what wraps.
