@@ -64,6 +64,7 @@ pub fn read_demo(body: Str, changes: Str = "") -> Receipt {
 
 pub const quantity_after = `"quantity_after": ["{quantity} @ {unit_price}"]`
 pub const quantity_before = `"quantity_before": ["{quantity} @ {unit_price}"]`
+pub const tip = `"tip": ["Tip {amount}"]`
 
 pub fn problems_of(receipt: Receipt) -> List<ProblemKind> {
   receipt.problems.map(problem => problem.kind)

@@ -27,7 +27,7 @@ pub fn Joiner.complete(edit self, layout: Layout, line: Str) -> Text {
 }
 
 fn role_of(layout: Layout, line: Str) -> Role? {
-  roles = [Role.ignore, Role.total, Role.tax] + Kind.all.map(kind => kind.role)
+  roles = [Role.ignore, Role.total, Role.tip, Role.tax] + Kind.all.map(kind => kind.role)
   roles.first_where(role => layout.matches(role, line))
 }
 

@@ -1,5 +1,5 @@
 import ./cafe {
-  counted, outline, problems_of, quantity_after, quantity_before, read_demo, read_one, sold,
+  counted, outline, problems_of, quantity_after, quantity_before, read_demo, read_one, sold, tip,
 }
 import ./receipt { Problem }
 
@@ -107,13 +107,15 @@ const every_kind: List<(Str, Str, Bool)> = [
   ("VOID Coupon Oat milk latte", "1.00", true),
   ("Points earned today", "9.00", false),
   ("Subtotal of items", "7.00", false),
+  ("Tip for the staff", "1.25", false),
   ("Tax of the city", "0.50", false),
   ("TOTAL to pay", "7.50", false),
 ]
 
 const every_role = `"extra": ["+ {name} {amount}"], "ignore": ["Points {*} 9.00"],`
   + `"discount": ["Coupon {item} {amount}", "{item}: {name} {amount}"],`
-  + `"subtotal": ["Subtotal {*} {amount}"], "total": ["TOTAL {*} {amount}"]`
+  + `"subtotal": ["Subtotal {*} {amount}"], "total": ["TOTAL {*} {amount}"],`
+  + `"tip": ["Tip {*} {amount}"]`
 
 test "a receipt is read the same, whichever line wraps and after whichever word" {
   var lines = every_kind.map(((text, amount, _)) => "{text} {amount}")
@@ -305,4 +307,29 @@ test "each quantity line goes to one neighbor or is reported, in any order of li
   sale = read_one("{body}|TOTAL {6 * quantities.size}.00", both_roles)
   expect sale.items.map(item => item.quantity.units) == quantities.map(quantity => quantity * 1000)
   expect sale.problems == left.map(line => Problem { kind: :unmatched_quantity, line })
+}
+
+// ## Tips
+
+test "a tip ends a wrapped name" {
+  below = read_one("Tea 2.00|Tip 0.50|  latte|TOTAL 2.00", "{after}, {tip}")
+  expect problems_of(below) == [:unread_line] and outline(below) == "Tea 200"
+
+  above = read_one("===|Large oat|Tip 0.50|Tea 2.00|TOTAL 2.00", "{before}, {tip}")
+  expect above.problems == [Problem { kind: :unread_line, line: "Large oat" }]
+  expect outline(above) == "Tea 200" and above.tip_cents == 50
+}
+
+test "a tip can start above its amount, but not below the total" {
+  sale = read_one("===|Tea 2.00|Tip|0.50|TOTAL 2.00|Tip|0.25", "{before}, {tip}")
+  expect sold(sale) == "1 Tea 200" and sale.tip_cents == 50
+}
+
+test "a tip keeps a quantity line from its item" {
+  (lines, role) = each(
+    ("Tea 6.00|Tip 0.50|3 @ 2.00", quantity_after),
+    ("3 @ 2.00|Tip 0.50|Tea 6.00", quantity_before),
+  )
+  sale = read_demo("{lines}|TOTAL 6.00", "{role}, {tip}")
+  expect problems_of(sale) == [:unmatched_quantity] and counted(sale) == "1 Tea 600"
 }

@@ -29,6 +29,7 @@ pub table Role    | is_required: Bool | needs: [Field]   | allows: [Field] {
   wrap_before     | false             | []               | []
   wrap_after      | false             | [:name]          | []
   subtotal        | false             | []               | [:amount]
+  tip             | false             | [:amount]        | []
   tax             | false             | [:amount]        | [:name]
   total           | true              | [:amount]        | []
 }

@@ -47,3 +47,9 @@ test "a quantity line needs a quantity, and has no amount" {
   expect refusal("\"{role}\":" + `["@ {unit_price}"]`) == "\"{role}[0]\": " + `needs {quantity}`
   expect refusal("\"{role}\":" + `["{quantity} {amount}"]`).ends_with(`can't have {amount}`)
 }
+
+test "a tip needs an amount, and has no other field" {
+  expect refusal(`"tip":["Tip {*} {amount}"]`) == "accepted"
+  expect refusal(`"tip":["Tip"]`) == `"tip[0]": needs {amount}`
+  expect refusal(`"tip":["Tip {name} {amount}"]`) == `"tip[0]": can't have {name}`
+}

@@ -73,6 +73,20 @@ test "a voided part is written as any other voided item is" with scenarios {
   })
 }
 
+test "a reply has the sum of its tips, if it has a tip line" with scenarios {
+  with_server(() => {
+    connect("box", cafe.tip)
+    for (line, member) in [
+      ("Tip 0.50", `"tip_cents":50,`),
+      ("Tip 0.00", `"tip_cents":0,`),
+      ("", ""),
+    ] {
+      expect send("box", "CORNER CAFE\nTea 2.00\nTOTAL 2.00\n{line}\nThank you\n")
+        .ends_with(`"total_cents":200,"computed_cents":200,` + member + `"problems":[]}` + "\n")
+    }
+  })
+}
+
 test "boxes that print at once each get their own sale" with scenarios {
   with_server(() => {
     for i in 0..3 { connect("box-{i}", "\"begin\":[\"SHOP {i}\"]") }

@@ -37,6 +37,7 @@ pub data Draft {
   time: Text? = none,
   basket: Basket = Basket.new(),
   taxes: List<Tax> = [],
+  tips: List<Cents> = [],
   total_cents: Cents? = none,
   problems: List<Problem> = [],
   lines: List<Text> = [],
@@ -51,6 +52,7 @@ pub type Receipt {
   pub readonly taxes: List<Tax>,
   pub readonly total_cents: Cents?,
   pub readonly computed_cents: Int,
+  pub readonly tip_cents: Int?,  // The staff's money, which is no part of the sale.
   pub readonly problems: List<Problem>,
   pub readonly lines: List<Text>?,  // The printed text, if there are problems.
 }
@@ -110,6 +112,7 @@ pub fn judge(draft: Draft) -> Receipt {
     taxes: draft.taxes,
     total_cents: draft.total_cents,
     computed_cents,
+    tip_cents: if draft.tips.is_empty() { none } else { draft.tips.sum(cents => Int(cents)) },
     problems,
     lines: if problems.is_empty() { none } else { draft.lines },
   }

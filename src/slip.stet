@@ -123,9 +123,11 @@ fn Slip.read_body(edit self, layout: Layout, printed: Str) {
   line = @joiner.complete(layout, printed)
   if line != printed and layout.matches(:ignore, line) { return }
   if layout.find(:total, line) is some(found) { return @read_total(found.amount(), line) }
+  if @section is :header and layout.has(:header_end) { return }
+  if layout.find(:tip, line) is some(found) { return @read_tip(found.amount()) }
 
   // Payments and tax summaries come after the total, and look like items and taxes.
-  if @section is :footer or (@section is :header and layout.has(:header_end)) { return }
+  if @section is :footer { return }
   if layout.find(:tax, line) is some(found) {
     @joiner.interrupt()
     @draft.taxes.push(Tax { name: found.name_or_label(), cents: found.amount() })
@@ -176,6 +178,11 @@ fn Slip.read_total(edit self, cents: Cents, line: Str) {
   first = @draft.total_cents else cents
   @draft.total_cents = first
   if cents != first { @report(:conflict, line) }
+}
+
+fn Slip.read_tip(edit self, cents: Cents) {
+  @joiner.interrupt()
+  @draft.tips.push(cents)
 }
 
 fn Slip.report(edit self, kind: ProblemKind, line: Str) {
