@@ -16,7 +16,7 @@ pub type ProblemKind =
   | no_total
   | total_mismatch
   | price_mismatch  // A line's amount isn't its quantity times its unit price.
-  | conflict        // It has two different totals or numbers.
+  | conflict        // It has two different numbers, or totals that tips don't explain.
   | unread_line     // A line among the items fits no pattern.
   | unmatched_extra
   | unmatched_discount

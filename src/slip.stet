@@ -18,6 +18,7 @@ pub type Slip {
   section: Section = :header,
   draft: Draft = Draft {},
   joiner: Joiner = Joiner.new(),
+  later_tip_cents: Int = 0,  // The sum of the tips below its first total.
   has_item: Bool = false,  // Whether it has an item between its first line and its last.
   pub readonly own_marks: Marks = Marks {},  // Those above its first item, once it has one.
   // The marks that may be a banner above the next receipt, if that one interrupts this slip.
@@ -171,18 +172,20 @@ fn Slip.read_heading(edit self, layout: Layout, line: Str) -> Bool {
   true
 }
 
-// A card slip often repeats the total, but a different one may be from another receipt.
+// A card slip often repeats the total, or adds its tips to it. Any other total may be from another
+// receipt.
 fn Slip.read_total(edit self, cents: Cents, line: Str) {
   @section = :footer
   @joiner.interrupt()
   first = @draft.total_cents else cents
   @draft.total_cents = first
-  if cents != first { @report(:conflict, line) }
+  if cents != first and cents != first + @later_tip_cents { @report(:conflict, line) }
 }
 
 fn Slip.read_tip(edit self, cents: Cents) {
   @joiner.interrupt()
   @draft.tips.push(cents)
+  if @has_total() { @later_tip_cents += cents }
 }
 
 fn Slip.report(edit self, kind: ProblemKind, line: Str) {

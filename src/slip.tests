@@ -188,6 +188,41 @@ test "a sale isn't good if it takes a tip to reach the first total" {
   expect sale.total_cents == 250 and sale.computed_cents == 200 and sale.tip_cents == 50
 }
 
+test "a later total can be the first, with or without the tip between them" {
+  sale = read_demo("Tea 2.00|TOTAL 2.00|Tip 0.50|TOTAL {each("2.50", "2.00")}", tip)
+  expect sale.status == :good and sale.total_cents == 200 and sale.tip_cents == 50
+}
+
+test "a later total that's a cent from that is a conflict" {
+  line = each("TOTAL 2.51", "TOTAL 2.49")
+  sale = read_demo("Tea 2.00|TOTAL 2.00|Tip 0.50|{line}", tip)
+  expect sale.status == :review and sale.problems == [Problem { kind: :conflict, line }]
+}
+
+test "each later total is held against the first, and all the tips since" {
+  above = "Tea 2.00|TOTAL 2.00|Tip 1.00|TOTAL 3.00|Tip -0.25"
+  sale = read_demo("{above}|TOTAL 2.75", tip)
+  expect sale.status == :good and sale.total_cents == 200 and sale.tip_cents == 75
+  expect problems_of(read_demo("{above}|TOTAL {each("3.00", "1.75")}", tip)) == [:conflict]
+}
+
+test "a later total can't include a tip that's printed below it" {
+  sale = read_demo("Tea 2.00|TOTAL 2.00|TOTAL 2.50|Tip 0.50", tip)
+  expect sale.status == :review and problems_of(sale) == [:conflict] and sale.tip_cents == 50
+}
+
+test "a later total can't include a tip that's printed above the first" {
+  above = "Tea 2.00|Tip 0.50|TOTAL 2.00|Tip 0.25"
+  expect read_demo("{above}|TOTAL 2.25", tip).status == :good
+  expect problems_of(read_demo("{above}|TOTAL {each("2.50", "2.75")}", tip)) == [:conflict]
+}
+
+test "a later total can't include another receipt's tip" {
+  top = "CORNER CAFE|Tea 2.00|TOTAL 2.00"
+  expect read_all("{top}|Tip 0.50|Thank you|{top}|TOTAL 2.50|Thank you", tip).map(problems_of)
+    == [[], [:conflict]]
+}
+
 test "a tip is tried before a tax, and after a total or what's ignored" {
   changes =
     `"tip": ["{*}tip {amount}"], "ignore": ["Suggested {*}"], "total": ["TOTAL{*} {amount}"]`
