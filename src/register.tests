@@ -26,13 +26,24 @@ type Key =
   | coupon(u8)
   | subtotal
   | subtotal_with_promo
+  | tip(i8)
 
 type Wrapping = after | before
 type QuantityPlace = in_line | above | below
 type Width = Int where 6 <= it <= 24
 
+// What a card slip prints below the total.
+type CardLine = tip(i8) | same_total | total_with_tips
+
 // The numbers choose where on the paper the mark is printed, and where the paper jams.
-data Visit { keys: List<Key>, tax: u8, is_cent_out: Bool, mark_at: u8?, jam_at: u8? }
+data Visit {
+  keys: List<Key>,
+  tax: u8,
+  is_cent_out: Bool,
+  card_slip: List<CardLine>,
+  mark_at: u8?,
+  jam_at: u8?,
+}
 
 table Mark | line: Str       | status: Status {
   reprint  | "** REPRINT **" | :reprint
@@ -74,6 +85,7 @@ data Sale {
   orders: List<Rung> = [],
   promos: Int = 0,            // These are on the whole sale.
   just_voided: Rung? = none,  // Since the last item or subtotal.
+  tips: List<Int> = [],
 }
 
 fn Sale.net(self) -> Int {
@@ -92,6 +104,7 @@ data Style {
   cuts_words: Bool,
   framing: Framing,
   mark: Mark,
+  takes_tips: Bool,
 }
 
 // This leaves room for the longest prefix and a letter.
@@ -106,7 +119,8 @@ fn Style.layout_changes(self) -> Text {
     :below => ", {cafe.quantity_after}"
   }
 
-  `"header_end": ["==="], ` + wrap + column + quantity + ", {@framing.layout_changes}"
+  tip = if @takes_tips { ", {cafe.tip}" } else { "" }
+  `"header_end": ["==="], ` + wrap + column + quantity + tip + ", {@framing.layout_changes}"
 }
 
 // Wraps the words of the name, of which the first stays with the prefix.
@@ -241,6 +255,23 @@ fn Paper.void_one(edit self, edit sale: Sale, product: Product) {
   @print_units("VOID ", product, -1)
 }
 
+fn Paper.add_tip(edit self, edit sale: Sale, cents: Int) {
+  if not @style.takes_tips { return }
+  sale.tips.push(cents)
+  @lines.push("Tip {money(cents)}")
+}
+
+fn Paper.print_card_slip(edit self, edit sale: Sale, card_slip: [CardLine], total: Int) {
+  earlier = sale.tips.size
+  for line in card_slip {
+    match line {
+      :tip(cents) => @add_tip(edit sale, cents)
+      :same_total => @lines.push("TOTAL {money(total)}")
+      :total_with_tips => @lines.push("TOTAL {money(total + sale.tips[earlier..].sum())}")
+    }
+  }
+}
+
 fn Paper.print_visit(edit self, visit: Visit) -> Sale {
   @lines.extend(["CORNER CAFE", "1 High St", "==="])
   var sale = Sale {}
@@ -254,6 +285,7 @@ fn Paper.print_visit(edit self, visit: Visit) -> Sale {
       :coupon(choice) => if sale.choose(choice) is some(rung) {
         @add_coupon(edit sale, rung.order.product)
       }
+      :tip(cents) => @add_tip(edit sale, cents)
       :subtotal | :subtotal_with_promo => {
         @lines.push("Subtotal {money(sale.net())}")
         sale.just_voided = none
@@ -266,7 +298,9 @@ fn Paper.print_visit(edit self, visit: Visit) -> Sale {
   }
 
   total = sale.net() + visit.tax + if visit.is_cent_out { 1 } else { 0 }
-  @lines.extend(["Tax {money(visit.tax)}", "TOTAL {money(total)}", "Cash 500.00", "Thank you"])
+  @lines.extend(["Tax {money(visit.tax)}", "TOTAL {money(total)}"])
+  @print_card_slip(edit sale, visit.card_slip, total)
+  @lines.extend(["Cash 500.00", "Thank you"])
   sale
 }
 
@@ -288,7 +322,8 @@ const cut = "\u{c}"
 fn Style.feed(self, visit: Visit, take lines: List<Text>) -> Text {
   if visit.jam_at is some(choice) {
     // If only the next receipt ends one, a jam below the total loses nothing.
-    most = if @framing is :next_receipt { lines.size - 3 } else { lines.size - 1 }
+    total_at = lines.find_where(line => line.starts_with("TOTAL")) else panic("it has a total")
+    most = if @framing is :next_receipt { total_at } else { lines.size - 1 }
     lines.truncate(most - choice % most)
   }
 
@@ -317,10 +352,12 @@ fn is_joined_to_mark(visits: [Visit], index: Int) -> Bool {
   false
 }
 
-// A quantity line isn't an item. Of the rest, only the lines with amounts have points, and the tax
-// comes after the last item.
+fn is_tip(line: Str) -> Bool { line.starts_with("Tip ") }
+
+// A quantity line or a tip isn't an item. Of the rest, only the lines with amounts have points, and
+// the tax comes after the last item.
 fn is_above_first_item(mark: Mark, feed: Str) -> Bool {
-  rest = feed.split('|').filter(line => not line.contains("@")).join("|")
+  rest = feed.split('|').filter(line => not line.contains("@") and not is_tip(line)).join("|")
   (above, below) = rest.cut_text(mark.line)
   not above.contains(".") and (below else "").cut_text("Tax ").0.contains(".")
 }
@@ -381,6 +418,10 @@ test "a register's sales come back as they were rung up" (visits: List<Visit>, s
 
     expect receipts[i].status == status
     expect problems_of(receipts[i]).has(:cut_short) == is_jammed
+
+    // It has the tips that reached its paper, even if it jammed.
+    tips = sales[i].tips[..feeds[i].split('|').list().count(line => is_tip(line))]
+    expect receipts[i].tip_cents == if tips.is_empty() { none } else { some(tips.sum()) }
     if is_jammed { continue }
 
     // A marked receipt that has lost a quantity says so, and its items aren't those that were rung

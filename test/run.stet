@@ -6,7 +6,7 @@ import settings
 import tasks
 
 const layout = `{"begin":["CAFE"],"end":["Bye"],"item":["{name} {amount}"],`
-  + `"quantity_after":["{quantity} @ {unit_price}"],`
+  + `"quantity_after":["{quantity} @ {unit_price}"],"tip":["Tip {amount}"],`
   + `"void":["VOID {name} {amount}"],"total":["TOTAL {amount}"]}`
   + "\n"
 
@@ -83,6 +83,16 @@ fn try_most_parts(port: net.Port) {
   }
 }
 
+// It has 2,000 lines, and all but four are the largest tip.
+fn try_most_tips(port: net.Port) {
+  tips = "Tip 999999999.99\n".repeat(998)
+  replies = replies_to(port, "CAFE\nTea 2.00\n{tips}TOTAL 2.00\n{tips}Bye\n")
+  sum = "\"tip_cents\":{1_996 * 99_999_999_999},"
+  if replies.size != 1 or not is_good(replies[0], 200) or not replies[0].contains(sum) {
+    panic("the receipt with the most tips wasn't counted")
+  }
+}
+
 // This is more than a connection's memory, so it can't all have been kept.
 fn try_endless_receipt(port: net.Port) {
   replies = replies_to(port, "CAFE\n" + "x".repeat(20 << 20))
@@ -150,6 +160,7 @@ fn main() {
   try_unended_lines(port)
   try_largest_receipt(port)
   try_most_parts(port)
+  try_most_tips(port)
   try_endless_receipt(port)
   stop(server)
 
