@@ -14,6 +14,8 @@ pub type Joiner {
 
 pub fn Joiner.new() -> Joiner { Joiner {} }
 
+pub spec fn Joiner.has_start(self) -> Bool { not @start.is_empty() }
+
 // Returns the line with its start in front, if the lines above have one that fits it.
 pub fn Joiner.complete(edit self, layout: Layout, line: Str) -> Text {
   if @start.is_empty() { return line }

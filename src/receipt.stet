@@ -61,6 +61,13 @@ pub Receipt is Json
 
 pub spec fn Receipt.is_unclear(self) -> Bool { @problems.has(Problem { kind: :unclear_mark }) }
 
+pub spec fn Receipt.shows_tips(self, tips: [Cents]) -> Bool {
+  match @tip_cents {
+    none => tips.is_empty()
+    some(cents) => not tips.is_empty() and cents == tips.sum()
+  }
+}
+
 // The sum is written out here again, so that a slip in the basket's own sums can't change both.
 spec fn amount_due(receipt: Receipt) -> Int {
   receipt.items.sum(item => if item.is_voided { 0 } else { item_due(item) })
@@ -94,6 +101,9 @@ pub fn judge(draft: Draft) -> Receipt {
   claim result.items == draft.basket.items and result.discounts == draft.basket.discounts
   claim result.taxes == draft.taxes and result.total_cents == draft.total_cents
   claim draft.problems.is_prefix_of(result.problems)
+
+  // Each tip is counted once, and none of them as the owner's money.
+  claim result.shows_tips(draft.tips) and result.computed_cents == amount_due(result)
 
   computed_cents = draft.basket.net_cents() + draft.taxes.sum(tax => Int(tax.cents))
   var problems = draft.problems

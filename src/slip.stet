@@ -34,6 +34,7 @@ pub type Slip {
   claim @has_begun or not @own_marks.has_any()
   claim if @has_inner_mark { @draft.marks.has_any() }
   claim @draft.basket.entry_count() == 0  // It's filled when the slip is finished.
+  claim @draft.total_cents is not none or @later_tip_cents == 0
 
 // The doubt is for the next receipt, if the one above left any.
 pub fn Slip.new(doubt: Doubt? = none) -> Slip { Slip { doubt } }
@@ -70,6 +71,27 @@ pub fn Slip.read(edit self, layout: Layout, line: Str) {
       and not layout.matches(:end, line)
       and @own_marks == @marks())
 
+  // It adds at most one tip. If it's a whole line, that's its own amount, exactly when it's a tip.
+  claim gains_one_at_most((old self).tips(), @tips())
+  claim if not layout.has(:tip) { @tips() == (old self).tips() }
+  claim if not (old @joiner).has_start() {
+    @tips() == (old self).tips() + if @is_full { [] } else { (old self).tips_in(layout, line) }
+  }
+
+  // A tip is nothing else besides, and is no entry that an extra, a discount or a void could go to.
+  claim if @tips() != (old self).tips() {
+    @joiner.entries == old @joiner.entries
+      and @draft == Draft { ..old @draft, tips: @draft.tips, lines: @draft.lines }
+  }
+
+  // The first total stays, and a later one may only add the tips that have come since.
+  claim if (old self).has_total() {
+    @draft.total_cents == old @draft.total_cents
+      and @later_tip_cents == old @later_tip_cents + @tips().sum() - (old self).tips().sum()
+  } else {
+    @later_tip_cents == 0
+  }
+
   marks = Marks.in_line(layout, line)
   @add_marks(marks)
   @keep(line)
@@ -94,6 +116,23 @@ pub fn Slip.read_piece(edit self, layout: Layout, piece: Str) {
 }
 
 pub fn Slip.marks(self) -> Marks { @draft.marks }
+
+pub spec fn Slip.tips(self) -> [Cents] { @draft.tips }
+
+pub spec fn gains_one_at_most(before: [Cents], after: [Cents]) -> Bool {
+  before.is_prefix_of(after) and after.size <= before.size + 1
+}
+
+// A line is a tip if it fits that role and none that's tried first, unless it's in the header.
+spec fn Slip.tips_in(self, layout: Layout, line: Str) -> [Cents] {
+  cents = layout.find(:tip, line)?.cents else return []
+  is_taken = Marks.in_line(layout, line).has_any()
+    or layout.matches(:header, line)
+    or layout.matches(:ignore, line)
+    or layout.matches(:total, line)
+    or (@section is :header and layout.has(:header_end))
+  if is_taken { [] } else { [cents] }
+}
 
 fn Slip.add_marks(edit self, marks: Marks) {
   @draft.marks.add(marks)
@@ -175,6 +214,12 @@ fn Slip.read_heading(edit self, layout: Layout, line: Str) -> Bool {
 // A card slip often repeats the total, or adds its tips to it. Any other total may be from another
 // receipt.
 fn Slip.read_total(edit self, cents: Cents, line: Str) {
+  claim @draft.problems == match old @draft.total_cents {
+    some(earlier) if cents - earlier != 0 and cents - earlier != old @later_tip_cents =>
+      old @draft.problems + [Problem { kind: :conflict, line }]
+    else => old @draft.problems
+  }
+
   @section = :footer
   @joiner.interrupt()
   first = @draft.total_cents else cents
@@ -233,6 +278,8 @@ pub fn Slip.finish(take self, ending: Ending, next: Banner = Banner {}) -> Recei
 
   // In a good sale, each quantity line was taken, and each unit price agrees with its line.
   claim if result.status is :good { are_counted((old self).joiner.entries) }
+
+  claim result.shows_tips((old self).tips())
 
   // It has the taxes and the total that were read, and nothing was wrong with any of its lines.
   claim result.taxes == (old self).draft.taxes

@@ -1,9 +1,10 @@
 // Finds where receipts begin and end in one printer's lines.
 import ./layout { Layout, Role }
 import ./marks { Banner, Marks }
+import ./numbers { Cents }
 import ./printer { Output }
 import ./receipt { Receipt, adds_up }
-import ./slip { Ending, Slip }
+import ./slip { Ending, Slip, gains_one_at_most }
 
 pub type Splitter { layout: Layout, slip: Slip = Slip.new() }
 
@@ -152,6 +153,23 @@ pub fn Splitter.read(edit self, output: Output) -> Receipt? {
 
   claim if @slip.has_begun { is_begin or ((old @slip).has_begun and result is none) }
 
+  // A receipt is answered with its own tips, which its last line may add to. The next has none yet.
+  spec tips = (old @slip).tips()
+  claim if result is some(ended) {
+    @slip.tips().is_empty()
+      and (ended.shows_tips(tips)
+        or (is_end and @layout.has(:tip) and any last: Cents { ended.shows_tips(tips + [last]) }))
+  }
+
+  // Until then it keeps them. Only text that's no receipt is dropped, and its tips go with it.
+  claim if result is none {
+    if is_begin or output is :cut {
+      @slip.tips().is_empty() and not (old @slip).is_owed_answer()
+    } else {
+      gains_one_at_most(tips, @slip.tips()) and (@layout.has(:tip) or @slip.tips() == tips)
+    }
+  }
+
   match output {
     :line(line) => @read_line(line)
     :cut => @tear_off(if @layout.has(:end) { :cut_short } else { :whole })
@@ -198,6 +216,7 @@ pub fn Splitter.stop(edit self) -> Receipt? {
   claim if (old @slip).is_owed_answer() { result is not none }
   claim if result is some(ended) { ended.status is not :good }
   claim if (old @slip).marks().has_any() { result is some(ended) and not ended.status.is_sale() }
+  claim if result is some(ended) { ended.shows_tips((old @slip).tips()) }
 
   @tear_off(:cut_short)
 }
