@@ -21,7 +21,7 @@
    with its line as printed.
 8. Each tip that's read is counted once, on its own receipt. It's never an item or in `computed_cents`,
    and no extra, discount or void applies to it.
-9. The `tip` role changes no reply for a layout that doesn't have it.
+9. The `tip` role changes no receipt's reply in a layout that doesn't have it.
 
 ## Other rules
 - An unmarked copy is a new sale, even with the same number, since registers reuse their numbers.
@@ -73,8 +73,6 @@
   extra, a discount or a void from the item above it.
 - A tip outside any receipt is dropped with the text around it, or else is in that text's `no_begin`
   reply. It never goes to the receipt above or below.
-- `wrap_before` joins no lines below the total, so a tip there has to fit its pattern on one line.
-- A later total is a `conflict` unless it's the first total, or that plus all the tips between the two.
 - A discount that's worth more than its item is unmatched. One that names an item goes to the latest
   that doesn't have the same discount yet, or else to the latest.
 - A discount or a tax whose pattern has no name is named by the rest of its line, with what wraps.

@@ -2,7 +2,7 @@
 
 A TCP server that reads the text a cash register sends to its printer, and returns itemized sales.
 It finds where receipts begin and end, joins wrapped names, ties quantities, extras, discounts and
-voids to their items, and sets reprints and practice receipts apart.
+voids to their items, and sets tips, reprints and practice receipts apart.
 
     stet build
     tmp/main --listen 127.0.0.1:9000 &
@@ -53,12 +53,13 @@ An item's `cents` are for its whole line, without its extras and discounts. What
 nothing, and nor do a voided item's extras and discounts. The outer `discounts` are on the whole sale.
 An item has `unit_cents` only if a unit price was printed for it, and its `quantity` is 1 if none was.
 Each keeps its printed sign, so a return can have a positive quantity and negative `cents`.
+A reply has `tip_cents` only if the receipt has a tip line.
 
 A receipt with `problems` also has its printed `lines`. Each problem has a `kind`, and the `line` at
 fault if there is one. The kinds are `no_begin`, `cut_short`, `no_total`, `total_mismatch`,
-`conflict` (two different totals or numbers), `unread_line`, `unmatched_extra`,
-`unmatched_discount`, `unmatched_void`, `unmatched_quantity`, `price_mismatch`, `too_long` and
-`unclear_mark`.
+`conflict` (two different numbers, or totals that tips don't explain), `unread_line`,
+`unmatched_extra`, `unmatched_discount`, `unmatched_void`, `unmatched_quantity`, `price_mismatch`,
+`too_long` and `unclear_mark`.
 
 `unclear_mark` means that the paper doesn't show whether a mark was for this receipt or its neighbor.
 So a sale that jams and is reprinted goes to review twice, and should be counted once. A receipt
@@ -77,6 +78,7 @@ Most members are lists of patterns, as in [demo/layout.json](demo/layout.json). 
 | `header_end` | ends the header. Nothing above it is an item | |
 | `ignore` | means nothing | |
 | `total` | has the total. Nothing below it is an item or a tax | **amount** |
+| `tip` | has a tip, above the total or below it | **amount** |
 | `tax` | has a tax that's added to the prices. If they include it, `ignore` the line | **amount**, name |
 | `subtotal` | makes the discounts below it apply to the whole sale, unless they name an item | amount |
 | `void` | cancels the latest item that agrees with its fields. With only an amount, it prefers a later extra | name, quantity, unit_price, amount |
@@ -170,6 +172,26 @@ printed. So
 
 comes back as 2 coffees for 400 cents, the bun, and 1 voided coffee for 200.
 
+## Tips
+Add this to the demo's layout, and the sale is good, with one item. Its `total_cents` and
+`computed_cents` are 200, and its `tip_cents` is 50.
+
+    "tip": ["Tip {amount}"]                                   Tea                    2.00
+                                                              TOTAL                  2.00
+                                                              Tip                    0.50
+                                                              TOTAL                  2.50
+
+`tip_cents` is the sum of the receipt's tip lines, with their printed signs. A tip isn't an item or in
+`computed_cents`, and no extra, discount or void applies to it. Like a tax, it ends a wrapped name and
+keeps a quantity line from its item. A reprint shows its tips too, so don't pay them out again.
+
+**Every line that fits `tip` is counted,** even a suggested tip or one that a card slip repeats. So
+write a pattern that only fits the real one, or `ignore` the others.
+
+**A later total may add the tips.** It's no `conflict` if it equals the first total, or that plus all
+the tips between the two. `total_cents` is always the first, and that one can't include a tip, since a
+good sale's items, discounts and tax have to equal it.
+
 ## Limits
 **A sale can be good though it's misread, or isn't new.**
 - A reprint can be good after a jam, if a line of its banner matches `end`. That takes a jam below
@@ -191,6 +213,8 @@ comes back as 2 coffees for 400 cents, the bun, and 1 voided coffee for 200.
   wrong item. Only a unit price checks it, and not if the two items have the same amount.
 - A quantity has no unit in the reply, so pounds and pieces look alike.
 - A tip, a service charge, cash rounding or a tax that has no pattern is an item, if it fits an item's.
+- A tip isn't checked, unless a later total includes it. One that's printed below the `end` line, or
+  that wraps below the total, is missing from its sale's `tip_cents`.
 - Thousands can be dropped without `space_thousands`, as above.
 
 **A sale can be lost, or set apart.**
@@ -201,6 +225,8 @@ comes back as 2 coffees for 400 cents, the bun, and 1 voided coffee for 200.
   below an `end` line. That sale is set apart, with no problem to show it.
 
 **A sale can go to review though the register was right.**
+- The first total includes a tip, which is a `total_mismatch`. Or a later one includes a tip from above
+  the first, which is a `conflict`.
 - An extra or a discount comes between an item and its quantity line, or the name wraps past that line.
 - A line's amount isn't its quantity times its unit price, as when an offer is already taken off.
 - A void is for part of a return, spans two lines, or is for several units and gives no quantity. Or it's
@@ -217,6 +243,16 @@ that's handed over to be written as JSON.
   total to the cent, it has no mark, and no other problem was found.
 - A good receipt began at a `begin` line, ended in a way that its layout allows, and wasn't found
   to be too long.
+
+**Tips**
+- A receipt's `tip_cents` is the sum of the tips that were read for it, and is missing exactly when there
+  were none. Its `computed_cents` is just its items, extras, discounts and taxes.
+- A line adds at most one tip, and none in a layout without `tip`. A line below the header that doesn't
+  follow the start of a wrapped one adds its own amount, exactly when it fits `tip` and no role that's
+  tried first, and the receipt isn't full. A tip's line adds no item, extra, discount, void or tax.
+- A receipt keeps its tips until it's answered, and the next one starts with none.
+- The first total is kept. A line that was found to be a later total is a `conflict` exactly when it's
+  neither the first, nor that plus the tips between the two.
 
 **Marks**
 - A line that matches a mark's pattern marks the receipt that it begins or is in, or else the next
@@ -273,6 +309,7 @@ on time or memory ends that box's connection, without an answer for its open rec
 - Reading bytes, printer commands, patterns and amounts, and so which role each line has.
 - Counting a receipt's lines and bytes against its limits.
 - Joining and comparing names, and carrying a line's name, quantity, unit price and amount into the sale.
+- The amount of a tip that wraps, and that a tip ends a wrapped name.
 - Whether a quantity line is next to an item or a void, or something has come between them.
 - Whether a discount is on an item or on the whole sale, and which is chosen of several that match.
 - Finding the extras that are listed below a void.
@@ -281,11 +318,12 @@ on time or memory ends that box's connection, without an answer for its open rec
 - The JSON of the replies, and that neither another box nor the network's splits can change them.
 
 A model of a register prints generated sales, which have to come back as they were rung up. It has
-coupons, quantity lines above or below, voids of one unit, voids that list their extras, names that
-wrap or are cut at a column, each way to end a receipt, jams, and marks on any line that its layout
-allows. It leaves out three cases that the server can misread: a void at the own price of two orders
-that no listed extras tell apart, a void of one unit when the sale has a single of the same product,
-and a coupon just below the void of an item that had the same one. A script tries the built server
-with 100 boxes and the largest receipts, and fills it until a quiet box gives up its place.
+coupons, quantity lines above or below, voids of one unit, voids that list their extras, tips, card
+slips, names that wrap or are cut at a column, each way to end a receipt, jams, and marks on any line
+that its layout allows. It leaves out three cases that the server can misread: a void at the own price
+of two orders that no listed extras tell apart, a void of one unit when the sale has a single of the
+same product, and a coupon just below the void of an item that had the same one. A script tries the
+built server with 100 boxes and the largest receipts, and fills it until a quiet box gives up its
+place.
 
 No real register's text has been tried.
