@@ -247,9 +247,11 @@ that's handed over to be written as JSON.
 **Tips**
 - A receipt's `tip_cents` is the sum of the tips that were read for it, and is missing exactly when there
   were none. Its `computed_cents` is just its items, extras, discounts and taxes.
-- A line adds at most one tip, and none in a layout without `tip`. A line below the header that doesn't
-  follow the start of a wrapped one adds its own amount, exactly when it fits `tip` and no role that's
-  tried first, and the receipt isn't full. A tip's line adds no item, extra, discount, void or tax.
+- A line adds at most one tip, and none in a layout without `tip`. A tip's line adds no item, extra,
+  discount, void or tax.
+- Between a receipt's header and its last line, a line adds its own amount as a tip exactly when it fits
+  `tip` and no role that's tried first. This leaves out a line that follows the start of a wrapped one,
+  and what's past the limits on size.
 - A receipt keeps its tips until it's answered, and the next one starts with none.
 - The first total is kept. A line that was found to be a later total is a `conflict` exactly when it's
   neither the first, nor that plus the tips between the two.
@@ -309,7 +311,7 @@ on time or memory ends that box's connection, without an answer for its open rec
 - Reading bytes, printer commands, patterns and amounts, and so which role each line has.
 - Counting a receipt's lines and bytes against its limits.
 - Joining and comparing names, and carrying a line's name, quantity, unit price and amount into the sale.
-- The amount of a tip that wraps, and that a tip ends a wrapped name.
+- Reading a tip that follows the start of a wrapped line, and that a tip ends a wrapped name.
 - Whether a quantity line is next to an item or a void, or something has come between them.
 - Whether a discount is on an item or on the whole sale, and which is chosen of several that match.
 - Finding the extras that are listed below a void.

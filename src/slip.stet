@@ -71,12 +71,9 @@ pub fn Slip.read(edit self, layout: Layout, line: Str) {
       and not layout.matches(:end, line)
       and @own_marks == @marks())
 
-  // It adds at most one tip. If it's a whole line, that's its own amount, exactly when it's a tip.
-  claim gains_one_at_most((old self).tips(), @tips())
+  // It adds at most one tip, which is the one that it has.
+  claim gains_one_at_most((old self).tips(), @tips()) and gains_tip_in(layout, line, old self, self)
   claim if not layout.has(:tip) { @tips() == (old self).tips() }
-  claim if not (old @joiner).has_start() {
-    @tips() == (old self).tips() + if @is_full { [] } else { (old self).tips_in(layout, line) }
-  }
 
   // A tip is nothing else besides, and is no entry that an extra, a discount or a void could go to.
   claim if @tips() != (old self).tips() {
@@ -121,6 +118,12 @@ pub spec fn Slip.tips(self) -> [Cents] { @draft.tips }
 
 pub spec fn gains_one_at_most(before: [Cents], after: [Cents]) -> Bool {
   before.is_prefix_of(after) and after.size <= before.size + 1
+}
+
+// This says nothing of a line that may be the end of a wrapped one.
+pub spec fn gains_tip_in(layout: Layout, line: Str, before: Slip, after: Slip) -> Bool {
+  before.joiner.has_start()
+    or after.tips() == before.tips() + if after.is_full { [] } else { before.tips_in(layout, line) }
 }
 
 // A line is a tip if it fits that role and none that's tried first, unless it's in the header.
@@ -279,6 +282,7 @@ pub fn Slip.finish(take self, ending: Ending, next: Banner = Banner {}) -> Recei
   // In a good sale, each quantity line was taken, and each unit price agrees with its line.
   claim if result.status is :good { are_counted((old self).joiner.entries) }
 
+  // Each of its tips is counted once, whatever its status is.
   claim result.shows_tips((old self).tips())
 
   // It has the taxes and the total that were read, and nothing was wrong with any of its lines.

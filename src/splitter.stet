@@ -4,7 +4,7 @@ import ./marks { Banner, Marks }
 import ./numbers { Cents }
 import ./printer { Output }
 import ./receipt { Receipt, adds_up }
-import ./slip { Ending, Slip, gains_one_at_most }
+import ./slip { Ending, Slip, gains_one_at_most, gains_tip_in }
 
 pub type Splitter { layout: Layout, slip: Slip = Slip.new() }
 
@@ -168,6 +168,11 @@ pub fn Splitter.read(edit self, output: Output) -> Receipt? {
     } else {
       gains_one_at_most(tips, @slip.tips()) and (@layout.has(:tip) or @slip.tips() == tips)
     }
+  }
+
+  // No tip between its first line and its last is passed over.
+  claim if result is none and not is_begin and output is :line(line) and not line.is_blank() {
+    gains_tip_in(@layout, line, old @slip, @slip)
   }
 
   match output {
