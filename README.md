@@ -236,7 +236,11 @@ good sale's items, discounts and tax have to equal it.
 
 ## What's proved
 The proofs start from lines that have been matched to the layout's patterns, and stop at the receipt
-that's handed over to be written as JSON.
+that's handed over to be written as JSON. So they don't show that an amount was read as it was printed.
+
+They also have a gap in the middle. It's only tested that the items, taxes and problems found on each
+line are kept until the receipt ends, and that each line then enters the sale as the item, extra,
+discount or void that it is. The rules below hold for what was kept and entered.
 
 **Totals**
 - A receipt is good exactly when the items, extras, discounts and taxes in its answer equal its
@@ -250,21 +254,21 @@ that's handed over to be written as JSON.
 - A line adds at most one tip, and none in a layout without `tip`. A tip's line adds no item, extra,
   discount, void or tax.
 - Between a receipt's header and its last line, a line adds its own amount as a tip exactly when it fits
-  `tip` and no role that's tried first. This leaves out a line that follows the start of a wrapped one,
-  and what's past the limits on size.
+  `tip` and no role that's tried first, within the limits on size. Finding the header's end is only
+  tested. So is a line below text that `wrap_before` took, where a tip can be missed or made up.
 - A receipt keeps its tips until it's answered, and the next one starts with none.
 - The first total is kept. A line that was found to be a later total is a `conflict` exactly when it's
   neither the first, nor that plus the tips between the two.
 
 **Marks**
 - A line that matches a mark's pattern marks the receipt that it begins or is in, or else the next
-  one to be answered. That receipt is set apart, unless it's interrupted or has no total, and has
-  `unclear_mark`. A receipt with `unclear_mark` is never good.
+  one to be answered. That receipt is set apart, though one that's interrupted or has no total may
+  have `unclear_mark` instead. A receipt with `unclear_mark` is never good.
 - An `other` mark, or one that was found to be the receipt's own, always sets it apart. No mark in a
   receipt sets the next apart.
-- If a receipt has any other reprint or practice mark, and is interrupted or reaches its `end` line
-  with no total, it and the next on the same paper have `unclear_mark`. This leaves out one that has a
-  total in a layout with `ends_at_next`.
+- A reprint or practice mark that wasn't found to be the receipt's own may be the next one's banner.
+  If the receipt is then interrupted, or reaches its `end` line with no total, it and the next on the
+  same paper have `unclear_mark`. With `ends_at_next`, this only holds if it has no total.
 - If a receipt is marked below its first line and is then interrupted, the next one isn't good,
   unless the layout has `ends_at_next`.
 - A line of up to 512 bytes that matches no mark's pattern doesn't mark anything.
@@ -294,12 +298,14 @@ that's handed over to be written as JSON.
 - An extra goes to the item above it. An item's discount goes to one item that it names, or else to
   the one above it, and that item isn't voided and is worth at least the discount. If there's no such
   item, nothing changes. Under a void, either may instead cancel one of that item's own.
-- A good sale has as many items, extras, discounts and voids as were read from its lines, where a
-  voided part counts as a void. So if one found no item, the sale isn't good, even if it adds up.
+- A good sale's items, extras, discounts and voids, counted together, are as many as were kept from its
+  lines, where a voided part counts as a void. So if one is left over, the sale isn't good, even if it
+  adds up.
 
 **Nothing is dropped**
 - A receipt that has begun, and other text that was found to have a total or be too long, is answered
-  by the next cut, the next `begin` line or the end of the text.
+  by the next cut, the next `begin` line or the end of the text. A receipt whose `begin` line can't be
+  read hasn't begun, and may be taken for the rest of the one above it.
 - Each line that's made from the printer's bytes is read, including what's left when the text stops.
   Each receipt that they end is passed on to the box, and so is the open one, unless a reply can't
   be sent.
@@ -311,9 +317,10 @@ on time or memory ends that box's connection, without an answer for its open rec
 - Reading bytes, printer commands, patterns and amounts, and so which role each line has.
 - Counting a receipt's lines and bytes against its limits.
 - Joining and comparing names, and carrying a line's name, quantity, unit price and amount into the sale.
-- Reading a tip that follows the start of a wrapped line, and that a tip ends a wrapped name.
+- That a tip ends a wrapped name.
 - Whether a quantity line is next to an item or a void, or something has come between them.
-- Whether a discount is on an item or on the whole sale, and which is chosen of several that match.
+- Whether a discount is on an item or on the whole sale.
+- Which item a discount or a whole void goes to, if several match.
 - Finding the extras that are listed below a void.
 - Which marks are a receipt's own, how a doubt is handed down through several jams, and finding a
   mark across a break in a long line.
