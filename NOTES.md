@@ -1,15 +1,11 @@
 # Notes
 
 ## Open questions
-- Should a sale be good if its first total includes a tip, as in `Tea 2.00|Tip 0.50|TOTAL 2.50`? The
-  ticket on tips says that this alone shouldn't send it to review. But a tip isn't an item, a discount
-  or a tax, so SPEC.md and rule 1 say that it can't be good. The rule is kept, and the sale is `review`
-  with `total_mismatch`. Making it good means changing that rule.
-- May a later total include a tip from above the first, as in `Tea 2.00|Tip 0.50|TOTAL 2.00|TOTAL 2.50`?
-  That ticket's exact rule only allows the tips between the two totals, so this is still a `conflict`.
+None.
 
 ## Rules that must always hold
 1. A sale is marked good only when its items, discounts and tax equal the printed total to the cent.
+   So a first total that includes a tip is a `total_mismatch`.
 2. A marked reprint never counts as a new sale, and nor does a practice receipt. A receipt with
    `unclear_mark` is never good.
 3. A void cancels all or part of at most one item, which was printed earlier and matches it. What's
@@ -71,6 +67,8 @@
   pattern above the total. Otherwise the sale goes to review.
 - Like a tax, a tip is skipped above `header_end`, doesn't count as a first item, and doesn't keep an
   extra, a discount or a void from the item above it.
+- A later total may only add the tips between it and the first, so
+  `Tea 2.00|Tip 0.50|TOTAL 2.00|TOTAL 2.50` is a `conflict`.
 - A tip outside any receipt is dropped with the text around it, or else is in that text's `no_begin`
   reply. It never goes to the receipt above or below.
 - A discount that's worth more than its item is unmatched. One that names an item goes to the latest
