@@ -2,7 +2,7 @@
 import json
 import ./basket { Charge, Item }
 import ./layout { Layout }
-import ./printer { Printer }
+import ./printer { Output, Printer }
 import ./receipt { ProblemKind, Receipt }
 import ./splitter { Splitter }
 
@@ -37,9 +37,15 @@ pub fn layout_json(changes: Str = "") -> Text {
 
 // Reads text to its end. A bar separates its lines.
 pub fn read_all(text: Str, changes: Str = "") -> List<Receipt> {
+  read_chunks([text.replace("|", "\n").into_bytes()], changes)
+}
+
+// Reads bytes to their end, as they arrive in these chunks.
+pub fn read_chunks(chunks: [List<u8>], changes: Str = "") -> List<Receipt> {
   var splitter = Splitter.new(Layout.read(layout_json(changes))), receipts = List<Receipt>()
-  var printer = Printer.new()
-  for output in printer.print(text.replace("|", "\n")) + printer.stop() {
+  var printer = Printer.new(), outputs = List<Output>()
+  for chunk in chunks { outputs.append(printer.print(chunk)) }
+  for output in outputs + printer.stop() {
     if splitter.read(output) is some(receipt) { receipts.push(receipt) }
   }
 
