@@ -1,5 +1,6 @@
 import codec
 import ./cafe { sold }
+import ./printer { Output, Printer }
 import ./receipt { Receipt }
 
 const top = "CORNER CAFE\nReceipt 7 12:01\n"
@@ -36,4 +37,114 @@ test "defining characters or logos doesn't part a tip from its sale" {
 
 test "going to the start of the line adds no digit to a quantity" {
   expect sold(read_around(top, "1d54 31", "2 x Tea 4.00\nTOTAL 4.00\nThank you")) == "2 Tea 400"
+}
+
+// ## Every command that README.md lists
+
+const esc = "\u{1b}"
+const gs = "\u{1d}"
+const fs = "\u{1c}"
+const dle = "\u{10}"
+
+// Each has how it starts, the codes that can follow, how many bytes they take, and what it prints.
+const fixed_commands: List<(Str, Str, Int, Str)> = [
+  (esc, ` !%-3=?EGMRTUVartu{`, 1, ""),
+  (esc, "Bc", 2, ""),
+  (esc, "p", 3, ""),
+  (esc, "W", 8, ""),
+  (gs, "!/BHITabfhrw", 1, ""),
+  (gs, `$LPW\`, 2, ""),
+  (fs, "!-CW", 1, ""),
+  (fs, "p", 2, ""),
+  (dle, "\u{4}\u{5}", 1, ""),
+  (dle, "\u{14}", 3, ""),
+  (esc, `$\`, 2, "\t"),
+  (esc, "deJK", 1, "\n"),
+  (esc, "@", 0, "\n"),
+]
+
+type Side = u8 where it <= 4
+type Sides = List<Side> where it.size <= 255
+
+// What a register can choose in its commands. The bytes are repeated for as long as they're needed.
+data Contents { bytes: List<u8>, width: Side, height: Side, widths: Sides, first_code: u8 }
+
+fn Contents.fill(self, size: Int) -> List<u8> {
+  List.filled_by(size, at => if @bytes.is_empty() { 0x0c } else { @bytes[at % @bytes.size] })
+}
+
+fn le16(number: Int) -> List<u8> { copy u16(number).le_bytes()[..] }
+
+fn Contents.characters(self) -> List<u8> {
+  widths = [@width] + @widths
+  first = min(@first_code, u8(256 - widths.size))
+  concat([esc, "&", [@height, first, u8(first + widths.size - 1)]])
+    + widths.flat_map(width => concat([[width], @fill(@height * width)]))
+}
+
+fn Contents.logos(self) -> List<u8> {
+  concat([fs, "q", [u8(@widths.size)]])
+    + @widths.flat_map(width => concat([le16(width), le16(@height), @fill(8 * width * @height)]))
+}
+
+// Each command with these contents, and the text that prints the same.
+fn Contents.commands(self) -> List<(List<u8>, Str)> {
+  area: Int = @width * @height
+  list = concat([@fill(@widths.size).filter(byte => byte != 0), [0]])
+  var commands = [
+    concat([esc, "D", list]),
+    concat([gs, "k", [@width], list]),
+    concat([gs, "k", [65 + @width, u8(area)], @fill(area)]),
+    concat([esc, "*", [@width % 2], le16(area), @fill(area)]),
+    concat([esc, "*", [32 + @width % 2], le16(area), @fill(3 * area)]),
+    concat([gs, "*", [@width, @height], @fill(8 * area)]),
+    concat([gs, "v0", @fill(1), le16(@width), le16(@height), @fill(area)]),
+    concat([gs, "8L", le16(area), le16(0), @fill(area)]),
+    concat([esc, "(", @fill(1), le16(area), @fill(area)]),
+    concat([gs, "(", @fill(1), le16(area), @fill(area)]),
+    concat([fs, "(", @fill(1), le16(area), @fill(area)]),
+    @characters(),
+    @logos(),
+  ].map(command => (command, ""[..]))
+  for (prefix, codes, size, text) in fixed_commands {
+    for code in codes.bytes { commands.push((concat([prefix, [code], @fill(size)]), text)) }
+  }
+
+  commands
+}
+
+fn print_all(bytes: [u8]) -> List<Output> {
+  var printer = Printer.new()
+  printer.print(bytes) + printer.stop()
+}
+
+test "none of a command is printed, and all that follows it is" (contents: Contents) {
+  for (command, text) in contents.commands() {
+    expect (command, print_all(concat(["a", command, "b"]))) == (command, print_all("a{text}b"))
+  }
+}
+
+test "a reprint stays one and keeps its tip, whatever its commands hold and wherever they are" (
+  contents: Contents,
+  place: u8,
+  chunk_size: u8,
+) {
+  text = "** REPRINT **\n{top}{tea}Tip 0.50\nThank you\n"
+  at = place % text.size
+  silent = contents.commands().filter(command => command.1.is_empty()).map(command => command.0)
+  bytes = concat([text[..at], silent.join([]), text[at..]])
+  receipts = cafe.read_chunks(bytes.chunks(Int(chunk_size) + 1).map(chunk => copy chunk), cafe.tip)
+  expect receipts.map(receipt => (receipt.status, cafe.counted(receipt), receipt.tip_cents))
+    == [(:reprint, "1 Tea 200", 50)]
+}
+
+test "characters and logos can have 256 KiB in all, and one that goes past that is noise" {
+  // Each has its start, how many parts make 256 KiB, their sizes, and those of a small last part.
+  (start, count, sizes, last): (Str, Int, List<u8>, List<u8>) = each(
+    ("{fs}q\u{2}", 1, [0, 1, 128, 0], [1, 0, 1, 0]),
+    ("{fs}q\u{7f}", 64, [2, 0, 0, 1], [1, 0, 1, 0]),
+    ("{esc}&@ ~", 32, [128], [1]),
+  )
+  parts = List.filled(count, concat([sizes, "x".repeat((256 << 10) / count)])).join([])
+  expect print_all(concat(["a", start, parts, last, "bcdef"])) == [:line("abcdef")]
 }
