@@ -6,8 +6,9 @@ None.
 ## Rules that must always hold
 1. A sale is marked good only when its items, discounts and tax equal the printed total to the cent.
    So a first total that includes a tip is a `total_mismatch`.
-2. A marked reprint never counts as a new sale, and nor does a practice receipt. A receipt with
-   `unclear_mark` is never good.
+2. A marked reprint never counts as a new sale, and nor does a practice receipt, whatever data is
+   inside a command that README.md lists, within the limit on its size. A receipt with `unclear_mark`
+   is never good.
 3. A void cancels all or part of at most one item, which was printed earlier and matches it. What's
    left of a line and its voided parts always add up to its printed quantity and amount.
 4. An extra or a discount goes to the item that it belongs to. If there's none, the sale isn't good.
@@ -74,8 +75,8 @@ None.
 - A discount that's worth more than its item is unmatched. One that names an item goes to the latest
   that doesn't have the same discount yet, or else to the latest.
 - A discount or a tax whose pattern has no name is named by the rest of its line, with what wraps.
-- Common ESC/POS commands are skipped, with up to 256 KiB of picture each. A tab is two spaces,
-  in a pattern too. A reset of the printer ends a line.
+- A tab is two spaces, in a pattern too.
+- `ESC &` defines no characters if its last code is below its first.
 - If a picture is broken off, the next bytes are the rest of it, however long the pause before them.
 - A layout has up to 16 KiB, with 32 patterns of 120 characters for each role, and has 30 s to start.
 - A receipt has up to 2,000 lines that aren't blank, 512 bytes in each and 128 KiB in all. Past that

@@ -192,14 +192,43 @@ write a pattern that only fits the real one, or `ignore` the others.
 the tips between the two. `total_cents` is always the first, and that one can't include a tip, since a
 good sale's items, discounts and tax have to equal it.
 
+## Printer commands
+These ESC/POS commands are skipped whole, whatever bytes they hold.
+
+| Commands | What's skipped after the code |
+|-|-|
+| `ESC` and a space, or one of `! % - 3 = ? E G M R T U V a r t u {` | 1 byte |
+| `GS` and one of `! / B H I T a b f h r w` | 1 byte |
+| `FS !`, `FS -`, `FS C`, `FS W`, `DLE EOT`, `DLE ENQ` | 1 byte |
+| `ESC B`, `ESC c`, `FS p`, `GS $`, `GS L`, `GS P`, `GS W`, `GS \` | 2 bytes |
+| `ESC p`, and `DLE DC4` with function 1 or 2 | 3 bytes |
+| `ESC W` | 8 bytes |
+| `ESC $`, `ESC \`, which leave two spaces | 2 bytes |
+| `ESC d`, `ESC e`, `ESC J`, `ESC K`, which end the line | 1 byte |
+| `ESC @`, which ends the line | nothing |
+| `ESC D`, and `GS k` with a type below 65 | a list of up to 256 bytes, through its zero |
+| `ESC *`, `GS *`, `GS v 0`, `GS 8 L`, `ESC (`, `FS (`, `GS (`, any other `GS k` | its size, and up to 256 KiB of data |
+| `ESC &`, `FS q` | each character's or logo's size and data, with up to 256 KiB of data in all |
+
+A size that goes past the limit is taken for noise. It ends the command, and what follows is read as text.
+`GS V`, `ESC i`, `ESC m` and a form feed cut the paper.
+
+**Any other command can change a sale, which may still be good.** It's taken to be two bytes long, so
+its parameters and data are read as text, and as commands. A printable byte joins the line, where it can
+make 12 teas of 2, change an amount or hide a mark. A byte `0C` cuts the paper, which can split a sale,
+lose its tip, or part a reprint from its banner so that it counts as a new sale. Other bytes can end a
+line, or start a picture that swallows receipts. Another function of `DLE DC4` is taken to have 3 bytes too.
+
 ## Limits
 **A sale can be good though it's misread, or isn't new.**
 - A reprint can be good after a jam, if a line of its banner matches `end`. That takes a jam below
   the total, a banner with a line like a total, or a jam above the first item and a banner with a line
   like an item below its mark.
-- A reprint is good if it has no mark, or if its mark is below its `end` line. So is a receipt that's
-  sent twice. If marks come both above and below, and the paper is never cut, the box has to send a
-  form feed between receipts.
+- A reprint is good if it has no mark, or if its mark is below its `end` line or above a cut. So is a
+  receipt that's sent twice. If marks come both above and below, and the paper is never cut, the box
+  has to send a form feed between receipts.
+- A printer command that isn't listed above can do any of what's said there. Text for a customer
+  display, after `ESC =`, is read as if it were printed.
 - With `wrap_before`, a wrapped extra is read as a free extra and then an item, if its first line
   fits an `extra` pattern that has no amount.
 - Of several lines that match a void, the wrong one may be canceled if the paper doesn't tell them
@@ -218,8 +247,9 @@ good sale's items, discounts and tax have to equal it.
 - Thousands can be dropped without `space_thousands`, as above.
 
 **A sale can be lost, or set apart.**
-- A picture that's broken off swallows what follows it, up to 256 KiB, as it would on a printer. Whole
-  receipts in that get no reply. If it swallows a mark, the reprint can be good.
+- A picture, a logo or a character that's broken off swallows what follows it, up to 256 KiB of data,
+  as it would on a printer. Whole receipts in that get no reply. If it swallows a mark, the reprint can
+  be good.
 - A receipt gets no reply if neither its first line nor its total can be read.
 - A report with neither a `begin` line nor a total is taken for the next sale's banner, as is a mark
   below an `end` line. That sale is set apart, with no problem to show it.

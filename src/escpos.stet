@@ -1,5 +1,5 @@
-// The common commands of ESC/POS, which most receipt printers speak. Their parameters and pictures
-// can hold any byte, so each command has to be skipped whole.
+// The commands of ESC/POS that README.md lists. Most receipt printers speak it. Parameters and
+// pictures can hold any byte, so each command has to be skipped whole.
 
 // The control byte that starts a command.
 type Prefix = dle | esc | fs | gs
@@ -18,8 +18,14 @@ const max_list_size = 256
 
 pub type Effect = nothing | gap | new_line | cut
 
-// `data_size` more bytes follow the command, and belong to it.
-pub data Command { effect: Effect = :nothing, data_size: Int = 0 }
+// `data_size` more bytes follow the command, and belong to it. So do any `parts` after those.
+pub data Command { effect: Effect = :nothing, data_size: Int = 0, parts: Parts? = none }
+
+type PartKind = characters(u8) | logos  // A character's height is in bytes.
+
+// The characters or logos that a command has yet to define. Each has its size and then its data,
+// and together they have the room of one picture.
+pub type Parts { kind: PartKind, count: Int, room: Int = max_picture_size }
 
 pub fn starts_command(byte: u8) -> Bool { prefix_of(byte) is not none }
 
@@ -37,7 +43,12 @@ pub fn read(bytes: [u8]) -> Command? {
     (:gs, 'v') => with_data(Int(try bytes.le16(4)) * (try bytes.le16(6)))    // a raster picture
     (:gs, '8') => with_data(try bytes.le32(3))                               // graphics
     (:esc | :fs | :gs, '(') => with_data(try bytes.le16(3))                  // QR codes and more
-    (:gs, 'k') => {                                                          // a bar code
+    (:esc, '&') => {                                                         // characters
+      count = Int(try bytes.get(4)) - bytes[3] + 1
+      Command { parts: Parts { kind: :characters(bytes[2]), count }.if_any() }
+    }
+    (:fs, 'q') => Command { parts: Parts { kind: :logos, count: try bytes.get(2) }.if_any() }
+    (:gs, 'k') => {  // a bar code
       if (try bytes.get(2)) < 65 { until_zero(bytes[3..]) } else { with_data(try bytes.get(3)) }
     }
     (:gs, 'V') => Command { effect: :cut, data_size: if (try bytes.get(2)) < 65 { 0 } else { 1 } }
@@ -49,6 +60,22 @@ pub fn read(bytes: [u8]) -> Command? {
   }
 }
 
+// Reads the bytes of the next part so far, and returns none if it needs more.
+pub fn Parts.read(self, bytes: [u8]) -> Command? {
+  data_size = match @kind {
+    :characters(height) => Int(height) * bytes[0]
+    :logos => Int(try bytes.le16(0)) * (try bytes.le16(2)) * 8
+  }
+
+  if data_size > @room { return Command {} }
+  rest = Parts { kind: @kind, count: @count - 1, room: @room - data_size }
+  Command { data_size, parts: rest.if_any() }
+}
+
+fn Parts.if_any(self) -> Parts? {
+  if @count > 0 { self } else { none }
+}
+
 // These set styles, open the drawer or ask for the status. An unknown one is taken to have none.
 fn parameter_count(prefix: Prefix, code: u8) -> Int {
   match prefix {
@@ -56,7 +83,7 @@ fn parameter_count(prefix: Prefix, code: u8) -> Int {
     :esc if "Bc".has(code) => 2
     :esc if code == 'p' => 3
     :esc if code == 'W' => 8
-    :gs if "!/BHIabfhrw".has(code) => 1
+    :gs if "!/BHITabfhrw".has(code) => 1
     :gs if "$LPW\\".has(code) => 2
     :fs if "!-CW".has(code) => 1
     :fs if code == 'p' => 2

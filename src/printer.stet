@@ -16,8 +16,9 @@ pub type Printer {
   code_page: CodePage?,
   line: List<u8> = [],
   is_too_long: Bool = false,  // Whether this line has already filled a piece.
-  command: List<u8> = [],     // The start of a command that hasn't all arrived.
+  command: List<u8> = [],     // The start of a command or a part that hasn't all arrived.
   bytes_to_skip: Int = 0,
+  parts: escpos.Parts? = none,  // What the command still has after those bytes.
 }
 
 pub fn Printer.new(take code_page: CodePage? = none) -> Printer { Printer { code_page } }
@@ -43,11 +44,13 @@ fn Printer.print_byte(edit self, byte: u8, edit outputs: List<Output>) {
     return
   }
 
-  if not @command.is_empty() or escpos.starts_command(byte) {
+  if @parts is not none or not @command.is_empty() or escpos.starts_command(byte) {
     @command.push(byte)
-    command = escpos.read(@command) else return
+    read = if @parts is some(parts) { parts.read(@command) } else { escpos.read(@command) }
+    command = read else return
     @command.clear()
     @bytes_to_skip = command.data_size
+    @parts = command.parts
     return @apply(command.effect, edit outputs)
   }
 

@@ -75,6 +75,8 @@ test "a command prints nothing, whatever bytes it holds" {
     "1d28 6b 0300 310a41",           // a QR code
     "1d6b 00 313233 00",             // a bar code that ends with a zero
     "1d6b 49 02 0a41",               // a bar code with a length
+    "1b26 01 4142 020a0c 0141",      // two characters
+    "1b26 03 7e20",                  // none, since the last is below the first
   )
   expect between_letters(command) == [:line("ab")]
 }
