@@ -126,6 +126,25 @@ test "an amount with spaces is read whole or not at all, whatever could take its
   expect read == if fits and cents <= max_cents { [sign * cents] } else { [] }
 }
 
+const dotted = `"item": ["{name}{amount}{*}"], "total": ["TOTAL{*}{amount}{*}"],`
+  + `"tip": ["Tip{*}{amount}{*}"]`
+
+fn item_cents(sale: Receipt) -> List<Int> { sale.items.map(item => Int(item.cents)) }
+
+test "the last of a row of dots isn't an amount's point, if the amount has its own" {
+  sale = read_demo("Steak.......24.50A|Cake........12.00B|TOTAL.......36.50|Tip......12.50", dotted)
+  expect item_cents(sale) == [2450, 1200]
+  expect sale.status == :good and sale.total_cents == 3650 and sale.tip_cents == 1250
+}
+
+test "an amount after a row of dots can have thousands, or only cents" {
+  (separator, setting) = each((",", ""), (" ", `, "space_thousands": true`))
+  body = "Sofa....12,345.00A|Mint....50A|TOTAL....12,345.50".replace(",", separator)
+  sale = read_demo(body, dotted + setting)
+  expect item_cents(sale) == [1_234_500, 50]
+  expect sale.status == :good and sale.total_cents == 1_234_550
+}
+
 test "a quantity line doesn't make a mark a receipt's own, but the item below it does" {
   (jammed, next) = ("CORNER CAFE|REPRINT|3 @ 2.00", "CORNER CAFE|Tea 2.00|TOTAL 2.00|Thank you")
   role = each(quantity_after, quantity_before)
