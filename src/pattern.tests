@@ -62,6 +62,43 @@ test "a unit price is read wherever an amount would be, and nowhere else" {
     == Pattern.read(start + `{amount}`).match_line(line, style)?.cents
 }
 
+// An amount as a register prints it in this style. Some leave out a zero in front of the mark.
+fn print_amount(style: NumberStyle, cents: Int, has_groups: Bool, has_zero: Bool) -> Text {
+  separator = if not has_groups {
+    ""
+  } else if style.space_thousands {
+    " "
+  } else {
+    style.decimal.separator
+  }
+
+  whole = if cents < 100 and not has_zero { "" } else { (cents / 100).with_commas() }
+  whole.replace(",", separator) + style.decimal.mark + (cents % 100).zero_pad(2)
+}
+
+test "an amount is read as it was printed, whatever fills the line around it" (
+  decimal: numbers.DecimalMark,
+  space_thousands: Bool,
+  has_groups: Bool,
+  has_zero: Bool,
+  digits: u32,
+) {
+  style = NumberStyle { decimal, space_thousands, currency: "Rs" }
+  amount = Pattern.read(`{name}{amount}{*}`)
+  price = Pattern.read(`{name}{unit_price}{*}`)
+  for size in 1..=11 {
+    cents = (98_765_432_105 + Int(digits)) % 10.pow(size)
+    printed = print_amount(style, cents, has_groups, has_zero)
+    for filler in ["", " ", ".", "....", " . . .", ",,,,", ".,.,", "____", " Rs", " Rs."] {
+      for code in ["", "A", " B", "...."] {
+        line = "Tea{filler}{printed}{code}"
+        expect (line, amount.match_line(line, style)?.cents) == (line, cents)
+        expect (line, price.match_line(line, style)?.unit_cents) == (line, cents)
+      }
+    }
+  }
+}
+
 // README.md's rules for patterns, by trying every way to match. A `*` is a star and an `N` a name.
 // The paper is blank past the end of the line.
 fn fits_slowly(pattern: Str, line: Str) -> Bool {
