@@ -95,6 +95,8 @@ A pattern has to match the whole line, in either case of A to Z. `{*}` matches a
 and a field of text takes as little as it can. Spaces, even at the start, match at least that many,
 and the paper is blank past the end of a line, so `REPRINT {*}` matches `REPRINT`.
 An amount has two decimal places, and may look like `1,234.50`, `-1.50`, `1.50-` or `(1.50)`.
+It may start at its decimal mark, unless another amount starts just after that. So `Mint....50` is
+50 cents, and `Steak....24.50` is 2450.
 A quantity may have a minus just in front, as in the return `-1 x Bun -1.50`.
 A `{unit_price}` is written like an amount, and needs a `{quantity}` in the same pattern.
 
@@ -244,6 +246,8 @@ line, or start a picture that swallows receipts. Another function of `DLE DC4` i
 - A tip, a service charge, cash rounding or a tax that has no pattern is an item, if it fits an item's.
 - A tip isn't checked, unless a later total includes it. One that's printed below the `end` line, or
   that wraps below the total, is missing from its sale's `tip_cents`.
+- The last of a row of dots is a decimal point if two digits follow it that don't start an amount. So
+  with `{name}{amount}{*}`, `Steak....24` and a garbled `Steak....24.5?` are both 24 cents.
 - Thousands can be dropped without `space_thousands`, as above.
 
 **A sale can be lost, or set apart.**

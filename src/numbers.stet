@@ -50,8 +50,12 @@ pub fn NumberStyle.scan_amount(self, text: Str) -> Scanned<Cents>? {
 
   whole = try @take_whole_part(edit rest)
   if not skip_prefix(edit rest, @decimal.mark) { return none }
+  after_mark = rest
   places = take_digits(edit rest)
   if places.size != 2 { return none }
+
+  // In `Steak....24.50`, the mark in front of the 24 only fills the line.
+  if whole.is_empty() and @scan_amount(after_mark) is not none { return none }
 
   has_minus = has_minus or skip_prefix(edit rest, "-")
   if has_parenthesis and not skip_prefix(edit rest, ")") { return none }
