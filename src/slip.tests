@@ -145,6 +145,13 @@ test "an amount after a row of dots can have thousands, or only cents" {
   expect sale.status == :good and sale.total_cents == 1_234_550
 }
 
+const starred = `"item": ["{name}{amount}"], "total": ["TOTAL{*}{amount}{*}"]`
+
+test "a refund can be printed with Unicode's minus sign" {
+  refund = read_demo("Tea \u{2212}2.00|TOTAL \u{2212}2.00", starred)
+  expect cafe.sold(refund) == "1 Tea -200" and refund.total_cents == -200
+}
+
 test "a quantity line doesn't make a mark a receipt's own, but the item below it does" {
   (jammed, next) = ("CORNER CAFE|REPRINT|3 @ 2.00", "CORNER CAFE|Tea 2.00|TOTAL 2.00|Thank you")
   role = each(quantity_after, quantity_before)
