@@ -144,6 +144,22 @@ test "every short pattern matches just the lines that README.md says it does" {
   }
 }
 
+fn numbers_in(pattern: Pattern, line: Str, style: NumberStyle) -> (Quantity?, Cents?, Cents?)? {
+  found = try pattern.match_line(line, style)
+  (found.quantity, found.unit_cents, found.cents)
+}
+
+test "every short line has the same numbers, whichever minus it's printed with" {
+  source = each(`{name} {amount}`, `{*}{amount}{*}`, `{*}{quantity} {unit_price}`)
+  pattern = Pattern.read(source)
+  style = NumberStyle { currency: "€", space_thousands: each(false, true) }
+  for short in all_texts("-1 €A", 5) {
+    line = short.replace("A", "234.50")
+    expect (line, numbers_in(pattern, line.replace("-", "\u{2212}"), style))
+      == (line, numbers_in(pattern, line, style))
+  }
+}
+
 // A box chooses its patterns and its text, and a panic would lose its open receipt.
 table Token | in_pattern: Str | in_line: Str {
   star      | `{*}`           | ""
