@@ -98,6 +98,7 @@ An amount has two decimal places, and may look like `1,234.50`, `-1.50`, `1.50-`
 It may start at its decimal mark, unless another amount starts just after that. So `Mint....50` is
 50 cents, and `Steak....24.50` is 2450.
 A quantity may have a minus just in front, as in the return `-1 x Bun -1.50`.
+In either, a minus is `-` or `−` (U+2212).
 A `{unit_price}` is written like an amount, and needs a `{quantity}` in the same pattern.
 
 | Setting | |

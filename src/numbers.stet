@@ -39,14 +39,15 @@ pub data Scanned<T> { value: T, size: Int }
 
 const digits = ascii_set("0123456789")
 const spaces: List<Str> = [" ", "\u{a0}", "\u{202f}"]
+const minuses: List<Str> = ["-", "\u{2212}"]
 
 // An amount has exactly two places. It's negative with a minus on either side, or in parentheses.
 pub fn NumberStyle.scan_amount(self, text: Str) -> Scanned<Cents>? {
   var rest = text
   has_parenthesis = skip_prefix(edit rest, "(")
-  var has_minus = skip_prefix(edit rest, "-")
+  var has_minus = skip_any(edit rest, minuses)
   _ = skip_prefix(edit rest, @currency)
-  has_minus = has_minus or skip_prefix(edit rest, "-")
+  has_minus = has_minus or skip_any(edit rest, minuses)
 
   whole = try @take_whole_part(edit rest)
   if not skip_prefix(edit rest, @decimal.mark) { return none }
@@ -57,7 +58,7 @@ pub fn NumberStyle.scan_amount(self, text: Str) -> Scanned<Cents>? {
   // In `Steak....24.50`, the mark in front of the 24 only fills the line.
   if whole.is_empty() and @scan_amount(after_mark) is not none { return none }
 
-  has_minus = has_minus or skip_prefix(edit rest, "-")
+  has_minus = has_minus or skip_any(edit rest, minuses)
   if has_parenthesis and not skip_prefix(edit rest, ")") { return none }
   cents = try Cents.of(try (whole + places).to_int())
   Scanned {
@@ -69,7 +70,7 @@ pub fn NumberStyle.scan_amount(self, text: Str) -> Scanned<Cents>? {
 // A quantity has no separators, and up to three places. It may have a minus just in front.
 pub fn NumberStyle.scan_quantity(self, text: Str) -> Scanned<Quantity>? {
   var rest = text
-  has_minus = skip_prefix(edit rest, "-")
+  has_minus = skip_any(edit rest, minuses)
   whole = take_digits(edit rest)
   if whole.is_empty() { return none }
   var number: Text = whole
@@ -90,15 +91,17 @@ pub fn ends_inside_number(before: Str) -> Bool {
 // a word, as in `A4 150,00`, are only a group if an amount `can_touch_text`.
 pub fn NumberStyle.splits_amount(self, line: Str, at: Int, can_touch_text: Bool) -> Bool {
   if not @space_thousands or line.skip(at, digits) - at != 3 { return false }
-  through_group = without_last_space(line[..at]) else return false
+  through_group = without_last(line[..at], spaces) else return false
   before = through_group.trim_end_chars(digits)
   if not (1 <= through_group.size - before.size <= 3) or ends_inside_number(before) { return false }
-  before_sign = before.trim_suffix("-").trim_suffix(@currency).trim_suffix("-").trim_suffix("(")
-  can_touch_text or before_sign.is_empty() or without_last_space(before_sign) is not none
+  before_sign = trim_minus(trim_minus(before).trim_suffix(@currency)).trim_suffix("(")
+  can_touch_text or before_sign.is_empty() or without_last(before_sign, spaces) is not none
 }
 
-fn without_last_space(text: Str) -> Str? {
-  text.strip_suffix(try spaces.first_where(space => text.ends_with(space)))
+fn trim_minus(text: Str) -> Str { without_last(text, minuses) else text }
+
+fn without_last(text: Str, suffixes: [Str]) -> Str? {
+  text.strip_suffix(try suffixes.first_where(suffix => text.ends_with(suffix)))
 }
 
 // Returns the digits without their separators.
@@ -116,7 +119,7 @@ fn NumberStyle.take_whole_part(self, edit rest: Str) -> Text? {
 
 fn NumberStyle.skip_separator(self, edit rest: Str) -> Bool {
   if not @space_thousands { return skip_prefix(edit rest, @decimal.separator) }
-  spaces.any(space => skip_prefix(edit rest, space))
+  skip_any(edit rest, spaces)
 }
 
 fn take_digits(edit rest: Str) -> Text {
@@ -129,4 +132,8 @@ fn take_digits(edit rest: Str) -> Text {
 fn skip_prefix(edit rest: Str, prefix: Str) -> Bool {
   rest = rest.strip_prefix(prefix) else return false
   true
+}
+
+fn skip_any(edit rest: Str, prefixes: [Str]) -> Bool {
+  prefixes.any(prefix => skip_prefix(edit rest, prefix))
 }
