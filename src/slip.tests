@@ -152,6 +152,41 @@ test "a refund can be printed with Unicode's minus sign" {
   expect cafe.sold(refund) == "1 Tea -200" and refund.total_cents == -200
 }
 
+test "a total with a minus that isn't part of its amount is used as read, and reported" {
+  (item, line) = each(
+    ("Tea - 2.00", "TOTAL - 2.00"),
+    ("Tea -$2.00", "TOTAL -$2.00"),
+    ("Tea 2.00", "TOTAL 2.00 -"),
+  )
+  sale = read_demo("{item}|{line}", starred)
+  expect sale.problems == [Problem { kind: :unread_line, line }]
+  expect sale.status == :review and sale.total_cents == 200
+}
+
+test "so is such a tip" {
+  sale = read_demo("Tea 2.00|TOTAL 2.00|Tip - 0.50", `"tip": ["Tip{*} {amount}"]`)
+  expect sale.problems == [Problem { kind: :unread_line, line: "Tip - 0.50" }]
+  expect sale.status == :review and sale.tip_cents == 50
+}
+
+test "a minus in front of the layout's currency is part of the amount" {
+  refund = read_demo("Tea -$2.00|TOTAL -$2.00", starred + `, "currency": "$"`)
+  expect refund.status == :good and refund.total_cents == -200
+}
+
+test "a row of dashes, a dash before a word and a pattern's own dash aren't a total's minus" {
+  (body, changes) = each(
+    ("Tea - 2.00|TOTAL ---- 2.00", `"total": ["TOTAL {*} {amount}"]`),
+    ("Tea 2.00|TOTAL - due 2.00", `"total": ["TOTAL {*} {amount}"]`),
+    ("Tea - 2.00|TOTAL - 2.00", `"total": ["TOTAL - {amount}"]`),
+    ("Tea 2.00|TOTAL due - 2.00", `"total": ["TOTAL{*}- {amount}"]`),
+    ("Tea 2.00|TOTAL -- 2.00", `"total": ["TOTAL -{*} {amount}"]`),
+    ("Tea 2.00|- TOTAL 2.00", `"total": ["{*}TOTAL {amount}"]`),
+  )
+  sale = read_demo(body, changes)
+  expect sale.status == :good and sale.total_cents == 200
+}
+
 test "a quantity line doesn't make a mark a receipt's own, but the item below it does" {
   (jammed, next) = ("CORNER CAFE|REPRINT|3 @ 2.00", "CORNER CAFE|Tea 2.00|TOTAL 2.00|Thank you")
   role = each(quantity_after, quantity_before)
