@@ -187,6 +187,49 @@ test "a row of dashes, a dash before a word and a pattern's own dash aren't a to
   expect sale.status == :good and sale.total_cents == 200
 }
 
+// What a register may print beside an amount.
+table Filler   | text: Str  | is_minus: Bool | is_word: Bool {
+  dash         | "-"        | true           | false
+  space        | " "        | false          | false
+  minus        | "\u{2212}" | true           | false
+  currency     | "kr"       | false          | false
+  symbol       | "€"        | false          | false
+  letter       | "k"        | false          | true
+  other_letter | "計"       | false          | true
+  digit        | "1"        | false          | true
+}
+
+type Fillers = List<Filler> where it.size <= 8
+
+// The fillers are in order from the amount outward.
+fn may_be_sign(side: [Filler]) -> Bool {
+  near = side[..side.find_where(filler => filler.is_word) else side.size]
+  near.chunks_by(filler => filler.is_minus).any(run => run.size == 1 and run[0].is_minus)
+}
+
+test "a total or a tip is reported exactly when what's around its amount may be its sign" (
+  left: Fillers,
+  right: Fillers,
+) {
+  // The colons keep the fillers from being part of the amount.
+  printed = left.reversed().map(filler => filler.text).join("")
+    + ":2.00:"
+    + right.map(filler => filler.text).join("")
+  (above, line, tip_cents): (Str, Text, Int?) = each(
+    ("", "TOTAL{printed}", none),
+    ("TOTAL 2.00", "TOTAL{printed}", none),
+    ("TOTAL 2.00", "Tip{printed}", some(200)),
+  )
+  sale = read_demo("Tea 2.00|{above}|{line}", dotted + `, "currency": "kr"`)
+  expect sale.total_cents == 200 and sale.tip_cents == tip_cents
+  expect sale.problems
+    == if may_be_sign(left) or may_be_sign(right) {
+      [Problem { kind: :unread_line, line }]
+    } else {
+      []
+    }
+}
+
 test "a quantity line doesn't make a mark a receipt's own, but the item below it does" {
   (jammed, next) = ("CORNER CAFE|REPRINT|3 @ 2.00", "CORNER CAFE|Tea 2.00|TOTAL 2.00|Thank you")
   role = each(quantity_after, quantity_before)
