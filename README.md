@@ -116,6 +116,11 @@ and if the total's pattern has a `{*}` that takes its own `1`, the sale can be g
 takes every group that it can, so `Table no 2 150,00` is 2 150,00, and only two spaces keep a number
 or a quantity apart from it.
 
+**A minus that's apart from a total or a tip may be its sign, or a dash.** So the line is `unread_line`
+if a `{*}` takes a minus that no other touches, on either side of the amount, with no letter or digit
+between them other than the currency's. The amount is still used as read, so `TOTAL - 2.00` is 200. If
+it's always a dash, write it in the pattern, as in `TOTAL - {amount}`. For `-$2.00`, set `currency`.
+
 **If the register prints its marks below a receipt, leave out `end`,** since a receipt is answered at
 its `end` line, and a later mark can't take that back. If it doesn't cut the paper either, set
 `ends_at_next`, and have the box send a form feed when the printer goes quiet.
@@ -249,6 +254,12 @@ line, or start a picture that swallows receipts. Another function of `DLE DC4` i
   that wraps below the total, is missing from its sale's `tip_cents`.
 - The last of a row of dots is a decimal point if two digits follow it that don't start an amount. So
   with `{name}{amount}{*}`, `Steak....24` and a garbled `Steak....24.5?` are both 24 cents.
+- A row of dashes that touches an amount is its minus, even if the pattern has a dash there too. So with
+  `{name}{amount}` and `TOTAL{*}{amount}`, `Tea-----2.00` and `TOTAL---2.00` are a good refund.
+- A refund can be a sale, if its total's minus is doubled and apart from the amount, has a word between
+  it and the amount, is matched by the pattern's own dash, or is another sign, such as `–` (U+2013) or
+  `CR`. A tip can lose its sign in the same ways. No other line is reported for a stray minus, so only the
+  total checks its sign.
 - Thousands can be dropped without `space_thousands`, as above.
 
 **A sale can be lost, or set apart.**
@@ -262,6 +273,7 @@ line, or start a picture that swallows receipts. Another function of `DLE DC4` i
 **A sale can go to review though the register was right.**
 - The first total includes a tip, which is a `total_mismatch`. Or a later one includes a tip from above
   the first, which is a `conflict`.
+- A `{*}` takes a lone dash beside a total or a tip, even one of a spaced row such as `- - -`.
 - An extra or a discount comes between an item and its quantity line, or the name wraps past that line.
 - A line's amount isn't its quantity times its unit price, as when an offer is already taken off.
 - A void is for part of a return, spans two lines, or is for several units and gives no quantity. Or it's

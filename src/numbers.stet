@@ -1,5 +1,6 @@
 // Reads amounts and quantities as registers print them.
 import json { Json }
+import unicode
 
 // Under a billion units of any currency, so that a receipt's sums are exact even in JavaScript.
 pub const max_cents = 99_999_999_999
@@ -97,6 +98,20 @@ pub fn NumberStyle.splits_amount(self, line: Str, at: Int, can_touch_text: Bool)
   before_sign = trim_minus(trim_minus(before).trim_suffix(@currency)).trim_suffix("(")
   can_touch_text or before_sign.is_empty() or without_last(before_sign, spaces) is not none
 }
+
+// Returns where a minus at this byte ends, if there's one and no other touches it.
+pub fn lone_minus_end(line: Str, at: Int) -> Int? {
+  end = at + (try minuses.first_where(minus => line.bytes[at..].starts_with(minus))).size
+  is_touched = minuses.any(minus => line[..at].ends_with(minus) or line[end..].starts_with(minus))
+  if is_touched { none } else { end }
+}
+
+// Whether a text has a letter or a digit, other than the currency's.
+pub fn NumberStyle.has_words(self, text: Str) -> Bool {
+  text.replace(@currency.trim(), "").chars.any(is_letter_or_digit)
+}
+
+fn is_letter_or_digit(char: Char) -> Bool { unicode.is_letter(char) or unicode.is_digit(char) }
 
 fn trim_minus(text: Str) -> Str { without_last(text, minuses) else text }
 

@@ -79,6 +79,7 @@ pub data Match {
   // The column of the last character of the name or the item, whichever is later.
   name_end: Int = 0,
   has_extra_indent: Bool = false,  // Whether the line is indented further than the pattern.
+  has_stray_minus: Bool = false,   // Whether a star took what may be the amount's sign.
 }
 
 pub fn Match.name_or_label(self) -> Text { @name else @label }
@@ -109,11 +110,26 @@ pub fn Pattern.match_line(self, printed: Str, style: NumberStyle) -> Match? {
       :amount => {
         found.cents = style.scan_amount(text)?.value
         found.label = tidy(line[..edges[index]] + line[edges[index + 1]..])
+        found.has_stray_minus = @has_stray_minus(index, line, edges, style)
       }
     }
   }
 
   found
+}
+
+// Whether a star took a lone minus, with no words between that and the part at `amount`.
+fn Pattern.has_stray_minus(self, amount: Int, line: Str, edges: [Int], style: NumberStyle) -> Bool {
+  for index, part in @parts {
+    if part is not :field(:anything) { continue }
+    for at in edges[index]..edges[index + 1] {
+      end = numbers.lone_minus_end(line, at) else continue
+      between = if index < amount { line[end..edges[amount]] } else { line[edges[amount + 1]..at] }
+      if not style.has_words(between) { return true }
+    }
+  }
+
+  false
 }
 
 // Removes the spaces that only line up columns.

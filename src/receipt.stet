@@ -17,7 +17,7 @@ pub type ProblemKind =
   | total_mismatch
   | price_mismatch  // A line's amount isn't its quantity times its unit price.
   | conflict        // It has two different numbers, or totals that tips don't explain.
-  | unread_line     // A line among the items fits no pattern.
+  | unread_line     // A line among the items fits no pattern, or an amount's sign is unclear.
   | unmatched_extra
   | unmatched_discount
   | unmatched_void

@@ -5,6 +5,7 @@ import ./joiner { Joiner }
 import ./layout { Layout }
 import ./marks { Banner, Doubt, Marks, includes, union }
 import ./numbers { Cents }
+import ./pattern { Match }
 import ./receipt { Draft, Problem, ProblemKind, Receipt, Tax, adds_up }
 
 const max_lines = 2_000
@@ -78,7 +79,22 @@ pub fn Slip.read(edit self, layout: Layout, line: Str) {
   // A tip is nothing else besides, and is no entry that an extra, a discount or a void could go to.
   claim if @tips() != (old self).tips() {
     @joiner.entries == old @joiner.entries
-      and @draft == Draft { ..old @draft, tips: @draft.tips, lines: @draft.lines }
+      and @draft
+        == Draft { ..old @draft, tips: @draft.tips, lines: @draft.lines, problems: @draft.problems }
+  }
+
+  // Its line is only reported for a stray minus. A wrapped one has other text than this line's.
+  claim if @tips() != (old self).tips() {
+    if (old self).joiner.has_start() {
+      @draft.problems == old @draft.problems
+        or (@draft.problems.last() is some(last)
+          and last.kind is :unread_line
+          and @draft.problems == old @draft.problems + [last])
+    } else if layout.find(:tip, line)?.has_stray_minus == true {
+      @draft.problems == old @draft.problems + [Problem { kind: :unread_line, line }]
+    } else {
+      @draft.problems == old @draft.problems
+    }
   }
 
   // The first total stays, and a later one may only add the tips that have come since.
@@ -165,9 +181,12 @@ fn Slip.read_body(edit self, layout: Layout, printed: Str) {
   if layout.matches(:ignore, printed) { return }
   line = @joiner.complete(layout, printed)
   if line != printed and layout.matches(:ignore, line) { return }
-  if layout.find(:total, line) is some(found) { return @read_total(found.amount(), line) }
+  if layout.find(:total, line) is some(found) {
+    return @read_total(@read_amount(found, line), line)
+  }
+
   if @section is :header and layout.has(:header_end) { return }
-  if layout.find(:tip, line) is some(found) { return @read_tip(found.amount()) }
+  if layout.find(:tip, line) is some(found) { return @read_tip(@read_amount(found, line)) }
 
   // Payments and tax summaries come after the total, and look like items and taxes.
   if @section is :footer { return }
@@ -212,6 +231,13 @@ fn Slip.read_heading(edit self, layout: Layout, line: Str) -> Bool {
   if @draft.number is none { @draft.number = found.number }
   if @draft.time is none { @draft.time = found.time }
   true
+}
+
+// A minus that's apart from a total or a tip may be its sign, or just a dash, so someone has to
+// look.
+fn Slip.read_amount(edit self, found: Match, line: Str) -> Cents {
+  if found.has_stray_minus { @report(:unread_line, line) }
+  found.amount()
 }
 
 // A card slip often repeats the total, or adds its tips to it. Any other total may be from another
