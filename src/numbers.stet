@@ -50,18 +50,15 @@ pub fn NumberStyle.scan_amount(self, text: Str) -> Scanned<Cents>? {
   _ = skip_prefix(edit rest, @currency)
   has_minus = has_minus or skip_any(edit rest, minuses)
 
-  whole = try @take_whole_part(edit rest)
-  if not skip_prefix(edit rest, @decimal.mark) { return none }
-  after_mark = rest
-  places = take_digits(edit rest)
-  if places.size != 2 { return none }
-
   // In `Steak....24.50`, the mark in front of the 24 only fills the line.
-  if whole.is_empty() and @scan_amount(after_mark) is not none { return none }
+  var after_mark = rest
+  if skip_prefix(edit after_mark, @decimal.mark) and @take_cents(edit after_mark) is not none {
+    return none
+  }
 
+  cents = try @take_cents(edit rest)
   has_minus = has_minus or skip_any(edit rest, minuses)
   if has_parenthesis and not skip_prefix(edit rest, ")") { return none }
-  cents = try Cents.of(try (whole + places).to_int())
   Scanned {
     value: if has_minus or has_parenthesis { -cents } else { cents },
     size: text.size - rest.size,
@@ -117,6 +114,15 @@ fn trim_minus(text: Str) -> Str { without_last(text, minuses) else text }
 
 fn without_last(text: Str, suffixes: [Str]) -> Str? {
   text.strip_suffix(try suffixes.first_where(suffix => text.ends_with(suffix)))
+}
+
+// Takes an amount that has no sign or currency.
+fn NumberStyle.take_cents(self, edit rest: Str) -> Cents? {
+  whole = try @take_whole_part(edit rest)
+  if not skip_prefix(edit rest, @decimal.mark) { return none }
+  places = take_digits(edit rest)
+  if places.size != 2 { return none }
+  Cents.of(try (whole + places).to_int())
 }
 
 // Returns the digits without their separators.
