@@ -1,7 +1,7 @@
 import ./cafe {
   counted, outline, problems_of, quantity_after, quantity_before, read_demo, read_one, sold, tip,
 }
-import ./receipt { Problem }
+import ./receipt { Problem, Receipt }
 
 const after = `"wrap_after": ["  {name}"]`
 const before = `"header_end": ["==="], "wrap_before": ["{*}"]`
@@ -323,6 +323,31 @@ test "a tip ends a wrapped name" {
 test "a tip can start above its amount, but not below the total" {
   sale = read_one("===|Tea 2.00|Tip|0.50|TOTAL 2.00|Tip|0.25", "{before}, {tip}")
   expect sold(sale) == "1 Tea 200" and sale.tip_cents == 50
+}
+
+fn read_notices(body: Str) -> Receipt {
+  tips = `"tip": ["Tip {amount}", "Tip {*} {amount}"]`
+  read_one("===|{body}", "{before}, {after}, {both_roles}, {tips}")
+}
+
+test "a notice about tips doesn't make a tip of the subtotal" {
+  sale = read_notices("Tea 2.00|Tip not included|Subtotal 2.00|Tax 0.16|TOTAL 2.16")
+  expect sale.problems == [Problem { kind: :unread_line, line: "Tip not included" }]
+  expect sale.status == :review and sale.tip_cents is none
+}
+
+test "a notice about tax doesn't make a tax of a tip" {
+  sale = read_notices("Tea 2.00|Tax exempt|Tip 0.50|TOTAL 2.00")
+  expect sale.problems == [Problem { kind: :unread_line, line: "Tax exempt" }]
+  expect sale.status == :review and sale.taxes.is_empty() and sale.tip_cents == 50
+}
+
+test "a tip can end like an item, and a coupon like a tip" {
+  sale = read_notices("Tea 2.00|Tip for the|staff 0.50|TOTAL 2.00")
+  expect sold(sale) == "1 Tea 200" and sale.tip_cents == 50
+
+  beef = read_notices("Beef tri tip 9.00|Coupon Beef tri|tip -1.00|TOTAL 8.00")
+  expect sold(beef) == "1 Beef tri tip 900 (Coupon Beef tri tip -100)" and beef.tip_cents is none
 }
 
 test "a tip keeps a quantity line from its item" {
