@@ -342,6 +342,29 @@ test "a notice about tax doesn't make a tax of a tip" {
   expect sale.status == :review and sale.taxes.is_empty() and sale.tip_cents == 50
 }
 
+test "a line below such a notice is read as it is without one, and the notice is reported" {
+  (notice, line) = each(
+    (
+      each("Tip", "Tip not|included"),
+      each(
+        "Tax 0.16",
+        "Subtotal 2.00",
+        "VOID Tea -2.00",
+        "Loyalty -0.10",
+        "Promo -0.10",
+        "+ Milk 0.20",
+        "2 @ 1.00",
+      ),
+    ),
+    (each("Tax", "Tax|exempt"), "Tip 0.50"),
+  )
+  plain = read_notices("Tea 2.00|{line}|Bun 1.00|TOTAL 3.00")
+  sale = read_notices("Tea 2.00|{notice}|{line}|Bun 1.00|TOTAL 3.00")
+  expect sale.tip_cents == plain.tip_cents and sale.taxes == plain.taxes
+  expect outline(sale) == outline(plain)
+  expect sale.problems.first() == Problem { kind: :unread_line, line: notice.replace("|", " ") }
+}
+
 test "a tip can end like an item, and a coupon like a tip" {
   sale = read_notices("Tea 2.00|Tip for the|staff 0.50|TOTAL 2.00")
   expect sold(sale) == "1 Tea 200" and sale.tip_cents == 50

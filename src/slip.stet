@@ -76,6 +76,12 @@ pub fn Slip.read(edit self, layout: Layout, line: Str) {
   claim gains_one_at_most((old self).tips(), @tips()) and gains_tip_in(layout, line, old self, self)
   claim if not layout.has(:tip) { @tips() == (old self).tips() }
 
+  // Whatever text is above it, the owner's money doesn't become a tip, nor a tip a tax.
+  claim if is_never_tip(layout, line) { @tips() == (old self).tips() }
+  claim if layout.matches(:tip, line) and not layout.matches(:total, line) {
+    @draft.taxes == old @draft.taxes
+  }
+
   // A tip is nothing else besides, and is no entry that an extra, a discount or a void could go to.
   claim if @tips() != (old self).tips() {
     @joiner.entries == old @joiner.entries
@@ -151,6 +157,20 @@ spec fn Slip.tips_in(self, layout: Layout, line: Str) -> [Cents] {
     or layout.matches(:total, line)
     or (@section is :header and layout.has(:header_end))
   if is_taken { [] } else { [cents] }
+}
+
+// Whether a line has one of these roles by itself. An item or a total may end a wrapped tip.
+spec fn is_never_tip(layout: Layout, line: Str) -> Bool {
+  not layout.matches(:total, line)
+    and not layout.matches(:tip, line)
+    and (layout.matches(:tax, line)
+      or layout.matches(:subtotal, line)
+      or layout.matches(:void, line)
+      or layout.matches(:sale_discount, line)
+      or layout.matches(:discount, line)
+      or layout.matches(:extra, line)
+      or layout.matches(:quantity_after, line)
+      or layout.matches(:quantity_before, line))
 }
 
 fn Slip.add_marks(edit self, marks: Marks) {
