@@ -196,6 +196,11 @@ keeps a quantity line from its item. A reprint shows its tips too, so don't pay 
 **Every line that fits `tip` is counted,** even a suggested tip or one that a card slip repeats. So
 write a pattern that only fits the real one, or `ignore` the others.
 
+**With `wrap_before`, a notice doesn't move money to or from the tips.** Text above a line never makes a
+tip of it, if by itself it's a tax, a subtotal, a void, a discount of either kind, an extra or a quantity
+line. Nor does it make a tax of a tip. The line keeps its own role, and the text is `unread_line`, so
+`ignore` a notice that's always printed.
+
 **A later total may add the tips.** It's no `conflict` if it equals the first total, or that plus all
 the tips between the two. `total_cents` is always the first, and that one can't include a tip, since a
 good sale's items, discounts and tax have to equal it.
@@ -252,6 +257,9 @@ line, or start a picture that swallows receipts. Another function of `DLE DC4` i
 - A tip, a service charge, cash rounding or a tax that has no pattern is an item, if it fits an item's.
 - A tip isn't checked, unless a later total includes it. One that's printed below the `end` line, or
   that wraps below the total, is missing from its sale's `tip_cents`.
+- With `wrap_before`, a notice about tips still makes a tip of an item, of a total, or of a line that
+  wraps itself. The sale is good if it adds up without that line, and has another total if that was one.
+  Text above a tip can still make it a total, a subtotal, a void, a discount or an extra.
 - The last of a row of dots is a decimal point if two digits follow it that don't start an amount. So
   with `{name}{amount}{*}`, `Steak....24` and a garbled `Steak....24.5?` are both 24 cents.
 - A row of dashes that touches an amount is its minus, even if the pattern has a dash there too. So with
@@ -302,7 +310,12 @@ discount or void that it is. The rules below hold for what was kept and entered.
   discount, void or tax.
 - Between a receipt's header and its last line, a line adds its own amount as a tip exactly when it fits
   `tip` and no role that's tried first, within the limits on size. Finding the header's end is only
-  tested. So is a line below text that `wrap_before` took, where a tip can be missed or made up.
+  tested. So is a line below text that `wrap_before` took, but for the next rule.
+- Whatever text is above it, a line adds no tip if by itself it's a tax, a subtotal, a void, a discount,
+  an extra or a quantity line. One that by itself is a tip adds no tax. That it then keeps its own role,
+  and that the text is reported, is only tested.
+- A tip's line adds no problem but `unread_line`. Unless it wraps, it adds that exactly when it was found
+  to have a lone minus beside its amount.
 - A receipt keeps its tips until it's answered, and the next one starts with none.
 - The first total is kept. A line that was found to be a later total is a `conflict` exactly when it's
   neither the first, nor that plus the tips between the two.

@@ -21,11 +21,21 @@ pub fn Joiner.complete(edit self, layout: Layout, line: Str) -> Text {
   if @start.is_empty() { return line }
   joined = @start + line
   role = role_of(layout, joined) else return line
-
-  // The end of any line can look like an item, but stray text mustn't turn a void into one.
-  if role is :item and role_of(layout, line) is some(alone) and alone is not :item { return line }
+  if role_of(layout, line) is some(alone) and keeps_role(alone, role) { return line }
   @start.clear()
   joined
+}
+
+// Whether a line keeps the role that it has alone, though the text above would give it another.
+// The end of any line can look like an item, but stray text mustn't turn a void into one. Nor may a
+// notice about tips or tax move money between the owner and the staff.
+fn keeps_role(alone: Role, joined: Role) -> Bool {
+  match joined {
+    :item => alone is not :item
+    :tip => alone is not :ignore | :total | :tip | :item
+    :tax => alone is :tip
+    else => false
+  }
 }
 
 fn role_of(layout: Layout, line: Str) -> Role? {
