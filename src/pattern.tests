@@ -99,6 +99,42 @@ test "an amount is read as it was printed, whatever fills the line around it" (
   }
 }
 
+test "a quantity is read as it was printed or not at all, and never from its last digits" (
+  decimal: numbers.DecimalMark,
+  whole: u8,
+  digits: u16,
+) {
+  style = NumberStyle { decimal }
+  mark = decimal.mark
+  pattern = Pattern.read(each(`{*}{quantity} kg`, `{name}{quantity} kg`))
+  part = digits % 1000
+  places = part.zero_pad(3)
+  thousandths = Int(whole) * 1000
+
+  // What's printed after the name, and the quantity in thousandths.
+  cases: List<(Text, Int?)> = [
+    (" {whole}", thousandths),
+    (" {whole}{mark}{places}", thousandths + part),
+    (" {mark}{places}", part),
+    (":{mark}{places}", part),
+    (" -{mark}{places}", -Int(part)),
+    (" {mark}{places}5", none),
+    (" {whole}{mark}{places}5", none),
+    (" {whole}/{digits}", none),
+    (" {whole}/{mark}{places}", none),
+    (" {mark}{mark}{whole}", thousandths),
+    (" no 2{decimal.separator}{mark}{places}", part),
+    ("/{whole}", thousandths),
+    ("{mark}{whole}", thousandths),
+  ]
+  for name in ["Ham", "Café", "Cafe\u{301}", "茶"] {
+    for (printed, expected) in cases {
+      line = "{name}{printed} kg"
+      expect (line, pattern.match_line(line, style)?.quantity?.units) == (line, expected)
+    }
+  }
+}
+
 // README.md's rules for patterns, by trying every way to match. A `*` is a star and an `N` a name.
 // The paper is blank past the end of the line.
 fn fits_slowly(pattern: Str, line: Str) -> Bool {
