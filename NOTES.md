@@ -85,5 +85,7 @@ None.
 - With `space_thousands`, a line doesn't match a pattern that needs an amount's first groups for a
   name, a star or a quantity. Digits at the end of a word, as in `A4 150,00`, aren't a group unless
   the pattern has no space before its amount. A break that `wrap_before` joins counts as one space.
+- Beside a lone minus or a quantity's decimal mark, a letter or a digit is one of any script, with its
+  accents. The currency's letters only count as the currency in the layout's own case.
 - An amount is under a billion, and a quantity has up to three places.
 - A box is disconnected after a quiet day, or after a few quiet seconds if the server is full.

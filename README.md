@@ -150,6 +150,10 @@ quantity line, or has another quantity or unit price, signs aside.
     "quantity_after": ["{quantity} kg @ {unit_price}/kg"]     Bananas                1.49
                                                                 0.748 kg @ 1.99/kg
 
+A quantity may start at its decimal mark, unless a letter, a digit or another such mark is just before
+that. So `.748 kg` is 0.748 and never 748, but `Choc.2 kg` and `Rice....2 kg` are 2. Fractions aren't
+read, and no quantity starts just after a digit and a slash.
+
 If the amount is on the weight's line, that line is the item, and the name is wrapped above it:
 
     "header_end": ["Receipt {*}"],                            Salad bar
@@ -250,7 +254,11 @@ line, or start a picture that swallows receipts. Another function of `DLE DC4` i
   wrong one of several.
 - A quantity line that fits neither quantity role may be ignored, skipped above the first item, or
   taken for a wrapped name. Its item then counts as one. That includes a unit price with three
-  places, as for fuel, which can only be passed over with `{*}`.
+  places, as for fuel, which can only be passed over with `{*}`, and a fraction such as `1/2`. If a `{*}`
+  follows `{quantity}`, that fraction is 1.
+- A weight with no zero in front is too large if it touches a word or a row of dots, so `Ham....748 kg`
+  is 748. So is `.748` if `decimal` is `"comma"`. And a count is too small after a dot that stands
+  alone, so `Rice . . .2 kg` is 0.2. Only a unit price checks these.
 - If the layout has `quantity_after` for `quantity_before`, or the reverse, a quantity can go to the
   wrong item. Only a unit price checks it, and not if the two items have the same amount.
 - A quantity has no unit in the reply, so pounds and pieces look alike.

@@ -65,24 +65,44 @@ pub fn NumberStyle.scan_amount(self, text: Str) -> Scanned<Cents>? {
   }
 }
 
-// A quantity has no separators, and up to three places. It may have a minus just in front.
+// A quantity has no separators, and up to three places. It may have a minus just in front, and
+// needs no digit before its mark.
 pub fn NumberStyle.scan_quantity(self, text: Str) -> Scanned<Quantity>? {
   var rest = text
   has_minus = skip_any(edit rest, minuses)
-  whole = take_digits(edit rest)
-  if whole.is_empty() { return none }
-  var number: Text = whole
+  var number = take_digits(edit rest)
   if rest.get(1)?.is_digit() == true and skip_prefix(edit rest, @decimal.mark) {
-    number.add(".{take_digits(edit rest)}")
+    number = "0{number}.{take_digits(edit rest)}"
   }
 
   quantity = try Quantity.read(number)
   Scanned { value: if has_minus { -quantity } else { quantity }, size: text.size - rest.size }
 }
 
+// Whether a quantity that started at a place would be all of one, and not the end of `.748` or
+// `1/2`.
+pub fn NumberStyle.can_start_quantity(self, line: Str, at: Int) -> Bool {
+  (before, rest) = (line[..at], line[at..])
+  if before.strip_suffix("/") is some(numerator) and ends_with_digit(numerator) { return false }
+  if rest.starts_with(@decimal.mark) { return @can_start_at_mark(before) }
+  is_places = rest.get(0)?.is_digit() == true
+    and before.strip_suffix(@decimal.mark) is some(before_mark)
+    and @can_start_at_mark(before_mark)
+  not is_places and not ends_inside_number(before)
+}
+
+// A mark just after a word or another mark only ends the word or fills the line, as in `Choc.2 kg`.
+fn NumberStyle.can_start_at_mark(self, before: Str) -> Bool {
+  var rest = before
+  last = rest.next_back() else return true
+  not is_in_word(last) and not before.ends_with(@decimal.mark)
+}
+
+fn ends_with_digit(text: Str) -> Bool { text.bytes.last()?.is_digit() == true }
+
 // Whether the text before a place ends partway through a number, so that another can't start there.
 pub fn ends_inside_number(before: Str) -> Bool {
-  before.trim_suffix(".").trim_suffix(",").bytes.last()?.is_digit() == true
+  ends_with_digit(before.trim_suffix(".").trim_suffix(","))
 }
 
 // Whether an amount that started at a place would leave out its first groups. Digits at the end of
@@ -105,10 +125,14 @@ pub fn lone_minus_end(line: Str, at: Int) -> Int? {
 
 // Whether a text has a letter or a digit, other than the currency's.
 pub fn NumberStyle.has_words(self, text: Str) -> Bool {
-  text.replace(@currency.trim(), "").chars.any(is_letter_or_digit)
+  text.replace(@currency.trim(), "").chars.any(is_in_word)
 }
 
-fn is_letter_or_digit(char: Char) -> Bool { unicode.is_letter(char) or unicode.is_digit(char) }
+// A letter or a digit of any script, or an accent or a vowel sign that's written on a letter.
+fn is_in_word(char: Char) -> Bool {
+  unicode.is_letter(char)
+    or unicode.category(char) is :decimal_number | :nonspacing_mark | :spacing_mark
+}
 
 fn trim_minus(text: Str) -> Str { without_last(text, minuses) else text }
 

@@ -47,5 +47,7 @@ test "a quantity is a count or a weight" {
   expect dollars.scan_quantity("2. Tea") == Scanned { value: 2, size: 1 }
   expect euros.scan_quantity("0,452kg") == Scanned { value: 0.452, size: 5 }
   expect euros.scan_quantity("-0,5 x") == Scanned { value: -0.5, size: 4 }
+  expect dollars.scan_quantity("-.5 x") == Scanned { value: -0.5, size: 3 }
+  expect dollars.scan_quantity(each("", ".", "-.", ". 5", ",5", ".4521")) is none
   expect dollars.scan_quantity(each("x", "-", "- 1", "--1", "0.4521", "9".repeat(30))) is none
 }
