@@ -50,13 +50,12 @@ pub fn NumberStyle.scan_amount(self, text: Str) -> Scanned<Cents>? {
   _ = skip_prefix(edit rest, @currency)
   has_minus = has_minus or skip_any(edit rest, minuses)
 
-  // In `Steak....24.50`, the mark in front of the 24 only fills the line.
-  var after_mark = rest
-  if skip_prefix(edit after_mark, @decimal.mark) and @take_cents(edit after_mark) is not none {
-    return none
-  }
-
+  var again = rest
   cents = try @take_cents(edit rest)
+
+  // In `Steak....24.50`, the mark in front of the 24 only fills the line.
+  if skip_prefix(edit again, @decimal.mark) and @take_cents(edit again) is not none { return none }
+
   has_minus = has_minus or skip_any(edit rest, minuses)
   if has_parenthesis and not skip_prefix(edit rest, ")") { return none }
   Scanned {
@@ -75,6 +74,7 @@ pub fn NumberStyle.scan_quantity(self, text: Str) -> Scanned<Quantity>? {
     number = "0{number}.{take_digits(edit rest)}"
   }
 
+  if number.is_empty() { return none }
   quantity = try Quantity.read(number)
   Scanned { value: if has_minus { -quantity } else { quantity }, size: text.size - rest.size }
 }
@@ -95,7 +95,7 @@ pub fn NumberStyle.can_start_quantity(self, line: Str, at: Int) -> Bool {
 fn NumberStyle.can_start_at_mark(self, before: Str) -> Bool {
   var rest = before
   last = rest.next_back() else return true
-  not is_in_word(last) and not before.ends_with(@decimal.mark)
+  not before.ends_with(@decimal.mark) and not is_in_word(last)
 }
 
 fn ends_with_digit(text: Str) -> Bool { text.bytes.last()?.is_digit() == true }

@@ -170,10 +170,12 @@ fn Pattern.shortest_end(self, index: Int, line: Str, at: Int, style: NumberStyle
     :spaces(_) if at == line.size => at  // The paper is blank past the end of the line.
     :spaces(count) => if line.skip(at, " ") - at >= count { at + count } else { none }
     :field(:anything) => at
-    :field(:quantity) if not style.can_start_quantity(line, at) => none
+    :field(:quantity) => {
+      size = (try style.scan_quantity(line[at..])).size
+      if style.can_start_quantity(line, at) { at + size } else { none }
+    }
     :field(:unit_price | :amount) if numbers.ends_inside_number(line[..at]) => none
     :field(:unit_price | :amount) if style.splits_amount(line, at, @follows_text(index)) => none
-    :field(:quantity) => at + (try style.scan_quantity(line[at..])).size
     :field(:unit_price | :amount) => at + (try style.scan_amount(line[at..])).size
     :field(_) => after_char(line, line.skip(at, " "))
   }
