@@ -267,7 +267,7 @@ line, or start a picture that swallows receipts. Another function of `DLE DC4` i
   that wraps below the total, is missing from its sale's `tip_cents`.
 - With `wrap_before`, a notice about tips still makes a tip of an item, of a total, or of a line that
   wraps itself. The sale is good if it adds up without that line, and has another total if that was one.
-  Text above a tip can still make it a total, a subtotal, a void, a discount or an extra.
+  Text above a tip can still give it any role but a tax's or an item's, or have it ignored.
 - The last of a row of dots is a decimal point if two digits follow it that don't start an amount. So
   with `{name}{amount}{*}`, `Steak....24` and a garbled `Steak....24.5?` are both 24 cents.
 - A row of dashes that touches an amount is its minus, even if the pattern has a dash there too. So with
@@ -382,7 +382,10 @@ discount or void that it is. The rules below hold for what was kept and entered.
 on time or memory ends that box's connection, without an answer for its open receipt.
 
 ## What's only tested
-- Reading bytes, printer commands, patterns and amounts, and so which role each line has.
+- Reading bytes, printer commands, patterns, amounts and quantities, and so which role each line has.
+  Each command that's skipped is tried with generated data, and those that print nothing at any place
+  in a reprint.
+- Finding a lone minus beside an amount, and reporting it on a total.
 - Counting a receipt's lines and bytes against its limits.
 - Joining and comparing names, and carrying a line's name, quantity, unit price and amount into the sale.
 - That a tip ends a wrapped name.
@@ -400,7 +403,7 @@ slips, names that wrap or are cut at a column, each way to end a receipt, jams, 
 that its layout allows. It leaves out three cases that the server can misread: a void at the own price
 of two orders that no listed extras tell apart, a void of one unit when the sale has a single of the
 same product, and a coupon just below the void of an item that had the same one. A script tries the
-built server with 100 boxes and the largest receipts, and fills it until a quiet box gives up its
-place.
+built server with 100 boxes and the largest receipts, characters and logos, and fills it until a quiet
+box gives up its place.
 
 No real register's text has been tried.

@@ -6,7 +6,7 @@ import settings
 import tasks
 
 const layout = `{"begin":["CAFE"],"end":["Bye"],"item":["{name} {amount}"],`
-  + `"quantity_after":["{quantity} @ {unit_price}"],"tip":["Tip {amount}"],`
+  + `"quantity_after":["{quantity} @ {unit_price}"],"tip":["Tip{*} {amount}"],`
   + `"void":["VOID {name} {amount}"],"total":["TOTAL {amount}"]}`
   + "\n"
 
@@ -93,6 +93,29 @@ fn try_most_tips(port: net.Port) {
   }
 }
 
+// It has nearly 128 KiB of lone dashes. Only in the last tip is there no word between them and the
+// amount.
+fn try_most_dashes(port: net.Port) {
+  dashes = "Tip" + " -".repeat(250)
+  tips = "{dashes} a 0.01\n".repeat(254) + "{dashes} 0.01\n"
+  replies = replies_to(port, "CAFE\nTea 2.00\nTOTAL 2.00\n{tips}Bye\n")
+  ending = `"tip_cents":255,"problems":[{"kind":"unread_line","line":"` + dashes + ` 0.01"}]`
+  if replies.size != 1 or not replies[0].contains(ending) {
+    panic("the receipt with the most dashes wasn't read")
+  }
+}
+
+// Each command has 256 KiB of bytes that would cut the paper, in 64 parts.
+fn try_largest_definitions(port: net.Port) {
+  cuts = "\u{c}".repeat(4 << 10)
+  characters = "\u{1b}&@ _" + "@{cuts}".repeat(64)
+  logos = "\u{1c}q@" + "\u{2}\u{0}\u{0}\u{1}{cuts}".repeat(64)
+  replies = replies_to(port, "CAFE\n{characters}Tea 2.00\n{logos}TOTAL 2.00\nBye\n")
+  if replies.size != 1 or not is_good(replies[0], 200) {
+    panic("the largest characters and logos weren't skipped")
+  }
+}
+
 // This is more than a connection's memory, so it can't all have been kept.
 fn try_endless_receipt(port: net.Port) {
   replies = replies_to(port, "CAFE\n" + "x".repeat(20 << 20))
@@ -161,6 +184,8 @@ fn main() {
   try_largest_receipt(port)
   try_most_parts(port)
   try_most_tips(port)
+  try_most_dashes(port)
+  try_largest_definitions(port)
   try_endless_receipt(port)
   stop(server)
 
