@@ -3,7 +3,7 @@ import json
 import ./basket { Charge, Item }
 import ./layout { Layout }
 import ./printer { Output, Printer }
-import ./receipt { ProblemKind, Receipt }
+import ./receipt { ProblemKind, Receipt, Status }
 import ./splitter { Splitter }
 
 const cafe_members = `
@@ -33,6 +33,24 @@ pub fn layout_json(changes: Str = "") -> Text {
   }
 
   json.encode(tree)
+}
+
+// A good sale, from its first line to its last.
+pub const tea = "CORNER CAFE|Tea 2.00|TOTAL 2.00|Thank you"
+
+// A form feed cuts the paper.
+pub const cut = "\u{c}"
+
+// An amount as a register prints it, with this separator between its thousands.
+pub fn money(cents: Int, mark: Str = ".", separator: Str = "") -> Text {
+  sign = if cents < 0 { "-" } else { "" }
+  whole = (cents.abs() / 100).with_commas().replace(",", separator)
+  "{sign}{whole}{mark}{(cents.abs() % 100).zero_pad(2)}"
+}
+
+pub fn print_all(bytes: [u8]) -> List<Output> {
+  var printer = Printer.new()
+  printer.print(bytes) + printer.stop()
 }
 
 // Reads text to its end. A bar separates its lines.
@@ -71,6 +89,12 @@ pub fn read_demo(body: Str, changes: Str = "") -> Receipt {
 pub const quantity_after = `"quantity_after": ["{quantity} @ {unit_price}"]`
 pub const quantity_before = `"quantity_before": ["{quantity} @ {unit_price}"]`
 pub const tip = `"tip": ["Tip {amount}"]`
+
+pub fn statuses(text: Str, changes: Str = "") -> List<Status> {
+  read_all(text, changes).map(status_of)
+}
+
+pub fn status_of(receipt: Receipt) -> Status { receipt.status }
 
 pub fn problems_of(receipt: Receipt) -> List<ProblemKind> {
   receipt.problems.map(problem => problem.kind)

@@ -1,16 +1,15 @@
 import codec
-import ./cafe { sold }
-import ./printer { Output, Printer }
+import ./cafe { counted, print_all, read_chunks, sold, tip }
 import ./receipt { Receipt }
 
 const top = "CORNER CAFE\nReceipt 7 12:01\n"
-const tea = "Tea 2.00\nTOTAL 2.00\n"
+const tea_and_total = "Tea 2.00\nTOTAL 2.00\n"
 
 // Reads a command in hex between two texts, sent whole or a byte at a time.
 fn read_around(above: Str, hex: Str, below: Str) -> Receipt {
   bytes = concat([above, codec.from_hex(hex.replace(" ", "")) else panic("bad hex"), below])
   chunks = bytes.chunks(each(1, bytes.size)).map(chunk => copy chunk)
-  receipts = cafe.read_chunks(chunks, cafe.tip)
+  receipts = read_chunks(chunks, tip)
   expect receipts.size == 1
   receipts[0]
 }
@@ -25,13 +24,13 @@ fn any_definition() -> Text {
 }
 
 test "defining characters or logos doesn't part a reprint from its banner" {
-  reprint = read_around("** REPRINT **\n", any_definition(), "{top}{tea}Thank you")
-  expect reprint.status == :reprint and cafe.counted(reprint) == "1 Tea 200"
+  reprint = read_around("** REPRINT **\n", any_definition(), "{top}{tea_and_total}Thank you")
+  expect reprint.status == :reprint and counted(reprint) == "1 Tea 200"
   expect reprint.problems.is_empty()
 }
 
 test "defining characters or logos doesn't part a tip from its sale" {
-  sale = read_around("{top}{tea}", any_definition(), "Tip 0.50\nThank you")
+  sale = read_around("{top}{tea_and_total}", any_definition(), "Tip 0.50\nThank you")
   expect sold(sale) == "1 Tea 200" and sale.tip_cents == 50
 }
 
@@ -113,11 +112,6 @@ fn Contents.commands(self) -> List<(List<u8>, Str)> {
   commands
 }
 
-fn print_all(bytes: [u8]) -> List<Output> {
-  var printer = Printer.new()
-  printer.print(bytes) + printer.stop()
-}
-
 test "none of a command is printed, and all that follows it is" (contents: Contents) {
   for (command, text) in contents.commands() {
     expect (command, print_all(concat(["a", command, "b"]))) == (command, print_all("a{text}b"))
@@ -129,12 +123,12 @@ test "a reprint stays one and keeps its tip, whatever its commands hold and wher
   place: u8,
   chunk_size: u8,
 ) {
-  text = "** REPRINT **\n{top}{tea}Tip 0.50\nThank you\n"
+  text = "** REPRINT **\n{top}{tea_and_total}Tip 0.50\nThank you\n"
   at = place % text.size
   silent = contents.commands().filter(command => command.1.is_empty()).map(command => command.0)
   bytes = concat([text[..at], silent.join([]), text[at..]])
-  receipts = cafe.read_chunks(bytes.chunks(Int(chunk_size) + 1).map(chunk => copy chunk), cafe.tip)
-  expect receipts.map(receipt => (receipt.status, cafe.counted(receipt), receipt.tip_cents))
+  receipts = read_chunks(bytes.chunks(Int(chunk_size) + 1).map(chunk => copy chunk), tip)
+  expect receipts.map(receipt => (receipt.status, counted(receipt), receipt.tip_cents))
     == [(:reprint, "1 Tea 200", 50)]
 }
 

@@ -1,11 +1,5 @@
-import ./cafe { outline, problems_of, read_all, read_one }
+import ./cafe { cut, outline, problems_of, read_all, read_one, status_of, statuses, tea }
 import ./receipt { Status }
-
-const tea = "CORNER CAFE|Tea 2.00|TOTAL 2.00|Thank you"
-
-fn statuses(text: Str, changes: Str = "") -> List<Status> {
-  read_all(text, changes).map(receipt => receipt.status)
-}
 
 test "a mark anywhere above a receipt's end sets it apart, and no other" {
   (mark, status) = each(
@@ -63,7 +57,7 @@ const bun = "{heading}|Bun 1.00|TOTAL 1.00|Thank you"
 test "a sale that jams and is reprinted goes to review both times" {
   text = "{jam}|{each("** REPRINT **", "TRAINING")}|{tea_and_bun}|Thank you|{bun}"
   receipts = read_all(text, `"practice": ["{*}TRAINING{*}"]`)
-  expect receipts.map(receipt => receipt.status) == [:review, :review, :good]
+  expect receipts.map(status_of) == [:review, :review, :good]
   expect receipts.map(problems_of) == [[:cut_short, :unclear_mark, :no_total], [:unclear_mark], []]
   expect outline(receipts[1]) == "Tea 200; Bun 100" and receipts[1].total_cents == 300
 }
@@ -72,7 +66,7 @@ test "a mark that's a receipt's own sets it apart, with or without a jam above i
   expect statuses("{jam}|** REPRINT **|{tea_and_bun}|** REPRINT **|Thank you|{bun}")
     == [:review, :reprint, :good]
   receipts = read_all("** REPRINT **|{tea_and_bun}|Thank you|{bun}")
-  expect receipts.map(receipt => receipt.status) == [:reprint, :good]
+  expect receipts.map(status_of) == [:reprint, :good]
   expect receipts.map(problems_of) == [[], []]
 }
 
@@ -81,7 +75,7 @@ const starred_tea = "{heading}|Tea 2.00|TOTAL 2.00|*****"
 
 test "a reprint isn't good when its banner's last line ends the jammed receipt" {
   receipts = read_all("{jam}|REPRINT|*****|{starred_tea}", stars)
-  expect receipts.map(receipt => receipt.status) == [:review, :review]
+  expect receipts.map(status_of) == [:review, :review]
   expect receipts.map(problems_of) == [[:unread_line, :unclear_mark, :no_total], [:unclear_mark]]
   expect statuses("{jam}|REPRINT|*****|{cut}{starred_tea}", stars) == [:review, :good]
 }
@@ -119,7 +113,7 @@ test "a reprint that jams doesn't mark the next receipt" {
 
   // This paper could be a jam, and then a banner with a line that looks like an item.
   receipts = read_all("CORNER CAFE|REPRINT|Tea 2.00|{tea}")
-  expect receipts.map(receipt => receipt.status) == [:reprint, :review]
+  expect receipts.map(status_of) == [:reprint, :review]
   expect problems_of(receipts[1]) == [:unclear_mark]
 }
 
@@ -145,8 +139,6 @@ test "a mark outside ASCII counts when a long line breaks inside one of its lett
     == [:reprint, :reprint]
 }
 
-const cut = "\u{c}"
-
 test "between cuts, a mark can be above a receipt or below it" {
   reprint = each("REPRINT|{tea}", "{tea}|REPRINT", "REPRINT|{tea}|REPRINT")
   expect statuses("{tea}{cut}{reprint}{cut}{tea}{cut}", `"end": []`) == [:good, :reprint, :good]
@@ -169,7 +161,7 @@ test "a report that jams doesn't use up a reprint's mark that it shared with the
 
 test "a mark with no receipt on its paper is answered by itself" {
   receipts = read_all("REPRINT{cut}{tea}")
-  expect receipts.map(receipt => receipt.status) == [:reprint, :good]
+  expect receipts.map(status_of) == [:reprint, :good]
   expect receipts[0].lines == ["REPRINT"]
 }
 
@@ -221,7 +213,7 @@ test "a mark that may be either receipt's sends both to review, unless one has a
 
   text = "{first_mark}{lines.join("|")}|{second}{cut}{ruled_tea}{cut}"
   receipts = read_all(text, layout_with_banners())
-  expect receipts.map(receipt => receipt.status) == [first_status, second_status, :good]
+  expect receipts.map(status_of) == [first_status, second_status, :good]
   expect receipts.map(receipt => problems_of(receipt).count(kind => kind is :unclear_mark))
     == [1, 1, 0]
 }

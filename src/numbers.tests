@@ -1,3 +1,5 @@
+import ./cafe { money }
+
 const dollars = NumberStyle { currency: "$" }
 const euros = NumberStyle { decimal: :comma, currency: "€" }
 
@@ -38,9 +40,7 @@ test "an amount that's too large isn't read" {
 }
 
 test "any amount reads back" (cents: Cents) {
-  sign = if cents < 0 { "-" } else { "" }
-  text = "{sign}{(cents.abs() / 100).with_commas()}.{(cents.abs() % 100).zero_pad(2)}"
-  expect amount(dollars, text) == cents
+  expect amount(dollars, money(cents, separator: ",")) == cents
 }
 
 test "a quantity is a count or a weight" {

@@ -1,3 +1,5 @@
+import ./cafe { money }
+
 fn find(pattern: Str, line: Str) -> Match? {
   Pattern.read(pattern).match_line(line, NumberStyle {})
 }
@@ -62,20 +64,6 @@ test "a unit price is read wherever an amount would be, and nowhere else" {
     == Pattern.read(start + `{amount}`).match_line(line, style)?.cents
 }
 
-// An amount as a register prints it in this style. Some leave out a zero in front of the mark.
-fn print_amount(style: NumberStyle, cents: Int, has_groups: Bool, has_zero: Bool) -> Text {
-  separator = if not has_groups {
-    ""
-  } else if style.space_thousands {
-    " "
-  } else {
-    style.decimal.separator
-  }
-
-  whole = if cents < 100 and not has_zero { "" } else { (cents / 100).with_commas() }
-  whole.replace(",", separator) + style.decimal.mark + (cents % 100).zero_pad(2)
-}
-
 test "an amount is read as it was printed, whatever fills the line around it" (
   decimal: numbers.DecimalMark,
   space_thousands: Bool,
@@ -84,11 +72,15 @@ test "an amount is read as it was printed, whatever fills the line around it" (
   digits: u32,
 ) {
   style = NumberStyle { decimal, space_thousands, currency: "Rs" }
+  separator = if space_thousands { " " } else { decimal.separator }
   amount = Pattern.read(`{name}{amount}{*}`)
   price = Pattern.read(`{name}{unit_price}{*}`)
   for size in 1..=11 {
     cents = (98_765_432_105 + Int(digits)) % 10.pow(size)
-    printed = print_amount(style, cents, has_groups, has_zero)
+    in_full = money(cents, decimal.mark, if has_groups { separator } else { "" })
+
+    // Some registers leave out a zero in front of the mark.
+    printed = if has_zero { in_full[..] } else { in_full.trim_prefix("0") }
     for filler in ["", " ", ".", "....", " . . .", ",,,,", ".,.,", "____", " Rs", " Rs."] {
       for code in ["", "A", " B", "...."] {
         line = "Tea{filler}{printed}{code}"

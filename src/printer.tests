@@ -1,9 +1,5 @@
 import codec
-
-fn print_all(bytes: [u8]) -> List<Output> {
-  var printer = Printer.new()
-  printer.print(bytes) + printer.stop()
-}
+import ./cafe { print_all }
 
 test "a line can end in any of the usual ways" {
   expect print_all("a\nb\r\nc\rd") == [:line("a"), :line("b"), :line("c"), :line("d")]

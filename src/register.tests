@@ -1,7 +1,7 @@
 // A model of a register prints generated sales, and the server has to give them back. The model
 // knows nothing of how they're read.
 import ./basket { Item }
-import ./cafe { problems_of, read_all }
+import ./cafe { cut, money, problems_of, read_all }
 import ./receipt { Status }
 
 table Product | title: Str             | cents: Int {
@@ -153,10 +153,6 @@ fn Style.cut_at_column(self, text: Str) -> List<Text> {
 }
 
 data Paper { style: Style, lines: List<Text> = [] }
-
-fn money(cents: Int) -> Text {
-  "{if cents < 0 { "-" } else { "" }}{cents.abs() / 100}.{(cents.abs() % 100).zero_pad(2)}"
-}
 
 fn Paper.print(edit self, prefix: Str, name: Str, cents: Int) {
   var rows = if @style.cuts_words {
@@ -315,8 +311,6 @@ fn describe_order(rung: Rung) -> Text {
   quantity = 1 + rung.order.more_units
   "{quantity}.000 {rung.order.product.title} {rung.cents()} {rung.is_voided} {charges}"
 }
-
-const cut = "\u{c}"
 
 // Returns what reaches the printer for one receipt, whose lines these are.
 fn Style.feed(self, visit: Visit, take lines: List<Text>) -> Text {

@@ -1,6 +1,7 @@
 import ./basket { Item }
 import ./cafe {
-  outline, problems_of, quantity_after, quantity_before, read_all, read_demo, read_one, tip,
+  money, outline, problems_of, quantity_after, quantity_before, read_all, read_demo, read_one, sold,
+  statuses, tea, tip,
 }
 import ./names { Name }
 import ./numbers { max_cents }
@@ -97,16 +98,11 @@ test "a space doesn't separate thousands unless the layout says so" {
   expect outline(read_one("Table no 2 150,00|TOTAL EUR 150,00", changes)) == "Table no 2 15000"
 }
 
-// The amount as such a register prints it.
-fn with_spaces(cents: Int, space: Str, mark: Str) -> Text {
-  "{(cents / 100).with_commas().replace(",", space)}{mark}{(cents % 100).zero_pad(2)}"
-}
-
 test "an amount with spaces is read whole or not at all, whatever could take its first groups" {
   cents = each(99_999, 100_000, 12_345_678, 100_000_005, max_cents, max_cents + 1, 10.pow(14))
   (decimal, mark) = each(("comma", ","), ("point", "."))
   (open, close, sign) = each(("", "", 1), ("€", "", 1), ("-€", "", -1), ("(", ")", -1))
-  amount = open + with_spaces(cents, each(" ", "\u{a0}", "\u{202f}"), mark) + close
+  amount = open + money(cents, mark, each(" ", "\u{a0}", "\u{202f}")) + close
 
   // The last of these only fit the line by taking a group.
   (pattern, start, fits) = each(
@@ -149,7 +145,7 @@ const starred = `"item": ["{name}{amount}"], "total": ["TOTAL{*}{amount}{*}"]`
 
 test "a refund can be printed with Unicode's minus sign" {
   refund = read_demo("Tea \u{2212}2.00|TOTAL \u{2212}2.00", starred)
-  expect cafe.sold(refund) == "1 Tea -200" and refund.total_cents == -200
+  expect sold(refund) == "1 Tea -200" and refund.total_cents == -200
 }
 
 test "a total with a minus that isn't part of its amount is used as read, and reported" {
@@ -231,12 +227,11 @@ test "a total or a tip is reported exactly when what's around its amount may be 
 }
 
 test "a quantity line doesn't make a mark a receipt's own, but the item below it does" {
-  (jammed, next) = ("CORNER CAFE|REPRINT|3 @ 2.00", "CORNER CAFE|Tea 2.00|TOTAL 2.00|Thank you")
+  jammed = "CORNER CAFE|REPRINT|3 @ 2.00"
   role = each(quantity_after, quantity_before)
-  receipts = read_all("{jammed}|{next}", role)
-  expect receipts.map(receipt => receipt.status) == [:review, :review]
-  expect receipts.all(receipt => problems_of(receipt).has(:unclear_mark))
-  expect read_all("{jammed}|Tea 6.00|{next}", role)[0].status == :reprint
+  expect statuses("{jammed}|{tea}", role) == [:review, :review]
+  expect read_all("{jammed}|{tea}", role).all(receipt => problems_of(receipt).has(:unclear_mark))
+  expect read_all("{jammed}|Tea 6.00|{tea}", role)[0].status == :reprint
 }
 
 test "a quantity line doesn't end the header" {
@@ -246,7 +241,7 @@ test "a quantity line doesn't end the header" {
 
 test "nothing above the header's end or below the total is a quantity line" {
   changes = `"header_end": ["==="], ` + each(quantity_after, quantity_before)
-  expect cafe.sold(read_one("3 @ 2.00|===|Tea 6.00|TOTAL 6.00|3 @ 2.00", changes)) == "1 Tea 600"
+  expect sold(read_one("3 @ 2.00|===|Tea 6.00|TOTAL 6.00|3 @ 2.00", changes)) == "1 Tea 600"
 }
 
 // ## Tips
@@ -254,13 +249,13 @@ test "nothing above the header's end or below the total is a quantity line" {
 test "a tip below the total is kept apart from the sale" {
   (line, tip_cents): (Str, Int?) = each(("Tip 0.50", some(50)), ("Tip 0.00", some(0)), ("", none))
   sale = read_demo("Tea 2.00|Tax 0.16|TOTAL 2.16|{line}|Visa 2.66", tip)
-  expect cafe.sold(sale) == "1 Tea 200" and sale.tip_cents == tip_cents
+  expect sold(sale) == "1 Tea 200" and sale.tip_cents == tip_cents
   expect sale.total_cents == 216 and sale.computed_cents == 216
 }
 
 test "a tip above the total isn't an item" {
   sale = read_demo("Tea 2.00|Tip 0.50|TOTAL 2.00", tip)
-  expect cafe.sold(sale) == "1 Tea 200" and sale.tip_cents == 50
+  expect sold(sale) == "1 Tea 200" and sale.tip_cents == 50
 }
 
 test "every tip line is counted with its sign, even one that repeats" {
@@ -341,8 +336,7 @@ test "nothing above the header's end is a tip" {
 
 test "a tip doesn't end the header, or make a mark a receipt's own" {
   expect read_one("Tip 0.50|1 High St|Tea 2.00|TOTAL 2.00", tip).status == :good
-  receipts = read_all("CORNER CAFE|REPRINT|Tip 0.50|CORNER CAFE|Tea 2.00|TOTAL 2.00|Thank you", tip)
-  expect receipts.map(receipt => receipt.status) == [:review, :review]
+  expect statuses("CORNER CAFE|REPRINT|Tip 0.50|{tea}", tip) == [:review, :review]
 }
 
 test "a reprint has its tip, and the next receipt doesn't" {
@@ -355,13 +349,12 @@ test "a reprint has its tip, and the next receipt doesn't" {
 }
 
 test "a tip outside any receipt goes to neither of its neighbors" {
-  sale = "CORNER CAFE|Tea 2.00|TOTAL 2.00|Thank you"
-  expect read_all("{sale}|Tip 0.50|{sale}", tip).map(receipt => receipt.tip_cents) == [none, none]
-  expect read_all("{sale}|Tip 0.50|TOTAL 2.50|{sale}", tip).map(receipt => receipt.tip_cents)
+  expect read_all("{tea}|Tip 0.50|{tea}", tip).map(receipt => receipt.tip_cents) == [none, none]
+  expect read_all("{tea}|Tip 0.50|TOTAL 2.50|{tea}", tip).map(receipt => receipt.tip_cents)
     == [none, some(50), none]
 }
 
 test "without the role, a tip is an item above the total and is skipped below it" {
   sale = read_demo("Tea 2.00|Tip 0.50|TOTAL 2.50|Tip 0.25")
-  expect cafe.sold(sale) == "1 Tea 200; 1 Tip 50" and sale.tip_cents is none
+  expect sold(sale) == "1 Tea 200; 1 Tip 50" and sale.tip_cents is none
 }

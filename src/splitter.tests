@@ -1,11 +1,8 @@
-import ./cafe { problems_of, read_all }
+import ./cafe { cut, outline, problems_of, read_all, read_one, statuses, tea }
 import ./receipt { ProblemKind, Status }
 
-const tea = "CORNER CAFE|Tea 2.00|TOTAL 2.00|Thank you"
-
 test "receipts are found among other text" {
-  receipts = read_all("Printer ready||{tea}|Table 4|Soup 5.00|Thank you|{tea}|Bye")
-  expect receipts.map(receipt => receipt.status) == [:good, :good]
+  expect statuses("Printer ready||{tea}|Table 4|Soup 5.00|Thank you|{tea}|Bye") == [:good, :good]
 }
 
 test "a receipt is cut short by the next one, or by the end of the text" {
@@ -29,7 +26,7 @@ test "wherever a line is broken off, and by whichever command, the next receipt 
   (banner, status) = each(("", Status.good), ("Training mode|", Status.review))
   [first, second] = read_all(half[..stop] + command + banner + tea) else panic("expected two")
   expect problems_of(first).has(:cut_short)
-  expect second.status == status and cafe.outline(second) == "Tea 200"
+  expect second.status == status and outline(second) == "Tea 200"
   expect second.problems.all(problem => problem.kind is :unclear_mark)
 }
 
@@ -67,10 +64,8 @@ test "a receipt whose first or last line is too long isn't good" {
 }
 
 test "a receipt can have 2,000 lines" {
-  expect cafe.read_one("Tea 1.00|".repeat(1_997) + "TOTAL 1997.00").status == :good
+  expect read_one("Tea 1.00|".repeat(1_997) + "TOTAL 1997.00").status == :good
 }
-
-const cut = "\u{c}"
 
 test "text that's too long is answered even if it has no beginning" {
   text = each("---|".repeat(2_001), ("-".repeat(500) + "|").repeat(300), "-".repeat(513))
@@ -81,8 +76,7 @@ test "text that's too long is answered even if it has no beginning" {
 
 test "a long line above a receipt doesn't turn its first line into an end" {
   text = "{"-".repeat(513)}|===|Tea 2.00|TOTAL 2.00|==="
-  receipts = read_all(text, `"begin": ["==="], "end": ["==="]`)
-  expect receipts.map(receipt => receipt.status) == [:review, :good]
+  expect statuses(text, `"begin": ["==="], "end": ["==="]`) == [:review, :good]
 }
 
 test "a cut ends a receipt, unless the layout has a last line that hasn't come" {
