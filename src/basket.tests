@@ -1,5 +1,5 @@
 // Voids for part of a line. The other voids are tested in entries.tests.
-import ./cafe { counted, problems_of, quantity_after, read_demo, read_one, sold }
+import ./cafe { outline, problems_of, quantity_after, read_demo, read_one, sold }
 
 test "a void can cancel one of several, which is listed where the void was printed" {
   expect sold(read_demo("3 x Coffee 6.00|Bun 1.50|VOID coffee -2.00|TOTAL 5.50"))
@@ -22,7 +22,7 @@ test "each void sees only what's left of a line" {
   expect sold(read_demo("{voids}|TOTAL 0.00")) == donuts
 
   sale = read_demo("{voids}|VOID Donut -0.67|TOTAL 0.00")
-  expect counted(sale) == donuts and problems_of(sale) == [:unmatched_void]
+  expect outline(sale) == donuts and problems_of(sale) == [:unmatched_void]
 }
 
 test "a whole item, an extra or a discount is voided before a part" {
@@ -31,7 +31,7 @@ test "a whole item, an extra or a discount is voided before a part" {
   expect sold(read_one("Toast 2.00|+ Egg 1.00|2 x Egg 2.00|VOID Egg -1.00|TOTAL 4.00"))
     == "1 Toast 200 (~Egg 100); 2 Egg 200"
   expect sold(read_one("Loyalty -1.00|2 x Loyalty 2.00|VOID Loyalty 1.00|TOTAL 2.00"))
-    == "2 Loyalty 200"
+    == "2 Loyalty 200; ~Loyalty -100"
 }
 
 test "a part can't span two lines, or be a cent from its share" {
@@ -41,7 +41,7 @@ test "a part can't span two lines, or be a cent from its share" {
     ("3 x Tea 6.00|VOID Tea -1.99|TOTAL 4.01", "3 Tea 600"),
   )
   sale = read_demo(body)
-  expect counted(sale) == items and problems_of(sale) == [:unmatched_void, :total_mismatch]
+  expect outline(sale) == items and problems_of(sale) == [:unmatched_void, :total_mismatch]
 }
 
 test "a part needs a name, an amount and a size, and a line that's in the sale and isn't a return" {
@@ -95,7 +95,7 @@ test "a line with no discount can lose a part, whatever its extras take off" {
 test "an extra or an unnamed discount below a voided part goes to no item" {
   sale = read_demo("{burgers("-1.00")}|+ No onion|TOTAL 5.00")
   expect problems_of(sale) == [:unmatched_extra]
-  expect counted(sale)
+  expect outline(sale)
     == "1 Burger 400 (No onion 0, Coupon Burger -100); 1 Fries 200; ~1 Burger 400"
   expect problems_of(read_one("3 x Tea 6.00|Promo -0.10|VOID Tea -2.00|Promo -0.10|TOTAL 3.90"))
     == [:unmatched_discount]

@@ -100,30 +100,21 @@ pub fn problems_of(receipt: Receipt) -> List<ProblemKind> {
   receipt.problems.map(problem => problem.kind)
 }
 
-// A receipt's items and then its own discounts, as in "Tea 200 (Milk 20, Promo -50); Loyalty -10".
-// A tilde marks what was voided.
+// A receipt's items and then its own discounts, as in "2 Tea @200 400 (Milk 20); Loyalty -10". An
+// item has its quantity, its name, any unit price and its amount. A tilde marks what was voided.
 pub fn outline(receipt: Receipt) -> Text {
   (receipt.items.map(outline_item) + receipt.discounts.map(outline_charge)).join("; ")
 }
 
-// A receipt's items with their quantities and any unit prices, as in "2 Tea @200 400; ~1 Bun 150".
-pub fn counted(receipt: Receipt) -> Text {
-  receipt.items
-    .map(item => {
-      price = if item.unit_cents is some(cents) { " @{cents}" } else { "" }
-      quantity = item.quantity.text().without_trailing_zeros()
-      "{strike(item.is_voided)}{quantity} {item.name}{price} {item.cents}{outline_charges(item)}"
-    })
-    .join("; ")
-}
-
-// The same, for a sale that has to be good.
+// The outline of a sale that has to be good.
 pub fn sold(sale: Receipt) -> Text {
-  if sale.status is :good { counted(sale) } else { "not good: {problems_of(sale)}" }
+  if sale.status is :good { outline(sale) } else { "not good: {problems_of(sale)}" }
 }
 
 fn outline_item(item: Item) -> Text {
-  "{strike(item.is_voided)}{item.name} {item.cents}{outline_charges(item)}"
+  price = if item.unit_cents is some(cents) { " @{cents}" } else { "" }
+  quantity = item.quantity.text().without_trailing_zeros()
+  "{strike(item.is_voided)}{quantity} {item.name}{price} {item.cents}{outline_charges(item)}"
 }
 
 fn outline_charges(item: Item) -> Text {

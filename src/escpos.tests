@@ -1,5 +1,5 @@
 import codec
-import ./cafe { counted, print_all, read_chunks, sold, tip }
+import ./cafe { outline, print_all, read_chunks, sold, tip }
 import ./receipt { Receipt }
 
 const top = "CORNER CAFE\nReceipt 7 12:01\n"
@@ -25,7 +25,7 @@ fn any_definition() -> Text {
 
 test "defining characters or logos doesn't part a reprint from its banner" {
   reprint = read_around("** REPRINT **\n", any_definition(), "{top}{tea_and_total}Thank you")
-  expect reprint.status == :reprint and counted(reprint) == "1 Tea 200"
+  expect reprint.status == :reprint and outline(reprint) == "1 Tea 200"
   expect reprint.problems.is_empty()
 }
 
@@ -128,7 +128,7 @@ test "a reprint stays one and keeps its tip, whatever its commands hold and wher
   silent = contents.commands().filter(command => command.1.is_empty()).map(command => command.0)
   bytes = concat([text[..at], silent.join([]), text[at..]])
   receipts = read_chunks(bytes.chunks(Int(chunk_size) + 1).map(chunk => copy chunk), tip)
-  expect receipts.map(receipt => (receipt.status, counted(receipt), receipt.tip_cents))
+  expect receipts.map(receipt => (receipt.status, outline(receipt), receipt.tip_cents))
     == [(:reprint, "1 Tea 200", 50)]
 }
 

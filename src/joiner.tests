@@ -1,65 +1,68 @@
 import ./cafe {
-  counted, outline, problems_of, quantity_after, quantity_before, read_demo, read_one, sold, tip,
+  outline, problems_of, quantity_after, quantity_before, read_demo, read_one, sold, tip,
 }
 import ./receipt { Problem, Receipt }
 
 const after = `"wrap_after": ["  {name}"]`
 const before = `"header_end": ["==="], "wrap_before": ["{*}"]`
 
-// The outline of a sale that has to be good.
-fn good(body: Str, changes: Str) -> Text {
-  sale = read_one("1 High St|===|{body}", changes)
-  if sale.status is :good { outline(sale) } else { "not good: {problems_of(sale)}" }
-}
+// Reads a receipt whose header ends with a rule, as `before` needs.
+fn read_ruled(body: Str, changes: Str) -> Receipt { read_one("1 High St|===|{body}", changes) }
 
 test "a name can carry on below its price" {
-  expect good("Large oat 4.00|  milk|  latte|+ Extra 0.50|  shot|Bun 1.00|TOTAL 5.50", after)
-    == "Large oat milk latte 400 (Extra shot 50); Bun 100"
+  expect sold(
+    read_ruled("Large oat 4.00|  milk|  latte|+ Extra 0.50|  shot|Bun 1.00|TOTAL 5.50", after)
+  ) == "1 Large oat milk latte 400 (Extra shot 50); 1 Bun 100"
 }
 
 test "a name can start above its price" {
-  expect good("2 x Large oat|milk|latte 4.00|Iced bun|      1.00|TOTAL 5.00", before)
-    == "Large oat milk latte 400; Iced bun 100"
+  expect sold(read_ruled("2 x Large oat|milk|latte 4.00|Iced bun|      1.00|TOTAL 5.00", before))
+    == "2 Large oat milk latte 400; 1 Iced bun 100"
 }
 
 test "a void or a coupon finds its item, wherever each of them wraps" {
-  voided = "~Oat milk latte 400; Oat milk tea 400 (Coupon Oat milk tea -100)"
-  expect good(
-    "Oat milk 4.00|  latte|Oat milk 4.00|  tea|VOID Oat -4.00|  milk latte|Coupon Oat -1.00|  milk tea|TOTAL 3.00",
-    after,
+  voided = "~1 Oat milk latte 400; 1 Oat milk tea 400 (Coupon Oat milk tea -100)"
+  expect sold(
+    read_ruled(
+      "Oat milk 4.00|  latte|Oat milk 4.00|  tea|VOID Oat -4.00|  milk latte|Coupon Oat -1.00|  milk tea|TOTAL 3.00",
+      after,
+    )
   ) == voided
-  expect good("Oat milk|latte 4.00|Tea 4.00|VOID Oat|milk latte -4.00|TOTAL 4.00", before)
-    == "~Oat milk latte 400; Tea 400"
+  expect sold(
+    read_ruled("Oat milk|latte 4.00|Tea 4.00|VOID Oat|milk latte -4.00|TOTAL 4.00", before)
+  ) == "~1 Oat milk latte 400; 1 Tea 400"
 }
 
 test "a tax can start above its amount" {
   sale = read_one("===|Tea 2.00|Tax, city of|Springfield 0.16|TOTAL 2.16", before)
-  expect outline(sale) == "Tea 200" and sale.taxes.map(tax => tax.cents) == [16]
+  expect outline(sale) == "1 Tea 200" and sale.taxes.map(tax => tax.cents) == [16]
 }
 
 test "a coupon whose item wraps can be voided by name" {
   latte = "Oat milk 4.00|  latte|Coupon Oat -1.00|  milk latte"
-  expect good("{latte}|VOID Coupon 1.00|  Oat milk|  latte|TOTAL 4.00", after)
-    == "Oat milk latte 400 (~Coupon Oat milk latte -100)"
+  expect sold(read_ruled("{latte}|VOID Coupon 1.00|  Oat milk|  latte|TOTAL 4.00", after))
+    == "1 Oat milk latte 400 (~Coupon Oat milk latte -100)"
 }
 
 test "a discount's own name carries on, if it comes after its item's" {
-  expect good(
-    "Tea 4.00|Tea: Happy -1.00|  hour|TOTAL 3.00",
-    after + `, "discount": ["{item}: {name} {amount}"]`,
-  ) == "Tea 400 (Happy hour -100)"
+  expect sold(
+    read_ruled(
+      "Tea 4.00|Tea: Happy -1.00|  hour|TOTAL 3.00",
+      after + `, "discount": ["{item}: {name} {amount}"]`,
+    )
+  ) == "1 Tea 400 (Happy hour -100)"
 }
 
 test "a void can be announced on a line of its own" {
-  expect good("Tea 2.00|VOID|Tea -2.00|TOTAL 0.00", before) == "~Tea 200"
+  expect sold(read_ruled("Tea 2.00|VOID|Tea -2.00|TOTAL 0.00", before)) == "~1 Tea 200"
 }
 
 test "a word that's cut at the register's column is put back together" {
   column = `, "wrap_column": 8`
-  expect good("Crème br 4.00|  ûlée|Iced bun 1.00|   roll|TOTAL 5.00", after + column)
-    == "Crème brûlée 400; Iced bun roll 100"
-  expect good("Crème br|ûlée 4.00|Iced bun| roll 1.00|TOTAL 5.00", before + column)
-    == "Crème brûlée 400; Iced bun roll 100"
+  expect sold(read_ruled("Crème br 4.00|  ûlée|Iced bun 1.00|   roll|TOTAL 5.00", after + column))
+    == "1 Crème brûlée 400; 1 Iced bun roll 100"
+  expect sold(read_ruled("Crème br|ûlée 4.00|Iced bun| roll 1.00|TOTAL 5.00", before + column))
+    == "1 Crème brûlée 400; 1 Iced bun roll 100"
 }
 
 test "the start of a name that's never finished is reported" {
@@ -75,21 +78,22 @@ test "a payment below the total doesn't finish the start of a name above it" {
 
 test "a name doesn't carry on past a subtotal or a tax" {
   sale = read_one("Tea 2.00|{each("Subtotal 2.00", "Tax 0.00")}|  latte|TOTAL 2.00", after)
-  expect problems_of(sale) == [:unread_line] and outline(sale) == "Tea 200"
+  expect problems_of(sale) == [:unread_line] and outline(sale) == "1 Tea 200"
 }
 
 test "a name doesn't carry on past a line that wasn't read" {
   sale = read_one("Tea 2.00|B#n 1.5?|  roll|TOTAL 2.00", after)
-  expect problems_of(sale) == [:unread_line, :unread_line] and outline(sale) == "Tea 200"
+  expect problems_of(sale) == [:unread_line, :unread_line] and outline(sale) == "1 Tea 200"
 }
 
 test "a name doesn't carry on past the start of the next one" {
-  expect good("Tea 2.00|Large|  oat|latte 4.00|TOTAL 6.00", "{before}, {after}")
-    == "Tea 200; Large oat latte 400"
+  expect sold(read_ruled("Tea 2.00|Large|  oat|latte 4.00|TOTAL 6.00", "{before}, {after}"))
+    == "1 Tea 200; 1 Large oat latte 400"
 }
 
 test "a void is joined to its start even if its last line looks like another void" {
-  expect good("Oat void tea 2.00|VOID Oat|void tea -2.00|TOTAL 0.00", before) == "~Oat void tea 200"
+  expect sold(read_ruled("Oat void tea 2.00|VOID Oat|void tea -2.00|TOTAL 0.00", before))
+    == "~1 Oat void tea 200"
 }
 
 test "the start of a name can't grow without limit" {
@@ -195,13 +199,13 @@ test "a quantity line that no item takes changes nothing, and is reported" {
     ("Tea 2.00|3 @ 2.00|TOTAL 2.00", quantity_before, "3 @ 2.00", "1 Tea 200"),
   )
   sale = read_demo(body, role)
-  expect sale.status == :review and counted(sale) == items
+  expect sale.status == :review and outline(sale) == items
   expect sale.problems == [Problem { kind: :unmatched_quantity, line }]
 }
 
 test "a quantity line's wrong price is reported on its item's line" {
   sale = read_demo("Coffee 6.01|3 @ 2.00|TOTAL 6.01", quantity_after)
-  expect sale.status == :review and counted(sale) == "3 Coffee @200 601"
+  expect sale.status == :review and outline(sale) == "3 Coffee @200 601"
   expect sale.problems == [Problem { kind: :price_mismatch, line: "Coffee 6.01" }]
 }
 
@@ -223,7 +227,7 @@ test "any other line keeps a quantity line from its item" {
   )
   sale = read_one(body, role)
   expect sale.problems.has(Problem { kind: :unmatched_quantity, line: "3 @ 2.00" })
-  expect counted(sale).starts_with("1 Tea 600")
+  expect outline(sale).starts_with("1 Tea 600")
 }
 
 test "so does the start of a name that's never finished" {
@@ -245,7 +249,7 @@ test "an item takes only one quantity line" {
     ("Qty 2|3 x Tea 6.00|3 @ 2.00", "Qty 2", "3 Tea @200 600"),
   )
   sale = read_one("{body}|TOTAL 6.00", both_roles)
-  expect counted(sale) == item and sale.problems == [Problem { kind: :unmatched_quantity, line }]
+  expect outline(sale) == item and sale.problems == [Problem { kind: :unmatched_quantity, line }]
 }
 
 test "a line that fits both roles is for the item above" {
@@ -275,13 +279,13 @@ test "an unmatched quantity line doesn't hide the extras that are listed below a
   listed = each("3 @ 2.00|+ No onion|+ No salt", "+ No onion|3 @ 2.00|+ No salt")
   role = each(quantity_after, quantity_before)
   sale = read_demo("{burgers}|VOID 2 x Burger -8.00|{listed}|TOTAL 8.00", role)
-  expect counted(sale) == "~2 Burger 800 (~No onion 0, ~No salt 0); 2 Burger 800"
+  expect outline(sale) == "~2 Burger 800 (~No onion 0, ~No salt 0); 2 Burger 800"
   expect problems_of(sale) == [:unmatched_quantity]
 }
 
 test "a name doesn't carry on past a quantity line" {
   sale = read_demo("Tea 6.00|3 @ 2.00|  latte|TOTAL 6.00", quantity_after)
-  expect problems_of(sale) == [:unread_line] and counted(sale) == "3 Tea @200 600"
+  expect problems_of(sale) == [:unread_line] and outline(sale) == "3 Tea @200 600"
 }
 
 table Row      | line: Str      | quantity: Int? {
@@ -330,11 +334,11 @@ test "each quantity line goes to one neighbor or is reported, in any order of li
 
 test "a tip ends a wrapped name" {
   below = read_one("Tea 2.00|Tip 0.50|  latte|TOTAL 2.00", "{after}, {tip}")
-  expect problems_of(below) == [:unread_line] and outline(below) == "Tea 200"
+  expect problems_of(below) == [:unread_line] and outline(below) == "1 Tea 200"
 
   above = read_one("===|Large oat|Tip 0.50|Tea 2.00|TOTAL 2.00", "{before}, {tip}")
   expect above.problems == [Problem { kind: :unread_line, line: "Large oat" }]
-  expect outline(above) == "Tea 200" and above.tip_cents == 50
+  expect outline(above) == "1 Tea 200" and above.tip_cents == 50
 }
 
 test "a tip can start above its amount, but not below the total" {
@@ -378,8 +382,10 @@ test "a line below such a notice is read as it is without one, and the notice is
   plain = read_notices("Tea 2.00|{line}|Bun 1.00|TOTAL 3.00")
   sale = read_notices("Tea 2.00|{notice}|{line}|Bun 1.00|TOTAL 3.00")
   expect sale.tip_cents == plain.tip_cents and sale.taxes == plain.taxes
-  expect outline(sale) == outline(plain)
   expect sale.problems.first() == Problem { kind: :unread_line, line: notice.replace("|", " ") }
+
+  // Like any line that wasn't read, the notice keeps a quantity line from its item.
+  expect outline(sale) == if line == "2 @ 1.00" { "1 Tea 200; 1 Bun 100" } else { outline(plain) }
 }
 
 test "a tip can end like an item, and a coupon like a tip" {
@@ -396,5 +402,5 @@ test "a tip keeps a quantity line from its item" {
     ("3 @ 2.00|Tip 0.50|Tea 6.00", quantity_before),
   )
   sale = read_demo("{lines}|TOTAL 6.00", "{role}, {tip}")
-  expect problems_of(sale) == [:unmatched_quantity] and counted(sale) == "1 Tea 600"
+  expect problems_of(sale) == [:unmatched_quantity] and outline(sale) == "1 Tea 600"
 }

@@ -59,7 +59,7 @@ test "a sale that jams and is reprinted goes to review both times" {
   receipts = read_all(text, `"practice": ["{*}TRAINING{*}"]`)
   expect receipts.map(status_of) == [:review, :review, :good]
   expect receipts.map(problems_of) == [[:cut_short, :unclear_mark, :no_total], [:unclear_mark], []]
-  expect outline(receipts[1]) == "Tea 200; Bun 100" and receipts[1].total_cents == 300
+  expect outline(receipts[1]) == "1 Tea 200; 1 Bun 100" and receipts[1].total_cents == 300
 }
 
 test "a mark that's a receipt's own sets it apart, with or without a jam above it" {

@@ -19,7 +19,7 @@ test "a sale is itemized" {
 test "a tax isn't taken for an item when its pattern has a star between spaces, or a tab" {
   changes = each(`"tax": ["Tax {*} {amount}"]`, `"tax": ["Tax\t{amount}"]`)
   sale = read_one("Tea 2.00|Tax\t0.16|TOTAL 2.16", changes)
-  expect outline(sale) == "Tea 200" and sale.taxes == [Tax { name: "Tax", cents: 16 }]
+  expect outline(sale) == "1 Tea 200" and sale.taxes == [Tax { name: "Tax", cents: 16 }]
 }
 
 test "what follows the total isn't part of the sale" {
@@ -52,12 +52,12 @@ test "a line that the layout ignores means nothing, whatever else it looks like"
   ignored = "---|Tax included 0.20|Points 3.00|TOTAL SAVED 1.00"
   changes = `"ignore": ["---", "Tax included {*}", "Points {*}", "TOTAL SAVED {*}"], "total": ["TOTAL{*} {amount}"]`
   sale = read_one("Tea 2.00|{ignored}|+ Milk 0.20|TOTAL 2.20", changes)
-  expect sale.status == :good and outline(sale) == "Tea 200 (Milk 20)" and sale.taxes.is_empty()
+  expect sale.status == :good and outline(sale) == "1 Tea 200 (Milk 20)" and sale.taxes.is_empty()
 }
 
 test "the header's end doesn't start the items again below the total" {
   sale = read_one("===|Tea 2.00|TOTAL 2.00|===|Cash 5.00", `"header_end": ["==="]`)
-  expect sale.status == :good and outline(sale) == "Tea 200"
+  expect sale.status == :good and outline(sale) == "1 Tea 200"
 }
 
 test "the first number and the first time are kept, from whichever lines have them" {
@@ -84,18 +84,18 @@ test "a layout can say that a space separates thousands" {
   space = each(" ", "\u{a0}", "\u{202f}")
   sale = read_one("Sofa 1{space}234,50|Table no 2  150,00|TOTAL EUR 1{space}384,50", spaced)
   expect sale.status == :good and sale.total_cents == 138_450
-  expect outline(sale) == "Sofa 123450; Table no 2 15000"
+  expect outline(sale) == "1 Sofa 123450; 1 Table no 2 15000"
 }
 
 test "an amount takes every group that it can, even from the end of a name" {
   sale = read_one("Sofa 1 234,50|Table no 2 150,00|TOTAL EUR 1 384,50", spaced)
   expect sale.status == :review and problems_of(sale) == [:total_mismatch]
-  expect outline(sale) == "Sofa 123450; Table no 215000"
+  expect outline(sale) == "1 Sofa 123450; 1 Table no 215000"
 }
 
 test "a space doesn't separate thousands unless the layout says so" {
   changes = spaced.replace(`"space_thousands": true,`, each("", `"space_thousands": false,`))
-  expect outline(read_one("Table no 2 150,00|TOTAL EUR 150,00", changes)) == "Table no 2 15000"
+  expect outline(read_one("Table no 2 150,00|TOTAL EUR 150,00", changes)) == "1 Table no 2 15000"
 }
 
 test "an amount with spaces is read whole or not at all, whatever could take its first groups" {
@@ -277,7 +277,7 @@ test "no void applies to a tip" {
 
 test "no extra or discount applies to a tip" {
   sale = read_one("Tea 2.00|Tip 0.50|+ Milk 0.20|Promo -0.10|Coupon Tip -0.10|TOTAL 2.10", tip)
-  expect outline(sale) == "Tea 200 (Milk 20, Promo -10)" and sale.tip_cents == 50
+  expect outline(sale) == "1 Tea 200 (Milk 20, Promo -10)" and sale.tip_cents == 50
   expect problems_of(sale) == [:unmatched_discount]
 }
 

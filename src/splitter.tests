@@ -26,7 +26,7 @@ test "wherever a line is broken off, and by whichever command, the next receipt 
   (banner, status) = each(("", Status.good), ("Training mode|", Status.review))
   [first, second] = read_all(half[..stop] + command + banner + tea) else panic("expected two")
   expect problems_of(first).has(:cut_short)
-  expect second.status == status and outline(second) == "Tea 200"
+  expect second.status == status and outline(second) == "1 Tea 200"
   expect second.problems.all(problem => problem.kind is :unclear_mark)
 }
 
