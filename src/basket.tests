@@ -1,10 +1,10 @@
 // Voids for part of a line. The other voids are tested in entries.tests.
-import ./cafe { outline, problems_of, quantity_after, read_demo, read_one, sold }
+import ./cafe { counted_voids, outline, problems_of, quantity_after, read_demo, read_one, sold }
 
 test "a void can cancel one of several, which is listed where the void was printed" {
   expect sold(read_demo("3 x Coffee 6.00|Bun 1.50|VOID coffee -2.00|TOTAL 5.50"))
     == "2 Coffee 400; 1 Bun 150; ~1 Coffee 200"
-  expect sold(read_demo("2 x Tea 2.00|VOID 1 x Tea -1.00|Bun 1.50|TOTAL 2.50"))
+  expect sold(read_demo("2 x Tea 2.00|VOID 1 x Tea -1.00|Bun 1.50|TOTAL 2.50", counted_voids))
     == "1 Tea 100; ~1 Tea 100; 1 Bun 150"
 }
 
@@ -40,7 +40,7 @@ test "a part can't span two lines, or be a cent from its share" {
     ("3 x Tea 6.00|VOID Tea -2.01|TOTAL 3.99", "3 Tea 600"),
     ("3 x Tea 6.00|VOID Tea -1.99|TOTAL 4.01", "3 Tea 600"),
   )
-  sale = read_demo(body)
+  sale = read_demo(body, counted_voids)
   expect outline(sale) == items and problems_of(sale) == [:unmatched_void, :total_mismatch]
 }
 

@@ -25,8 +25,15 @@ const cafe_members = `
   `
 
 // The cafe's layout as one line, with the members in `changes` added or replaced.
-pub fn layout_json(changes: Str = "") -> Text {
-  var tree = json.parse("\{{cafe_members}}").tree()
+pub fn layout_json(changes: Str = "") -> Text { with_changes("\{{cafe_members}}", changes) }
+
+const demo_layout: [u8] = embed "../demo/layout.json"
+
+// The same for the demo's layout, which has fewer roles.
+pub fn demo_json(changes: Str = "") -> Text { with_changes(demo_layout, changes) }
+
+fn with_changes(layout: [u8], changes: Str) -> Text {
+  var tree = json.parse(layout).tree()
   changed = json.parse("\{{changes}}")
   for member in changed.root().entries() {
     if not tree.put(member.name, member.value.tree()) { panic("a layout is an object") }
@@ -37,6 +44,9 @@ pub fn layout_json(changes: Str = "") -> Text {
 
 // A good sale, from its first line to its last.
 pub const tea = "CORNER CAFE|Tea 2.00|TOTAL 2.00|Thank you"
+
+// A receipt's first line, and then its number and time.
+pub const heading = "CORNER CAFE|Receipt 7 12:01"
 
 // A form feed cuts the paper.
 pub const cut = "\u{c}"
@@ -53,14 +63,19 @@ pub fn print_all(bytes: [u8]) -> List<Output> {
   printer.print(bytes) + printer.stop()
 }
 
-// Reads text to its end. A bar separates its lines.
+// Reads text to its end, with the cafe's layout. A bar separates its lines.
 pub fn read_all(text: Str, changes: Str = "") -> List<Receipt> {
-  read_chunks([text.replace("|", "\n").into_bytes()], changes)
+  read_text(text, layout_json(changes))
+}
+
+// The same, with any layout.
+pub fn read_text(text: Str, layout: Str) -> List<Receipt> {
+  read_chunks([text.replace("|", "\n").into_bytes()], layout)
 }
 
 // Reads bytes to their end, as they arrive in these chunks.
-pub fn read_chunks(chunks: [List<u8>], changes: Str = "") -> List<Receipt> {
-  var splitter = Splitter.new(Layout.read(layout_json(changes))), receipts = List<Receipt>()
+pub fn read_chunks(chunks: [List<u8>], layout: Str) -> List<Receipt> {
+  var splitter = Splitter.new(Layout.read(layout)), receipts = List<Receipt>()
   var printer = Printer.new(), outputs = List<Output>()
   for chunk in chunks { outputs.append(printer.print(chunk)) }
   for output in outputs + printer.stop() {
@@ -77,15 +92,16 @@ pub fn read_one(body: Str, changes: Str = "") -> Receipt {
   receipt
 }
 
-const demo = `"practice": ["{*}TRAINING{*}"], "wrap_after": ["  {name}"],`
-  + `"other": [], "subtotal": [], "sale_discount": [], "discount": ["Coupon {item} {amount}"],`
-  + `"void": ["VOID {quantity} x {name} {amount}", "VOID {name} {amount}"]`
-
-// The same with the demo's layout, and a void that can have a quantity.
+// The same with the demo's layout, and a line for the receipt's number.
 pub fn read_demo(body: Str, changes: Str = "") -> Receipt {
-  read_one("Receipt 7 12:01|{body}", if changes.is_empty() { demo } else { "{demo}, {changes}" })
+  [receipt] =
+    read_text("{heading}|{body}|Thank you", demo_json(changes)) else panic("expected one receipt")
+  receipt
 }
 
+// Changes to either layout.
+pub const wrapping = `"header_end": ["Receipt {*}"], "wrap_before": ["{*}"]`
+pub const counted_voids = `"void": ["VOID {quantity} x {name} {amount}", "VOID {name} {amount}"]`
 pub const quantity_after = `"quantity_after": ["{quantity} @ {unit_price}"]`
 pub const quantity_before = `"quantity_before": ["{quantity} @ {unit_price}"]`
 pub const tip = `"tip": ["Tip {amount}"]`

@@ -1,4 +1,4 @@
-import ./cafe { outline, problems_of, read_one, sold }
+import ./cafe { outline, problems_of, read_demo, read_one, sold, wrapping }
 
 test "extras and discounts go to the item above them" {
   sale = read_one("Burger 5.00|+ Cheese 0.50|+ No onion|Promo -1.00|Tea 2.00|Promo 0.20|TOTAL 6.30")
@@ -308,13 +308,10 @@ test "an item keeps each sign that it's printed with, and a void matches it what
 }
 
 test "a weighed item's amount can be rounded either way, and no further" {
-  changes = `"header_end": ["Receipt {*}"], "wrap_before": ["{*}"], "wrap_after": ["  {name}"],`
-    + `"item": ["{name} {quantity} lb @ {unit_price}/lb {amount}", "{name} {amount}"]`
+  changes =
+    wrapping + `, "item": ["{name} {quantity} lb @ {unit_price}/lb {amount}", "{name} {amount}"]`
   cents = each(56..=59)
-  sale = read_one(
-    "Receipt 7 12:01|Cola 2.00|Salad bar|  0.62 lb @ 8.99/lb 5.{cents}|TOTAL 7.{cents}",
-    changes,
-  )
+  sale = read_demo("Cola 2.00|Salad bar|  0.62 lb @ 8.99/lb 5.{cents}|TOTAL 7.{cents}", changes)
   expect outline(sale) == "1 Cola 200; 0.62 Salad bar @899 5{cents}"
   expect problems_of(sale) == if cents is 57 | 58 { [] } else { [:price_mismatch] }
 }

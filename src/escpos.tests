@@ -1,5 +1,5 @@
 import codec
-import ./cafe { outline, print_all, read_chunks, sold, tip }
+import ./cafe { layout_json, outline, print_all, read_chunks, sold, tip }
 import ./receipt { Receipt }
 
 const top = "CORNER CAFE\nReceipt 7 12:01\n"
@@ -9,7 +9,7 @@ const tea_and_total = "Tea 2.00\nTOTAL 2.00\n"
 fn read_around(above: Str, hex: Str, below: Str) -> Receipt {
   bytes = concat([above, codec.from_hex(hex.replace(" ", "")) else panic("bad hex"), below])
   chunks = bytes.chunks(each(1, bytes.size)).map(chunk => copy chunk)
-  receipts = read_chunks(chunks, tip)
+  receipts = read_chunks(chunks, layout_json(tip))
   expect receipts.size == 1
   receipts[0]
 }
@@ -127,7 +127,8 @@ test "a reprint stays one and keeps its tip, whatever its commands hold and wher
   at = place % text.size
   silent = contents.commands().filter(command => command.1.is_empty()).map(command => command.0)
   bytes = concat([text[..at], silent.join([]), text[at..]])
-  receipts = read_chunks(bytes.chunks(Int(chunk_size) + 1).map(chunk => copy chunk), tip)
+  receipts =
+    read_chunks(bytes.chunks(Int(chunk_size) + 1).map(chunk => copy chunk), layout_json(tip))
   expect receipts.map(receipt => (receipt.status, outline(receipt), receipt.tip_cents))
     == [(:reprint, "1 Tea 200", 50)]
 }

@@ -1,5 +1,6 @@
 import ./cafe {
-  outline, problems_of, quantity_after, quantity_before, read_demo, read_one, sold, tip,
+  counted_voids, outline, problems_of, quantity_after, quantity_before, read_demo, read_one, sold,
+  tip,
 }
 import ./receipt { Problem, Receipt }
 
@@ -278,7 +279,7 @@ test "an unmatched quantity line doesn't hide the extras that are listed below a
   burgers = "2 x Burger 8.00|+ No onion|+ No salt|2 x Burger 8.00"
   listed = each("3 @ 2.00|+ No onion|+ No salt", "+ No onion|3 @ 2.00|+ No salt")
   role = each(quantity_after, quantity_before)
-  sale = read_demo("{burgers}|VOID 2 x Burger -8.00|{listed}|TOTAL 8.00", role)
+  sale = read_demo("{burgers}|VOID 2 x Burger -8.00|{listed}|TOTAL 8.00", "{role}, {counted_voids}")
   expect outline(sale) == "~2 Burger 800 (~No onion 0, ~No salt 0); 2 Burger 800"
   expect problems_of(sale) == [:unmatched_quantity]
 }

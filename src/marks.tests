@@ -1,4 +1,4 @@
-import ./cafe { cut, outline, problems_of, read_all, read_one, status_of, statuses, tea }
+import ./cafe { cut, heading, outline, problems_of, read_all, read_one, status_of, statuses, tea }
 import ./receipt { Status }
 
 test "a mark anywhere above a receipt's end sets it apart, and no other" {
@@ -49,7 +49,6 @@ test "a banner that follows a paper jam keeps the next receipt from being good" 
   expect statuses("{jammed}|REPRINT|{tea}|{tea}") == [:review, :review, :good]
 }
 
-const heading = "CORNER CAFE|Receipt 7 12:01"
 const jam = "{heading}|Tea 2.00"
 const tea_and_bun = "{heading}|Tea 2.00|Bun 1.00|TOTAL 3.00"
 const bun = "{heading}|Bun 1.00|TOTAL 1.00|Thank you"

@@ -1,7 +1,7 @@
 import ./basket { Item }
 import ./cafe {
-  money, outline, problems_of, quantity_after, quantity_before, read_all, read_demo, read_one, sold,
-  statuses, tea, tip,
+  heading, money, outline, problems_of, quantity_after, quantity_before, read_all, read_demo,
+  read_one, sold, statuses, tea, tip,
 }
 import ./names { Name }
 import ./numbers { max_cents }
@@ -340,10 +340,9 @@ test "a tip doesn't end the header, or make a mark a receipt's own" {
 }
 
 test "a reprint has its tip, and the next receipt doesn't" {
-  top = "CORNER CAFE|Receipt 7 12:01"
-  reprint = "{top}|** REPRINT **|Tea 2.00|TOTAL 2.00|Tip 0.50|Thank you"
+  reprint = "{heading}|** REPRINT **|Tea 2.00|TOTAL 2.00|Tip 0.50|Thank you"
   [first, next] =
-    read_all("{reprint}|{top}|Bun 1.50|TOTAL 1.50|Thank you", tip) else panic("expected two")
+    read_all("{reprint}|{heading}|Bun 1.50|TOTAL 1.50|Thank you", tip) else panic("expected two")
   expect first.status == :reprint and first.tip_cents == 50
   expect next.status == :good and next.tip_cents is none
 }
