@@ -1,110 +1,66 @@
-// Voids for part of a line. The other voids are tested in entries.tests.
-import ./cafe { counted_voids, outline, problems_of, quantity_after, read_demo, read_one, sold }
+// Extras and discounts. Voids are tested in voids.tests.
+import ./cafe { outline, problems_of, read_one, sold }
+import ./receipt { Problem }
 
-test "a void can cancel one of several, which is listed where the void was printed" {
-  expect sold(read_demo("3 x Coffee 6.00|Bun 1.50|VOID coffee -2.00|TOTAL 5.50"))
-    == "2 Coffee 400; 1 Bun 150; ~1 Coffee 200"
-  expect sold(read_demo("2 x Tea 2.00|VOID 1 x Tea -1.00|Bun 1.50|TOTAL 2.50", counted_voids))
-    == "1 Tea 100; ~1 Tea 100; 1 Bun 150"
+test "extras and discounts go to the item above them" {
+  sale = read_one("Burger 5.00|+ Cheese 0.50|+ No onion|Promo -1.00|Tea 2.00|Promo 0.20|TOTAL 6.30")
+  expect sale.status == :good
+  expect outline(sale) == "1 Burger 500 (Cheese 50, No onion 0, Promo -100); 1 Tea 200 (Promo -20)"
 }
 
-test "a part has the void's quantity and the item's unit price, whatever the void's signs" {
-  void = "VOID Coffee {each("-4.00", "4.00")}|{each("-2", "2")} @ {each("2.00", "-2.00")}"
-  expect sold(read_demo("Coffee 6.00|3 @ 2.00|{void}|TOTAL 2.00", quantity_after))
-    == "1 Coffee @200 200; ~2 Coffee @200 400"
-  expect sold(read_demo("3 x Coffee 6.00|{void}|TOTAL 2.00", quantity_after))
-    == "1 Coffee 200; ~2 Coffee 400"
+test "an extra keeps its sign" {
+  expect sold(read_one("Burger 5.00|+ No cheese -0.50|TOTAL 4.50"))
+    == "1 Burger 500 (No cheese -50)"
 }
 
-test "each void sees only what's left of a line" {
-  voids = "3 x Donut 2.00|VOID Donut -0.67|VOID Donut -0.67|VOID Donut -0.66"
-  donuts = "~1 Donut 66; ~1 Donut 67; ~1 Donut 67"
-  expect sold(read_demo("{voids}|TOTAL 0.00")) == donuts
-
-  sale = read_demo("{voids}|VOID Donut -0.67|TOTAL 0.00")
-  expect outline(sale) == donuts and problems_of(sale) == [:unmatched_void]
+test "a discount that names an item goes to that one" {
+  sale = read_one("Tea 2.00|Bun 1.00|Subtotal 3.00|Coupon TEA -0.50|TOTAL 2.50")
+  expect sale.status == :good
+  expect outline(sale) == "1 Tea 200 (Coupon TEA -50); 1 Bun 100"
 }
 
-test "a whole item, an extra or a discount is voided before a part" {
-  expect sold(read_demo("Coffee 2.00|3 x Coffee 6.00|VOID Coffee -2.00|TOTAL 6.00"))
-    == "~1 Coffee 200; 3 Coffee 600"
-  expect sold(read_one("Toast 2.00|+ Egg 1.00|2 x Egg 2.00|VOID Egg -1.00|TOTAL 4.00"))
-    == "1 Toast 200 (~Egg 100); 2 Egg 200"
-  expect sold(read_one("Loyalty -1.00|2 x Loyalty 2.00|VOID Loyalty 1.00|TOTAL 2.00"))
-    == "2 Loyalty 200; ~Loyalty -100"
+test "two coupons go to two of their item, and a third to the later one" {
+  sale = read_one("Tea 2.00|Tea 2.00|{"Coupon Tea -0.50|".repeat(3)}TOTAL 2.50")
+  expect sale.items.map(item => item.discounts.size) == [1, 2]
 }
 
-test "a part can't span two lines, or be a cent from its share" {
-  (body, items) = each(
-    ("2 x Tea 4.00|2 x Tea 4.00|VOID 3 x Tea -6.00|TOTAL 2.00", "2 Tea 400; 2 Tea 400"),
-    ("3 x Tea 6.00|VOID Tea -2.01|TOTAL 3.99", "3 Tea 600"),
-    ("3 x Tea 6.00|VOID Tea -1.99|TOTAL 4.01", "3 Tea 600"),
-  )
-  sale = read_demo(body, counted_voids)
-  expect outline(sale) == items and problems_of(sale) == [:unmatched_void, :total_mismatch]
+test "two coupons are the same whatever their case, but not once one is voided" {
+  teas = "Tea 2.00|Tea 2.00|Coupon Tea -0.50"
+  expect sold(read_one("{teas}|Coupon TEA -0.50|TOTAL 3.00"))
+    == "1 Tea 200 (Coupon TEA -50); 1 Tea 200 (Coupon Tea -50)"
+  expect sold(read_one("{teas}|VOID 0.50|Coupon Tea -0.50|TOTAL 3.50"))
+    == "1 Tea 200; 1 Tea 200 (~Coupon Tea -50, Coupon Tea -50)"
+  expect sold(read_one("{teas}|Coupon Tea -0.25|TOTAL 3.25"))
+    == "1 Tea 200; 1 Tea 200 (Coupon Tea -50, Coupon Tea -25)"
 }
 
-test "a part needs a name, an amount and a size, and a line that's in the sale and isn't a return" {
+test "a discount is on the whole sale if the layout says so, or if it follows a subtotal" {
+  sale =
+    read_one("Tea 2.00|Loyalty -0.10|Subtotal 1.90|Promo -0.20|Bun 1.00|Promo -0.30|TOTAL 2.40")
+  expect sale.status == :good
+  expect outline(sale) == "1 Tea 200; 1 Bun 100 (Promo -30); Loyalty -10; Promo -20"
+}
+
+test "an extra with no item above it is reported, even if it's free" {
+  body = each("+ Ice|Tea 2.00", "Tea 2.00|Subtotal 2.00|+ Ice")
+  sale = read_one("{body}|TOTAL 2.00")
+  expect sale.problems == [Problem { kind: :unmatched_extra, line: "+ Ice" }]
+}
+
+test "a discount is reported if no item can take it" {
   body = each(
-    "3 x Tea 6.00|VOID -2.00|TOTAL 6.00",
-    "3 x Tea 6.00|VOID 1 x Tea|TOTAL 6.00",
-    "3 x Tea 6.00|VOID 0 x Tea 0.00|TOTAL 6.00",
-    "3 x Tea 6.00|VOID Bun -2.00|TOTAL 6.00",
-    "3 x Tea 6.00|VOID Tea -6.00|VOID Tea -2.00|TOTAL 0.00",
-    "-3 x Tea 6.00|VOID Tea -2.00|TOTAL 6.00",
-    "3 x Tea -6.00|VOID Tea -2.00|TOTAL -6.00",
-    "-3 x Tea -6.00|VOID Tea -2.00|TOTAL -6.00",
+    "Promo -3.00|Bun 5.00|Tea 2.00",
+    "Bun 5.00|Tea 2.00|Promo -3.00",
+    "Bun 7.00|Coupon Tea -3.00",
   )
-  voids = `"void": ["VOID {amount}", "VOID {quantity} x {name} {amount}", "VOID {name} {amount}",`
-    + `"VOID {quantity} x {name}"]`
-  expect problems_of(read_one(body, voids)) == [:unmatched_void]
+  expect problems_of(read_one("{body}|TOTAL 4.00")) == [:unmatched_discount, :total_mismatch]
 }
 
-test "a part comes off the latest line that can lose it" {
-  teas = "2 x Tea 4.00|3 x Tea 6.00|3 x Tea 9.00"
-  expect sold(read_one("{teas}|VOID Tea -2.00|TOTAL 17.00"))
-    == "2 Tea 400; 2 Tea 400; 3 Tea 900; ~1 Tea 200"
-
-  // Both shares round to the void's amount, so only its unit price tells them apart.
-  nuts = "Nuts 1.00|0.5 @ 2.00|Nuts 1.01|0.5 @ 2.02"
-  expect sold(read_one("{nuts}|VOID Nuts -0.20|0.1 @ 2.00|TOTAL 1.81", quantity_after))
-    == "0.4 Nuts @200 80; 0.5 Nuts @202 101; ~0.1 Nuts @200 20"
+test "an item can be free after its discount" {
+  expect read_one("Tea 2.00|+ Milk 0.20|Promo -2.20|TOTAL 0.00").status == :good
 }
 
-fn burgers(coupon: Str) -> Text {
-  "2 x Burger 8.00|+ No onion|Coupon Burger {coupon}|Fries 2.00|VOID Burger -4.00"
-}
-
-test "a line keeps its extras and discounts, and has to be worth them" {
-  expect problems_of(read_demo("{burgers("-5.00")}|TOTAL 1.00"))
-    == [:unmatched_void, :total_mismatch]
-  expect sold(read_demo("{burgers("-1.00")}|TOTAL 5.00"))
-    == "1 Burger 400 (No onion 0, Coupon Burger -100); 1 Fries 200; ~1 Burger 400"
-
-  pies = "3 x Pie 6.00|+ Jam 0.50"
-  expect read_one("{pies}|Promo -4.50|VOID 1 x Pie -2.00|TOTAL 0.00").status == :good
-  expect problems_of(read_one("{pies}|Promo -4.51|VOID 1 x Pie -2.00|TOTAL 1.99"))
-    == [:unmatched_void]
-}
-
-test "a line with no discount can lose a part, whatever its extras take off" {
-  expect sold(read_one("2 x Tea 2.00|+ Own cup -1.50|VOID Tea -1.00|TOTAL -0.50"))
-    == "1 Tea 100 (Own cup -150); ~1 Tea 100"
-}
-
-test "an extra or an unnamed discount below a voided part goes to no item" {
-  sale = read_demo("{burgers("-1.00")}|+ No onion|TOTAL 5.00")
-  expect problems_of(sale) == [:unmatched_extra]
-  expect outline(sale)
-    == "1 Burger 400 (No onion 0, Coupon Burger -100); 1 Fries 200; ~1 Burger 400"
-  expect problems_of(read_one("3 x Tea 6.00|Promo -0.10|VOID Tea -2.00|Promo -0.10|TOTAL 3.90"))
-    == [:unmatched_discount]
-}
-
-test "a coupon or a void below a voided part goes to what's left" {
-  teas = "3 x Tea 6.00|+ Milk 0.20|VOID Tea -2.00"
-  expect sold(read_one("{teas}|VOID Milk -0.20|Coupon Tea -4.00|TOTAL 0.00"))
-    == "2 Tea 400 (~Milk 20, Coupon Tea -400); ~1 Tea 200"
-  expect problems_of(read_one("{teas}|Coupon Tea -4.21|TOTAL 4.20")) == [:unmatched_discount]
-  expect sold(read_one("{teas}|VOID LAST|TOTAL 0.00")) == "~2 Tea 400 (Milk 20); ~1 Tea 200"
+test "a coupon passes over a voided item" {
+  expect sold(read_one("Tea 2.00|Tea 2.00|VOID LAST|Coupon Tea -0.50|TOTAL 1.50"))
+    == "1 Tea 200 (Coupon Tea -50); ~1 Tea 200"
 }

@@ -106,6 +106,13 @@ pub const quantity_after = `"quantity_after": ["{quantity} @ {unit_price}"]`
 pub const quantity_before = `"quantity_before": ["{quantity} @ {unit_price}"]`
 pub const tip = `"tip": ["Tip {amount}"]`
 
+pub const priced =
+  `"item": ["{name} {quantity} @ {unit_price} {amount}", "{quantity} x {name} {amount}"],`
+    + `"void": ["VOID {name} {quantity} @ {unit_price} {amount}", "VOID {quantity} @ {unit_price}",`
+    + `"VOID {name} {amount}"]`
+
+pub fn any_sign() -> Str { each("", "-") }
+
 pub fn statuses(text: Str, changes: Str = "") -> List<Status> {
   read_all(text, changes).map(status_of)
 }

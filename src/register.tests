@@ -210,7 +210,7 @@ fn Paper.void(edit self, edit sale: Sale, rung: Rung, style: VoidStyle) {
   sale.orders[index].is_listed = style is not :whole
   sale.just_voided = sale.orders[index]
 
-  // An item's own price and extras don't always tell it from another. NOTES.md has that question.
+  // An item's own price and extras don't always tell it from another, as README.md's Limits say.
   has_twin = sale.orders.any(other => {
     not other.is_voided
       and other.order.product == rung.order.product
