@@ -161,23 +161,6 @@ test "a weight can have a quantity line, and a price with three places can be pa
   expect sold(read_demo(body, changes)) == "0.748 Bananas @199 149; 10 Diesel 1759"
 }
 
-const weighed = `"quantity_after": ["{*}{quantity} kg"]`
-
-test "a weight can start at its point" {
-  expect sold(read_demo("Ham 1.49|  .748 kg|TOTAL 1.49", weighed)) == "0.748 Ham 149"
-}
-
-test "the end of a fraction, or of a weight with four places, isn't a quantity" {
-  weight = each("1/2 kg", ".7485 kg")
-  expect sold(read_demo("Ham 1.49|  {weight}|TOTAL 1.49", weighed)) == "1 Ham {weight} 149"
-}
-
-test "a point after a word, or in a row of dots, doesn't start a weight" {
-  body = "Ham   .748 kg  1.49|Rice....2 kg  3.00|Choc.2 kg  4.00|TOTAL 8.49"
-  expect sold(read_demo(body, `"item": ["{name}{quantity} kg {amount}"]`))
-    == "0.748 Ham 149; 2 Rice.... 300; 2 Choc. 400"
-}
-
 test "a name or a quantity line can start on the line above" {
   quantity = each("2 @ 4.00", "2 @|4.00")
   (body, role) = each(

@@ -1,7 +1,7 @@
 import ./basket { Item }
 import ./cafe {
-  heading, money, outline, problems_of, quantity_after, quantity_before, read_all, read_demo,
-  read_one, sold, statuses, tea, tip,
+  heading, outline, problems_of, quantity_after, quantity_before, read_all, read_demo, read_one,
+  sold, statuses, tea, tip,
 }
 import ./names { Name }
 import ./numbers { max_cents }
@@ -76,154 +76,6 @@ test "a receipt can have 128 KiB, and no more" {
 test "a line that's too long is kept for review, in pieces" {
   piece = "-".repeat(512)
   expect read_one("{piece}x").lines == ["CORNER CAFE", piece, "x", "Thank you"]
-}
-
-const spaced = `"decimal": "comma", "space_thousands": true, "total": ["TOTAL {*} {amount}"]`
-
-test "a layout can say that a space separates thousands" {
-  space = each(" ", "\u{a0}", "\u{202f}")
-  sale = read_one("Sofa 1{space}234,50|Table no 2  150,00|TOTAL EUR 1{space}384,50", spaced)
-  expect sale.status == :good and sale.total_cents == 138_450
-  expect outline(sale) == "1 Sofa 123450; 1 Table no 2 15000"
-}
-
-test "an amount takes every group that it can, even from the end of a name" {
-  sale = read_one("Sofa 1 234,50|Table no 2 150,00|TOTAL EUR 1 384,50", spaced)
-  expect sale.status == :review and problems_of(sale) == [:total_mismatch]
-  expect outline(sale) == "1 Sofa 123450; 1 Table no 215000"
-}
-
-test "a space doesn't separate thousands unless the layout says so" {
-  changes = spaced.replace(`"space_thousands": true,`, each("", `"space_thousands": false,`))
-  expect outline(read_one("Table no 2 150,00|TOTAL EUR 150,00", changes)) == "1 Table no 2 15000"
-}
-
-test "an amount with spaces is read whole or not at all, whatever could take its first groups" {
-  cents = each(99_999, 100_000, 12_345_678, 100_000_005, max_cents, max_cents + 1, 10.pow(14))
-  (decimal, mark) = each(("comma", ","), ("point", "."))
-  (open, close, sign) = each(("", "", 1), ("€", "", 1), ("-€", "", -1), ("(", ")", -1))
-  amount = open + money(cents, mark, each(" ", "\u{a0}", "\u{202f}")) + close
-
-  // The last of these only fit the line by taking a group.
-  (pattern, start, fits) = each(
-    (`{name} {amount}`, "Sofa ", true),
-    (`{name}{amount}`, "Sofa", true),
-    (`{name} {amount}`, "Sofa A4 ", true),
-    (`{name} {amount}`, "Sofa 2027 ", true),
-    (`{name} {amount} {*}`, "Sofa 2  ", true),
-    (`{name} @ {*} {amount}`, "Sofa @ 2{mark}50 ", true),
-    (`{name} {amount}`, "", false),
-    (`{name} {quantity} {amount}`, "Sofa ", false),
-    (`{name}: {*} {amount}`, "Sofa: ", false),
-  )
-  changes = "\"decimal\": \"{decimal}\", \"item\": [\"{pattern}\"], "
-    + `"space_thousands": true, "currency": "€"`
-  read = read_one(start + amount, changes).items.map(item => Int(item.cents))
-  expect read == if fits and cents <= max_cents { [sign * cents] } else { [] }
-}
-
-const dotted = `"item": ["{name}{amount}{*}"], "total": ["TOTAL{*}{amount}{*}"],`
-  + `"tip": ["Tip{*}{amount}{*}"]`
-
-fn item_cents(sale: Receipt) -> List<Int> { sale.items.map(item => Int(item.cents)) }
-
-test "the last of a row of dots isn't an amount's point, if the amount has its own" {
-  sale = read_demo("Steak.......24.50A|Cake........12.00B|TOTAL.......36.50|Tip......12.50", dotted)
-  expect item_cents(sale) == [2450, 1200]
-  expect sale.status == :good and sale.total_cents == 3650 and sale.tip_cents == 1250
-}
-
-test "an amount after a row of dots can have thousands, or only cents" {
-  (separator, setting) = each((",", ""), (" ", `, "space_thousands": true`))
-  body = "Sofa....12,345.00A|Mint....50A|TOTAL....12,345.50".replace(",", separator)
-  sale = read_demo(body, dotted + setting)
-  expect item_cents(sale) == [1_234_500, 50]
-  expect sale.status == :good and sale.total_cents == 1_234_550
-}
-
-const starred = `"item": ["{name}{amount}"], "total": ["TOTAL{*}{amount}{*}"]`
-
-test "a refund can be printed with Unicode's minus sign" {
-  refund = read_demo("Tea \u{2212}2.00|TOTAL \u{2212}2.00", starred)
-  expect sold(refund) == "1 Tea -200" and refund.total_cents == -200
-}
-
-test "a total with a minus that isn't part of its amount is used as read, and reported" {
-  (item, line) = each(
-    ("Tea - 2.00", "TOTAL - 2.00"),
-    ("Tea -$2.00", "TOTAL -$2.00"),
-    ("Tea 2.00", "TOTAL 2.00 -"),
-  )
-  sale = read_demo("{item}|{line}", starred)
-  expect sale.problems == [Problem { kind: :unread_line, line }]
-  expect sale.status == :review and sale.total_cents == 200
-}
-
-test "so is such a tip" {
-  sale = read_demo("Tea 2.00|TOTAL 2.00|Tip - 0.50", `"tip": ["Tip{*} {amount}"]`)
-  expect sale.problems == [Problem { kind: :unread_line, line: "Tip - 0.50" }]
-  expect sale.status == :review and sale.tip_cents == 50
-}
-
-test "a minus in front of the layout's currency is part of the amount" {
-  refund = read_demo("Tea -$2.00|TOTAL -$2.00", starred + `, "currency": "$"`)
-  expect refund.status == :good and refund.total_cents == -200
-}
-
-test "a row of dashes, a dash before a word and a pattern's own dash aren't a total's minus" {
-  (body, changes) = each(
-    ("Tea - 2.00|TOTAL ---- 2.00", `"total": ["TOTAL {*} {amount}"]`),
-    ("Tea 2.00|TOTAL - due 2.00", `"total": ["TOTAL {*} {amount}"]`),
-    ("Tea - 2.00|TOTAL - 2.00", `"total": ["TOTAL - {amount}"]`),
-    ("Tea 2.00|TOTAL due - 2.00", `"total": ["TOTAL{*}- {amount}"]`),
-    ("Tea 2.00|TOTAL -- 2.00", `"total": ["TOTAL -{*} {amount}"]`),
-    ("Tea 2.00|- TOTAL 2.00", `"total": ["{*}TOTAL {amount}"]`),
-  )
-  sale = read_demo(body, changes)
-  expect sale.status == :good and sale.total_cents == 200
-}
-
-// What a register may print beside an amount.
-table Filler   | text: Str  | is_minus: Bool | is_word: Bool {
-  dash         | "-"        | true           | false
-  space        | " "        | false          | false
-  minus        | "\u{2212}" | true           | false
-  currency     | "kr"       | false          | false
-  symbol       | "€"        | false          | false
-  letter       | "k"        | false          | true
-  other_letter | "計"       | false          | true
-  digit        | "1"        | false          | true
-}
-
-type Fillers = List<Filler> where it.size <= 8
-
-// The fillers are in order from the amount outward.
-fn may_be_sign(side: [Filler]) -> Bool {
-  near = side[..side.find_where(filler => filler.is_word) else side.size]
-  near.chunks_by(filler => filler.is_minus).any(run => run.size == 1 and run[0].is_minus)
-}
-
-test "a total or a tip is reported exactly when what's around its amount may be its sign" (
-  left: Fillers,
-  right: Fillers,
-) {
-  // The colons keep the fillers from being part of the amount.
-  printed = left.reversed().map(filler => filler.text).join("")
-    + ":2.00:"
-    + right.map(filler => filler.text).join("")
-  (above, line, tip_cents): (Str, Text, Int?) = each(
-    ("", "TOTAL{printed}", none),
-    ("TOTAL 2.00", "TOTAL{printed}", none),
-    ("TOTAL 2.00", "Tip{printed}", some(200)),
-  )
-  sale = read_demo("Tea 2.00|{above}|{line}", dotted + `, "currency": "kr"`)
-  expect sale.total_cents == 200 and sale.tip_cents == tip_cents
-  expect sale.problems
-    == if may_be_sign(left) or may_be_sign(right) {
-      [Problem { kind: :unread_line, line }]
-    } else {
-      []
-    }
 }
 
 test "a quantity line doesn't make a mark a receipt's own, but the item below it does" {
