@@ -193,7 +193,7 @@ test "a quantity line's wrong price is reported on its item's line" {
   expect sale.problems == [Problem { kind: :price_mismatch, line: "Coffee 6.01" }]
 }
 
-test "any other line keeps a quantity line from its item" {
+test "a line that isn't blank, ignored or a wrapped name keeps a quantity line from its item" {
   between = each(
     "+ Milk",
     "Promo -0.10",
@@ -214,7 +214,7 @@ test "any other line keeps a quantity line from its item" {
   expect outline(sale).starts_with("1 Tea 600")
 }
 
-test "so does the start of a name that's never finished" {
+test "the start of a name that's never finished keeps a quantity line from its item" {
   (body, role) = each(
     ("Tea 6.00|Large oat|3 @ 2.00|VOID Tea -6.00", quantity_after),
     ("3 x Tea 6.00|3 @ 2.00|Large oat|VOID Tea -6.00", quantity_before),
@@ -236,7 +236,7 @@ test "an item takes only one quantity line" {
   expect outline(sale) == item and sale.problems == [Problem { kind: :unmatched_quantity, line }]
 }
 
-test "a line that fits both roles is for the item above" {
+test "a line that fits both quantity roles is for the item above" {
   sale = read_one("Tea 6.00|3 @ 2.00|Bun 6.00|TOTAL 12.00", "{quantity_after}, {quantity_before}")
   expect sold(sale) == "3 Tea @200 600; 1 Bun 600"
 }
@@ -314,7 +314,7 @@ test "each quantity line goes to one neighbor or is reported, in any order of li
   expect sale.problems == left.map(line => Problem { kind: :unmatched_quantity, line })
 }
 
-// ## Tips
+// ## Wrapping and quantity lines beside a tip
 
 test "a tip ends a wrapped name" {
   below = read_one("Tea 2.00|Tip 0.50|  latte|TOTAL 2.00", "{after}, {tip}")
@@ -347,7 +347,7 @@ test "a notice about tax doesn't make a tax of a tip" {
   expect sale.status == :review and sale.taxes.is_empty() and sale.tip_cents == 50
 }
 
-test "a line below such a notice is read as it is without one, and the notice is reported" {
+test "a line below a notice about tips or tax is read as it is alone, and the notice is reported" {
   (notice, line) = each(
     (
       each("Tip", "Tip not|included"),

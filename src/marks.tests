@@ -1,4 +1,7 @@
-import ./cafe { cut, heading, outline, problems_of, read_all, read_one, status_of, statuses, tea }
+import ./cafe {
+  cut, heading, outline, problems_of, quantity_after, quantity_before, read_all, read_one,
+  status_of, statuses, tea, tip,
+}
 import ./receipt { Status }
 
 test "a mark anywhere above a receipt's end sets it apart, and no other" {
@@ -114,6 +117,19 @@ test "a reprint that jams doesn't mark the next receipt" {
   receipts = read_all("CORNER CAFE|REPRINT|Tea 2.00|{tea}")
   expect receipts.map(status_of) == [:reprint, :review]
   expect problems_of(receipts[1]) == [:unclear_mark]
+}
+
+test "a quantity line doesn't make a mark a receipt's own, but the item below it does" {
+  jammed = "CORNER CAFE|REPRINT|3 @ 2.00"
+  role = each(quantity_after, quantity_before)
+  expect statuses("{jammed}|{tea}", role) == [:review, :review]
+  expect read_all("{jammed}|{tea}", role).all(receipt => problems_of(receipt).has(:unclear_mark))
+  expect read_all("{jammed}|Tea 6.00|{tea}", role)[0].status == :reprint
+}
+
+test "a tip doesn't end the header, or make a mark a receipt's own" {
+  expect read_one("Tip 0.50|1 High St|Tea 2.00|TOTAL 2.00", tip).status == :good
+  expect statuses("CORNER CAFE|REPRINT|Tip 0.50|{tea}", tip) == [:review, :review]
 }
 
 test "a mark isn't lost when the first line is printed twice" {
