@@ -20,6 +20,39 @@ test "a mistake in a layout is reported with its place" {
   expect refusal(`"begin":[]`).starts_with(`"begin"`)
 }
 
+test "of several mistakes in a layout, it's always the same one that's reported" {
+  expect refusal(`"total":["a"], "tip":["a"], "item":["a"]`) == `"item[0]": needs {name}`
+  expect refusal(`"total":["a"], "tip":["a"]`) == `"tip[0]": needs {amount}`
+}
+
+fn ignoring(count: Int, pattern: Str) -> Text {
+  "\"ignore\": {json.encode(List.filled(count, "{pattern}"))}"
+}
+
+fn currency_of(size: Int) -> Text { "\"currency\": \"{"€".repeat(size)}\"" }
+
+test "a layout can reach each limit on its patterns and settings" {
+  changes = each(
+    ignoring(32, "a"),
+    ignoring(1, "é".repeat(120)),
+    currency_of(8),
+    `"wrap_column": 1`,
+    `"wrap_column": 512`,
+  )
+  expect refusal(changes) == "accepted"
+}
+
+test "a layout that's past a limit is refused, and the member is named" {
+  (changes, member): (Text, Str) = each(
+    (ignoring(33, "a"), "ignore"),
+    (ignoring(1, "{each("a", "é")}".repeat(121)), "ignore[0]"),
+    (currency_of(9), "currency"),
+    (`"wrap_column": 0`, "wrap_column"),
+    (`"wrap_column": 513`, "wrap_column"),
+  )
+  expect refusal(changes).starts_with("\"{member}\": ")
+}
+
 test "any of a role's patterns can match" {
   layout = Layout.read(layout_json(`"begin":["a","b"]`))
   expect layout.matches(:begin, each("a", "b"))

@@ -1,6 +1,6 @@
 import ./cafe {
-  cut, heading, outline, problems_of, quantity_after, quantity_before, read_all, read_one,
-  status_of, statuses, tea, tip,
+  cut, demo_json, heading, outline, problems_of, quantity_after, quantity_before, read_all,
+  read_one, read_text, status_of, statuses, tea, tip,
 }
 import ./receipt { Status }
 
@@ -105,6 +105,19 @@ test "a canceled sale's mark is its own if receipts run on until the next, thoug
     == [:other, :good]
 }
 
+test "a canceled sale that runs on only keeps a practice mark too if it has a total" {
+  layout = demo_json(`"end": [], "ends_at_next": true, "other": ["CANCELED"]`)
+  canceled = "CORNER CAFE|Receipt 6 12:00|Bun 1.00|CANCELED|TRAINING"
+  next = "{heading}|Tea 2.00|TOTAL 2.00|Thank you|{cut}"
+
+  jammed = read_text("{canceled}|{next}", layout)
+  expect jammed.map(status_of) == [:other, :review]
+  expect jammed.map(problems_of) == [[:cut_short, :unclear_mark, :no_total], [:unclear_mark]]
+
+  totaled = read_text("{canceled}|TOTAL 1.00|{next}", layout)
+  expect totaled.map(status_of) == [:practice, :good] and totaled.map(problems_of) == [[], []]
+}
+
 test "a banner that follows a jam reaches its receipt past the start of a name" {
   changes = `"header_end": ["==="], "wrap_before": ["{*}"]`
   expect statuses("CORNER CAFE|===|REPRINT|Keep this copy|{tea}", changes) == [:review, :review]
@@ -147,6 +160,11 @@ test "a mark counts wherever it lies in a line that's too long" {
   line = "-".repeat(each(0, 505, 506, 509, 511, 512, 1_021)) + "REPRINT" + "-".repeat(512)
   expect statuses("{line}|{tea}|{tea}") == [:reprint, :reprint, :good]
   expect read_one("Tea 2.00|{line}|TOTAL 2.00").status == :reprint
+}
+
+test "a long line's mark is only the next receipt's, below a receipt that shared one" {
+  text = "CORNER CAFE|REPRINT|Thank you|REPRINT{"-".repeat(512)}|{tea}"
+  expect statuses(text) == [:review, :review, :reprint]
 }
 
 test "a mark outside ASCII counts when a long line breaks inside one of its letters" {

@@ -1,4 +1,4 @@
-import ./cafe { money, outline, problems_of, read_demo, read_one, sold }
+import ./cafe { money, outline, problems_of, read_demo, read_one, sold, wrapping }
 import ./receipt { Problem, Receipt }
 
 const dollars = NumberStyle { currency: "$" }
@@ -145,6 +145,15 @@ test "a tip with a minus that isn't part of its amount is used as read, and repo
   expect sale.status == :review and sale.tip_cents == 50
 }
 
+test "a lone minus is reported on the whole of a wrapped tip or total" {
+  tipped = read_demo("Tea 2.00|Tip|- 0.50|TOTAL 2.00", wrapping + `, "tip": ["Tip{*} {amount}"]`)
+  expect tipped.status == :review and tipped.tip_cents == 50
+  expect tipped.problems == [Problem { kind: :unread_line, line: "Tip - 0.50" }]
+
+  sale = read_demo("Tea 2.00|TOTAL -|2.00", wrapping + `, "total": ["TOTAL{*} {amount}"]`)
+  expect sale.problems == [Problem { kind: :unread_line, line: "TOTAL - 2.00" }]
+}
+
 test "a minus in front of the layout's currency is part of the amount" {
   refund = read_demo("Tea -$2.00|TOTAL -$2.00", starred + `, "currency": "$"`)
   expect refund.status == :good and refund.total_cents == -200
@@ -223,4 +232,10 @@ test "a point after a word, or in a row of dots, doesn't start a weight" {
   body = "Ham   .748 kg  1.49|Rice....2 kg  3.00|Choc.2 kg  4.00|TOTAL 8.49"
   expect sold(read_demo(body, `"item": ["{name}{quantity} kg {amount}"]`))
     == "0.748 Ham 149; 2 Rice.... 300; 2 Choc. 400"
+}
+
+test "an amount can start after a digit and a slash, though a quantity can't" {
+  expect sold(read_demo("Buns 2/3.00|TOTAL 3.00", `"item": ["{name}{amount}"]`)) == "1 Buns 2/ 300"
+  changes = `"item": ["{name}{quantity} kg {amount}", "{name} {amount}"]`
+  expect sold(read_demo("Buns 2/3 kg 3.00|TOTAL 3.00", changes)) == "1 Buns 2/3 kg 300"
 }

@@ -1,5 +1,7 @@
 import ./basket { Item }
-import ./cafe { outline, problems_of, quantity_after, quantity_before, read_one, sold }
+import ./cafe {
+  outline, problems_of, quantity_after, quantity_before, read_demo, read_one, sold, wrapping,
+}
 import ./names { Name }
 
 test "a sale is itemized" {
@@ -89,4 +91,39 @@ test "a tip is tried before a tax, and after a total or what's ignored" {
     `"tip": ["{*}tip {amount}"], "ignore": ["Suggested {*}"], "total": ["TOTAL{*} {amount}"]`
   sale = read_one("Tea 2.00|Taxi tip 0.50|TOTAL less tip 2.00|Suggested tip 0.40", changes)
   expect sale.status == :good and sale.tip_cents == 50 and sale.taxes.is_empty()
+}
+
+// Each of these is tried before those below it. Beside it is what it makes of a line for 0.50
+// between a tea and its total, as the sale's outline, total, tip, taxes and problems.
+const tried_roles: List<(Str, Str)> = [
+  ("total", "1 Tea 200, total 50, tip 0, taxes [], [conflict, total_mismatch]"),
+  ("tip", "1 Tea 200, total 200, tip 50, taxes [], []"),
+  ("tax", "1 Tea 200, total 200, tip 0, taxes [50], [total_mismatch]"),
+  ("subtotal", "1 Tea 200, total 200, tip 0, taxes [], []"),
+  ("void", "1 Tea 200, total 200, tip 0, taxes [], [unmatched_void]"),
+  ("sale_discount", "1 Tea 200; Misc -50, total 200, tip 0, taxes [], [total_mismatch]"),
+  ("discount", "1 Tea 200 (Misc -50), total 200, tip 0, taxes [], [total_mismatch]"),
+]
+
+test "a line that fits several roles takes the first, whether or not it wraps" {
+  first = each(0..tried_roles.size)
+  members = tried_roles[first..].map(((role, _)) => {
+    "\"{role}\": "
+      + if role == "total" { `["TOTAL {amount}", "Misc {amount}"]` } else { `["Misc {amount}"]` }
+  })
+
+  line = each("Misc 0.50", "Misc|0.50")
+  sale = read_demo("Tea 2.00|{line}|TOTAL 2.00", "{wrapping}, {members.join(", ")}")
+  expect "{outline(sale)}, total {sale.total_cents else 0}, tip {sale.tip_cents else 0}, "
+      + "taxes {sale.taxes.map(tax => tax.cents)}, {problems_of(sale)}"
+    == tried_roles[first].1
+}
+
+test "a tax and a discount on the whole sale can have names of their own" {
+  sale = read_demo(
+    "Tea 2.00|Less staff 0.50|Less club 0.25|VOID staff 0.50|Tax city 0.10|Tax state 0.05|TOTAL 1.90",
+    `"tax": ["Tax {name} {amount}"], "sale_discount": ["Less {name} {amount}"]`,
+  )
+  expect sold(sale) == "1 Tea 200; ~staff -50; club -25"
+  expect sale.taxes == [Tax { name: "city", cents: 10 }, Tax { name: "state", cents: 5 }]
 }

@@ -1,4 +1,7 @@
-import ./cafe { cut, outline, problems_of, read_all, read_one, statuses, tea }
+import ./cafe {
+  cut, demo_json, heading, outline, problems_of, quantity_after, read_all, read_one, read_text,
+  status_of, statuses, tea, wrapping,
+}
 import ./receipt { ProblemKind, Status }
 
 test "receipts are found among other text" {
@@ -90,4 +93,26 @@ test "the next receipt only stands in for a cut if the layout says so" {
   expect read_all(text, `"end": [], "ends_at_next": true`).map(problems_of)
     == [[], [:cut_short, :no_total], [], [:cut_short]]
   expect read_all(text, `"end": []`).all(receipt => problems_of(receipt).has(:cut_short))
+}
+
+test "a receipt's problems come in a fixed order, and only its unclear mark reaches the next" {
+  jammed = "{heading}|+ Ice|Tea 2.00|3 @ 1.00|VOID Pie -1.00|Large oat|Receipt 8 12:02|TOTAL 5.00"
+  receipts = read_text(
+    "{jammed}|REPRINT|{heading}|Bun 1.00|TOTAL 1.00|Thank you",
+    demo_json("{wrapping}, {quantity_after}"),
+  )
+  expect receipts.map(status_of) == [:review, :review]
+  expect receipts.map(problems_of) == [
+    [
+      :conflict,
+      :unread_line,
+      :unmatched_extra,
+      :price_mismatch,
+      :unmatched_void,
+      :cut_short,
+      :unclear_mark,
+      :total_mismatch,
+    ],
+    [:unclear_mark],
+  ]
 }
