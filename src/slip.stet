@@ -3,7 +3,7 @@ import ./basket { entries_in }
 import ./entries { are_counted, count_to_show }
 import ./joiner { Joiner }
 import ./layout { Layout }
-import ./marks { Banner, Doubt, Marks, includes, union }
+import ./marks { Banner, Marking, Marks, Verdict, includes }
 import ./numbers { Cents }
 import ./pattern { Match }
 import ./receipt { Draft, Problem, ProblemKind, Receipt, Tax, adds_up }
@@ -20,37 +20,20 @@ pub type Slip {
   draft: Draft = Draft {},
   joiner: Joiner = Joiner.new(),
   later_tip_cents: Int = 0,  // The sum of the tips below its first total.
-  has_item: Bool = false,  // Whether it has an item between its first line and its last.
-  pub readonly own_marks: Marks = Marks {},  // Those above its first item, once it has one.
-  // The marks that may be a banner above the next receipt, if that one interrupts this slip.
-  pub readonly loose_marks: Marks = Marks {},
-  pub readonly has_inner_mark: Bool = false,  // Whether a mark was printed below its first line.
-  pub readonly doubt: Doubt? = none,
+  pub readonly marking: Marking,
   text_size: Int = 0,
   is_full: Bool = false,
   has_long_line: Bool = false,
-  last_piece: Text = "",  // The piece of a long line that came last, if no line has followed it.
 }
-  claim @draft.marks == union(@own_marks, @loose_marks)
-  claim @has_begun or not @own_marks.has_any()
-  claim if @has_inner_mark { @draft.marks.has_any() }
+  claim @has_begun == @marking.has_begun()
   claim @draft.basket.entry_count() == 0  // It's filled when the slip is finished.
   claim @draft.total_cents is not none or @later_tip_cents == 0
 
-// The doubt is for the next receipt, if the one above left any.
-pub fn Slip.new(doubt: Doubt? = none) -> Slip { Slip { doubt } }
+pub fn Slip.new(banner: Banner = Banner {}) -> Slip { Slip { marking: Marking.new(banner) } }
 
 // Starts a slip with a line that the layout calls the beginning of a receipt.
 pub fn Slip.begin(layout: Layout, line: Str, banner: Banner) -> Slip {
-  var marks = banner.marks
-  marks.add(Marks.in_line(layout, line))
-  var slip = Slip {
-    has_begun: true,
-    draft: Draft { marks },
-    loose_marks: marks,
-    doubt: banner.doubt,
-  }
-
+  var slip = Slip { has_begun: true, marking: Marking.begin(banner, layout, line) }
   slip.keep(line)
   _ = slip.read_heading(layout, line)
   slip
@@ -61,16 +44,16 @@ pub fn Slip.read(edit self, layout: Layout, line: Str) {
   claim includes(@marks(), Marks.in_line(layout, line)) and includes(@marks(), (old self).marks())
 
   // It may be the next receipt's banner too, unless this one's first item comes below it.
-  claim includes(@loose_marks, Marks.in_line(layout, line))
-  claim if old @has_item { @has_item }
-  claim (includes(@loose_marks, old @loose_marks) and @own_marks == old @own_marks)
+  claim includes(@marking.loose, Marks.in_line(layout, line))
+  claim if (old @marking).has_item() { @marking.has_item() }
+  claim (includes(@marking.loose, (old @marking).loose) and @marking.own == (old @marking).own)
     or (@has_begun
-      and not (old @has_item)
-      and @has_item
+      and not (old @marking).has_item()
+      and @marking.has_item()
       and @joiner.entries.last() is some(first)
       and first.kind is not :quantity_after | :quantity_before
       and not layout.matches(:end, line)
-      and @own_marks == @marks())
+      and @marking.own == @marks())
 
   // It adds at most one tip, which is the one that it has.
   claim gains_one_at_most((old self).tips(), @tips()) and gains_tip_in(layout, line, old self, self)
@@ -85,6 +68,7 @@ pub fn Slip.read(edit self, layout: Layout, line: Str) {
   // A tip is nothing else besides, and is no entry that an extra, a discount or a void could go to.
   claim if @tips() != (old self).tips() {
     @joiner.entries == old @joiner.entries
+      and @marks() == (old self).marks()
       and @draft
         == Draft { ..old @draft, tips: @draft.tips, lines: @draft.lines, problems: @draft.problems }
   }
@@ -111,30 +95,26 @@ pub fn Slip.read(edit self, layout: Layout, line: Str) {
     @later_tip_cents == 0
   }
 
-  marks = Marks.in_line(layout, line)
-  @add_marks(marks)
+  is_marked = @marking.read_line(layout, line)
   @keep(line)
-  @last_piece.clear()
-  if not @is_full and not @read_heading(layout, line) and not marks.has_any() {
+  if not @is_full and not @read_heading(layout, line) and not is_marked {
     @read_body(layout, line)
   } else {
     @joiner.separate()
   }
 }
 
-// A line that's too long is only searched for marks, which may lie across a break.
+// A line that's too long is only searched for marks.
 pub fn Slip.read_piece(edit self, layout: Layout, piece: Str) {
   claim includes(@marks(), Marks.in_line(layout, piece)) and includes(@marks(), (old self).marks())
 
-  @add_marks(Marks.in_line(layout, piece))
-  if not @last_piece.is_empty() { @add_marks(Marks.in_line(layout, @last_piece + piece)) }
+  @marking.read_piece(layout, piece)
   @keep(piece)
   @joiner.separate()
-  @last_piece = piece
   @has_long_line = true
 }
 
-pub fn Slip.marks(self) -> Marks { @draft.marks }
+pub fn Slip.marks(self) -> Marks { @marking.all() }
 
 pub spec fn Slip.tips(self) -> [Cents] { @draft.tips }
 
@@ -173,29 +153,6 @@ spec fn is_never_tip(layout: Layout, line: Str) -> Bool {
       or layout.matches(:quantity_before, line))
 }
 
-fn Slip.add_marks(edit self, marks: Marks) {
-  @draft.marks.add(marks)
-  @loose_marks.add(marks)
-  if marks.has_any() { @has_inner_mark = true }
-}
-
-// Whether this is a receipt with a mark that's as likely to be the next one's banner, if it stops
-// here. Reports and canceled sales often have no last line, so their marks don't count.
-pub fn Slip.has_shareable_mark(self) -> Bool {
-  is_handed_down = @doubt is some(:shared_mark) and not @has_item
-  @is_receipt() and (@loose_marks.is_reprint or @loose_marks.is_practice or is_handed_down)
-}
-
-// What this text says about a receipt that begins before it has ended.
-pub fn Slip.as_banner(self) -> Banner {
-  if not @is_receipt() { return Banner { marks: @loose_marks, doubt: @doubt } }
-  if @has_shareable_mark() { return Banner { doubt: :shared_mark } }
-
-  // Even a mark above the first item may be a banner, whose next line only looks like an item.
-  is_unclear = @loose_marks.has_any() or @has_inner_mark or (@doubt is not none and not @has_item)
-  if is_unclear { Banner { doubt: :mark_above } } else { Banner {} }
-}
-
 fn Slip.read_body(edit self, layout: Layout, printed: Str) {
   // What's ignored doesn't use up the start of a line, and may be wrapped itself.
   if layout.matches(:ignore, printed) { return }
@@ -220,13 +177,7 @@ fn Slip.read_body(edit self, layout: Layout, printed: Str) {
     if @section is :items { @report(:unread_line, line) }
   } else if @joiner.entries.last() is some(entry) and not entry.kind.is_quantity_line() {
     @section = :items
-
-    // Once a receipt has an item, the marks above that can only be its own.
-    if @has_begun and not @has_item and not layout.matches(:end, printed) {
-      @has_item = true
-      @own_marks = @draft.marks
-      @loose_marks = Marks {}
-    }
+    @marking.note_item(layout, printed)
   }
 }
 
@@ -298,26 +249,19 @@ pub spec fn Slip.is_open(self) -> Bool { @has_begun or @draft.total_cents is not
 
 pub spec fn Slip.is_owed_answer(self) -> Bool { @is_open() or @has_long_line }
 
-// Whether it has a mark that sets it apart however it ends.
-pub spec fn Slip.has_own_mark(self) -> Bool { @own_marks.has_any() or @marks().is_other }
-
 pub fn Slip.has_total(self) -> Bool { @draft.total_cents is not none }
 
 pub type Ending = whole | cut_short
 
-// `next` is the banner that this slip leaves for the receipt below it.
-pub fn Slip.finish(take self, ending: Ending, next: Banner = Banner {}) -> Receipt {
-  spec is_shared = next.doubt is some(:shared_mark)
-
+pub fn Slip.finish(take self, ending: Ending, verdict: Verdict) -> Receipt {
   claim if result.status is :good { adds_up(result) and result.problems.is_empty() }
 
   // Half a receipt is never good.
   claim if result.status is :good { (old self).has_begun and ending is :whole }
 
-  // Every mark sets it apart, but for one that it shares with the next.
-  claim result.status.is_sale()
-    == not if is_shared { (old self).has_own_mark() } else { (old self).marks().has_any() }
-  claim if is_shared or (old self).doubt is not none { result.is_unclear() }
+  // It's set apart, or unclear, as the verdict on its marks says.
+  claim result.status.is_sale() == not verdict.marks.has_any()
+  claim if verdict.is_unclear { result.is_unclear() }
 
   // A good sale shows every item, extra, discount and void that was read, once each. So one that
   // found no item keeps the sale from being good, even if it's free.
@@ -342,15 +286,11 @@ pub fn Slip.finish(take self, ending: Ending, next: Banner = Banner {}) -> Recei
   for line in copy @joiner.leftovers { @report(:unread_line, line) }
 
   var draft = take @draft
+  draft.marks = verdict.marks
   entries.itemize(edit draft, @joiner.entries)
   if not @has_begun { draft.problems.push(Problem { kind: :no_begin }) }
   if ending is :cut_short { draft.problems.push(Problem { kind: :cut_short }) }
-  shares_mark = next.doubt is some(:shared_mark)
-  if shares_mark {
-    draft.marks = Marks { ..@own_marks, is_other: draft.marks.is_other }
-  }
-
-  if shares_mark or @doubt is not none { draft.problems.push(Problem { kind: :unclear_mark }) }
+  if verdict.is_unclear { draft.problems.push(Problem { kind: :unclear_mark }) }
   if @is_full or @has_long_line { draft.problems.push(Problem { kind: :too_long }) }
   receipt.judge(draft)
 }

@@ -2,7 +2,7 @@
 part splitter_claims
 
 import ./layout { Layout, Role }
-import ./marks { Banner, Marks }
+import ./marks { Marks, Ruling }
 import ./numbers { Cents }
 import ./printer { Output }
 import ./receipt { Receipt, adds_up }
@@ -41,22 +41,15 @@ fn Splitter.read_line(edit self, line: Str) -> Receipt? {
 
   @slip.read(@layout, line)
   if not is_end or not @slip.is_receipt() { return none }
-
-  // A receipt with no total may have jammed, and this line be the last of the next one's banner.
-  is_shared = not @slip.has_total() and @slip.has_shareable_mark()
-  @close_slip(:whole, if is_shared { @slip.as_banner() } else { Banner {} })
+  @close_slip(:whole, @slip.marking.at_last_line(@slip.has_total()))
 }
 
 fn Splitter.begin_slip(edit self, line: Str) -> Receipt? {
   runs_on = @layout.ends_at_next and @slip.has_begun
-  is_whole = runs_on and @slip.has_total()
-
-  // A report or a canceled sale needs no total to keep its mark.
-  is_report = @slip.marks() == Marks { is_other: true } and @slip.doubt is not some(:shared_mark)
-  keeps_marks = is_whole or (runs_on and is_report)
-  banner = if keeps_marks { Banner {} } else { @slip.as_banner() }
-  previous = @close_slip(if is_whole { :whole } else { :cut_short }, banner)
-  @slip = Slip.begin(@layout, line, banner)
+  has_total = @slip.has_total()
+  ruling = @slip.marking.at_next_receipt(@slip.is_receipt(), has_total, runs_on)
+  previous = @close_slip(if runs_on and has_total { :whole } else { :cut_short }, ruling)
+  @slip = Slip.begin(@layout, line, ruling.next)
   previous
 }
 
@@ -70,18 +63,19 @@ pub fn Splitter.stop(edit self) -> Receipt? {
   @tear_off(:cut_short)
 }
 
-// A mark can't be the banner of a receipt on other paper. So one that has no receipt is answered by
-// itself, which shows the owner that the layout's `end` may come too early.
+// A mark that has no receipt on its paper is answered by itself, which shows the owner that the
+// layout's `end` may come too early.
 fn Splitter.tear_off(edit self, ending: Ending) -> Receipt? {
   // A receipt that has begun is always answered, and a marked one isn't answered as a sale.
   claim if (old @slip).has_begun { result is not none }
   claim if (old @slip).marks().has_any() { result is some(ended) and not ended.status.is_sale() }
 
   torn = replace(edit @slip, Slip.new())
-  if torn.is_noise() and not torn.marks().has_any() { none } else { torn.finish(ending) }
+  verdict = torn.marking.at_cut().verdict
+  if torn.is_noise() and not verdict.marks.has_any() { none } else { torn.finish(ending, verdict) }
 }
 
-fn Splitter.close_slip(edit self, ending: Ending, next: Banner) -> Receipt? {
-  closed = replace(edit @slip, Slip.new(next.doubt))
-  if closed.is_noise() { none } else { closed.finish(ending, next) }
+fn Splitter.close_slip(edit self, ending: Ending, ruling: Ruling) -> Receipt? {
+  closed = replace(edit @slip, Slip.new(ruling.next))
+  if closed.is_noise() { none } else { closed.finish(ending, ruling.verdict) }
 }

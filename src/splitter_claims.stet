@@ -16,10 +16,13 @@ spec fn is_line_of(role: Role, layout: Layout, output: Output) -> Bool {
 
 // A receipt can only share a mark with the next if that one interrupted it, or if it has no total.
 spec fn shares_mark(ended: Receipt, next: Slip) -> Bool {
-  ended.is_unclear() and next.doubt is not none and (next.has_begun or ended.total_cents is none)
+  ended.is_unclear()
+    and next.marking.doubt is not none
+    and (next.has_begun or ended.total_cents is none)
 }
 
 // ## Marks
+// marks.stet has the rule. These say what it comes to in the replies.
 
 pub fn Splitter.loses_no_mark(edit self, output: Output) -> Receipt? {
   // A marked line sets apart the receipt that it ends, unless that shares it, or else the open one.
@@ -45,10 +48,10 @@ pub fn Splitter.loses_no_mark(edit self, output: Output) -> Receipt? {
   }
 
   // A receipt's own mark always sets it apart.
-  claim if (old @slip).has_own_mark() {
+  claim if (old @slip).marking.has_own_mark() {
     match result {
       some(ended) => not ended.status.is_sale()
-      none => @slip.has_own_mark()
+      none => @slip.marking.has_own_mark()
     }
   }
 
@@ -62,40 +65,45 @@ pub fn Splitter.doubts_a_mark_after_a_jam(edit self, output: Output) -> Receipt?
   // Past one that jammed, that of a reprint or a practice receipt may be either's. Both are
   // unclear, and the jammed one is only set apart by a mark of its own.
   spec runs_on = (old @layout).ends_at_next and (old @slip).has_begun
-  spec loose = (old @slip).loose_marks
+  spec loose = (old @slip).marking.loose
   spec is_shareable = (old @slip).is_open() and (loose.is_reprint or loose.is_practice)
   claim if is_begin and not is_end and is_shareable and not (runs_on and (old @slip).has_total()) {
     result is some(ended)
       and ended.is_unclear()
-      and ended.status.is_sale() == not (old @slip).has_own_mark()
-      and @slip.doubt is not none
+      and ended.status.is_sale() == not (old @slip).marking.has_own_mark()
+      and @slip.marking.doubt is not none
   }
 
   // So they are if the jammed one has no total, and the banner has a line that ends it.
   claim if is_end and is_shareable and result is some(ended) and ended.total_cents is none {
-    ended.is_unclear() and @slip.doubt is not none
+    ended.is_unclear() and @slip.marking.doubt is not none
   }
 
   // Any other mark inside an interrupted receipt at least keeps the next from being good.
   claim if result is none and is_marked(old @layout, output) and not is_begin {
-    @slip.has_inner_mark
+    @slip.marking.has_inner_mark
   }
 
-  claim if result is none and (old @slip).has_inner_mark and not is_begin { @slip.has_inner_mark }
-  claim if @slip.has_begun and not runs_on and (loose.has_any() or (old @slip).has_inner_mark) {
-    @slip.marks().has_any() or @slip.doubt is not none
+  claim if result is none and (old @slip).marking.has_inner_mark and not is_begin {
+    @slip.marking.has_inner_mark
+  }
+
+  claim if @slip.has_begun
+      and not runs_on
+      and (loose.has_any() or (old @slip).marking.has_inner_mark) {
+    @slip.marks().has_any() or @slip.marking.doubt is not none
   }
 
   // A doubt lasts until it has made a receipt unclear, or the paper is cut above that receipt.
-  claim if (old @slip).doubt is not none {
+  claim if (old @slip).marking.doubt is not none {
     match result {
       some(ended) => ended.is_unclear()
-      none => @slip.doubt is not none or output is :cut
+      none => @slip.marking.doubt is not none or output is :cut
     }
   }
 
-  claim if (old @slip).doubt is not none and not (old @slip).is_open() and @slip.has_begun {
-    @slip.doubt is not none
+  claim if (old @slip).marking.doubt is not none and not (old @slip).is_open() and @slip.has_begun {
+    @slip.marking.doubt is not none
   }
 
   // One with an unclear mark is never good.
@@ -111,8 +119,10 @@ pub fn Splitter.invents_no_mark(edit self, output: Output) -> Receipt? {
   }
 
   // Only a mark leaves a receipt in doubt.
-  claim if @slip.doubt is not none {
-    (old @slip).doubt is not none or (old @slip).marks().has_any() or is_marked(old @layout, output)
+  claim if @slip.marking.doubt is not none {
+    (old @slip).marking.doubt is not none
+      or (old @slip).marks().has_any()
+      or is_marked(old @layout, output)
   }
 
   // Nothing but a mark sets a receipt apart, and a mark doesn't outlast its receipt's end.
