@@ -7,9 +7,8 @@ import ./marks { Banner, Marking, Marks, Verdict, includes }
 import ./numbers { Cents }
 import ./pattern { Match }
 import ./receipt { Draft, Problem, ProblemKind, Receipt, Tax, adds_up }
-
-const max_lines = 2_000
-const max_text_size = 128 << 10
+import ./totals { Totals }
+import ./transcript { Transcript }
 
 type Section = header | items | footer
 
@@ -17,24 +16,23 @@ type Section = header | items | footer
 pub type Slip {
   pub readonly has_begun: Bool = false,
   section: Section = :header,
-  draft: Draft = Draft {},
-  joiner: Joiner = Joiner.new(),
-  later_tip_cents: Int = 0,  // The sum of the tips below its first total.
   pub readonly marking: Marking,
-  text_size: Int = 0,
-  is_full: Bool = false,
-  has_long_line: Bool = false,
+  transcript: Transcript = Transcript.new(),
+  number: Text? = none,
+  time: Text? = none,
+  joiner: Joiner = Joiner.new(),
+  taxes: List<Tax> = [],
+  totals: Totals = Totals.new(),
+  problems: List<Problem> = [],
 }
   claim @has_begun == @marking.has_begun()
-  claim @draft.basket.entry_count() == 0  // It's filled when the slip is finished.
-  claim @draft.total_cents is not none or @later_tip_cents == 0
 
 pub fn Slip.new(banner: Banner = Banner {}) -> Slip { Slip { marking: Marking.new(banner) } }
 
 // Starts a slip with a line that the layout calls the beginning of a receipt.
 pub fn Slip.begin(layout: Layout, line: Str, banner: Banner) -> Slip {
   var slip = Slip { has_begun: true, marking: Marking.begin(banner, layout, line) }
-  slip.keep(line)
+  slip.transcript.keep(line)
   _ = slip.read_heading(layout, line)
   slip
 }
@@ -61,43 +59,44 @@ pub fn Slip.read(edit self, layout: Layout, line: Str) {
 
   // Whatever text is above it, the owner's money doesn't become a tip, nor a tip a tax.
   claim if is_never_tip(layout, line) { @tips() == (old self).tips() }
-  claim if layout.matches(:tip, line) and not layout.matches(:total, line) {
-    @draft.taxes == old @draft.taxes
-  }
+  claim if layout.matches(:tip, line) and not layout.matches(:total, line) { @taxes == old @taxes }
 
   // A tip is nothing else besides, and is no entry that an extra, a discount or a void could go to.
   claim if @tips() != (old self).tips() {
     @joiner.entries == old @joiner.entries
       and @marks() == (old self).marks()
-      and @draft
-        == Draft { ..old @draft, tips: @draft.tips, lines: @draft.lines, problems: @draft.problems }
+      and @number == old @number
+      and @time == old @time
+      and @taxes == old @taxes
+      and @totals.first == old @totals.first
   }
 
   // Its line is only reported for a stray minus. A wrapped one has other text than this line's.
   claim if @tips() != (old self).tips() {
     if (old self).joiner.has_start() {
-      @draft.problems == old @draft.problems
-        or (@draft.problems.last() is some(last)
+      @problems == old @problems
+        or (@problems.last() is some(last)
           and last.kind is :unread_line
-          and @draft.problems == old @draft.problems + [last])
+          and @problems == old @problems + [last])
     } else if layout.find(:tip, line)?.has_stray_minus == true {
-      @draft.problems == old @draft.problems + [Problem { kind: :unread_line, line }]
+      @problems == old @problems + [Problem { kind: :unread_line, line }]
     } else {
-      @draft.problems == old @draft.problems
+      @problems == old @problems
     }
   }
 
   // The first total stays, and a later one may only add the tips that have come since.
   claim if (old self).has_total() {
-    @draft.total_cents == old @draft.total_cents
-      and @later_tip_cents == old @later_tip_cents + @tips().sum() - (old self).tips().sum()
+    @totals.first == old @totals.first
+      and @totals.later_tip_cents
+        == old @totals.later_tip_cents + @tips().sum() - (old self).tips().sum()
   } else {
-    @later_tip_cents == 0
+    @totals.later_tip_cents == 0
   }
 
   is_marked = @marking.read_line(layout, line)
-  @keep(line)
-  if not @is_full and not @read_heading(layout, line) and not is_marked {
+  @transcript.keep(line)
+  if not @transcript.is_full and not @read_heading(layout, line) and not is_marked {
     @read_body(layout, line)
   } else {
     @joiner.separate()
@@ -109,14 +108,148 @@ pub fn Slip.read_piece(edit self, layout: Layout, piece: Str) {
   claim includes(@marks(), Marks.in_line(layout, piece)) and includes(@marks(), (old self).marks())
 
   @marking.read_piece(layout, piece)
-  @keep(piece)
+  @transcript.keep_piece(piece)
   @joiner.separate()
-  @has_long_line = true
 }
 
 pub fn Slip.marks(self) -> Marks { @marking.all() }
 
-pub spec fn Slip.tips(self) -> [Cents] { @draft.tips }
+fn Slip.read_body(edit self, layout: Layout, printed: Str) {
+  // What's ignored doesn't use up the start of a line, and may be wrapped itself.
+  if layout.matches(:ignore, printed) { return }
+  line = @joiner.complete(layout, printed)
+  if line != printed and layout.matches(:ignore, line) { return }
+  if layout.find(:total, line) is some(found) {
+    return @read_total(@read_amount(found, line), line)
+  }
+
+  if @section is :header and layout.has(:header_end) { return }
+  if layout.find(:tip, line) is some(found) { return @read_tip(@read_amount(found, line)) }
+
+  // Payments and tax summaries come after the total, and look like items and taxes.
+  if @section is :footer { return }
+  if layout.find(:tax, line) is some(found) {
+    @joiner.interrupt()
+    @taxes.push(Tax { name: found.name_or_label(), cents: found.amount() })
+    return
+  }
+
+  if not @joiner.read(layout, line) {
+    if @section is :items { @report(:unread_line, line) }
+  } else if @joiner.entries.last() is some(entry) and not entry.kind.is_quantity_line() {
+    @section = :items
+    @marking.note_item(layout, printed)
+  }
+}
+
+// Reads a line that's about the receipt as a whole, and returns whether it was one.
+fn Slip.read_heading(edit self, layout: Layout, line: Str) -> Bool {
+  ends_header = @section is :header and layout.matches(:header_end, line)
+  if ends_header { @section = :items }
+
+  found = layout.find(:header, line) else return ends_header
+  if @number is some(first) and found.number is some(number) and number != first {
+    @report(:conflict, line)
+  }
+
+  if @number is none { @number = found.number }
+  if @time is none { @time = found.time }
+  true
+}
+
+// A minus that's apart from a total or a tip may be its sign, or just a dash, so someone has to
+// look.
+fn Slip.read_amount(edit self, found: Match, line: Str) -> Cents {
+  if found.has_stray_minus { @report(:unread_line, line) }
+  found.amount()
+}
+
+fn Slip.read_total(edit self, cents: Cents, line: Str) {
+  claim @problems == match old @totals.first {
+    some(earlier) if cents - earlier != 0 and cents - earlier != old @totals.later_tip_cents =>
+      old @problems + [Problem { kind: :conflict, line }]
+    else => old @problems
+  }
+
+  @section = :footer
+  @joiner.interrupt()
+  if not @totals.add_total(cents) { @report(:conflict, line) }
+}
+
+fn Slip.read_tip(edit self, cents: Cents) {
+  @joiner.interrupt()
+  @totals.add_tip(cents)
+}
+
+fn Slip.report(edit self, kind: ProblemKind, line: Str) { @problems.push(Problem { kind, line }) }
+
+// Text with a total is answered even if its beginning is missing, so that no sale goes unnoticed.
+// So is text that filled the slip, since its total wouldn't have been read.
+pub fn Slip.is_receipt(self) -> Bool { @has_begun or @has_total() or @transcript.is_full }
+
+// Only this may be dropped. A line that was too long to read may have held a whole receipt.
+pub fn Slip.is_noise(self) -> Bool { not @is_receipt() and not @transcript.has_long_line }
+
+pub fn Slip.has_total(self) -> Bool { @totals.first is not none }
+
+pub type Ending = whole | cut_short
+
+pub fn Slip.finish(take self, ending: Ending, verdict: Verdict) -> Receipt {
+  claim if result.status is :good { adds_up(result) and result.problems.is_empty() }
+
+  // Half a receipt is never good.
+  claim if result.status is :good { (old self).has_begun and ending is :whole }
+
+  // It's set apart, or unclear, as the verdict on its marks says.
+  claim result.status.is_sale() == not verdict.marks.has_any()
+  claim if verdict.is_unclear { result.is_unclear() }
+
+  // A good sale shows every item, extra, discount and void that was read, once each. So one that
+  // found no item keeps the sale from being good, even if it's free.
+  claim if result.status is :good {
+    entries_in(result.items, result.discounts) == count_to_show((old self).joiner.entries)
+  }
+
+  // In a good sale, each quantity line was taken, and each unit price agrees with its line.
+  claim if result.status is :good { are_counted((old self).joiner.entries) }
+
+  // Each of its tips is counted once, whatever its status is.
+  claim result.shows_tips((old self).tips())
+
+  // It has the taxes and the total that were read, and nothing was wrong with any of its lines.
+  claim result.taxes == (old self).taxes and result.total_cents == (old self).totals.first
+  claim if result.status is :good {
+    (old self).problems.is_empty()
+      and not (old self).transcript.is_full
+      and not (old self).transcript.has_long_line
+  }
+
+  @joiner.interrupt()
+  for line in copy @joiner.leftovers { @report(:unread_line, line) }
+
+  is_too_long = @transcript.is_too_long()
+  var draft = Draft {
+    marks: verdict.marks,
+    number: take @number,
+    time: take @time,
+    taxes: take @taxes,
+    tips: @totals.tips,
+    total_cents: @totals.first,
+    problems: take @problems,
+    lines: (take @transcript).into_lines(),
+  }
+
+  entries.itemize(edit draft, @joiner.entries)
+  if not @has_begun { draft.problems.push(Problem { kind: :no_begin }) }
+  if ending is :cut_short { draft.problems.push(Problem { kind: :cut_short }) }
+  if verdict.is_unclear { draft.problems.push(Problem { kind: :unclear_mark }) }
+  if is_too_long { draft.problems.push(Problem { kind: :too_long }) }
+  receipt.judge(draft)
+}
+
+// ## Terms for the claims
+
+pub spec fn Slip.tips(self) -> [Cents] { @totals.tips }
 
 pub spec fn gains_one_at_most(before: [Cents], after: [Cents]) -> Bool {
   before.is_prefix_of(after) and after.size <= before.size + 1
@@ -125,7 +258,8 @@ pub spec fn gains_one_at_most(before: [Cents], after: [Cents]) -> Bool {
 // This says nothing of a line that may be the end of a wrapped one.
 pub spec fn gains_tip_in(layout: Layout, line: Str, before: Slip, after: Slip) -> Bool {
   before.joiner.has_start()
-    or after.tips() == before.tips() + if after.is_full { [] } else { before.tips_in(layout, line) }
+    or after.tips()
+      == before.tips() + if after.transcript.is_full { [] } else { before.tips_in(layout, line) }
 }
 
 // A line is a tip if it fits that role and none that's tried first, unless it's in the header.
@@ -153,144 +287,9 @@ spec fn is_never_tip(layout: Layout, line: Str) -> Bool {
       or layout.matches(:quantity_before, line))
 }
 
-fn Slip.read_body(edit self, layout: Layout, printed: Str) {
-  // What's ignored doesn't use up the start of a line, and may be wrapped itself.
-  if layout.matches(:ignore, printed) { return }
-  line = @joiner.complete(layout, printed)
-  if line != printed and layout.matches(:ignore, line) { return }
-  if layout.find(:total, line) is some(found) {
-    return @read_total(@read_amount(found, line), line)
-  }
-
-  if @section is :header and layout.has(:header_end) { return }
-  if layout.find(:tip, line) is some(found) { return @read_tip(@read_amount(found, line)) }
-
-  // Payments and tax summaries come after the total, and look like items and taxes.
-  if @section is :footer { return }
-  if layout.find(:tax, line) is some(found) {
-    @joiner.interrupt()
-    @draft.taxes.push(Tax { name: found.name_or_label(), cents: found.amount() })
-    return
-  }
-
-  if not @joiner.read(layout, line) {
-    if @section is :items { @report(:unread_line, line) }
-  } else if @joiner.entries.last() is some(entry) and not entry.kind.is_quantity_line() {
-    @section = :items
-    @marking.note_item(layout, printed)
-  }
-}
-
-// Keeps a line for review. Once one doesn't fit, the slip is full and the rest aren't read.
-fn Slip.keep(edit self, line: Str) {
-  if @draft.lines.size == max_lines or line.size > max_text_size - @text_size { @is_full = true }
-  if @is_full { return }
-  @draft.lines.push(line)
-  @text_size += line.size
-}
-
-// Reads a line that's about the receipt as a whole, and returns whether it was one.
-fn Slip.read_heading(edit self, layout: Layout, line: Str) -> Bool {
-  ends_header = @section is :header and layout.matches(:header_end, line)
-  if ends_header { @section = :items }
-
-  found = layout.find(:header, line) else return ends_header
-  if @draft.number is some(first) and found.number is some(number) and number != first {
-    @report(:conflict, line)
-  }
-
-  if @draft.number is none { @draft.number = found.number }
-  if @draft.time is none { @draft.time = found.time }
-  true
-}
-
-// A minus that's apart from a total or a tip may be its sign, or just a dash, so someone has to
-// look.
-fn Slip.read_amount(edit self, found: Match, line: Str) -> Cents {
-  if found.has_stray_minus { @report(:unread_line, line) }
-  found.amount()
-}
-
-// A card slip often repeats the total, or adds its tips to it. Any other total may be from another
-// receipt.
-fn Slip.read_total(edit self, cents: Cents, line: Str) {
-  claim @draft.problems == match old @draft.total_cents {
-    some(earlier) if cents - earlier != 0 and cents - earlier != old @later_tip_cents =>
-      old @draft.problems + [Problem { kind: :conflict, line }]
-    else => old @draft.problems
-  }
-
-  @section = :footer
-  @joiner.interrupt()
-  first = @draft.total_cents else cents
-  @draft.total_cents = first
-  if cents != first and cents != first + @later_tip_cents { @report(:conflict, line) }
-}
-
-fn Slip.read_tip(edit self, cents: Cents) {
-  @joiner.interrupt()
-  @draft.tips.push(cents)
-  if @has_total() { @later_tip_cents += cents }
-}
-
-fn Slip.report(edit self, kind: ProblemKind, line: Str) {
-  @draft.problems.push(Problem { kind, line })
-}
-
-// Text with a total is answered even if its beginning is missing, so that no sale goes unnoticed.
-// So is text that filled the slip, since its total wouldn't have been read.
-pub fn Slip.is_receipt(self) -> Bool { @has_begun or @has_total() or @is_full }
-
-// Only this may be dropped. A line that was too long to read may have held a whole receipt.
-pub fn Slip.is_noise(self) -> Bool { not @is_receipt() and not @has_long_line }
-
 // The rule for what has to be answered is written out again, so that one edit can't change both.
-pub spec fn Slip.is_open(self) -> Bool { @has_begun or @draft.total_cents is not none or @is_full }
-
-pub spec fn Slip.is_owed_answer(self) -> Bool { @is_open() or @has_long_line }
-
-pub fn Slip.has_total(self) -> Bool { @draft.total_cents is not none }
-
-pub type Ending = whole | cut_short
-
-pub fn Slip.finish(take self, ending: Ending, verdict: Verdict) -> Receipt {
-  claim if result.status is :good { adds_up(result) and result.problems.is_empty() }
-
-  // Half a receipt is never good.
-  claim if result.status is :good { (old self).has_begun and ending is :whole }
-
-  // It's set apart, or unclear, as the verdict on its marks says.
-  claim result.status.is_sale() == not verdict.marks.has_any()
-  claim if verdict.is_unclear { result.is_unclear() }
-
-  // A good sale shows every item, extra, discount and void that was read, once each. So one that
-  // found no item keeps the sale from being good, even if it's free.
-  claim if result.status is :good {
-    entries_in(result.items, result.discounts) == count_to_show((old self).joiner.entries)
-  }
-
-  // In a good sale, each quantity line was taken, and each unit price agrees with its line.
-  claim if result.status is :good { are_counted((old self).joiner.entries) }
-
-  // Each of its tips is counted once, whatever its status is.
-  claim result.shows_tips((old self).tips())
-
-  // It has the taxes and the total that were read, and nothing was wrong with any of its lines.
-  claim result.taxes == (old self).draft.taxes
-    and result.total_cents == (old self).draft.total_cents
-  claim if result.status is :good {
-    (old self).draft.problems.is_empty() and not (old self).is_full and not (old self).has_long_line
-  }
-
-  @joiner.interrupt()
-  for line in copy @joiner.leftovers { @report(:unread_line, line) }
-
-  var draft = take @draft
-  draft.marks = verdict.marks
-  entries.itemize(edit draft, @joiner.entries)
-  if not @has_begun { draft.problems.push(Problem { kind: :no_begin }) }
-  if ending is :cut_short { draft.problems.push(Problem { kind: :cut_short }) }
-  if verdict.is_unclear { draft.problems.push(Problem { kind: :unclear_mark }) }
-  if @is_full or @has_long_line { draft.problems.push(Problem { kind: :too_long }) }
-  receipt.judge(draft)
+pub spec fn Slip.is_open(self) -> Bool {
+  @has_begun or @totals.first is not none or @transcript.is_full
 }
+
+pub spec fn Slip.is_owed_answer(self) -> Bool { @is_open() or @transcript.has_long_line }
