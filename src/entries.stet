@@ -1,38 +1,17 @@
 // The lines of a receipt that fill its basket.
 import ./basket { Basket, Charge, Item, Void }
-import ./layout { Layout, Role }
+import ./layout { Role }
 import ./names { Name }
 import ./numbers
 import ./pattern { Match }
 import ./receipt { Draft, Problem, ProblemKind }
 
-// An item's pattern fits most lines that have an amount, so it's tried last.
-pub table Kind    | role: Role {
-  subtotal        | :subtotal
-  void            | :void
-  sale_discount   | :sale_discount
-  discount        | :discount
-  extra           | :extra
-  quantity_after  | :quantity_after
-  quantity_before | :quantity_before
-  item            | :item
-}
-
-pub fn Kind.is_quantity_line(self) -> Bool { self is :quantity_after | :quantity_before }
-
-pub data Entry { kind: Kind, found: Match, line: Text, has_quantity_line: Bool = false }
-
-pub fn Entry.read(layout: Layout, line: Str) -> Entry? {
-  for kind in Kind.all {
-    if layout.find(kind.role, line) is some(found) { return Entry { kind, found, line } }
-  }
-
-  none
-}
+// An item, an extra, a discount, a void, a subtotal or a quantity line.
+pub data Entry { role: Role, found: Match, line: Text, has_quantity_line: Bool = false }
 
 // Only an item or a void takes a quantity line, and only one, whose fields differ at most in sign.
 pub spec fn can_take(entry: Entry, given: Match) -> Bool {
-  entry.kind is :item | :void
+  entry.role is :item | :void
     and not entry.has_quantity_line
     and (if entry.found.quantity is some(own) {
       given.quantity is some(other) and own.units.abs() == other.units.abs()
@@ -55,7 +34,7 @@ pub fn Entry.take_quantity(edit self, given: Match) -> Bool {
   claim result == can_take(old self, given)
   claim self == if result { with_quantity(old self, given) } else { old self }
 
-  if @kind is not :item | :void or @has_quantity_line { return false }
+  if @role is not :item | :void or @has_quantity_line { return false }
   if @found.quantity is some(own) and own.abs() != given.quantity?.abs() { return false }
   if not numbers.prices_agree(@found.unit_cents, given.unit_cents) { return false }
 
@@ -67,7 +46,7 @@ pub fn Entry.take_quantity(edit self, given: Match) -> Bool {
 
 // How many of the entries have to show in the sale. A subtotal doesn't.
 pub spec fn count_to_show(entries: [Entry]) -> Int {
-  entries.count(entry => entry.kind is not :subtotal)
+  entries.count(entry => entry.role is not :subtotal)
 }
 
 // Whether a line's quantity times its unit price is a cent or more from its amount, signs aside.
@@ -83,7 +62,7 @@ spec fn count_mispriced(entries: [Entry]) -> Int { entries.count(entry => is_mis
 // No quantity line is left without an item or a void, and no price is wrong.
 pub spec fn are_counted(entries: [Entry]) -> Bool {
   every entry in entries {
-    entry.kind is not :quantity_after | :quantity_before and not is_mispriced(entry)
+    entry.role is not :quantity_after | :quantity_before and not is_mispriced(entry)
   }
 }
 
@@ -104,7 +83,7 @@ pub fn itemize(edit draft: Draft, entries: [Entry]) {
 
   // An unmatched quantity line changes nothing, so it doesn't end the extras listed below a void.
   listed =
-    entries.filter(entry => not entry.kind.is_quantity_line()).map(entry => entry.as_listed_extra())
+    entries.filter(entry => not entry.role.is_quantity_line()).map(entry => entry.as_listed_extra())
   var below = listed[..], follows_subtotal = false
   for at, entry in entries {
     invariant draft.basket.entry_count() + draft.problems.size
@@ -119,8 +98,8 @@ pub fn itemize(edit draft: Draft, entries: [Entry]) {
       draft.problems.push(Problem { kind: :price_mismatch, line: entry.line })
     }
 
-    if entry.kind is :subtotal | :item { follows_subtotal = entry.kind is :subtotal }
-    if not entry.kind.is_quantity_line() { below = below[1..] }
+    if entry.role is :subtotal | :item { follows_subtotal = entry.role is :subtotal }
+    if not entry.role.is_quantity_line() { below = below[1..] }
     if entry.add_to(edit draft.basket, follows_subtotal, below) is some(kind) {
       draft.problems.push(Problem { kind, line: entry.line })
     }
@@ -137,7 +116,7 @@ fn Entry.has_right_price(self) -> Bool {
 
 // Below a void, a register may list an extra as it was first printed, or as a void of its own.
 fn Entry.as_listed_extra(self) -> Void? {
-  match @kind {
+  match @role {
     :extra => Void { name: Name(@found.name_or_label()), cents: @found.cents else 0 }
     :void => Void { name: Name(try @found.name), cents: @found.cents }
     else => none
@@ -148,16 +127,16 @@ fn Entry.add_to(self, edit basket: Basket, follows_subtotal: Bool, below: [Void?
   // An entry is reported exactly when it found no place in the basket.
   claim match result {
     none => basket.entry_count()
-      == (old basket).entry_count() + if @kind is :subtotal { 0 } else { 1 }
+      == (old basket).entry_count() + if @role is :subtotal { 0 } else { 1 }
     some(_) => basket == old basket
-      and @kind is :void | :extra | :discount | :quantity_after | :quantity_before
+      and @role is :void | :extra | :discount | :quantity_after | :quantity_before
   }
 
-  claim (result is some(:unmatched_quantity)) == (@kind is :quantity_after | :quantity_before)
+  claim (result is some(:unmatched_quantity)) == (@role is :quantity_after | :quantity_before)
 
   found = @found
   name = Name(found.name_or_label())
-  match @kind {
+  match @role {
     :subtotal => basket.note_subtotal()
     :quantity_after | :quantity_before => return :unmatched_quantity  // No entry took it.
     :item => {
@@ -181,7 +160,7 @@ fn Entry.add_to(self, edit basket: Basket, follows_subtotal: Bool, below: [Void?
     :discount | :sale_discount => {
       // Registers print a discount with a minus or without one.
       discount = Charge { name, cents: -found.amount().abs() }
-      if @kind is :sale_discount {
+      if @role is :sale_discount {
         basket.add_sale_discount(discount)
       } else if follows_subtotal and found.item is none {
         if not basket.repeat_discount(discount, none) { basket.add_sale_discount(discount) }
@@ -189,6 +168,7 @@ fn Entry.add_to(self, edit basket: Basket, follows_subtotal: Bool, below: [Void?
         return :unmatched_discount
       }
     }
+    else => panic("an entry can't have this role")
   }
 
   none

@@ -1,7 +1,7 @@
 // Collects a receipt's entries, and joins each one that wraps over several lines or has a quantity
 // line. A quantity line only stays among the entries if no item or void takes it.
-import ./entries { Entry, Kind, can_take, with_quantity }
-import ./layout { Layout, Role }
+import ./entries { Entry, can_take, with_quantity }
+import ./layout { Fit, Layout, Role }
 import ./printer { max_line_size }
 
 pub type Joiner {
@@ -16,14 +16,21 @@ pub fn Joiner.new() -> Joiner { Joiner {} }
 
 pub spec fn Joiner.has_start(self) -> Bool { not @start.is_empty() }
 
-// Returns the line with its start in front, if the lines above have one that fits it.
-pub fn Joiner.complete(edit self, layout: Layout, line: Str) -> Text {
-  if @start.is_empty() { return line }
-  joined = @start + line
-  role = role_of(layout, joined) else return line
-  if role_of(layout, line) is some(alone) and keeps_role(alone, role) { return line }
+// Returns the line with its start in front, if the lines above have one that fits it, and the role
+// that it then takes. `alone` is the one that it takes by itself. No role after `last` is tried.
+pub fn Joiner.complete(
+  edit self,
+  layout: Layout,
+  printed: Str,
+  take alone: Fit?,
+  last: Role,
+) -> (Text, Fit?) {
+  if @start.is_empty() { return (printed, alone) }
+  line = @start + printed
+  joined = layout.first_fit(line, last) else return (printed, alone)
+  if alone?.role is some(role) and keeps_role(role, joined.role) { return (printed, alone) }
   @start.clear()
-  joined
+  (line, joined)
 }
 
 // Whether a line keeps the role that it has alone, though the text above would give it another.
@@ -32,24 +39,14 @@ pub fn Joiner.complete(edit self, layout: Layout, line: Str) -> Text {
 fn keeps_role(alone: Role, joined: Role) -> Bool {
   match joined {
     :item => alone is not :item
-    :tip => alone is not :ignore | :total | :tip | :item
+    :tip => alone is not :total | :tip | :item
     :tax => alone is :tip
     else => false
   }
 }
 
-fn role_of(layout: Layout, line: Str) -> Role? {
-  roles = [Role.ignore, Role.total, Role.tip, Role.tax] + Kind.all.map(kind => kind.role)
-  roles.first_where(role => layout.matches(role, line))
-}
-
-// Reads a line that `complete` gave, and returns false if it's no part of an entry.
-pub fn Joiner.read(edit self, layout: Layout, line: Str) -> Bool {
-  if Entry.read(layout, line) is some(entry) {
-    @add(entry)
-    return true
-  }
-
+// Reads a line that took no role, and returns false if it's no part of an entry.
+pub fn Joiner.read_wrapped(edit self, layout: Layout, line: Str) -> Bool {
   if @continue_name(layout, line) { return true }
   if not layout.matches(:wrap_before, line) {
     @interrupt()
@@ -64,16 +61,16 @@ pub fn Joiner.read(edit self, layout: Layout, line: Str) -> Bool {
   true
 }
 
-fn Joiner.add(edit self, take entry: Entry) {
+pub fn Joiner.add(edit self, take entry: Entry) {
   spec added = old entry
   spec before = old @entries
   spec neighbor = if old @is_adjacent and (old @start).is_empty() { before.last() } else { none }
 
   // A quantity line goes to its neighbor if that can take it, and to no other. All else is kept.
   claim @entries == match neighbor {
-    some(above) if added.kind is :quantity_after and can_take(above, added.found) =>
+    some(above) if added.role is :quantity_after and can_take(above, added.found) =>
       before[..before.size - 1] + [with_quantity(above, added.found)]
-    some(above) if above.kind is :quantity_before and can_take(added, above.found) =>
+    some(above) if above.role is :quantity_before and can_take(added, above.found) =>
       before[..before.size - 1] + [with_quantity(added, above.found)]
     else => before + [added]
   }
@@ -84,8 +81,8 @@ fn Joiner.add(edit self, take entry: Entry) {
   @is_adjacent = true
 
   if is_adjacent and edit @entries.last() is some(above) {
-    if entry.kind is :quantity_after and above.take_quantity(entry.found) { return }
-    if above.kind is :quantity_before and entry.take_quantity(above.found) {
+    if entry.role is :quantity_after and above.take_quantity(entry.found) { return }
+    if above.role is :quantity_before and entry.take_quantity(above.found) {
       above = entry
       return
     }

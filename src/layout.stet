@@ -9,7 +9,8 @@ const max_pattern_size = 120
 const max_currency_size = 8
 
 // What a line can be. Each role is a member of the layout's JSON, and holds a list of patterns.
-// These must have the fields that it needs, and may have those that it allows.
+// These must have the fields that it needs, and may have those that it allows. The rows' order only
+// says which of a layout's mistakes is reported. `body_roles` has the order that lines are read by.
 pub table Role    | is_required: Bool | needs: [Field]   | allows: [Field] {
   begin           | true              | []               | []
   end             | false             | []               | []
@@ -34,7 +35,30 @@ pub table Role    | is_required: Bool | needs: [Field]   | allows: [Field] {
   total           | true              | [:amount]        | []
 }
 
-// The patterns are in the order of the roles.
+// A line in a receipt's body takes the first of these roles that it fits. An item's pattern fits
+// most lines that have an amount, so it's last. Marks and headings are read before any of these,
+// and a line that fits none may be wrapped text.
+const body_roles: [Role] = [
+  :ignore,
+  :total,
+  :tip,
+  :tax,
+  :subtotal,
+  :void,
+  :sale_discount,
+  :discount,
+  :extra,
+  :quantity_after,
+  :quantity_before,
+  :item,
+]
+
+pub fn Role.is_quantity_line(self) -> Bool { self is :quantity_after | :quantity_before }
+
+// The role that a line takes, and what its pattern found there.
+pub data Fit { role: Role, found: Match }
+
+// The patterns are in the order of the `Role` table.
 pub type Layout {
   patterns: List<List<Pattern>>,
   style: NumberStyle,
@@ -106,6 +130,34 @@ fn read_pattern(node: json.Node, role: Role) -> Pattern {
 pub fn Layout.find(self, role: Role, line: Str) -> Match? {
   for pattern in @patterns[Int(role)] {
     if pattern.match_line(line, @style) is some(found) { return found }
+  }
+
+  none
+}
+
+// Tries the roles of a body in order, and none after `last`.
+pub fn Layout.first_fit(self, line: Str, last: Role) -> Fit? {
+  spec taken = result?.role
+
+  claim if result is some(fit) { identical(@find(fit.role, line), some(fit.found)) }
+
+  // Only what's ignored and a total come before a tip.
+  claim (taken is some(:ignore)) == @matches(:ignore, line)
+  claim (taken is some(:tip))
+    == (last is not :ignore | :total
+      and @matches(:tip, line)
+      and not @matches(:ignore, line)
+      and not @matches(:total, line))
+  claim if last is :total | :tip { taken is none | some(:ignore | :total | :tip) }
+
+  // A line is only an item, or has no role, if it fits no other.
+  claim if last is :item and taken is none | some(:item) {
+    every role in body_roles { role is :item or not @matches(role, line) }
+  }
+
+  for role in body_roles {
+    if @find(role, line) is some(found) { return Fit { role, found } }
+    if role == last { break }
   }
 
   none

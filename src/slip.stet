@@ -1,8 +1,8 @@
 // Reads the lines of one receipt, from its header to its footer.
 import ./basket { entries_in }
-import ./entries { are_counted, count_to_show }
+import ./entries { Entry, are_counted, count_to_show }
 import ./joiner { Joiner }
-import ./layout { Layout }
+import ./layout { Fit, Layout, Role }
 import ./marks { Banner, Marking, Marks, Verdict, includes }
 import ./numbers { Cents }
 import ./pattern { Match }
@@ -26,6 +26,7 @@ pub type Slip {
   problems: List<Problem> = [],
 }
   claim @has_begun == @marking.has_begun()
+  claim if @section is :footer { not @joiner.has_start() }  // No line wraps below the total.
 
 pub fn Slip.new(banner: Banner = Banner {}) -> Slip { Slip { marking: Marking.new(banner) } }
 
@@ -49,7 +50,7 @@ pub fn Slip.read(edit self, layout: Layout, line: Str) {
       and not (old @marking).has_item()
       and @marking.has_item()
       and @joiner.entries.last() is some(first)
-      and first.kind is not :quantity_after | :quantity_before
+      and first.role is not :quantity_after | :quantity_before
       and not layout.matches(:end, line)
       and @marking.own == @marks())
 
@@ -115,30 +116,40 @@ pub fn Slip.read_piece(edit self, layout: Layout, piece: Str) {
 pub fn Slip.marks(self) -> Marks { @marking.all() }
 
 fn Slip.read_body(edit self, layout: Layout, printed: Str) {
+  last = @last_role(layout)
+  alone = layout.first_fit(printed, last)
+
   // What's ignored doesn't use up the start of a line, and may be wrapped itself.
-  if layout.matches(:ignore, printed) { return }
-  line = @joiner.complete(layout, printed)
-  if line != printed and layout.matches(:ignore, line) { return }
-  if layout.find(:total, line) is some(found) {
-    return @read_total(@read_amount(found, line), line)
-  }
-
-  if @section is :header and layout.has(:header_end) { return }
-  if layout.find(:tip, line) is some(found) { return @read_tip(@read_amount(found, line)) }
-
-  // Payments and tax summaries come after the total, and look like items and taxes.
-  if @section is :footer { return }
-  if layout.find(:tax, line) is some(found) {
-    @joiner.interrupt()
-    @taxes.push(Tax { name: found.name_or_label(), cents: found.amount() })
+  if alone?.role is some(:ignore) { return }
+  (line, fit) = @joiner.complete(layout, printed, alone, last)
+  Fit { role, found } = take fit else {
+    // Text only wraps where there can be items.
+    is_unread = last is :item and not @joiner.read_wrapped(layout, line)
+    if is_unread and @section is :items { @report(:unread_line, line) }
     return
   }
 
-  if not @joiner.read(layout, line) {
-    if @section is :items { @report(:unread_line, line) }
-  } else if @joiner.entries.last() is some(entry) and not entry.kind.is_quantity_line() {
-    @section = :items
-    @marking.note_item(layout, printed)
+  match role {
+    :ignore => {}
+    :total => @read_total(@read_amount(found, line), line)
+    :tip => @read_tip(@read_amount(found, line))
+    :tax => @read_tax(found)
+    else => {
+      @joiner.add(Entry { role, found, line })
+      if role.is_quantity_line() { return }
+      @section = :items
+      @marking.note_item(layout, printed)
+    }
+  }
+}
+
+// The last role to try in this section. Nothing above the header's end is part of the sale, and the
+// payments and tax summaries below the total only look like items and taxes.
+fn Slip.last_role(self, layout: Layout) -> Role {
+  match @section {
+    :header if layout.has(:header_end) => :total
+    :header | :items => :item
+    :footer => :tip
   }
 }
 
@@ -179,6 +190,11 @@ fn Slip.read_total(edit self, cents: Cents, line: Str) {
 fn Slip.read_tip(edit self, cents: Cents) {
   @joiner.interrupt()
   @totals.add_tip(cents)
+}
+
+fn Slip.read_tax(edit self, found: Match) {
+  @joiner.interrupt()
+  @taxes.push(Tax { name: found.name_or_label(), cents: found.amount() })
 }
 
 fn Slip.report(edit self, kind: ProblemKind, line: Str) { @problems.push(Problem { kind, line }) }
