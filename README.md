@@ -274,7 +274,7 @@ line, or start a picture that swallows receipts. Another function of `DLE DC4` i
   `{name}{amount}` and `TOTAL{*}{amount}`, `Tea-----2.00` and `TOTAL---2.00` are a good refund.
 - A refund can be a sale, if its total's minus is doubled and apart from the amount, has a word between
   it and the amount, is matched by the pattern's own dash, or is another sign, such as `–` (U+2013) or
-  `CR`. A tip can lose its sign in the same ways. No other line is reported for a stray minus, so only the
+  `CR`. A tip can lose its sign in the same ways. No other line is reported for a lone minus, so only the
   total checks its sign.
 - Thousands can be dropped without `space_thousands`, as above.
 

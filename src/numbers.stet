@@ -35,6 +35,8 @@ pub data NumberStyle {
   space_thousands: Bool = false,  // Whether a space takes the place of the mark's separator.
 }
 
+// ## Reading a number
+
 // A value from the start of a text, and how many bytes it took.
 pub data Scanned<T> { value: T, size: Int }
 
@@ -50,11 +52,9 @@ pub fn NumberStyle.scan_amount(self, text: Str) -> Scanned<Cents>? {
   _ = skip_prefix(edit rest, @currency)
   has_minus = has_minus or skip_any(edit rest, minuses)
 
-  var again = rest
+  unsigned = rest
   cents = try @take_cents(edit rest)
-
-  // In `Steak....24.50`, the mark in front of the 24 only fills the line.
-  if skip_prefix(edit again, @decimal.mark) and @take_cents(edit again) is not none { return none }
+  if @starts_with_filler(unsigned) { return none }
 
   has_minus = has_minus or skip_any(edit rest, minuses)
   if has_parenthesis and not skip_prefix(edit rest, ")") { return none }
@@ -69,7 +69,7 @@ pub fn NumberStyle.scan_amount(self, text: Str) -> Scanned<Cents>? {
 pub fn NumberStyle.scan_quantity(self, text: Str) -> Scanned<Quantity>? {
   var rest = text
   has_minus = skip_any(edit rest, minuses)
-  var number = take_digits(edit rest)
+  var number: Text = take_digits(edit rest)
   if rest.get(1)?.is_digit() == true and skip_prefix(edit rest, @decimal.mark) {
     number = "0{number}.{take_digits(edit rest)}"
   }
@@ -79,9 +79,97 @@ pub fn NumberStyle.scan_quantity(self, text: Str) -> Scanned<Quantity>? {
   Scanned { value: if has_minus { -quantity } else { quantity }, size: text.size - rest.size }
 }
 
+// Takes an amount that has no sign or currency.
+fn NumberStyle.take_cents(self, edit rest: Str) -> Cents? {
+  whole = try @take_whole_part(edit rest)
+  if not skip_prefix(edit rest, @decimal.mark) { return none }
+  places = take_digits(edit rest)
+  if places.size != 2 { return none }
+  Cents.of(try (whole + places).to_int())
+}
+
+// Returns the digits without their separators.
+fn NumberStyle.take_whole_part(self, edit rest: Str) -> Text? {
+  var whole: Text = take_digits(edit rest)
+  can_have_groups = 1 <= whole.size <= 3
+  while can_have_groups and @skip_separator(edit rest) {
+    group = take_digits(edit rest)
+    if group.size != 3 { return none }
+    whole.add(group)
+  }
+
+  whole
+}
+
+fn NumberStyle.skip_separator(self, edit rest: Str) -> Bool {
+  if not @space_thousands { return skip_prefix(edit rest, @decimal.separator) }
+  skip_any(edit rest, spaces)
+}
+
+fn take_digits(edit rest: Str) -> Str {
+  size = rest.skip(0, digits)
+  taken = rest[..size]
+  rest = rest[size..]
+  taken
+}
+
+fn skip_prefix(edit rest: Str, prefix: Str) -> Bool {
+  rest = rest.strip_prefix(prefix) else return false
+  true
+}
+
+fn skip_any(edit rest: Str, prefixes: [Str]) -> Bool {
+  prefixes.any(prefix => skip_prefix(edit rest, prefix))
+}
+
+// ## Where a number may start
+// A name or a star grows a character at a time, so a number is tried at every place after it. These
+// rules keep one from being read from its last digits. The quick ones are checked before the scan,
+// which spares a scan from each digit of a long number.
+
+// Returns where an amount ends, if one starts at this place. It `can_touch_text` if its pattern has
+// no space between it and a field of text.
+pub fn NumberStyle.amount_end(self, line: Str, at: Int, can_touch_text: Bool) -> Int? {
+  if ends_inside_number(line[..at]) or @splits_amount(line, at, can_touch_text) { return none }
+  at + (try @scan_amount(line[at..])).size
+}
+
+// Returns where a quantity ends, if one starts at this place.
+pub fn NumberStyle.quantity_end(self, line: Str, at: Int) -> Int? {
+  if ends_with_digit(line[..at]) { return none }
+
+  // The full check is slower than the scan, which fails at once in most places. So it comes last.
+  size = (try @scan_quantity(line[at..])).size
+  if @can_start_quantity(line, at) { at + size } else { none }
+}
+
+// Whether the text before a place ends partway through a number, so that another can't start there.
+fn ends_inside_number(before: Str) -> Bool {
+  ends_with_digit(before.trim_suffix(".").trim_suffix(","))
+}
+
+// Whether an amount that started at a place would leave out its first groups. Digits at the end of
+// a word, as in `A4 150,00`, are only a group if an amount `can_touch_text`.
+fn NumberStyle.splits_amount(self, line: Str, at: Int, can_touch_text: Bool) -> Bool {
+  if not @space_thousands or line.skip(at, digits) - at != 3 { return false }
+  through_group = without_last(line[..at], spaces) else return false
+  before = through_group.trim_end_chars(digits)
+  if not (1 <= through_group.size - before.size <= 3) or ends_inside_number(before) { return false }
+  before_sign = trim_minus(trim_minus(before).trim_suffix(@currency)).trim_suffix("(")
+  can_touch_text or before_sign.is_empty() or without_last(before_sign, spaces) is not none
+}
+
+// Whether a text starts with a decimal mark that only fills the line, since an amount follows it,
+// as in `Steak....24.50`. `scan_amount` asks this, as the mark may come after a sign or the
+// currency.
+fn NumberStyle.starts_with_filler(self, text: Str) -> Bool {
+  var rest = text
+  skip_prefix(edit rest, @decimal.mark) and @take_cents(edit rest) is not none
+}
+
 // Whether a quantity that started at a place would be all of one, and not the end of `.748` or
 // `1/2`.
-pub fn NumberStyle.can_start_quantity(self, line: Str, at: Int) -> Bool {
+fn NumberStyle.can_start_quantity(self, line: Str, at: Int) -> Bool {
   (before, rest) = (line[..at], line[at..])
   if before.strip_suffix("/") is some(numerator) and ends_with_digit(numerator) { return false }
   if rest.starts_with(@decimal.mark) { return @can_start_at_mark(before) }
@@ -98,23 +186,21 @@ fn NumberStyle.can_start_at_mark(self, before: Str) -> Bool {
   not before.ends_with(@decimal.mark) and not is_in_word(last)
 }
 
+// A letter or a digit of any script, or an accent or a vowel sign that's written on a letter.
+fn is_in_word(char: Char) -> Bool {
+  unicode.is_letter(char)
+    or unicode.category(char) is :decimal_number | :nonspacing_mark | :spacing_mark
+}
+
 fn ends_with_digit(text: Str) -> Bool { text.bytes.last()?.is_digit() == true }
 
-// Whether the text before a place ends partway through a number, so that another can't start there.
-pub fn ends_inside_number(before: Str) -> Bool {
-  ends_with_digit(before.trim_suffix(".").trim_suffix(","))
+fn trim_minus(text: Str) -> Str { without_last(text, minuses) else text }
+
+fn without_last(text: Str, suffixes: [Str]) -> Str? {
+  text.strip_suffix(try suffixes.first_where(suffix => text.ends_with(suffix)))
 }
 
-// Whether an amount that started at a place would leave out its first groups. Digits at the end of
-// a word, as in `A4 150,00`, are only a group if an amount `can_touch_text`.
-pub fn NumberStyle.splits_amount(self, line: Str, at: Int, can_touch_text: Bool) -> Bool {
-  if not @space_thousands or line.skip(at, digits) - at != 3 { return false }
-  through_group = without_last(line[..at], spaces) else return false
-  before = through_group.trim_end_chars(digits)
-  if not (1 <= through_group.size - before.size <= 3) or ends_inside_number(before) { return false }
-  before_sign = trim_minus(trim_minus(before).trim_suffix(@currency)).trim_suffix("(")
-  can_touch_text or before_sign.is_empty() or without_last(before_sign, spaces) is not none
-}
+// ## A minus that's apart from an amount
 
 // Returns where a minus at this byte ends, if there's one and no other touches it.
 pub fn lone_minus_end(line: Str, at: Int) -> Int? {
@@ -126,59 +212,4 @@ pub fn lone_minus_end(line: Str, at: Int) -> Int? {
 // Whether a text has a letter or a digit, other than the currency's.
 pub fn NumberStyle.has_words(self, text: Str) -> Bool {
   text.replace(@currency.trim(), "").chars.any(is_in_word)
-}
-
-// A letter or a digit of any script, or an accent or a vowel sign that's written on a letter.
-fn is_in_word(char: Char) -> Bool {
-  unicode.is_letter(char)
-    or unicode.category(char) is :decimal_number | :nonspacing_mark | :spacing_mark
-}
-
-fn trim_minus(text: Str) -> Str { without_last(text, minuses) else text }
-
-fn without_last(text: Str, suffixes: [Str]) -> Str? {
-  text.strip_suffix(try suffixes.first_where(suffix => text.ends_with(suffix)))
-}
-
-// Takes an amount that has no sign or currency.
-fn NumberStyle.take_cents(self, edit rest: Str) -> Cents? {
-  whole = try @take_whole_part(edit rest)
-  if not skip_prefix(edit rest, @decimal.mark) { return none }
-  places = take_digits(edit rest)
-  if places.size != 2 { return none }
-  Cents.of(try (whole + places).to_int())
-}
-
-// Returns the digits without their separators.
-fn NumberStyle.take_whole_part(self, edit rest: Str) -> Text? {
-  var whole = take_digits(edit rest)
-  can_have_groups = 1 <= whole.size <= 3
-  while can_have_groups and @skip_separator(edit rest) {
-    group = take_digits(edit rest)
-    if group.size != 3 { return none }
-    whole.add(group)
-  }
-
-  whole
-}
-
-fn NumberStyle.skip_separator(self, edit rest: Str) -> Bool {
-  if not @space_thousands { return skip_prefix(edit rest, @decimal.separator) }
-  skip_any(edit rest, spaces)
-}
-
-fn take_digits(edit rest: Str) -> Text {
-  size = rest.skip(0, digits)
-  taken: Text = rest[..size]
-  rest = rest[size..]
-  taken
-}
-
-fn skip_prefix(edit rest: Str, prefix: Str) -> Bool {
-  rest = rest.strip_prefix(prefix) else return false
-  true
-}
-
-fn skip_any(edit rest: Str, prefixes: [Str]) -> Bool {
-  prefixes.any(prefix => skip_prefix(edit rest, prefix))
 }

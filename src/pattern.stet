@@ -79,7 +79,7 @@ pub data Match {
   // The column of the last character of the name or the item, whichever is later.
   name_end: Int = 0,
   has_extra_indent: Bool = false,  // Whether the line is indented further than the pattern.
-  has_stray_minus: Bool = false,   // Whether a star took what may be the amount's sign.
+  has_lone_minus: Bool = false,    // Whether a star took what may be the amount's sign.
 }
 
 pub fn Match.name_or_label(self) -> Text { @name else @label }
@@ -110,7 +110,7 @@ pub fn Pattern.match_line(self, printed: Str, style: NumberStyle) -> Match? {
       :amount => {
         found.cents = style.scan_amount(text)?.value
         found.label = tidy(line[..edges[index]] + line[edges[index + 1]..])
-        found.has_stray_minus = @has_stray_minus(index, line, edges, style)
+        found.has_lone_minus = @has_lone_minus(index, line, edges, style)
       }
     }
   }
@@ -118,13 +118,24 @@ pub fn Pattern.match_line(self, printed: Str, style: NumberStyle) -> Match? {
   found
 }
 
-// Whether a star took a lone minus, with no words between that and the part at `amount`.
-fn Pattern.has_stray_minus(self, amount: Int, line: Str, edges: [Int], style: NumberStyle) -> Bool {
+// Whether a star took a lone minus, with no words between that and the amount.
+fn Pattern.has_lone_minus(
+  self,
+  amount_index: Int,
+  line: Str,
+  edges: [Int],
+  style: NumberStyle,
+) -> Bool {
   for index, part in @parts {
     if part is not :field(:anything) { continue }
     for at in edges[index]..edges[index + 1] {
       end = numbers.lone_minus_end(line, at) else continue
-      between = if index < amount { line[end..edges[amount]] } else { line[edges[amount + 1]..at] }
+      between = if index < amount_index {
+        line[end..edges[amount_index]]
+      } else {
+        line[edges[amount_index + 1]..at]
+      }
+
       if not style.has_words(between) { return true }
     }
   }
@@ -170,13 +181,9 @@ fn Pattern.shortest_end(self, index: Int, line: Str, at: Int, style: NumberStyle
     :spaces(_) if at == line.size => at  // The paper is blank past the end of the line.
     :spaces(count) => if line.skip(at, " ") - at >= count { at + count } else { none }
     :field(:anything) => at
-    :field(:quantity) => {
-      size = (try style.scan_quantity(line[at..])).size
-      if style.can_start_quantity(line, at) { at + size } else { none }
-    }
-    :field(:unit_price | :amount) if numbers.ends_inside_number(line[..at]) => none
-    :field(:unit_price | :amount) if style.splits_amount(line, at, @follows_text(index)) => none
-    :field(:unit_price | :amount) => at + (try style.scan_amount(line[at..])).size
+    :field(:quantity) => style.quantity_end(line, at)
+    :field(:unit_price | :amount) =>
+      style.amount_end(line, at, can_touch_text: @follows_text(index))
     :field(_) => after_char(line, line.skip(at, " "))
   }
 }

@@ -72,14 +72,14 @@ pub fn Slip.read(edit self, layout: Layout, line: Str) {
       and @totals.first == old @totals.first
   }
 
-  // Its line is only reported for a stray minus. A wrapped one has other text than this line's.
+  // Its line is only reported for a lone minus. A wrapped one has other text than this line's.
   claim if @tips() != (old self).tips() {
     if (old self).joiner.has_start() {
       @problems == old @problems
         or (@problems.last() is some(last)
           and last.kind is :unread_line
           and @problems == old @problems + [last])
-    } else if layout.find(:tip, line)?.has_stray_minus == true {
+    } else if layout.find(:tip, line)?.has_lone_minus == true {
       @problems == old @problems + [Problem { kind: :unread_line, line }]
     } else {
       @problems == old @problems
@@ -131,8 +131,14 @@ fn Slip.read_body(edit self, layout: Layout, printed: Str) {
 
   match role {
     :ignore => {}
-    :total => @read_total(@read_amount(found, line), line)
-    :tip => @read_tip(@read_amount(found, line))
+    :total => {
+      @report_lone_minus(found, line)
+      @read_total(found.amount(), line)
+    }
+    :tip => {
+      @report_lone_minus(found, line)
+      @read_tip(found.amount())
+    }
     :tax => @read_tax(found)
     else => {
       @joiner.add(Entry { role, found, line })
@@ -170,9 +176,8 @@ fn Slip.read_heading(edit self, layout: Layout, line: Str) -> Bool {
 
 // A minus that's apart from a total or a tip may be its sign, or just a dash, so someone has to
 // look.
-fn Slip.read_amount(edit self, found: Match, line: Str) -> Cents {
-  if found.has_stray_minus { @report(:unread_line, line) }
-  found.amount()
+fn Slip.report_lone_minus(edit self, found: Match, line: Str) {
+  if found.has_lone_minus { @report(:unread_line, line) }
 }
 
 fn Slip.read_total(edit self, cents: Cents, line: Str) {
