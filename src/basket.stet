@@ -46,7 +46,7 @@ pub type Basket {
 
   // A part is voided, and came off an item above it.
   claim every i, item in @items {
-    if item.part_of is some(whole) { item.is_voided and whole < i }
+    if item.part_of is some(source) { item.is_voided and source < i }
   }
 
   // What's left of a line and its voided parts add up to its printed quantity and amount.
@@ -85,7 +85,7 @@ pub fn Basket.note_subtotal(edit self) {
 pub fn Basket.add_extra(edit self, take extra: Charge) -> Bool {
   proved require not extra.is_voided
   spec added = old extra
-  spec repeat = Void { name: added.name, cents: added.cents }
+  spec relisted = Target { name: added.name, cents: added.cents }
 
   // An extra goes to the item above it and to no other, or else nothing changes.
   claim @current == old @current
@@ -96,9 +96,9 @@ pub fn Basket.add_extra(edit self, take extra: Charge) -> Bool {
       before = (old @items)[above]
       changes_only(above, old self, self)
         and if before.is_voided {
-          result == has_match(repeat, before.extras)
+          result == has_match(relisted, before.extras)
             and @items[above] == Item { ..before, extras: @items[above].extras }
-            and if result { cancels_one(repeat, before.extras, @items[above].extras) }
+            and if result { cancels_one(relisted, before.extras, @items[above].extras) }
         } else {
           result and @items[above] == Item { ..before, extras: before.extras + [added] }
         }
@@ -108,7 +108,7 @@ pub fn Basket.add_extra(edit self, take extra: Charge) -> Bool {
   claim @entry_count() == (old self).entry_count() + if result { 1 } else { 0 }
 
   edit item = @items[@current else return false]
-  if item.is_voided { return void_last(edit item.extras, Void.of(extra)) }
+  if item.is_voided { return void_last(edit item.extras, Target.of(extra)) }
   item.extras.push(extra)
   true
 }
@@ -123,8 +123,8 @@ pub fn Basket.add_discount(edit self, take discount: Charge, item_name: Name?) -
   // Unless it's part of a void, a discount goes to one item that it belongs to. It's only refused
   // if there's none, and then nothing changes.
   claim @current == old @current
-  claim if is_repeated(added, item_name, old self) {
-    result and cancels_repeated(added, old self, self)
+  claim if is_relisted_discount(added, item_name, old self) {
+    result and cancels_relisted_discount(added, old self, self)
   } else if result {
     any i in 0..before.size {
       belongs_to(added, item_name, old self, i)
@@ -137,23 +137,23 @@ pub fn Basket.add_discount(edit self, take discount: Charge, item_name: Name?) -
 
   claim @entry_count() == (old self).entry_count() + if result { 1 } else { 0 }
 
-  if @repeat_discount(discount, item_name) { return true }
+  if @cancel_relisted_discount(discount, item_name) { return true }
   index = @find_discounted(discount, item_name) else return false
   @items[index].discounts.push(discount)
   true
 }
 
 // Takes a discount as part of the void above it, and returns false if it isn't one of that item's.
-pub fn Basket.repeat_discount(edit self, discount: Charge, item_name: Name?) -> Bool {
+pub fn Basket.cancel_relisted_discount(edit self, discount: Charge, item_name: Name?) -> Bool {
   claim @current == old @current
-  claim result == is_repeated(discount, item_name, old self)
-  claim if result { cancels_repeated(discount, old self, self) } else { self == old self }
+  claim result == is_relisted_discount(discount, item_name, old self)
+  claim if result { cancels_relisted_discount(discount, old self, self) } else { self == old self }
   claim @entry_count() == (old self).entry_count() + if result { 1 } else { 0 }
 
   edit item = @items[@current else return false]
   item.is_voided
     and item.answers_to(item_name)
-    and void_last(edit item.discounts, Void.of(discount))
+    and void_last(edit item.discounts, Target.of(discount))
 }
 
 fn Basket.find_discounted(self, discount: Charge, item_name: Name?) -> Int? {
@@ -163,20 +163,23 @@ fn Basket.find_discounted(self, discount: Charge, item_name: Name?) -> Int? {
   }
 
   if item_name is none {
-    return if @items[try @current].can_take(discount) { @current } else { none }
+    return if @items[try @current].can_be_discounted(discount) { @current } else { none }
   }
 
   // Two of the same coupon are for two of the item, if there are two.
   without_one = @items.find_last_where(item => {
-    item.answers_to(item_name) and item.can_take(discount) and not item.has_discount(discount)
+    item.answers_to(item_name)
+      and item.can_be_discounted(discount)
+      and not item.has_discount(discount)
   })
 
-  without_one
-    else @items.find_last_where(item => item.answers_to(item_name) and item.can_take(discount))
+  without_one else @items.find_last_where(
+    item => item.answers_to(item_name) and item.can_be_discounted(discount)
+  )
 }
 
 // A discount that's worth more than an item is likely to be for something else.
-fn Item.can_take(self, discount: Charge) -> Bool {
+fn Item.can_be_discounted(self, discount: Charge) -> Bool {
   not @is_voided and @net_cents() + discount.cents >= 0
 }
 

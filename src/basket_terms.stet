@@ -52,24 +52,24 @@ spec fn belongs_to(discount: Charge, item_name: Name?, basket: Basket, index: In
 }
 
 // Whether a discount is one of those of the item that was voided just above it.
-spec fn is_repeated(discount: Charge, item_name: Name?, basket: Basket) -> Bool {
+spec fn is_relisted_discount(discount: Charge, item_name: Name?, basket: Basket) -> Bool {
   basket.current is some(above)
     and basket.items[above].is_voided
     and (if item_name is some(name) { basket.items[above].name.is_same_as(name) })
     and has_match(
-      Void { name: discount.name, cents: discount.cents },
+      Target { name: discount.name, cents: discount.cents },
       basket.items[above].discounts,
     )
 }
 
 // One of that voided item's discounts has been canceled, and nothing else has changed.
-spec fn cancels_repeated(discount: Charge, before: Basket, after: Basket) -> Bool {
+spec fn cancels_relisted_discount(discount: Charge, before: Basket, after: Basket) -> Bool {
   before.current is some(above)
     and changes_only(above, before, after)
     and after.items[above]
       == Item { ..before.items[above], discounts: after.items[above].discounts }
     and cancels_one(
-      Void { name: discount.name, cents: discount.cents },
+      Target { name: discount.name, cents: discount.cents },
       before.items[above].discounts,
       after.items[above].discounts,
     )
@@ -79,36 +79,39 @@ spec fn cancels_repeated(discount: Charge, before: Basket, after: Basket) -> Boo
 
 // A void matches an item that's still in the sale and agrees with all that the void says. Its
 // amount can be the item's own, or include the extras and discounts. Its signs don't matter.
-spec fn is_match(void: Void, item: Item) -> Bool {
+spec fn is_match(target: Target, item: Item) -> Bool {
   not item.is_voided
-    and (if void.name is some(name) { item.name.is_same_as(name) })
-    and (if void.quantity is some(quantity) {
+    and (if target.name is some(name) { item.name.is_same_as(name) })
+    and (if target.quantity is some(quantity) {
       quantity == item.quantity or quantity == -item.quantity
     })
-    and not has_other_price(void, item)
-    and (if void.cents is some(cents) {
+    and not has_other_price(target, item)
+    and (if target.cents is some(cents) {
       cents.abs() == item.cents.abs() or cents.abs() == item.net_cents().abs()
     })
 }
 
-spec fn has_other_price(void: Void, item: Item) -> Bool {
-  void.unit_cents is some(own) and item.unit_cents is some(other) and own != other and own != -other
+spec fn has_other_price(target: Target, item: Item) -> Bool {
+  target.unit_cents is some(own)
+    and item.unit_cents is some(other)
+    and own != other
+    and own != -other
 }
 
-spec fn part_size(void: Void) -> Int { (void.quantity?.units else 1000).abs() }
+spec fn part_size(target: Target) -> Int { (target.quantity?.units else 1000).abs() }
 
 // A void with a name and an amount can be for part of a larger line that isn't a return. That
 // part's share is less than a cent from the amount, and the rest is still worth the line's
 // discounts.
-spec fn is_part_match(void: Void, item: Item) -> Bool {
-  void.name is some(name)
-    and void.cents is some(cents)
+spec fn is_part_match(target: Target, item: Item) -> Bool {
+  target.name is some(name)
+    and target.cents is some(cents)
     and not item.is_voided
     and item.name.is_same_as(name)
-    and not has_other_price(void, item)
+    and not has_other_price(target, item)
     and item.cents >= 0
-    and 0 < part_size(void) < item.quantity.units
-    and (item.cents * part_size(void) - cents.abs() * item.quantity.units).abs()
+    and 0 < part_size(target) < item.quantity.units
+    and (item.cents * part_size(target) - cents.abs() * item.quantity.units).abs()
       < item.quantity.units
     and if item.discounts.any(discount => not discount.is_voided) {
       item.net_cents() >= cents.abs()
@@ -117,79 +120,79 @@ spec fn is_part_match(void: Void, item: Item) -> Bool {
 
 // The item at this index has lost the void's quantity and amount to a voided part at the end of the
 // list, and nothing else has changed.
-spec fn cancels_part(index: Int, void: Void, before: Basket, after: Basket) -> Bool {
-  whole = before.items.get(index) else return false
+spec fn cancels_part(index: Int, target: Target, before: Basket, after: Basket) -> Bool {
+  source = before.items.get(index) else return false
   left = after.items.get(index) else return false
   part = after.items.last() else return false
 
-  is_part_match(void, whole)
+  is_part_match(target, source)
     and after.items == before.items.with_item_at(index, left) + [part]
     and after.discounts == before.discounts
-    and left == Item { ..whole, quantity: left.quantity, cents: left.cents }
+    and left == Item { ..source, quantity: left.quantity, cents: left.cents }
     and part == Item {
-      name: whole.name,
+      name: source.name,
       quantity: part.quantity,
-      unit_cents: whole.unit_cents,
+      unit_cents: source.unit_cents,
       cents: part.cents,
       is_voided: true,
       part_of: index,
     }
-    and part.quantity.units == part_size(void)
-    and part.cents == void.cents?.abs()
-    and left.quantity.units + part.quantity.units == whole.quantity.units
-    and left.cents + part.cents == whole.cents
+    and part.quantity.units == part_size(target)
+    and part.cents == target.cents?.abs()
+    and left.quantity.units + part.quantity.units == source.quantity.units
+    and left.cents + part.cents == source.cents
 }
 
 // A void that has no name needs an amount to match an extra or a discount.
-spec fn is_charge_match(void: Void, charge: Charge) -> Bool {
+spec fn is_charge_match(target: Target, charge: Charge) -> Bool {
   not charge.is_voided
-    and (void.name is not none or void.cents is not none)
-    and (if void.name is some(name) { charge.name.is_same_as(name) })
-    and (if void.cents is some(cents) { cents.abs() == charge.cents.abs() })
+    and (target.name is not none or target.cents is not none)
+    and (if target.name is some(name) { charge.name.is_same_as(name) })
+    and (if target.cents is some(cents) { cents.abs() == charge.cents.abs() })
 }
 
-spec fn has_match(void: Void, charges: [Charge]) -> Bool {
-  any charge in charges { is_charge_match(void, charge) }
+spec fn has_match(target: Target, charges: [Charge]) -> Bool {
+  any charge in charges { is_charge_match(target, charge) }
 }
 
-spec fn has_charge_match(void: Void, item: Item) -> Bool {
-  has_match(void, item.extras) or has_match(void, item.discounts)
+spec fn has_charge_match(target: Target, item: Item) -> Bool {
+  has_match(target, item.extras) or has_match(target, item.discounts)
 }
 
-spec fn has_extra_in_sale(void: Void, item: Item) -> Bool {
-  not item.is_voided and has_match(void, item.extras)
+spec fn has_extra_in_sale(target: Target, item: Item) -> Bool {
+  not item.is_voided and has_match(target, item.extras)
 }
 
 // One charge that matches the void has been canceled, and the others are as they were.
-spec fn cancels_one(void: Void, before: [Charge], after: [Charge]) -> Bool {
+spec fn cancels_one(target: Target, before: [Charge], after: [Charge]) -> Bool {
   any i in 0..before.size {
-    is_charge_match(void, before[i])
+    is_charge_match(target, before[i])
       and after == before.with_item_at(i, Charge { ..before[i], is_voided: true })
   }
 }
 
 // The same, for an item's extras and discounts together.
-spec fn cancels_one_of(void: Void, before: Item, after: Item) -> Bool {
+spec fn cancels_one_of(target: Target, before: Item, after: Item) -> Bool {
   (after == Item { ..before, extras: after.extras }
-      and cancels_one(void, before.extras, after.extras))
+      and cancels_one(target, before.extras, after.extras))
     or (after == Item { ..before, discounts: after.discounts }
-      and cancels_one(void, before.discounts, after.discounts))
+      and cancels_one(target, before.discounts, after.discounts))
 }
 
 // An extra has been canceled on the last item that has one to match, which isn't above `first`.
-spec fn cancels_extra_from(first: Int, void: Void, before: Basket, after: Basket) -> Bool {
+spec fn cancels_extra_from(first: Int, target: Target, before: Basket, after: Basket) -> Bool {
   any i in first..before.items.size {
     changes_only(i, before, after)
       and not before.items[i].is_voided
       and after.items[i] == Item { ..before.items[i], extras: after.items[i].extras }
-      and cancels_one(void, before.items[i].extras, after.items[i].extras)
-      and every j in i + 1..before.items.size { not has_extra_in_sale(void, before.items[j]) }
+      and cancels_one(target, before.items[i].extras, after.items[i].extras)
+      and every j in i + 1..before.items.size { not has_extra_in_sale(target, before.items[j]) }
   }
 }
 
 // Whether the void repeats an extra or a discount of the item that was voided just above it.
-spec fn is_repeat(void: Void, basket: Basket) -> Bool {
+spec fn continues_void(target: Target, basket: Basket) -> Bool {
   basket.current is some(above)
     and basket.items[above].is_voided
-    and has_charge_match(void, basket.items[above])
+    and has_charge_match(target, basket.items[above])
 }

@@ -1,5 +1,5 @@
 // The lines of a receipt that fill its basket.
-import ./basket { Basket, Charge, Item, Void }
+import ./basket { Basket, Charge, Item, LineBelow, Target }
 import ./layout { Role }
 import ./names { Name }
 import ./numbers
@@ -10,7 +10,7 @@ import ./receipt { Draft, Problem, ProblemKind }
 pub data Entry { role: Role, found: Match, line: Text, has_quantity_line: Bool = false }
 
 // Only an item or a void takes a quantity line, and only one, whose fields differ at most in sign.
-pub spec fn can_take(entry: Entry, given: Match) -> Bool {
+pub spec fn can_take_quantity(entry: Entry, given: Match) -> Bool {
   entry.role is :item | :void
     and not entry.has_quantity_line
     and (if entry.found.quantity is some(own) {
@@ -31,7 +31,7 @@ pub spec fn with_quantity(entry: Entry, given: Match) -> Entry {
 
 // Takes a quantity line's fields as if they were on this entry's own line, or else returns false.
 pub fn Entry.take_quantity(edit self, given: Match) -> Bool {
-  claim result == can_take(old self, given)
+  claim result == can_take_quantity(old self, given)
   claim self == if result { with_quantity(old self, given) } else { old self }
 
   if @role is not :item | :void or @has_quantity_line { return false }
@@ -60,7 +60,7 @@ spec fn is_mispriced(entry: Entry) -> Bool {
 spec fn count_mispriced(entries: [Entry]) -> Int { entries.count(entry => is_mispriced(entry)) }
 
 // No quantity line is left without an item or a void, and no price is wrong.
-pub spec fn are_counted(entries: [Entry]) -> Bool {
+pub spec fn have_right_quantities_and_prices(entries: [Entry]) -> Bool {
   every entry in entries {
     entry.role is not :quantity_after | :quantity_before and not is_mispriced(entry)
   }
@@ -77,14 +77,14 @@ pub fn itemize(edit draft: Draft, entries: [Entry]) {
       + count_to_show(entries)
       + count_mispriced(entries)
   claim draft.problems.size >= (old draft).problems.size + count_mispriced(entries)
-  claim if draft.problems.is_empty() { are_counted(entries) }
+  claim if draft.problems.is_empty() { have_right_quantities_and_prices(entries) }
   claim (old draft).problems.is_prefix_of(draft.problems)
   claim draft == Draft { ..old draft, basket: draft.basket, problems: draft.problems }
 
   // An unmatched quantity line changes nothing, so it doesn't end the extras listed below a void.
-  listed =
-    entries.filter(entry => not entry.role.is_quantity_line()).map(entry => entry.as_listed_extra())
-  var below = listed[..], follows_subtotal = false
+  lines =
+    entries.filter(entry => not entry.role.is_quantity_line()).map(entry => entry.as_line_below())
+  var below = lines[..], follows_subtotal = false
   for at, entry in entries {
     invariant draft.basket.entry_count() + draft.problems.size
       == (old draft).basket.entry_count()
@@ -92,7 +92,7 @@ pub fn itemize(edit draft: Draft, entries: [Entry]) {
         + count_to_show(entries[..at])
         + count_mispriced(entries[..at])
     invariant draft.problems.size >= (old draft).problems.size + count_mispriced(entries[..at])
-    invariant if draft.problems.is_empty() { are_counted(entries[..at]) }
+    invariant if draft.problems.is_empty() { have_right_quantities_and_prices(entries[..at]) }
 
     if not entry.has_right_price() {
       draft.problems.push(Problem { kind: :price_mismatch, line: entry.line })
@@ -115,15 +115,20 @@ fn Entry.has_right_price(self) -> Bool {
 }
 
 // Below a void, a register may list an extra as it was first printed, or as a void of its own.
-fn Entry.as_listed_extra(self) -> Void? {
+fn Entry.as_line_below(self) -> LineBelow {
   match @role {
-    :extra => Void { name: Name(@found.name_or_label()), cents: @found.cents else 0 }
-    :void => Void { name: Name(try @found.name), cents: @found.cents }
-    else => none
+    :extra => :extra(Target { name: Name(@found.name_or_label()), cents: @found.cents else 0 })
+    :void if @found.name is some(name) => :extra(Target { name: Name(name), cents: @found.cents })
+    else => :other
   }
 }
 
-fn Entry.add_to(self, edit basket: Basket, follows_subtotal: Bool, below: [Void?]) -> ProblemKind? {
+fn Entry.add_to(
+  self,
+  edit basket: Basket,
+  follows_subtotal: Bool,
+  below: [LineBelow],
+) -> ProblemKind? {
   // An entry is reported exactly when it found no place in the basket.
   claim match result {
     none => basket.entry_count()
@@ -144,14 +149,14 @@ fn Entry.add_to(self, edit basket: Basket, follows_subtotal: Bool, below: [Void?
       basket.add_item(Item { name, quantity, unit_cents: found.unit_cents, cents: found.amount() })
     }
     :void => {
-      void = Void {
+      target = Target {
         name: found.name.map(text => Name(text)),
         quantity: found.quantity,
         unit_cents: found.unit_cents,
         cents: found.cents,
       }
 
-      if basket.void(void, below) is :nothing { return :unmatched_void }
+      if basket.void(target, below) is :nothing { return :unmatched_void }
     }
     :extra => {
       extra = Charge { name, cents: found.cents else 0 }
@@ -163,7 +168,9 @@ fn Entry.add_to(self, edit basket: Basket, follows_subtotal: Bool, below: [Void?
       if @role is :sale_discount {
         basket.add_sale_discount(discount)
       } else if follows_subtotal and found.item is none {
-        if not basket.repeat_discount(discount, none) { basket.add_sale_discount(discount) }
+        if not basket.cancel_relisted_discount(discount, none) {
+          basket.add_sale_discount(discount)
+        }
       } else if not basket.add_discount(discount, found.item.map(text => Name(text))) {
         return :unmatched_discount
       }

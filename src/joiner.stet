@@ -1,6 +1,6 @@
 // Collects a receipt's entries, and joins each one that wraps over several lines or has a quantity
 // line. A quantity line only stays among the entries if no item or void takes it.
-import ./entries { Entry, can_take, with_quantity }
+import ./entries { Entry, can_take_quantity, with_quantity }
 import ./layout { Fit, Layout, Role }
 import ./printer { max_line_size }
 
@@ -68,9 +68,9 @@ pub fn Joiner.add(edit self, take entry: Entry) {
 
   // A quantity line goes to its neighbor if that can take it, and to no other. All else is kept.
   claim @entries == match neighbor {
-    some(above) if added.role is :quantity_after and can_take(above, added.found) =>
+    some(above) if added.role is :quantity_after and can_take_quantity(above, added.found) =>
       before[..before.size - 1] + [with_quantity(above, added.found)]
-    some(above) if above.role is :quantity_before and can_take(added, above.found) =>
+    some(above) if above.role is :quantity_before and can_take_quantity(added, above.found) =>
       before[..before.size - 1] + [with_quantity(added, above.found)]
     else => before + [added]
   }

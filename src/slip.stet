@@ -1,6 +1,6 @@
 // Reads the lines of one receipt, from its header to its footer.
 import ./basket { entries_in }
-import ./entries { Entry, are_counted, count_to_show }
+import ./entries { Entry, have_right_quantities_and_prices, count_to_show }
 import ./joiner { Joiner }
 import ./layout { Fit, Layout, Role }
 import ./marks { Banner, Marking, Marks, Verdict, includes }
@@ -232,7 +232,7 @@ pub fn Slip.finish(take self, ending: Ending, verdict: Verdict) -> Receipt {
   }
 
   // In a good sale, each quantity line was taken, and each unit price agrees with its line.
-  claim if result.status is :good { are_counted((old self).joiner.entries) }
+  claim if result.status is :good { have_right_quantities_and_prices((old self).joiner.entries) }
 
   // Each of its tips is counted once, whatever its status is.
   claim result.shows_tips((old self).tips())
