@@ -15,45 +15,14 @@ fn Target.of(charge: Charge) -> Target { Target { name: charge.name, cents: char
 // Registers print a void with a minus or without one.
 fn Target.is_for_amount(self, cents: Int) -> Bool { (@cents else return true).abs() == cents.abs() }
 
-fn Target.has_only_amount(self) -> Bool {
-  @name is none and @quantity is none and @cents is not none
-}
-
-fn Target.is_for_item(self, item: Item, cents: Int) -> Bool {
-  not item.is_voided
-    and @is_for_amount(cents)
-    and (@quantity is none or @quantity?.abs() == item.quantity.abs())
-    and numbers.prices_agree(@unit_cents, item.unit_cents)
-    and item.answers_to(@name)
-}
-
-fn Target.part_quantity(self) -> Quantity { (@quantity else 1).abs() }
-
-fn Target.is_for_part_of(self, item: Item) -> Bool {
-  claim result == is_part_match(self, item)
-
-  (some(name), some(cents)) = (@name, @cents) else return false
-  not item.is_voided
-    and 0 < @part_quantity() < item.quantity
-    and item.cents >= 0
-    and item.name.is_same_as(name)
-    and numbers.prices_agree(@unit_cents, item.unit_cents)
-    and numbers.comes_to(@part_quantity(), cents, price: item.cents, per: item.quantity)
-    and (item.net_cents() >= cents.abs() or item.discounts.all(discount => discount.is_voided))
-}
-
-fn Target.is_for_charge(self, charge: Charge) -> Bool {
-  not charge.is_voided
-    and @is_for_amount(charge.cents)
-    and if @name is some(name) { charge.name.is_same_as(name) } else { @cents is not none }
-}
-
 // A line below a void. It may be listing an extra of the voided item, and so help to choose that
 // item.
 pub type LineBelow = extra(Target) | other
 
 pub type Voided = item(Int) | part(Int) | charge | nothing
 
+// Cancels the first of these that the void matches: an extra or a discount of the item that was
+// just voided, a whole item, any other extra or discount, or part of a line.
 pub fn Basket.void(edit self, target: Target, below: [LineBelow]) -> Voided {
   spec before = old @items
 
@@ -136,72 +105,25 @@ pub fn Basket.void(edit self, target: Target, below: [LineBelow]) -> Voided {
 
   claim @entry_count() == (old self).entry_count() + if result is :nothing { 0 } else { 1 }
 
-  // Some registers follow an item's void with one for each of its extras.
-  if @current is some(index) and @items[index].is_voided and @items[index].void_charge(target) {
-    return :charge
-  }
-
+  if @void_listed_charge(target) { return :charge }
   if @find_item(target, below) is some(index) {
-    // An amount alone is for whatever came last, unless the extras below it show which item.
-    is_unsure = target.has_only_amount() and @items[index].count_listed_extras(below) == 0
-    if is_unsure and @void_extra_from(index, target) { return :charge }
-    @items[index].is_voided = true
-    @current = index
-    return :item(index)
+    return @void_item_or_later_extra(index, target, below)
   }
 
-  for index in reverse 0..@items.size {
-    invariant self == old self
-
-    // The items that were passed over had nothing for this void, which `:nothing` has to show.
-    invariant every i in index..before.size {
-      before[i].is_voided or not has_charge_match(target, before[i])
-    }
-
-    if not @items[index].is_voided and @items[index].void_charge(target) { return :charge }
-  }
-
-  if void_last(edit @discounts, target) { return :charge }
+  if @void_latest_charge(target) { return :charge }
   index = @find_part(target) else return :nothing
   @void_part(index, target)
   :part(index)
 }
 
-fn Basket.find_part(self, target: Target) -> Int? {
-  claim if result is some(index) {
-    0 <= index < @items.size and is_part_match(target, @items[index])
-  }
+// ## Whole items
 
-  claim every i in (result else -1) + 1..@items.size { not is_part_match(target, @items[i]) }
-
-  for index in reverse 0..@items.size {
-    if target.is_for_part_of(@items[index]) { return index }
-  }
-
-  none
-}
-
-fn Basket.void_part(edit self, index: Int, target: Target) {
-  proved require 0 <= index < @items.size and is_part_match(target, @items[index])
-  claim cancels_part(index, target, old self, self) and @current == (old @items).size
-  claim @items[index].quantity > 0 and @items[index].cents >= 0
-  claim @entry_count() == (old self).entry_count() + 1
-
-  edit item = @items[index]
-  part = Item {
-    name: item.name,
-    quantity: target.part_quantity(),
-    unit_cents: item.unit_cents,
-    cents: (target.cents else panic("a part has an amount")).abs(),
-    is_voided: true,
-    part_of: index,
-  }
-
-  item.quantity -= part.quantity
-  item.cents -= part.cents
-  @current = @items.size
-  @printed = proof_only(@printed + [part])
-  @items.push(part)
+fn Target.is_for_item(self, item: Item, cents: Int) -> Bool {
+  not item.is_voided
+    and @is_for_amount(cents)
+    and (@quantity is none or @quantity?.abs() == item.quantity.abs())
+    and numbers.prices_agree(@unit_cents, item.unit_cents)
+    and item.answers_to(@name)
 }
 
 // The extras that are listed below a void show which burger it's for. Failing that, of a plain
@@ -235,6 +157,55 @@ fn Item.count_listed_extras(self, below: [LineBelow]) -> Int {
   }
 
   extras.size
+}
+
+// An amount alone is for whatever came last, unless the extras below it show which item.
+fn Basket.void_item_or_later_extra(
+  edit self,
+  index: Int,
+  target: Target,
+  below: [LineBelow],
+) -> Voided {
+  is_unsure = target.has_only_amount() and @items[index].count_listed_extras(below) == 0
+  if is_unsure and @void_extra_from(index, target) { return :charge }
+  @items[index].is_voided = true
+  @current = index
+  :item(index)
+}
+
+fn Target.has_only_amount(self) -> Bool {
+  @name is none and @quantity is none and @cents is not none
+}
+
+// ## Extras and discounts
+
+fn Target.is_for_charge(self, charge: Charge) -> Bool {
+  not charge.is_voided
+    and @is_for_amount(charge.cents)
+    and if @name is some(name) { charge.name.is_same_as(name) } else { @cents is not none }
+}
+
+// Some registers follow an item's void with one for each of its extras and discounts.
+fn Basket.void_listed_charge(edit self, target: Target) -> Bool {
+  edit item = @items[@current else return false]
+  item.is_voided and item.void_charge(target)
+}
+
+// Cancels an extra or a discount on the latest item that has one to match, or else on the whole
+// sale.
+fn Basket.void_latest_charge(edit self, target: Target) -> Bool {
+  for index in reverse 0..@items.size {
+    invariant self == old self
+
+    // The items that were passed over had nothing for this void, which `:nothing` has to show.
+    invariant every i in index..@items.size {
+      @items[i].is_voided or not has_charge_match(target, @items[i])
+    }
+
+    if not @items[index].is_voided and @items[index].void_charge(target) { return true }
+  }
+
+  void_last(edit @discounts, target)
 }
 
 // Cancels the latest extra that matches, on the item at `first` or a later one.
@@ -274,4 +245,58 @@ fn void_last(edit charges: List<Charge>, target: Target) -> Bool {
   index = charges.find_last_where(charge => target.is_for_charge(charge)) else return false
   charges[index].is_voided = true
   true
+}
+
+// ## Part of a line
+
+fn Target.part_quantity(self) -> Quantity { (@quantity else 1).abs() }
+
+fn Target.is_for_part_of(self, item: Item) -> Bool {
+  claim result == is_part_match(self, item)
+
+  (some(name), some(cents)) = (@name, @cents) else return false
+  not item.is_voided
+    and 0 < @part_quantity() < item.quantity
+    and item.cents >= 0
+    and item.name.is_same_as(name)
+    and numbers.prices_agree(@unit_cents, item.unit_cents)
+    and numbers.comes_to(@part_quantity(), cents, price: item.cents, per: item.quantity)
+    and (item.net_cents() >= cents.abs() or item.discounts.all(discount => discount.is_voided))
+}
+
+fn Basket.find_part(self, target: Target) -> Int? {
+  claim if result is some(index) {
+    0 <= index < @items.size and is_part_match(target, @items[index])
+  }
+
+  claim every i in (result else -1) + 1..@items.size { not is_part_match(target, @items[i]) }
+
+  for index in reverse 0..@items.size {
+    if target.is_for_part_of(@items[index]) { return index }
+  }
+
+  none
+}
+
+fn Basket.void_part(edit self, index: Int, target: Target) {
+  proved require 0 <= index < @items.size and is_part_match(target, @items[index])
+  claim cancels_part(index, target, old self, self) and @current == (old @items).size
+  claim @items[index].quantity > 0 and @items[index].cents >= 0
+  claim @entry_count() == (old self).entry_count() + 1
+
+  edit item = @items[index]
+  part = Item {
+    name: item.name,
+    quantity: target.part_quantity(),
+    unit_cents: item.unit_cents,
+    cents: (target.cents else panic("a part has an amount")).abs(),
+    is_voided: true,
+    part_of: index,
+  }
+
+  item.quantity -= part.quantity
+  item.cents -= part.cents
+  @current = @items.size
+  @printed = proof_only(@printed + [part])
+  @items.push(part)
 }
