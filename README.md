@@ -1,14 +1,47 @@
 # Receipts Back Into Sales
 
-A TCP server that reads the text a cash register sends to its printer, and returns itemized sales.
-It finds where receipts begin and end, joins wrapped names, ties quantities, extras, discounts and
-voids to their items, and sets tips, reprints and practice receipts apart.
+This is a TCP server that turns the text that a cash register prints back into itemized sales. It's for
+an owner who can't export from the register, but can copy what it sends to the receipt printer.
+
+A small box by the register sends the server a *layout*, which describes that register's receipts, and
+then passes on the printer's text. The server answers each receipt with a line of JSON. It joins wrapped
+names, ties quantities, extras, discounts and voids to their items, and sets tips, reprints and practice
+receipts apart. It only calls a sale `good` if that adds up to the printed total.
+
+The server keeps nothing, and has no sign-in or encryption, so run it on a network that you trust.
+
+The first four sections are enough to start with. The [fine points](#fine-points) follow them, and
+[Limits](#limits) lists the ways in which a receipt can be misread.
+
+## Try it
+You need Stet, and Python 3 for the demo's box. Build the server and start it:
 
     stet build
-    tmp/main --listen 127.0.0.1:9000 &
+    tmp/main --listen 127.0.0.1:9000
+
+Once it says that it's listening, send it the demo's layout and receipts from another terminal:
+
     demo/box.py 127.0.0.1:9000 demo/layout.json < demo/receipts.txt
 
-The demo has a sale, its reprint, a practice receipt and a garbled one. The first is printed as
+This is the layout, from [demo/layout.json](demo/layout.json):
+
+    {
+      "begin": ["CORNER CAFE"],
+      "end": ["Thank you"],
+      "header": ["Receipt {number} {time}"],
+      "reprint": ["{*}REPRINT{*}"],
+      "practice": ["{*}TRAINING{*}"],
+      "ignore": ["---{*}"],
+      "item": ["{quantity} x {name} {amount}", "{name} {amount}"],
+      "wrap_after": ["  {name}"],
+      "extra": ["+ {name} {amount}", "+ {name}"],
+      "discount": ["Coupon {item} {amount}"],
+      "void": ["VOID {name} {amount}"],
+      "tax": ["Tax{*} {amount}"],
+      "total": ["TOTAL {amount}"]
+    }
+
+The demo has a sale, its reprint, a practice receipt and a garbled one. The sale is printed like this:
 
             CORNER CAFE
     Receipt 41        6 Jan 09:30
@@ -25,7 +58,8 @@ The demo has a sale, its reprint, a practice receipt and a garbled one. The firs
     Cash                    10.00
              Thank you
 
-and comes back, on one line, as
+The box shows `{"type":"ready"}`, and then a line for each receipt. This is the sale's, with line
+breaks added:
 
     {"type":"receipt","status":"good","number":"41","time":"6 Jan 09:30",
      "items":[
@@ -36,38 +70,17 @@ and comes back, on one line, as
      "discounts":[],"taxes":[{"name":"Tax 8%","cents":64}],
      "total_cents":864,"computed_cents":864,"problems":[]}
 
-The server keeps nothing, and has no sign-in or encryption, so run it on a network that you trust.
+The other three come back as `reprint`, `practice` and `review`.
 
-## The protocol
-A box sends its layout as one line of JSON, and gets `{"type":"ready"}`. All that it sends after
-that is the printer's bytes, and it gets a line of JSON as each receipt ends. It has to read these
-as it goes. After `{"type":"error","message":"…"}` the connection closes.
+## Writing a layout
+Copy the demo's layout, and change it to fit one of your own receipts. Each member names a *role* that
+a line can have, and lists the *patterns* of such lines. Only `begin`, `item` and `total` are required.
 
-| `status` | Meaning |
-|-|-|
-| `good` | A new sale that adds up and has no problems |
-| `review` | Anything else that has no mark of its own. Don't count it until someone has looked |
-| `reprint`, `practice`, `other` | Marked as such, and not a new sale |
+A pattern is a line as it's printed, with a field in braces for each part that varies. So
+`VOID {name} {amount}` matches `VOID Bun     -1.50`. A pattern has to match the whole line, and `{*}`
+matches any text or none. A space matches one or more, and the case of A to Z doesn't matter.
 
-An item's `cents` are for its whole line, without its extras and discounts. What's voided counts for
-nothing, and nor do a voided item's extras and discounts. The outer `discounts` are on the whole sale.
-An item has `unit_cents` only if a unit price was printed for it, and its `quantity` is 1 if none was.
-Each keeps its printed sign, so a return can have a positive quantity and negative `cents`.
-A reply has `tip_cents` only if the receipt has a tip line.
-
-A receipt with `problems` also has its printed `lines`. Each problem has a `kind`, and the `line` at
-fault if there is one. The kinds are `no_begin`, `cut_short`, `no_total`, `total_mismatch`,
-`conflict` (two different numbers, or totals that tips don't explain), `unread_line`,
-`unmatched_extra`, `unmatched_discount`, `unmatched_void`, `unmatched_quantity`, `price_mismatch`,
-`too_long` and `unclear_mark`.
-
-`unclear_mark` means that the paper doesn't show whether a mark was for this receipt or its neighbor.
-So a sale that jams and is reprinted goes to review twice, and should be counted once. A receipt
-that also has a mark of its own is still set apart.
-
-## The layout
-Most members are lists of patterns, as in [demo/layout.json](demo/layout.json). `begin`, `item` and
-`total` are required. A line among the items takes the first role that fits, from `header` down.
+A line among the items takes the first role that fits, from `header` down.
 
 | Role | The line | Fields (bold ones are needed) |
 |-|-|-|
@@ -91,9 +104,59 @@ Most members are lists of patterns, as in [demo/layout.json](demo/layout.json). 
 | `wrap_after` | continues the name or the `{item}` above, whichever came last | **name** |
 | `wrap_before` | is the start of the next line, and is joined to it. This needs `header_end` | |
 
-A pattern has to match the whole line, in either case of A to Z. `{*}` matches any text or none,
-and a field of text takes as little as it can. Spaces, even at the start, match at least that many,
+Send some real receipts with your layout, and look at those that come back as `review`. Their problems
+show which lines need a pattern. If your register prints `1.234,50` or `1 234,50`, see
+[Settings](#settings).
+
+## Talking to the server
+A box sends its layout as one line of JSON, and gets `{"type":"ready"}`. All that it sends after
+that is the printer's bytes, and it gets a line of JSON as each receipt ends. It has to read these
+as it goes. After `{"type":"error","message":"…"}` the connection closes.
+
+| `status` | Meaning |
+|-|-|
+| `good` | A new sale that adds up and has no problems |
+| `review` | Anything else that has no mark of its own. Don't count it until someone has looked |
+| `reprint`, `practice`, `other` | Marked as such, and not a new sale |
+
+An item's `cents` are for its whole line, without its extras and discounts. What's voided counts for
+nothing, and nor do a voided item's extras and discounts. The outer `discounts` are on the whole sale.
+
+A receipt with `problems` also has its printed `lines`. Each problem has a `kind`, and the `line` at
+fault if there is one. The kinds are `no_begin`, `cut_short`, `no_total`, `total_mismatch`,
+`conflict` (two different numbers, or totals that tips don't explain), `unread_line`,
+`unmatched_extra`, `unmatched_discount`, `unmatched_void`, `unmatched_quantity`, `price_mismatch`,
+`too_long` and `unclear_mark`.
+
+## What's proved, and what's only tested
+Stet's compiler proves these rules for every input, once its lines have been matched to the layout:
+- A sale is only good if the items, extras, discounts and taxes in its answer equal its total to the cent.
+- A receipt that was found to have a mark, such as a reprint's, is never good.
+- A void cancels at most one item, which is already in the sale and matches the void.
+- A receipt that has begun is answered if the box can be reached, and half of one is never good.
+
+Reading the text is only tested. That covers printer commands, patterns, amounts and wrapped names, and so
+which role each line has. Carrying each line into the sale, choosing between several items that match, and
+writing the JSON are only tested too. The proofs don't rule out a panic, which would end that box's
+connection. No real register's text has been tried.
+
+[The proofs in full](#the-proofs-in-full) and [The tests in full](#the-tests-in-full) say just what each covers.
+
+# Fine points
+
+## Replies
+An item has `unit_cents` only if a unit price was printed for it, and its `quantity` is 1 if none was.
+Each of its numbers keeps its printed sign, so a return can have a positive quantity and negative
+`cents`. A reply has `tip_cents` only if the receipt has a tip line.
+
+`unclear_mark` means that the paper doesn't show whether a mark was for this receipt or its neighbor.
+So a sale that jams and is reprinted goes to review twice, and should be counted once. A receipt
+that also has a mark of its own is still set apart.
+
+## Patterns and amounts
+A field of text takes as little as it can. Spaces, even at the start, match at least that many,
 and the paper is blank past the end of a line, so `REPRINT {*}` matches `REPRINT`.
+
 An amount has two decimal places, and may look like `1,234.50`, `-1.50`, `1.50-` or `(1.50)`.
 It may start at its decimal mark, unless another amount starts just after that. So `Mint....50` is
 50 cents, and `Steak....24.50` is 2450.
@@ -101,7 +164,15 @@ A quantity may have a minus just in front, as in the return `-1 x Bun -1.50`.
 In either, a minus is `-` or `−` (U+2212).
 A `{unit_price}` is written like an amount, and needs a `{quantity}` in the same pattern.
 
-| Setting | |
+**A minus that's apart from a total or a tip may be its sign, or a dash.** So the line is `unread_line`
+if a `{*}` takes a minus that no other touches, on either side of the amount, with no letter or digit
+between them other than the currency's. The amount is still used as read, so `TOTAL - 2.00` is 200. If
+it's always a dash, write it in the pattern, as in `TOTAL - {amount}`. For `-$2.00`, set `currency`.
+
+## Settings
+A layout can have these members besides its roles.
+
+| Setting | Meaning |
 |-|-|
 | `decimal` | `"point"`, or `"comma"` for `1.234,50` |
 | `space_thousands` | `true` for `1 234,50`. One space or no-break space (U+00A0 or U+202F) then separates groups of three digits, in place of the point or comma. `1234,50` is still read |
@@ -116,11 +187,7 @@ and if the total's pattern has a `{*}` that takes its own `1`, the sale can be g
 takes every group that it can, so `Table no 2 150,00` is 2 150,00, and only two spaces keep a number
 or a quantity apart from it.
 
-**A minus that's apart from a total or a tip may be its sign, or a dash.** So the line is `unread_line`
-if a `{*}` takes a minus that no other touches, on either side of the amount, with no letter or digit
-between them other than the currency's. The amount is still used as read, so `TOTAL - 2.00` is 200. If
-it's always a dash, write it in the pattern, as in `TOTAL - {amount}`. For `-$2.00`, set `currency`.
-
+## Marks and endings
 **If the register prints its marks below a receipt, leave out `end`,** since a receipt is answered at
 its `end` line, and a later mark can't take that back. If it doesn't cut the paper either, set
 `ends_at_next`, and have the box send a form feed when the printer goes quiet.
@@ -167,6 +234,7 @@ If the amount is on the weight's line, that line is the item, and the name is wr
 signs aside, so the salad may be 5.57 or 5.58. Otherwise the item or void has `price_mismatch`, and is
 still used as printed. A void doesn't match an item that has another unit price, signs aside.
 
+## Voids for part of a line
 **A void can cancel part of a line,** if it has a name and an amount, and matches no whole item, extra
 or discount. The part is the void's quantity, or else 1. It comes off the latest item for which all of
 this holds:
@@ -276,7 +344,7 @@ line, or start a picture that swallows receipts. Another function of `DLE DC4` i
   it and the amount, is matched by the pattern's own dash, or is another sign, such as `–` (U+2013) or
   `CR`. A tip can lose its sign in the same ways. No other line is reported for a lone minus, so only the
   total checks its sign.
-- Thousands can be dropped without `space_thousands`, as above.
+- Thousands can be dropped without `space_thousands`, as under Settings.
 
 **A sale can be lost, or set apart.**
 - A picture, a logo or a character that's broken off swallows what follows it, up to 256 KiB of data,
@@ -297,7 +365,7 @@ line, or start a picture that swallows receipts. Another function of `DLE DC4` i
 - The register takes a share of a line's extras or discounts off with a part, or lists them below it.
   They're never divided.
 
-## What's proved
+## The proofs in full
 The proofs start from lines that have been matched to the layout's patterns, and stop at the receipt
 that's handed over to be written as JSON. So they don't show that an amount was read as it was printed.
 
@@ -353,7 +421,7 @@ discount or void that it is. The rules below hold for what was kept and entered.
   cancels is already in the sale, isn't yet voided, and agrees with the void's name and amount, and for
   an item, its quantity and unit price, whatever their signs. Nothing else in the sale changes.
 - A void cancels a part only if nothing whole matches it, and then from the latest item that meets the
-  rule under Quantities. That item loses just the void's quantity and amount, and is never left empty
+  rule on voids for part of a line. That item loses just the void's quantity and amount, and is never left empty
   or negative. What's left of a line and its voided parts always add up to the quantity and amount
   that it entered the sale with.
 - If an item matches, one is canceled, unless the void repeats an extra or a discount of the item
@@ -381,7 +449,8 @@ discount or void that it is. The rules below hold for what was kept and entered.
 **The proofs don't rule out a panic.** Indexes and sums are checked at run time, and a panic or a limit
 on time or memory ends that box's connection, without an answer for its open receipt.
 
-## What's only tested
+## The tests in full
+These are tested, and not proved:
 - Reading bytes, printer commands, patterns, amounts and quantities, and so which role each line has.
   Each command that's skipped is tried with generated data, and those that print nothing at any place
   in a reprint.
@@ -404,6 +473,4 @@ that its layout allows. It leaves out three cases that the server can misread: a
 of two orders that no listed extras tell apart, a void of one unit when the sale has a single of the
 same product, and a coupon just below the void of an item that had the same one. A script tries the
 built server with 100 boxes and the largest receipts, characters and logos, and fills it until a quiet
-box gives up its place.
-
-No real register's text has been tried.
+box gives up its place. Another runs the example at the top of this page.

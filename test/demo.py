@@ -36,7 +36,8 @@ def is_shown(text):
 ready, *lines = run_demo()
 assert ready == '{"type":"ready"}'
 
-# README.md shows the first receipt as it's printed, and breaks its reply into lines.
+# README.md shows the layout and the first receipt as they are, and breaks the reply into lines.
+assert is_shown((demo / "layout.json").read_text(encoding="utf-8"))
 assert is_shown((demo / "receipts.txt").read_text(encoding="utf-8").split("\n\n")[0])
 assert lines[0] in "".join(line.strip() for line in readme.splitlines())
 
