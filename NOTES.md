@@ -25,7 +25,8 @@ None.
 - A receipt with several kinds of mark is a reprint before it's practice, and practice before other.
 - Whose a mark is depends on where it is, and on how the receipt ends:
   - A mark outside any receipt is the next one's banner, unless the paper is cut first. That includes
-    one below an `end` line, and one in a line that's too long, whose own reply it marks too.
+    one below an `end` line, and one in a line that's too long. It marks that line's own reply too,
+    unless the receipt above left a mark that may be either's.
   - A receipt keeps its marks unless it may have jammed. That's when the next one interrupts it, or it
     reaches its `end` line with no total, even if it's a report or was too long to read. With
     `ends_at_next`, the next one doesn't interrupt it if it has a total or is only marked `other`.

@@ -312,18 +312,36 @@ line, or start a picture that swallows receipts. Another function of `DLE DC4` i
 - A reprint is good if it has no mark, or if its mark is below its `end` line or above a cut. So is a
   receipt that's sent twice. If marks come both above and below, and the paper is never cut, the box
   has to send a form feed between receipts.
+- A mark that only nearly matches is missed, as after a byte order mark or a no-break space, or when
+  `{*} REPRINT {*}` meets `REPRINT` at the left edge. So is a banner that was sent before a shutdown,
+  if its receipt comes on the next connection.
+- With `ends_at_next`, a banner above a reprint marks the sale before it, and the reprint is good.
+- Any line that matches `begin` starts a receipt. So a card slip that repeats the shop's name can be a
+  second good sale, even below a reprint, and so can the rest of a reprint below a name that matches.
+- Two receipts with no numbers can be one good sale, if the first's `end` line and the second's `begin`
+  line aren't read, and their totals agree. The second's items are lost, and its tip goes to the first.
+  With `ends_at_next`, a garbled `begin` line is enough.
+- A void below the total is skipped with no problem to show it, even a tip's, and so is an item there.
+- If the `header_end` line is never found, a receipt whose total is zero is good, with no items or tips.
 - A printer command that isn't listed above can do any of what's said there. Text for a customer
-  display, after `ESC =`, is read as if it were printed.
+  display, after `ESC =`, is read as if it were printed, so it can repeat a tip, and the `0C` that
+  clears a display cuts the paper.
+- With `wrap_column`, a name can have a word split, or two run together. With `{name}{amount}`, the
+  spaces before the amount count toward the column, which gives `cooki e` or `milklatte`. With
+  `wrap_before`, a word is split if its next line is indented, even by a margin. The money is right.
 - With `wrap_before`, a wrapped extra is read as a free extra and then an item, if its first line
   fits an `extra` pattern that has no amount.
 - Of several lines that match a void, the wrong one may be canceled if the paper doesn't tell them
   apart, or only does so by the discounts below the void. If they come to the same, the sale is good.
   A void for part of a line can likewise cancel another line that matches it whole, or come off the
   wrong one of several.
+- A void that names both an item and an extra cancels the item. One with only an amount can miss the item
+  whose extra is voided next. A void's quantity and unit price don't keep it from canceling an extra.
 - A quantity line that fits neither quantity role may be ignored, skipped above the first item, or
   taken for a wrapped name. Its item then counts as one. That includes a unit price with three
   places, as for fuel, which can only be passed over with `{*}`, and a fraction such as `1/2`. If a `{*}`
   follows `{quantity}`, that fraction is 1.
+- A quantity has no thousands, even with `space_thousands`, so `Flyers 1 200 x` can be 200 of `Flyers 1`.
 - A weight with no zero in front is too large if it touches a word or a row of dots, so `Ham....748 kg`
   is 748. So is `.748` if `decimal` is `"comma"`. And a count is too small after a dot that stands
   alone, so `Rice . . .2 kg` is 0.2. Only a unit price checks these.
@@ -331,8 +349,10 @@ line, or start a picture that swallows receipts. Another function of `DLE DC4` i
   wrong item. Only a unit price checks it, and not if the two items have the same amount.
 - A quantity has no unit in the reply, so pounds and pieces look alike.
 - A tip, a service charge, cash rounding or a tax that has no pattern is an item, if it fits an item's.
-- A tip isn't checked, unless a later total includes it. One that's printed below the `end` line, or
-  that wraps below the total, is missing from its sale's `tip_cents`.
+  An item can fit another role too, so in the demo's layout `Taxi fare 9.00` is a tax.
+- A tip isn't checked, unless a later total includes it. One that's printed below the `end` line or a
+  cut, or is garbled or wrapped below the total, is missing from its sale's `tip_cents`. One that's struck
+  twice, with a carriage return, is counted twice.
 - With `wrap_before`, a notice about tips still makes a tip of an item, of a total, or of a line that
   wraps itself. The sale is good if it adds up without that line, and has another total if that was one.
   Text above a tip can still give it any role but a tax's or an item's, or have it ignored.
@@ -344,7 +364,8 @@ line, or start a picture that swallows receipts. Another function of `DLE DC4` i
   it and the amount, is matched by the pattern's own dash, or is another sign, such as `–` (U+2013) or
   `CR`. A tip can lose its sign in the same ways. No other line is reported for a lone minus, so only the
   total checks its sign.
-- Thousands can be dropped without `space_thousands`, as under Settings.
+- Thousands can be dropped without `space_thousands`, as under Settings. An apostrophe never separates
+  them, so with `{name}{amount}`, `1'234.50` is 234.50.
 
 **A sale can be lost, or set apart.**
 - A picture, a logo or a character that's broken off swallows what follows it, up to 256 KiB of data,
@@ -353,12 +374,15 @@ line, or start a picture that swallows receipts. Another function of `DLE DC4` i
 - A receipt gets no reply if neither its first line nor its total can be read.
 - A report with neither a `begin` line nor a total is taken for the next sale's banner, as is a mark
   below an `end` line. That sale is set apart, with no problem to show it.
+- A mark's word in an item's name sets its sale apart. In the demo's layout, `training size` makes it
+  `practice`, and `Photo reprint` makes it a `reprint`.
 
 **A sale can go to review though the register was right.**
 - The first total includes a tip, which is a `total_mismatch`. Or a later one includes a tip from above
   the first, which is a `conflict`.
 - A `{*}` takes a lone dash beside a total or a tip, even one of a spaced row such as `- - -`.
 - An extra or a discount comes between an item and its quantity line, or the name wraps past that line.
+- A tax's name wraps below its amount, or a discount's does and its pattern has no `{name}` or `{item}`.
 - A line's amount isn't its quantity times its unit price, as when an offer is already taken off.
 - A void is for part of a return, spans two lines, or is for several units and gives no quantity. Or it's
   for part of a line, and has no name or no amount.
