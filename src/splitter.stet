@@ -58,6 +58,7 @@ pub fn Splitter.stop(edit self) -> Receipt? {
   // Whatever is open is answered, and never as a good sale.
   claim if (old @slip).is_owed_answer() { result is not none }
   claim if result is some(ended) { ended.status is not :good }
+  claim if (old @slip).marks().has_any() { result is some(ended) and not ended.status.is_sale() }
   claim if result is some(ended) { ended.shows_tips((old @slip).tips()) }
 
   @tear_off(:cut_short)
@@ -66,10 +67,6 @@ pub fn Splitter.stop(edit self) -> Receipt? {
 // A mark that has no receipt on its paper is answered by itself, which shows the owner that the
 // layout's `end` may come too early.
 fn Splitter.tear_off(edit self, ending: Ending) -> Receipt? {
-  // A receipt that has begun is always answered, and a marked one isn't answered as a sale.
-  claim if (old @slip).has_begun { result is not none }
-  claim if (old @slip).marks().has_any() { result is some(ended) and not ended.status.is_sale() }
-
   torn = replace(edit @slip, Slip.new())
   verdict = torn.marking.at_cut().verdict
   if torn.is_noise() and not verdict.marks.has_any() { none } else { torn.finish(ending, verdict) }

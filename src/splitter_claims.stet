@@ -47,6 +47,11 @@ pub fn Splitter.loses_no_mark(edit self, output: Output) -> Receipt? {
     }
   }
 
+  // A cut leaves nothing to share it with, so it's answered then, and not as a sale.
+  claim if (old @slip).marks().has_any() and output is :cut {
+    result is some(ended) and not ended.status.is_sale()
+  }
+
   // A receipt's own mark always sets it apart.
   claim if (old @slip).marking.has_own_mark() {
     match result {
